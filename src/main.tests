@@ -2,13 +2,27 @@
 import server/access_test { Customer }
 import server/request_search
 import server/scenarios
-import ./scenes { sign_up, with_server }
+import ./scenes { new_team, sign_up, with_server }
 
-fn set_up_customer(name: Str) -> Customer { Customer { people: [sign_up(name)] } }
+fn set_up_customer(name: Str) -> Customer {
+  team = new_team(name)
+  (developer, spare) = (sign_up("{name}-dev"), sign_up("{name}-spare"))
+  _ = team.set_member("{name}-dev", "developer")
+  spare_id = team.set_member("{name}-spare", "maintainer").text_at("id")
+  Customer {
+    people: [team.maintainer, developer],
+    refused: [(developer, "POST PUT DELETE /projects/:project/*")],
+    leavers: [(spare, team.maintainer.new_request("DELETE", "{team.url}/members/{spare_id}", ""))],
+  }
+}
 
 test "each route keeps teams apart" with scenarios {
   set_time_limit(5m)
-  access_test.run(with_server, set_up_customer)
+
+  // Accounts belong to no team, so a maintainer may add anyone by name.
+  access_test.run(with_server, set_up_customer, [
+    :shared_input("POST /projects/:project/members", "name"),
+  ])
 }
 
 test "no sequence of requests breaks a rule" (seed: request_search.Seed) with scenarios {

@@ -1,19 +1,84 @@
-// The routes for projects.
+// The routes for projects and their people.
+import error
 import json { Json }
 import server/http { Created, Reply, Request, Response, SignedIn }
 import server/private_rows { Private }
 import server/verbs { Verbs }
-import ./state { database, Project, ProjectName }
+import ./access
+import ./state { database, Project, ProjectName, Role }
 
-pub fn add_routes(edit router: http.Router<Text>) { router.write("POST /projects", create) }
+pub fn add_routes(edit router: http.Router<Text>) {
+  router.write("POST /projects", create)
+  router.read("GET /projects", list)
+  router.read("GET /projects/:project/members", list_members)
+  router.write("POST /projects/:project/members", set_member)
+  router.write("DELETE /projects/:project/members/:member", remove_member)
+}
 
 data NewProject is Json { name: ProjectName }
-data ProjectView is Json { id: Text, name: Text }
+data ProjectView is Json { id: Text, name: Text, role: Role }
 
 fn create(caller: SignedIn<Text>, request: Request, new: NewProject) -> Response {
   database.write(request, caller, (state, tx) => {
     id = tx.new_id()
-    state.projects.insert(id, Private(id, Project { name: new.name }))
-    Created(ProjectView { id, name: new.name }).respond()
+    state.projects.insert(id, Private(id, Project { name: new.name, founder: tx.user_id }))
+    state.seats.put((id, tx.user_id), :maintainer)
+    Created(ProjectView { id, name: new.name, role: :maintainer }).respond()
+  })
+}
+
+pub type PageSize = Int where 1 <= it <= 200
+data Paging is http.Query { from: Text = "", limit: PageSize = 50 }
+data ProjectList is Json { projects: List<ProjectView>, next: Text? }
+
+fn list(caller: SignedIn<Text>, request: Request, paging: Paging) -> ProjectList {
+  database.read(request, state => {
+    seats = state.seats.all_with_key(it => it.user, caller.id)
+    page = seats.page(paging.from, paging.limit, ((id, _), role) => {
+      ProjectView { id, name: access.admit(state, caller.id, id, :view).project(state).name, role }
+    })
+
+    ProjectList { projects: page.items, next: page.next }
+  })
+}
+
+data MemberView is Json { id: Text, name: Text, role: Role }
+data MemberList is Json { members: List<MemberView> }
+
+fn list_members(caller: SignedIn<Text>, request: Request, project: Str) -> MemberList {
+  seats = database.read(request, state => {
+    viewer = access.admit(state, caller.id, project, :view)
+    state.seats.all().under(viewer.project_id()).to_list()
+  })
+
+  accounts = database.members()
+  MemberList {
+    members: seats.map((((_, id), role)) => {
+      MemberView { id, name: accounts.get(id)?.name else panic("accounts are never removed"), role }
+    }),
+  }
+}
+
+data NewMember is Json { name: Text, role: Role }
+
+// Adds someone to the project, or changes their role.
+fn set_member(caller: SignedIn<Text>, request: Request, project: Str, new: NewMember) -> Response {
+  database.write(request, caller, (state, tx) => {
+    _ = access.admit(state, tx.user_id, project, :manage)
+    account = tx.members.by_name(new.name)
+      else fail error.conflict("nobody has that name", code: "unknown_account")
+    state.seats.put((project, account.id), new.role)
+    tx.withhold_stored_responses(account.id)
+    http.json_of(200, MemberView { id: account.id, name: account.name, role: new.role })
+  })
+}
+
+fn remove_member(caller: SignedIn<Text>, request: Request, project: Str, member: Str) -> Response {
+  database.write(request, caller, (state, tx) => {
+    _ = access.admit(state, tx.user_id, project, :manage)
+    if not state.seats.has((project, member)) { fail error.not_found() }
+    state.seats.remove((project, member))
+    tx.withhold_stored_responses(member)
+    http.empty(204)
   })
 }

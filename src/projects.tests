@@ -1,5 +1,6 @@
+import tasks
 import server/scenarios { anonymous }
-import ./scenes { sign_up, with_server }
+import ./scenes { new_team, sign_up, with_server }
 
 test "someone who is signed in can create a project" with scenarios {
   with_server(() => {
@@ -7,5 +8,38 @@ test "someone who is signed in can create a project" with scenarios {
     expect ann.post("/projects", `{"name":"shop"}`).text_at("name") == "shop"
     expect ann.post("/projects", `{"name":" "}`).status() == 400
     expect anonymous().post("/projects", `{"name":"shop"}`).status() == 401
+  })
+}
+
+test "a developer reads a project only while they belong to it, and can't manage it"
+    with scenarios {
+  with_server(() => {
+    (team, bo) = (new_team("ann"), sign_up("bo"))
+    members = "{team.url}/members"
+    expect bo.get(members).status() == 404
+    expect team.set_member("nobody", "developer").text_at("error") == "unknown_account"
+
+    id = team.set_member("bo", "developer").text_at("id")
+    expect bo.get(members).int_at("members.size") == 2
+    expect bo.get("/projects").text_at("projects.0.role") == "developer"
+    expect bo.post(members, `{"name":"bo","role":"maintainer"}`).status() == 403
+    expect bo.delete("{members}/{id}").status() == 403
+
+    expect team.maintainer.delete("{members}/{id}").status() == 204
+    expect bo.get(members).status() == 404
+    expect bo.get("/projects").int_at("projects.size") == 0
+  })
+}
+
+test "when both maintainers step down at once, one stays" with scenarios {
+  with_server(() => {
+    (team, bo) = (new_team("ann"), sign_up("bo"))
+    expect team.set_member("bo", "maintainer").status() == 200
+    statuses = simulate(only: [], () => tasks.map_index(2, i => {
+      if i == 0 { return team.set_member("ann", "developer").status() }
+      bo.post("{team.url}/members", `{"name":"bo","role":"developer"}`).status()
+    }))
+
+    expect statuses.sorted() == [200, 409]
   })
 }

@@ -3,12 +3,40 @@ import server/private_rows { Private }
 import server/saved_state { Tx }
 import server/store
 
+const max_projects_founded = 100
+const max_seats = 1_000
+
 pub type ProjectName = Text where not it.is_blank() and it.size <= 200
 
-pub data Project { name: ProjectName }
+pub data Project { name: ProjectName, founder: Text }
 
-// The owner of a `Private` row is its project. Only access.stet can look inside one.
-pub type State { pub projects: store.Table<Text, Private<Project>> = store.Table() }
+pub data ProjectIndexes { founder: store.Index<Text> }
+
+pub ProjectIndexes is store.Indexes<Text, Private<Project>> {
+  fn add_keys(edit self, _id: Text, project: Private<Project>) {
+    @founder.add(project.read_for_index(@founder).founder)
+  }
+}
+
+pub type Role = maintainer | developer
+
+pub data SeatIndexes { user: store.Index<Text>, maintained: store.Index<Text> }
+
+pub SeatIndexes is store.Indexes<(Text, Text), Role> {
+  fn add_keys(edit self, key: (Text, Text), role: Role) {
+    @user.add(key.1)
+    if role is :maintainer { @maintained.add(key.0) }
+  }
+}
+
+// Every key begins with a project's id, and that project is the owner of a `Private` row.
+pub type State {
+  pub projects: store.Table<Text, Private<Project>, store.InMemory, ProjectIndexes> = store.Table(),
+
+  // Who belongs to each project, by the id that they sign in with.
+  pub seats: store.Table<(Text, Text), Role, store.InMemory, SeatIndexes> = store.Table(),
+}
+
 pub State is store.Tables
 
 pub const database = saved_state.Database<State>.new()
@@ -18,9 +46,40 @@ pub State is saved_state.Stored {
 
   fn rules(before: State, after: State, edit tx: Tx) {
     // A new table won't compile until it's listed here.
-    State { projects } = after
+    State { projects, seats } = after
 
     owned = projects.all_changes(before.projects, (id, _, row) => row?.owner == id)
     tx.guard_rule("a row belongs to the project in its key", owned)
+
+    managed = projects.all_changes(before.projects, (id, _, _) => before.may_manage(tx.user_id, id))
+      and seats.all_changes(before.seats, ((id, _), _, _) => before.may_manage(tx.user_id, id))
+    tx.guard_rule("only a maintainer changes a project or its people", managed)
+
+    // A request may break the rules that have a message, and then gets 409.
+    tx.guard_rule(
+      "a project has a maintainer",
+      seats.all_changes(
+        before.seats,
+        ((id, _), _, _) => seats.count_by(it => it.maintained, id) > 0,
+      ),
+      message: "A project needs at least one maintainer.",
+    )
+
+    tx.guard_rule(
+      "a project's seats are limited",
+      seats.all_changes(before.seats, ((id, _), _, _) => seats.count_under(id) <= max_seats),
+      message: "This project has too many people and runners.",
+    )
+
+    tx.guard_rule(
+      "a member's projects are limited",
+      projects.count_by(it => it.founder, tx.user_id) <= max_projects_founded,
+      message: "You have created too many projects.",
+    )
   }
+}
+
+// Whoever creates a project manages it during that change.
+fn State.may_manage(self, user: Str, project: Str) -> Bool {
+  not @projects.has(project) or @seats.get((project, user)) == :maintainer
 }

@@ -1,17 +1,48 @@
 // These tests break each rule in `State.rules` on purpose. The routes never do, so nothing else
 // would notice if a rule were weakened.
 
-// Returns whether the rules let `user_id` make this edit.
+// Returns whether the rules let `user_id` make this edit. Ann maintains project p, and Bo is a
+// developer there.
 fn is_allowed(user_id: Str, make_edit: fn(edit State)) -> Bool {
-  before = State {}
+  var before = State {}
+  found(edit before, "p", "ann")
+  before.seats.put(("p", "bo"), :developer)
   var after = copy before, tx = saved_state.fake_tx(user_id, Moment.epoch())
   make_edit(edit after)
   saved_state.run_rules(before, after, edit tx)
   tx.broken_rule is none
 }
 
+fn found(edit state: State, id: Str, founder: Str) {
+  state.projects.put(id, Private(id, Project { name: "shop", founder }))
+  state.seats.put((id, founder), :maintainer)
+}
+
 test "a row belongs to the project in its key" {
-  project = Project { name: "shop" }
+  project = Project { name: "store", founder: "ann" }
   expect is_allowed("ann", state => state.projects.put("p", Private("p", project)))
   expect not is_allowed("ann", state => state.projects.put("p", Private("q", project)))
+}
+
+test "only a maintainer changes a project or its people" {
+  user = each("ann", "bo", "stranger", "")
+  renamed = Private("p", Project { name: "store", founder: "ann" })
+  expect is_allowed(user, state => state.projects.put("p", renamed)) == (user == "ann")
+  expect is_allowed(user, state => state.seats.put(("p", "bo"), :maintainer)) == (user == "ann")
+}
+
+test "a project keeps a maintainer" {
+  expect is_allowed("ann", state => state.seats.remove(("p", "bo")))
+  expect not is_allowed("ann", state => state.seats.remove(("p", "ann")))
+}
+
+test "a project has at most 1,000 seats" {
+  seats = each(1_000, 1_001)
+  expect is_allowed("ann", state => for i in 2..seats { state.seats.put(("p", "{i}"), :developer) })
+    == (seats == 1_000)
+}
+
+test "a member creates at most 100 projects" {
+  expect is_allowed("bo", state => for i in 0..100 { found(edit state, "{i}", "bo") })
+  expect not is_allowed("bo", state => for i in 0..101 { found(edit state, "{i}", "bo") })
 }

@@ -1,0 +1,43 @@
+// Who may do what. Handlers look inside rows only through a Viewer, and don't test the caller.
+import error
+import server/private_rows { Private, Reader }
+import ./state { Project, Role, State }
+
+pub type Action = view | manage
+
+table may(role: Role, action: Action) -> Bool {
+  _           | :view   => true
+  :maintainer | :manage => true
+  _           | _       => false
+}
+
+// Someone who has been let into one project.
+pub check Viewer { reader: Reader }
+
+// A stranger gets 404, as if the project didn't exist.
+pub fn admit(state: State, user: Str, project: Str, action: Action) -> Viewer {
+  claim if succeeds { result.reader.owner == project }
+  claim succeeds == match action {
+    :view => state.seats.has((project, user))
+    :manage => state.seats.get((project, user)) == :maintainer
+  }
+
+  role = error.found(state.seats.get((project, user)))
+  if not may(role, action) {
+    fail error.forbidden("your role doesn't allow this", code: "wrong_role")
+  }
+
+  Viewer { reader: private_rows.read_as(project) }
+}
+
+pub fn Viewer.project_id(self) -> Str { @reader.owner }
+
+pub fn Viewer.open<T>(self, row: Private<T>) -> read T {
+  from row
+
+  row.read(@reader) else panic("a row belongs to the project in its key")
+}
+
+pub fn Viewer.project(self, state: State) -> Project {
+  @open(state.projects.get(@project_id()) else panic("a seat's project exists"))
+}
