@@ -12,7 +12,7 @@ table may(role: Role, action: Action) -> Bool {
 }
 
 // Someone who has been let into one project.
-pub check Viewer { reader: Reader }
+pub check Viewer { reader: Reader, pub readonly role: Role }
 
 // A stranger gets 404, as if the project didn't exist.
 pub fn admit(state: State, user: Str, project: Str, action: Action) -> Viewer {
@@ -27,7 +27,7 @@ pub fn admit(state: State, user: Str, project: Str, action: Action) -> Viewer {
     fail error.forbidden("your role doesn't allow this", code: "wrong_role")
   }
 
-  Viewer { reader: private_rows.read_as(project) }
+  Viewer { reader: private_rows.read_as(project), role }
 }
 
 pub fn Viewer.project_id(self) -> Str { @reader.owner }

@@ -13,6 +13,7 @@ import server/saved_state
 import ./access
 import ./accounts
 import ./projects
+import ./runners
 import ./state { database }
 
 // A project's rows can only be read by way of a seat in that project.
@@ -21,6 +22,7 @@ claim never uses private_rows.read_as except [access.admit]
 fn add_routes(edit router: http.Router<Text>) {
   accounts.add_routes(edit router)
   projects.add_routes(edit router)
+  runners.add_routes(edit router)
   router.health("/healthz", () => true)
 }
 

@@ -1,18 +1,27 @@
 // Tests of the whole server. They find each route by themselves.
+import json
 import server/access_test { Customer }
 import server/request_search
 import server/scenarios
-import ./scenes { new_team, sign_up, with_server }
+import ./scenes { new_team, runner_with, sign_up, with_server }
 
 fn set_up_customer(name: Str) -> Customer {
   team = new_team(name)
   (developer, spare) = (sign_up("{name}-dev"), sign_up("{name}-spare"))
   _ = team.set_member("{name}-dev", "developer")
   spare_id = team.set_member("{name}-spare", "maintainer").text_at("id")
+  key = team.maintainer.post("{team.url}/keys", json.object().put("label", name).finish())
+  revoke = team.maintainer.new_request("DELETE", "{team.url}/keys/{key.text_at("id")}", "")
   Customer {
-    people: [team.maintainer, developer],
-    refused: [(developer, "POST PUT DELETE /projects/:project/*")],
-    leavers: [(spare, team.maintainer.new_request("DELETE", "{team.url}/members/{spare_id}", ""))],
+    people: [team.maintainer, developer, team.runner],
+    refused: [
+      (developer, "POST PUT DELETE /projects/:project/*"),
+      (team.runner, "POST PUT DELETE /projects/*"),
+    ],
+    leavers: [
+      (spare, team.maintainer.new_request("DELETE", "{team.url}/members/{spare_id}", "")),
+      (runner_with("{name}-spare-runner", key), revoke),
+    ],
   }
 }
 

@@ -5,11 +5,13 @@ import server/http { Created, Reply, Request, Response, SignedIn }
 import server/private_rows { Private }
 import server/verbs { Verbs }
 import ./access
-import ./state { database, Project, ProjectName, Role }
+import ./runners
+import ./state { database, Project, ProjectName, Role, State }
 
 pub fn add_routes(edit router: http.Router<Text>) {
   router.write("POST /projects", create)
   router.read("GET /projects", list)
+  router.with(runners.open_to_runners, group => group.read("GET /projects/:project", show))
   router.read("GET /projects/:project/members", list_members)
   router.write("POST /projects/:project/members", set_member)
   router.write("DELETE /projects/:project/members/:member", remove_member)
@@ -27,6 +29,15 @@ fn create(caller: SignedIn<Text>, request: Request, new: NewProject) -> Response
   })
 }
 
+fn show(caller: SignedIn<Text>, request: Request, project: Str) -> ProjectView {
+  database.read(request, state => view_of(state, caller.id, project))
+}
+
+fn view_of(state: State, user: Str, id: Str) -> ProjectView {
+  viewer = access.admit(state, user, id, :view)
+  ProjectView { id, name: viewer.project(state).name, role: viewer.role }
+}
+
 pub type PageSize = Int where 1 <= it <= 200
 data Paging is http.Query { from: Text = "", limit: PageSize = 50 }
 data ProjectList is Json { projects: List<ProjectView>, next: Text? }
@@ -34,10 +45,7 @@ data ProjectList is Json { projects: List<ProjectView>, next: Text? }
 fn list(caller: SignedIn<Text>, request: Request, paging: Paging) -> ProjectList {
   database.read(request, state => {
     seats = state.seats.all_with_key(it => it.user, caller.id)
-    page = seats.page(paging.from, paging.limit, ((id, _), role) => {
-      ProjectView { id, name: access.admit(state, caller.id, id, :view).project(state).name, role }
-    })
-
+    page = seats.page(paging.from, paging.limit, ((id, _), _) => view_of(state, caller.id, id))
     ProjectList { projects: page.items, next: page.next }
   })
 }
@@ -48,7 +56,7 @@ data MemberList is Json { members: List<MemberView> }
 fn list_members(caller: SignedIn<Text>, request: Request, project: Str) -> MemberList {
   seats = database.read(request, state => {
     viewer = access.admit(state, caller.id, project, :view)
-    state.seats.all().under(viewer.project_id()).to_list()
+    state.seats.all().under(viewer.project_id()).to_list().filter(((_, role)) => role != :runner)
   })
 
   accounts = database.members()
@@ -60,6 +68,7 @@ fn list_members(caller: SignedIn<Text>, request: Request, project: Str) -> Membe
 }
 
 data NewMember is Json { name: Text, role: Role }
+  where role != :runner, "a person is a maintainer or a developer"
 
 // Adds someone to the project, or changes their role.
 fn set_member(caller: SignedIn<Text>, request: Request, project: Str, new: NewMember) -> Response {
@@ -76,7 +85,7 @@ fn set_member(caller: SignedIn<Text>, request: Request, project: Str, new: NewMe
 fn remove_member(caller: SignedIn<Text>, request: Request, project: Str, member: Str) -> Response {
   database.write(request, caller, (state, tx) => {
     _ = access.admit(state, tx.user_id, project, :manage)
-    if not state.seats.has((project, member)) { fail error.not_found() }
+    if error.found(state.seats.get((project, member))) is :runner { fail error.not_found() }
     state.seats.remove((project, member))
     tx.withhold_stored_responses(member)
     http.empty(204)

@@ -9,13 +9,18 @@ pub fn sign_up(name: Str) -> TestClient {
   as_user(name).with_login(anonymous().post("/join", "name={name}&password={name}+password", :form))
 }
 
-// A project, whose routes are under `url`, and its maintainer.
-pub data Team { url: Text, maintainer: TestClient }
+// A project, whose routes are under `url`, with its maintainer and its runner.
+pub data Team { url: Text, maintainer: TestClient, runner: TestClient }
 
 pub fn new_team(name: Str) -> Team {
   maintainer = sign_up(name)
   id = maintainer.post("/projects", json.object().put("name", name).finish()).text_at("id")
-  Team { url: "/projects/{id}", maintainer }
+  key = maintainer.post("/projects/{id}/keys", json.object().put("label", name).finish())
+  Team { url: "/projects/{id}", maintainer, runner: runner_with("{name}-runner", key) }
+}
+
+pub fn runner_with(name: Str, key: Reply) -> TestClient {
+  as_user(name).with_header("authorization", "Bearer {key.text_at("key")}")
 }
 
 pub fn Team.set_member(self, name: Str, role: Str) -> Reply {

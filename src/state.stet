@@ -18,7 +18,7 @@ pub ProjectIndexes is store.Indexes<Text, Private<Project>> {
   }
 }
 
-pub type Role = maintainer | developer
+pub type Role = maintainer | developer | runner
 
 pub data SeatIndexes { user: store.Index<Text>, maintained: store.Index<Text> }
 
