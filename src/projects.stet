@@ -1,17 +1,23 @@
-// The routes for projects and their people.
+// The routes for projects, their settings and their people.
 import error
 import json { Json }
 import server/http { Created, Reply, Request, Response, SignedIn }
 import server/private_rows { Private }
 import server/verbs { Verbs }
 import ./access
+import ./components { Layout }
 import ./runners
 import ./state { database, Project, ProjectName, Role, State }
 
 pub fn add_routes(edit router: http.Router<Text>) {
   router.write("POST /projects", create)
   router.read("GET /projects", list)
-  router.with(runners.open_to_runners, group => group.read("GET /projects/:project", show))
+  router.with(runners.open_to_runners, group => {
+    group.read("GET /projects/:project", show)
+    group.read("GET /projects/:project/components", show_layout)
+  })
+
+  router.write("PUT /projects/:project/components", set_layout)
   router.read("GET /projects/:project/members", list_members)
   router.write("POST /projects/:project/members", set_member)
   router.write("DELETE /projects/:project/members/:member", remove_member)
@@ -47,6 +53,21 @@ fn list(caller: SignedIn<Text>, request: Request, paging: Paging) -> ProjectList
     seats = state.seats.all_with_key(it => it.user, caller.id)
     page = seats.page(paging.from, paging.limit, ((id, _), _) => view_of(state, caller.id, id))
     ProjectList { projects: page.items, next: page.next }
+  })
+}
+
+fn show_layout(caller: SignedIn<Text>, request: Request, project: Str) -> Layout {
+  database.read(
+    request,
+    state => access.admit(state, caller.id, project, :view).project(state).layout,
+  )
+}
+
+fn set_layout(caller: SignedIn<Text>, request: Request, project: Str, layout: Layout) -> Response {
+  database.write(request, caller, (state, tx) => {
+    current = access.admit(state, tx.user_id, project, :manage).project(state)
+    state.projects.put(project, Private(project, Project { ..current, layout }))
+    http.json_of(200, layout)
   })
 }
 

@@ -43,3 +43,14 @@ test "when both maintainers step down at once, one stays" with scenarios {
     expect statuses.sorted() == [200, 409]
   })
 }
+
+test "a maintainer lists the components" with scenarios {
+  with_server(() => {
+    team = new_team("ann")
+    url = "{team.url}/components"
+    layout = `{"components":[{"name":"api","folder":"api","jobs":["unit"],"watches":[]}]}`
+    expect team.maintainer.put(url, layout).status() == 200
+    expect team.maintainer.put(url, layout.replace(`"unit"`, "")).status() == 400
+    expect team.runner.get(url).body == layout
+  })
+}

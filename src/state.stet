@@ -2,13 +2,14 @@
 import server/private_rows { Private }
 import server/saved_state { Tx }
 import server/store
+import ./components { Layout }
 
 const max_projects_founded = 100
 const max_seats = 1_000
 
 pub type ProjectName = Text where not it.is_blank() and it.size <= 200
 
-pub data Project { name: ProjectName, founder: Text }
+pub data Project { name: ProjectName, founder: Text, layout: Layout = Layout { components: [] } }
 
 pub data ProjectIndexes { founder: store.Index<Text> }
 

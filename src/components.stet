@@ -1,0 +1,66 @@
+// How a repository is divided into components, and which jobs test each one.
+import json { Json }
+import ./paths { FilePath, Folder }
+
+// The name of a component or a job.
+pub type Name = Text where 1 <= it.size <= 200
+
+// A component owns the files in its folder, apart from those in a deeper component's. A change in
+// one of the places that it `watches`, such as its tests or a library, touches it too.
+pub data Component is Json {
+  name: Name,
+  folder: Folder,
+  jobs: List<Name>,
+  watches: List<Folder> = [],
+} where not jobs.is_empty(), "needs at least one job"
+
+pub data Layout is Json { components: List<Component> }
+  where components.size <= 500, "has more than 500 components",
+    are_distinct(components.map(it => it.name)), "has two components with the same name",
+    are_distinct(components.map(it => it.folder)), "has two components with the same folder"
+
+fn are_distinct(texts: [Text]) -> Bool { Set.of(texts).size == texts.size }
+
+// The position of the component that owns a file, if any does.
+pub fn Layout.owner(self, path: Str) -> Size? {
+  claim if result is some(at) {
+    at < @components.size and paths.is_within(path, @components[at].folder)
+  }
+
+  claim every other in @components {
+    if paths.is_within(path, other.folder) {
+      result is some(at) and other.folder.size <= @components[at].folder.size
+    }
+  }
+
+  var deepest: Size? = none
+  for at, component in @components {
+    if not paths.is_within(path, component.folder) { continue }
+    if deepest is some(best) and @components[best].folder.size >= component.folder.size { continue }
+    deepest = at
+  }
+
+  deepest
+}
+
+// For each component, whether a change to these files touches it.
+pub fn Layout.touched_by(self, changed: [FilePath]) -> List<Bool> {
+  claim result.size == @components.size
+  claim every at in 0..@components.size {
+    result[at] == any path in changed { @owner(path) == at or @components[at].is_watching(path) }
+  }
+
+  var touched = List.filled(@components.size, false)
+  for path in changed {
+    owner = @owner(path)
+    for at, component in @components {
+      if not touched[at] and (owner == at or component.is_watching(path)) { touched[at] = true }
+    }
+  }
+
+  touched
+}
+
+pub fn Component.is_watching(self, path: Str) -> Bool {
+  @watches.any(folder => paths.is_within(path, folder))
+}
