@@ -16,10 +16,8 @@ pub data Component is Json {
 
 pub data Layout is Json { components: List<Component> }
   where components.size <= 500, "has more than 500 components",
-    are_distinct(components.map(it => it.name)), "has two components with the same name",
-    are_distinct(components.map(it => it.folder)), "has two components with the same folder"
-
-fn are_distinct(texts: [Text]) -> Bool { Set.of(texts).size == texts.size }
+    paths.are_distinct(components.map(it => it.name)), "has two components with the same name",
+    paths.are_distinct(components.map(it => it.folder)), "has two components with the same folder"
 
 // The position of the component that owns a file, if any does.
 pub fn Layout.owner(self, path: Str) -> Size? {

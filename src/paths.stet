@@ -11,6 +11,8 @@ fn is_path(text: Str) -> Bool {
   text.size <= 1_024 and text.split('/').all(part => part != "" and part != "." and part != "..")
 }
 
+pub fn are_distinct(texts: [Text]) -> Bool { Set.of(texts).size == texts.size }
+
 // Whether `path` is `folder` itself or lies below it.
 pub fn is_within(path: Str, folder: Str) -> Bool {
   folder.is_empty()

@@ -1,0 +1,90 @@
+// A commit's plan: which components it measures, which it carries forward, and what it waits for.
+import ./components { Component, Layout, Name }
+import ./paths { FilePath }
+
+pub type CommitId = Text
+  where 1 <= it.size <= 64
+      and it.bytes.all(b => b.is_letter() or b.is_digit() or b == '-' or b == '_'),
+    "must be 1 to 64 letters, digits, - or _"
+
+// One component's results in one commit. A carried part names the ancestor that measured it, and
+// shares that commit's rows.
+pub data Part { carried_from: CommitId? = none }
+
+pub data Commit {
+  parent: CommitId?,
+  layout: Layout,                     // as it was when the commit was posted
+  parts: List<Part>,                  // one for each component
+  reported: Map<Text, Text> = Map(),  // a hash of each job's report
+} where parts.size == layout.components.size
+
+// Whether a component's results are final.
+pub fn Commit.has_finished(self, at: Size) -> Bool {
+  require at < @parts.size
+  claim result
+    == (@parts[at].carried_from is not none
+      or every job in @layout.components[at].jobs { @reported.has(job) })
+
+  @parts[at].carried_from is not none or @layout.components[at].jobs.all(job => @reported.has(job))
+}
+
+// The jobs of every component that isn't carried forward.
+pub fn Commit.expected_jobs(self) -> List<Name> {
+  claim every job: Name {
+    result.has(job) == any at in 0..@parts.size {
+      @parts[at].carried_from is none and @layout.components[at].jobs.has(job)
+    }
+  }
+
+  var jobs = Set<Name>()
+  for at, part in @parts {
+    if part.carried_from is none { jobs.extend(@layout.components[at].jobs) }
+  }
+
+  jobs.keys()
+}
+
+pub fn Commit.missing_jobs(self) -> List<Name> {
+  claim result.is_empty() == every at in 0..@parts.size { @has_finished(at) }
+
+  @expected_jobs().filter(job => not @reported.has(job))
+}
+
+pub data Parent { id: CommitId, commit: Commit }
+
+// Plans a new commit, which changes these files and asks to measure the `rerun` components anyway.
+//
+// A part that the parent is still waiting for is measured again, since the parent's pipeline may
+// have been canceled. So is everything after a change of layout, which can give a file a new owner.
+pub fn plan(layout: Layout, parent: Parent?, changed: [FilePath], rerun: [Name]) -> Commit {
+  claim result.layout == layout and result.parent == parent?.id and result.reported.is_empty()
+  claim every at, component in layout.components {
+    (result.parts[at].carried_from is not none)
+      == (parent is some(earlier)
+        and earlier.commit.layout == layout
+        and earlier.commit.has_finished(at)
+        and not rerun.has(component.name)
+        and not any path in changed { layout.owner(path) == at or component.is_watching(path) })
+  }
+
+  claim every at, part in result.parts {
+    if part.carried_from is some(source) {
+      parent is some(earlier) and source == (earlier.commit.parts[at].carried_from else earlier.id)
+    }
+  }
+
+  var parts = List.filled(layout.components.size, Part {})
+  if parent is some(earlier) and earlier.commit.layout == layout {
+    touched = layout.touched_by(changed)
+    for at, component in layout.components {
+      if touched[at] or rerun.has(component.name) or not earlier.commit.has_finished(at) {
+        continue
+      }
+
+      part = earlier.commit.parts[at]
+      parts[at] = Part { carried_from: part.carried_from else earlier.id }
+    }
+  }
+
+  Commit { parent: parent?.id, layout, parts }
+}
