@@ -1,14 +1,15 @@
 // Who may do what. Handlers look inside rows only through a Viewer, and don't test the caller.
 import error
 import server/private_rows { Private, Reader }
-import ./state { Project, Role, State }
+import ./state { Entry, Project, Role, State }
 
-pub type Action = view | manage
+pub type Action = view | manage | post_results
 
 table may(role: Role, action: Action) -> Bool {
-  _           | :view   => true
-  :maintainer | :manage => true
-  _           | _       => false
+  _           | :view         => true
+  :maintainer | :manage       => true
+  :runner     | :post_results => true
+  _           | _             => false
 }
 
 // Someone who has been let into one project.
@@ -20,6 +21,7 @@ pub fn admit(state: State, user: Str, project: Str, action: Action) -> Viewer {
   claim succeeds == match action {
     :view => state.seats.has((project, user))
     :manage => state.seats.get((project, user)) == :maintainer
+    :post_results => state.seats.get((project, user)) == :runner
   }
 
   role = error.found(state.seats.get((project, user)))
@@ -40,4 +42,13 @@ pub fn Viewer.open<T>(self, row: Private<T>) -> read T {
 
 pub fn Viewer.project(self, state: State) -> Project {
   @open(state.projects.get(@project_id()) else panic("a seat's project exists"))
+}
+
+pub fn Viewer.find_entry(self, state: State, commit: Str) -> Entry? {
+  row = try state.commits.get((@project_id(), commit))
+  @open(row)
+}
+
+pub fn Viewer.entry(self, state: State, commit: Str) -> Entry {
+  error.found(@find_entry(state, commit))
 }

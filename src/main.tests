@@ -3,10 +3,11 @@ import json
 import server/access_test { Customer }
 import server/request_search
 import server/scenarios
-import ./scenes { new_team, runner_with, sign_up, with_server }
+import ./scenes { new_shop, runner_with, sign_up, with_server }
 
 fn set_up_customer(name: Str) -> Customer {
-  team = new_team(name)
+  team = new_shop(name)
+  _ = team.commit("{name}-first", `{"changes":[]}`)
   (developer, spare) = (sign_up("{name}-dev"), sign_up("{name}-spare"))
   _ = team.set_member("{name}-dev", "developer")
   spare_id = team.set_member("{name}-spare", "maintainer").text_at("id")
@@ -16,7 +17,7 @@ fn set_up_customer(name: Str) -> Customer {
     people: [team.maintainer, developer, team.runner],
     refused: [
       (developer, "POST PUT DELETE /projects/:project/*"),
-      (team.runner, "POST PUT DELETE /projects/*"),
+      (team.runner, "POST PUT DELETE /projects/* except /projects/:project/commits/*"),
     ],
     leavers: [
       (spare, team.maintainer.new_request("DELETE", "{team.url}/members/{spare_id}", "")),

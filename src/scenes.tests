@@ -26,3 +26,21 @@ pub fn runner_with(name: Str, key: Reply) -> TestClient {
 pub fn Team.set_member(self, name: Str, role: Str) -> Reply {
   @maintainer.post("{@url}/members", json.object().put("name", name).put("role", role).finish())
 }
+
+// A project with two components, which share the job e2e.
+pub fn new_shop(name: Str) -> Team {
+  team = new_team(name)
+  layout = """
+    \{"components": [
+      \{"name": "api", "folder": "api", "jobs": ["unit", "e2e"]},
+      \{"name": "web", "folder": "web", "jobs": ["ui", "e2e"]}
+    ]}
+    """
+  expect team.maintainer.put("{team.url}/components", layout).status() == 200
+  team
+}
+
+pub fn Team.commit(self, id: Str, body: Str) -> Reply { @runner.put("{@url}/commits/{id}", body) }
+
+// Reads a commit, or something below it such as "c1/verdict".
+pub fn Team.read(self, path: Str) -> Reply { @maintainer.get("{@url}/commits/{path}") }

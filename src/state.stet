@@ -2,7 +2,9 @@
 import server/private_rows { Private }
 import server/saved_state { Tx }
 import server/store
+import ./commits { Commit }
 import ./components { Layout }
+import ./diff { Diff }
 
 const max_projects_founded = 100
 const max_seats = 1_000
@@ -30,12 +32,21 @@ pub SeatIndexes is store.Indexes<(Text, Text), Role> {
   }
 }
 
+// A commit, with what's known about how it was posted.
+pub data Entry { commit: Commit, posted_at: Moment, fingerprint: Text }
+
+pub data Changes { files: Diff }
+
 // Every key begins with a project's id, and that project is the owner of a `Private` row.
 pub type State {
   pub projects: store.Table<Text, Private<Project>, store.InMemory, ProjectIndexes> = store.Table(),
 
   // Who belongs to each project, by the id that they sign in with.
   pub seats: store.Table<(Text, Text), Role, store.InMemory, SeatIndexes> = store.Table(),
+
+  // These keep growing, so they're on disk. They're found by project and commit.
+  pub commits: store.Table<(Text, Text), Private<Entry>, store.OnDisk> = store.Table(),
+  pub diffs: store.Table<(Text, Text), Private<Changes>, store.OnDisk> = store.Table(),
 }
 
 pub State is store.Tables
@@ -47,14 +58,24 @@ pub State is saved_state.Stored {
 
   fn rules(before: State, after: State, edit tx: Tx) {
     // A new table won't compile until it's listed here.
-    State { projects, seats } = after
+    State { projects, seats, commits, diffs } = after
 
     owned = projects.all_changes(before.projects, (id, _, row) => row?.owner == id)
+      and commits.all_changes(before.commits, ((id, _), _, row) => row?.owner == id)
+      and diffs.all_changes(before.diffs, ((id, _), _, row) => row?.owner == id)
     tx.guard_rule("a row belongs to the project in its key", owned)
 
     managed = projects.all_changes(before.projects, (id, _, _) => before.may_manage(tx.user_id, id))
       and seats.all_changes(before.seats, ((id, _), _, _) => before.may_manage(tx.user_id, id))
     tx.guard_rule("only a maintainer changes a project or its people", managed)
+
+    by_runner = commits.all_changes(
+      before.commits,
+      ((id, _), _, _) => before.is_runner(tx.user_id, id),
+    ) and diffs.all_changes(before.diffs, ((id, _), _, _) => before.is_runner(tx.user_id, id))
+    tx.guard_rule("only a project's runner posts results", by_runner)
+
+    tx.guard_rule("a commit's diff never changes", diffs.all_old_rows(before.diffs, _ => false))
 
     // A request may break the rules that have a message, and then gets 409.
     tx.guard_rule(
@@ -84,3 +105,5 @@ pub State is saved_state.Stored {
 fn State.may_manage(self, user: Str, project: Str) -> Bool {
   not @projects.has(project) or @seats.get((project, user)) == :maintainer
 }
+
+fn State.is_runner(self, user: Str, project: Str) -> Bool { @seats.get((project, user)) == :runner }
