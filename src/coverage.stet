@@ -1,0 +1,80 @@
+// One file's coverage, how jobs' views of it are merged, and how it's counted.
+import json { Json }
+
+// A line, and which of its branches this is.
+pub type Branch = (Int, Int)
+
+// Every line and branch that a test could exercise, and whether any did.
+pub data Coverage { lines: Map<Int, Bool> = Map(), branches: Map<Branch, Bool> = Map() }
+
+// Records one job's view of a line or a branch. A miss never undoes a hit.
+pub fn record<K: Key + Copy + Owned>(edit hits: Map<K, Bool>, key: K, is_hit: Bool) {
+  claim hits.get(key) == (is_hit or (old hits).get(key) == true)
+  claim every other: K { other == key or hits.get(other) == (old hits).get(other) }
+
+  edit was_hit = hits.get_or_insert(key, false)
+  if is_hit { was_hit = true }
+}
+
+spec fn either(a: Bool?, b: Bool?) -> Bool? {
+  if a is none and b is none { none } else { a == true or b == true }
+}
+
+pub fn Coverage.merged(take self, other: Coverage) -> Coverage {
+  claim every line: Int {
+    result.lines.get(line) == either((old self).lines.get(line), other.lines.get(line))
+  }
+
+  claim every branch: Branch {
+    result.branches.get(branch)
+      == either((old self).branches.get(branch), other.branches.get(branch))
+  }
+
+  var union = self
+  for line, is_hit in other.lines { record(edit union.lines, line, is_hit) }
+  for branch, is_hit in other.branches { record(edit union.branches, branch, is_hit) }
+  union
+}
+
+pub proof fn order_of_jobs_is_ignored(so_far: Coverage, a: Coverage, b: Coverage) {
+  claim so_far.merged(a).merged(b) == so_far.merged(b).merged(a)
+}
+
+pub proof fn a_second_job_with_the_same_lines_adds_nothing(so_far: Coverage, job: Coverage) {
+  claim so_far.merged(job).merged(job) == so_far.merged(job)
+}
+
+pub data Count is Json { covered: Int = 0, total: Int = 0 } where 0 <= covered <= total
+
+pub data Tally is Json { lines: Count = Count {}, branches: Count = Count {} }
+
+pub fn Coverage.tally(self) -> Tally {
+  claim result.lines.total == @lines.size
+  claim result.lines.covered == @lines.values().count(is_hit => is_hit)
+  claim result.branches.total == @branches.size
+  claim result.branches.covered == @branches.values().count(is_hit => is_hit)
+
+  Tally {
+    lines: Count { covered: @lines.count((_, is_hit) => is_hit), total: @lines.size },
+    branches: Count { covered: @branches.count((_, is_hit) => is_hit), total: @branches.size },
+  }
+}
+
+fn Count.plus(self, other: Count) -> Count {
+  Count { covered: @covered + other.covered, total: @total + other.total }
+}
+
+pub fn Tally.plus(self, other: Tally) -> Tally {
+  Tally { lines: @lines.plus(other.lines), branches: @branches.plus(other.branches) }
+}
+
+// Takes out a part that was added earlier.
+pub fn Tally.minus(self, part: Tally) -> Tally {
+  claim result.plus(part) == self
+
+  Tally { lines: @lines.minus(part.lines), branches: @branches.minus(part.branches) }
+}
+
+fn Count.minus(self, part: Count) -> Count {
+  Count { covered: @covered - part.covered, total: @total - part.total }
+}
