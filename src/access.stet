@@ -1,6 +1,7 @@
 // Who may do what. Handlers look inside rows only through a Viewer, and don't test the caller.
 import error
 import server/private_rows { Private, Reader }
+import ./coverage { Coverage }
 import ./state { Entry, Project, Role, State }
 
 pub type Action = view | manage | post_results
@@ -51,4 +52,10 @@ pub fn Viewer.find_entry(self, state: State, commit: Str) -> Entry? {
 
 pub fn Viewer.entry(self, state: State, commit: Str) -> Entry {
   error.found(@find_entry(state, commit))
+}
+
+// A file's coverage, in the commit that measured it.
+pub fn Viewer.file(self, state: State, commit: Str, part: Int, path: Str) -> Coverage? {
+  row = try state.files.get((@project_id(), commit, part, path))
+  @open(row)
 }

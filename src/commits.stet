@@ -1,5 +1,6 @@
 // A commit's plan: which components it measures, which it carries forward, and what it waits for.
 import ./components { Component, Layout, Name }
+import ./coverage { Tally }
 import ./paths { FilePath }
 
 pub type CommitId = Text
@@ -9,7 +10,7 @@ pub type CommitId = Text
 
 // One component's results in one commit. A carried part names the ancestor that measured it, and
 // shares that commit's rows.
-pub data Part { carried_from: CommitId? = none }
+pub data Part { carried_from: CommitId? = none, files: Size = 0, tally: Tally = Tally {} }
 
 pub data Commit {
   parent: CommitId?,
@@ -50,6 +51,20 @@ pub fn Commit.missing_jobs(self) -> List<Name> {
   @expected_jobs().filter(job => not @reported.has(job))
 }
 
+// The part in which a job's report on this file counts, if any.
+//
+// A job only counts toward the components that list it. Otherwise a line that it happened to reach
+// would seem to lose its tests in the next commit that doesn't need that job.
+pub fn Commit.part_for(self, job: Name, path: Str) -> Size? {
+  claim if result is some(at) { at < @parts.size and @layout.owner(path) == at }
+  claim if result is some(at) and not @reported.has(job) { not @has_finished(at) }
+
+  at = try @layout.owner(path)
+  if @parts[at].carried_from is none and @layout.components[at].jobs.has(job) { at } else { none }
+}
+
+pub fn Commit.tally(self) -> Tally { coverage.sum(@parts.map(part => part.tally)) }
+
 pub data Parent { id: CommitId, commit: Commit }
 
 // Plans a new commit, which changes these files and asks to measure the `rerun` components anyway.
@@ -82,7 +97,7 @@ pub fn plan(layout: Layout, parent: Parent?, changed: [FilePath], rerun: [Name])
       }
 
       part = earlier.commit.parts[at]
-      parts[at] = Part { carried_from: part.carried_from else earlier.id }
+      parts[at] = Part { ..part, carried_from: part.carried_from else earlier.id }
     }
   }
 

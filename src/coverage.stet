@@ -68,6 +68,17 @@ pub fn Tally.plus(self, other: Tally) -> Tally {
   Tally { lines: @lines.plus(other.lines), branches: @branches.plus(other.branches) }
 }
 
+pub fn sum(tallies: [Tally]) -> Tally {
+  claim result.lines.covered == tallies.sum(tally => tally.lines.covered)
+  claim result.lines.total == tallies.sum(tally => tally.lines.total)
+  claim result.branches.covered == tallies.sum(tally => tally.branches.covered)
+  claim result.branches.total == tallies.sum(tally => tally.branches.total)
+
+  var all = Tally {}
+  for tally in tallies { all = all.plus(tally) }
+  all
+}
+
 // Takes out a part that was added earlier.
 pub fn Tally.minus(self, part: Tally) -> Tally {
   claim result.plus(part) == self

@@ -19,8 +19,8 @@ import ./projects
 import ./runners
 import ./state { database }
 
-// A project's rows can only be read by way of a seat in that project.
-claim never uses private_rows.read_as except [access.admit]
+// A project's rows can only be read by way of a seat in that project, or by the store's rules.
+claim never uses private_rows.read_as except [access.admit, state.State.rules]
 
 fn add_routes(edit router: http.Router<Text>) {
   accounts.add_routes(edit router)

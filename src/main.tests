@@ -3,11 +3,29 @@ import json
 import server/access_test { Customer }
 import server/request_search
 import server/scenarios
-import ./scenes { new_shop, runner_with, sign_up, with_server }
+import ./reports
+import ./scenes { file, new_shop, runner_with, sign_up, Team, with_server }
+
+// Two finished commits, and one that's still waiting for its jobs.
+fn post_history(team: Team, name: Str) {
+  (first, path) = ("{name}-first", "api/{name}.c")
+  team.measure(first, `{"changes":[]}`, [file(path, "++-"), file("web/w.js", "+-")])
+
+  second = `
+    {"parent": "PARENT", "rerun": ["api"], "changes": [
+      {"path": "web/v.js", "status": "renamed", "from": "web/w.js"},
+      {"path": "api/b.c", "deleted": [{"start": 1, "count": 1}], "inserted": [{"start": 1, "count": 2}]}
+    ]}
+    `.replace("PARENT", first)
+  var branching = file(path, "+--")
+  branching.branches.push(reports.BranchReport { line: 1, index: 0, taken: true })
+  team.measure("{name}-second", second, [branching, file("web/v.js", "+-")])
+  _ = team.commit("{name}-third", second)
+}
 
 fn set_up_customer(name: Str) -> Customer {
   team = new_shop(name)
-  _ = team.commit("{name}-first", `{"changes":[]}`)
+  post_history(team, name)
   (developer, spare) = (sign_up("{name}-dev"), sign_up("{name}-spare"))
   _ = team.set_member("{name}-dev", "developer")
   spare_id = team.set_member("{name}-spare", "maintainer").text_at("id")

@@ -2,6 +2,8 @@
 import json
 import server/scenarios { Reply, TestClient, anonymous, as_user }
 import ./main
+import ./paths { FilePath }
+import ./reports { FileReport, Report }
 
 pub fn with_server(scene: fn()) { scenarios.run(main.main, scene) }
 
@@ -30,12 +32,12 @@ pub fn Team.set_member(self, name: Str, role: Str) -> Reply {
 // A project with two components, which share the job e2e.
 pub fn new_shop(name: Str) -> Team {
   team = new_team(name)
-  layout = """
-    \{"components": [
-      \{"name": "api", "folder": "api", "jobs": ["unit", "e2e"]},
-      \{"name": "web", "folder": "web", "jobs": ["ui", "e2e"]}
+  layout = `
+    {"components": [
+      {"name": "api", "folder": "api", "jobs": ["unit", "e2e"]},
+      {"name": "web", "folder": "web", "jobs": ["ui", "e2e"]}
     ]}
-    """
+    `
   expect team.maintainer.put("{team.url}/components", layout).status() == 200
   team
 }
@@ -44,3 +46,26 @@ pub fn Team.commit(self, id: Str, body: Str) -> Reply { @runner.put("{@url}/comm
 
 // Reads a commit, or something below it such as "c1/verdict".
 pub fn Team.read(self, path: Str) -> Reply { @maintainer.get("{@url}/commits/{path}") }
+
+// Draws a file with a mark for each line: + is covered, - is uncovered, and . isn't code.
+pub fn file(path: FilePath, marks: Str) -> FileReport {
+  var report = FileReport { path, covered: [], uncovered: [] }
+  for at, mark in marks.bytes {
+    if mark == '+' { report.covered.push(at + 1) }
+    if mark == '-' { report.uncovered.push(at + 1) }
+  }
+
+  report
+}
+
+pub fn Team.report(self, commit: Str, job: Str, files: [FileReport]) -> Reply {
+  @runner.put("{@url}/commits/{commit}/jobs/{job}", json.encode(Report { files }))
+}
+
+// Posts a commit, and the same report from each job that it expects.
+pub fn Team.measure(self, id: Str, body: Str, files: [FileReport]) {
+  plan = @commit(id, body)
+  for at in 0..plan.int_at("expected_jobs.size") {
+    expect @report(id, plan.text_at("expected_jobs.{at}"), files).status() == 201
+  }
+}

@@ -4,6 +4,7 @@ import server/saved_state { Tx }
 import server/store
 import ./commits { Commit }
 import ./components { Layout }
+import ./coverage { Coverage }
 import ./diff { Diff }
 
 const max_projects_founded = 100
@@ -47,6 +48,9 @@ pub type State {
   // These keep growing, so they're on disk. They're found by project and commit.
   pub commits: store.Table<(Text, Text), Private<Entry>, store.OnDisk> = store.Table(),
   pub diffs: store.Table<(Text, Text), Private<Changes>, store.OnDisk> = store.Table(),
+
+  // Merged coverage, by project, the commit that measured it, its part's position, and its path.
+  pub files: store.Table<(Text, Text, Int, Text), Private<Coverage>, store.OnDisk> = store.Table(),
 }
 
 pub State is store.Tables
@@ -58,11 +62,12 @@ pub State is saved_state.Stored {
 
   fn rules(before: State, after: State, edit tx: Tx) {
     // A new table won't compile until it's listed here.
-    State { projects, seats, commits, diffs } = after
+    State { projects, seats, commits, diffs, files } = after
 
     owned = projects.all_changes(before.projects, (id, _, row) => row?.owner == id)
       and commits.all_changes(before.commits, ((id, _), _, row) => row?.owner == id)
       and diffs.all_changes(before.diffs, ((id, _), _, row) => row?.owner == id)
+      and files.all_changes(before.files, ((id, _, _, _), _, row) => row?.owner == id)
     tx.guard_rule("a row belongs to the project in its key", owned)
 
     managed = projects.all_changes(before.projects, (id, _, _) => before.may_manage(tx.user_id, id))
@@ -72,10 +77,27 @@ pub State is saved_state.Stored {
     by_runner = commits.all_changes(
       before.commits,
       ((id, _), _, _) => before.is_runner(tx.user_id, id),
-    ) and diffs.all_changes(before.diffs, ((id, _), _, _) => before.is_runner(tx.user_id, id))
+    )
+      and diffs.all_changes(before.diffs, ((id, _), _, _) => before.is_runner(tx.user_id, id))
+      and files.all_changes(before.files, ((id, _, _, _), _, _) => before.is_runner(tx.user_id, id))
     tx.guard_rule("only a project's runner posts results", by_runner)
 
     tx.guard_rule("a commit's diff never changes", diffs.all_old_rows(before.diffs, _ => false))
+
+    commit_is_open = commits.all_old_rows(before.commits, row => {
+      row.read(private_rows.read_as(row.owner)) is some(entry)
+        and not entry.commit.missing_jobs().is_empty()
+    })
+
+    part_is_open = files.all_changes(before.files, ((id, commit, at, _), _, _) => {
+      before.commits.read((id, commit), row => {
+        row.read(private_rows.read_as(id)) is some(entry)
+          and 0 <= at < entry.commit.parts.size
+          and not entry.commit.has_finished(at)
+      }) == true
+    })
+
+    tx.guard_rule("finished results never change", commit_is_open and part_is_open)
 
     // A request may break the rules that have a message, and then gets 409.
     tx.guard_rule(

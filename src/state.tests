@@ -2,13 +2,14 @@
 // would notice if a rule were weakened.
 
 // Returns whether the rules let `user_id` make this edit. In project p, Ann is a maintainer, Bo is
-// a developer and "ci" is a runner, which has posted commit c1.
+// a developer and "ci" is a runner, which has posted commit c1 and a finished one.
 fn is_allowed(user_id: Str, make_edit: fn(edit State)) -> Bool {
   var before = State {}
   found(edit before, "p", "ann")
   before.seats.put(("p", "bo"), :developer)
   before.seats.put(("p", "ci"), :runner)
   post(edit before, "c1")
+  post(edit before, "done", finished: true)
   var after = copy before, tx = saved_state.fake_tx(user_id, Moment.epoch())
   make_edit(edit after)
   saved_state.run_rules(before, after, edit tx)
@@ -20,14 +21,15 @@ fn found(edit state: State, id: Str, founder: Str) {
   state.seats.put((id, founder), :maintainer)
 }
 
-fn post(edit state: State, id: Str) {
+fn post(edit state: State, id: Str, finished: Bool = false) {
   layout = Layout { components: [components.Component { name: "all", folder: "", jobs: ["unit"] }] }
-  entry = Entry {
+  var entry = Entry {
     commit: commits.plan(layout, none, [], []),
     posted_at: Moment.epoch(),
     fingerprint: "",
   }
 
+  if finished { entry.commit.reported["unit"] = "" }
   state.commits.put(("p", id), Private("p", entry))
   state.diffs.put(("p", id), Private("p", Changes { files: [] }))
 }
@@ -69,4 +71,12 @@ test "only a project's runner posts results" {
 test "a commit's diff never changes" {
   other = Private("p", Changes { files: [diff.FileChange { path: "a.c" }] })
   expect not is_allowed("ci", state => state.diffs.put(("p", "c1"), other))
+}
+
+test "finished results never change" {
+  id = each("c1", "done")
+  file = Private("p", Coverage {})
+  expect is_allowed("ci", state => state.files.put(("p", id, 0, "a.c"), file)) == (id == "c1")
+  expect is_allowed("ci", state => post(edit state, id, finished: id == "c1")) == (id == "c1")
+  expect not is_allowed("ann", state => state.files.put(("p", id, 0, "a.c"), file))
 }

@@ -6,13 +6,18 @@ import sha256
 import server/http { Request, Response, SignedIn }
 import server/private_rows { Private }
 import server/verbs { Verbs }
-import ./access
-import ./commits { CommitId, Parent }
+import ./access { Viewer }
+import ./commits { Commit, CommitId, Parent }
 import ./components { Name }
 import ./diff { Diff }
 import ./history
+import ./reports { Report }
 import ./runners
-import ./state { Changes, database, Entry }
+import ./state { Changes, database, Entry, State }
+
+// These keep each merge and each read of a commit short.
+const max_files_in_commit = 100_000
+const max_lines_and_branches_in_commit = 5_000_000
 
 const large_uploads: http.Options = http.Options {
   ..runners.open_to_runners,
@@ -23,6 +28,7 @@ const large_uploads: http.Options = http.Options {
 pub fn add_routes(edit router: http.Router<Text>) {
   router.with(large_uploads, group => {
     group.write("PUT /projects/:project/commits/:commit", add_commit)
+    group.write("PUT /projects/:project/commits/:commit/jobs/:job*", add_report)
   })
 }
 
@@ -76,4 +82,80 @@ fn add_commit(
     state.diffs.insert((project, commit), Private(project, Changes { files: new.changes }))
     http.json_of(201, history.view_of(commit, entry))
   })
+}
+
+data Receipt is Json { ignored_files: Int, missing_jobs: List<Text> }
+
+fn receipt_for(commit: Commit, job: Name, report: Report) -> Receipt {
+  Receipt {
+    ignored_files: report.files.count(file => commit.part_for(job, file.path) is none),
+    missing_jobs: commit.missing_jobs(),
+  }
+}
+
+// A job's first report stands, so a retry has to send the same one.
+fn add_report(
+  caller: SignedIn<Text>,
+  request: Request,
+  project: Str,
+  commit: CommitId,
+  job: http.WithSlashes,
+  report: Report,
+) -> Response {
+  name = error.found(Name.of(job.text))
+  posted = request.compute(() => fingerprint(report))
+  database.write(request, caller, (state, tx) => {
+    viewer = access.admit(state, tx.user_id, project, :post_results)
+    var entry = viewer.entry(state, commit)
+    if entry.commit.reported.get(name) is some(earlier) {
+      if earlier != posted {
+        fail error.conflict("that job has already sent another report", code: "report_differs")
+      }
+
+      return http.json_of(200, receipt_for(entry.commit, name, report))
+    }
+
+    if not entry.commit.expected_jobs().has(name) {
+      fail error.conflict("this commit doesn't expect that job", code: "job_not_expected")
+    }
+
+    merge_report(edit state, viewer, commit, edit entry.commit, name, report)
+    entry.commit.reported[name] = posted
+    check_size(entry.commit)
+    state.commits.put((project, commit), Private(project, entry))
+    http.json_of(201, receipt_for(entry.commit, name, report))
+  })
+}
+
+fn merge_report(
+  edit state: State,
+  viewer: Viewer,
+  id: Str,
+  edit commit: Commit,
+  job: Name,
+  report: Report,
+) {
+  project = viewer.project_id()
+  for file in report.files {
+    at = commit.part_for(job, file.path) else continue
+    edit part = commit.parts[at]
+    var merged = file.coverage()
+    if viewer.file(state, id, at, file.path) is some(earlier) {
+      part.tally = part.tally.minus(earlier.tally())
+      merged = earlier.merged(merged)
+    } else {
+      part.files += 1
+    }
+
+    part.tally = part.tally.plus(merged.tally())
+    state.files.put((project, id, at, file.path), Private(project, merged))
+  }
+}
+
+fn check_size(commit: Commit) {
+  tally = commit.tally()
+  if commit.parts.sum(part => part.files) > max_files_in_commit
+      or tally.lines.total + tally.branches.total > max_lines_and_branches_in_commit {
+    fail error.new(413, "this commit has too many files or lines", code: "commit_too_large")
+  }
 }

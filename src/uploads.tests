@@ -1,5 +1,6 @@
+import tasks
 import server/scenarios
-import ./scenes { new_shop, new_team, with_server }
+import ./scenes { file, new_shop, new_team, with_server }
 
 test "a runner posts a commit, and learns which jobs it needs" with scenarios {
   with_server(() => {
@@ -32,5 +33,75 @@ test "a commit that can't be planned is refused" with scenarios {
     expect shop.commit("c1", `{}`).status() == 400
     expect shop.maintainer.put("{shop.url}/commits/c1", `{"changes":[]}`).status() == 403
     expect shop.read("c1").status() == 404
+  })
+}
+
+test "jobs are merged as they report" with scenarios {
+  with_server(() => {
+    shop = new_shop("ann")
+    _ = shop.commit("c1", `{"changes":[]}`)
+    expect shop.report("c1", "unit", [file("api/a.c", "++--")]).json_at("missing_jobs")
+      == `["e2e","ui"]`
+    _ = shop.report("c1", "e2e", [
+      file("api/a.c", "+-+-"),
+      file("web/w.js", "+-"),
+      file("web/w.js", "-+"),
+    ])
+    expect shop.read("c1").int_at("coverage.lines.covered") == 5
+    expect shop.read("c1").int_at("coverage.lines.total") == 6
+    expect shop.read("c1").int_at("components.0.coverage.lines.covered") == 3
+  })
+}
+
+test "a job reports once, and only if it's expected" with scenarios {
+  with_server(() => {
+    shop = new_shop("ann")
+    expect shop.report("c1", "unit", []).status() == 404
+    _ = shop.commit("c1", `{"changes":[]}`)
+    expect shop.report("c1", "lint", []).text_at("error") == "job_not_expected"
+    expect shop.report("c1", "unit", [file("api/a.c", "+-")]).status() == 201
+    expect shop.report("c1", "unit", [file("api/a.c", "+-")]).status() == 200
+    expect shop.report("c1", "unit", [file("api/a.c", "++")]).text_at("error") == "report_differs"
+    expect shop.read("c1").int_at("coverage.lines.covered") == 1
+  })
+}
+
+test "a job counts only toward measured components that list it" with scenarios {
+  with_server(() => {
+    shop = new_shop("ann")
+    shop.measure("c1", `{"changes":[]}`, [file("api/a.c", "+"), file("web/w.js", "+--")])
+    _ = shop.commit("c2", `{"parent":"c1","changes":[{"path":"api/a.c"}]}`)
+    expect shop.report("c2", "ui", []).text_at("error") == "job_not_expected"
+
+    files = [file("api/a.c", "+"), file("web/w.js", "+++"), file("vendor/v.c", "+")]
+    for job in ["unit", "e2e"] {
+      expect shop.report("c2", job, files).int_at("ignored_files") == 2
+    }
+
+    expect shop.read("c2").text_at("components.1.carried_from") == "c1"
+    expect shop.read("c2").json_at("coverage") == shop.read("c1").json_at("coverage")
+  })
+}
+
+// The jobs post at the same time, while the server crashes, loses power or fills its disk.
+test "whatever fails, an accepted report is kept and a retry counts once" with scenarios {
+  with_server(() => {
+    shop = new_shop("ann")
+    _ = shop.commit("c1", `{"changes":[]}`)
+    jobs = [
+      ("unit", file("api/a.c", "++--")),
+      ("e2e", file("api/a.c", "+-+-")),
+      ("ui", file("web/w.js", "+")),
+    ]
+    replies = simulate(() => tasks.map_index(3, i => shop.report("c1", jobs[i].0, [jobs[i].1])))
+    for i, reply in replies {
+      retry = shop.report("c1", jobs[i].0, [jobs[i].1]).status()
+      expect retry == 200 or (retry == 201 and reply.end is not :status(201))
+    }
+
+    finished = shop.read("c1")
+    expect finished.int_at("missing_jobs.size") == 0
+    expect finished.int_at("coverage.lines.covered") == 4
+      and finished.int_at("coverage.lines.total") == 5
   })
 }
