@@ -1,7 +1,9 @@
 // Who may do what. Handlers look inside rows only through a Viewer, and don't test the caller.
 import error
 import server/private_rows { Private, Reader }
+import ./commits { Commit }
 import ./coverage { Coverage }
+import ./folders { FileTally }
 import ./state { Entry, Project, Role, State }
 
 pub type Action = view | manage | post_results
@@ -58,4 +60,28 @@ pub fn Viewer.entry(self, state: State, commit: Str) -> Entry {
 pub fn Viewer.file(self, state: State, commit: Str, part: Int, path: Str) -> Coverage? {
   row = try state.files.get((@project_id(), commit, part, path))
   @open(row)
+}
+
+// A file's coverage in a commit, whether it was measured there or carried forward.
+pub fn Viewer.file_in(self, state: State, id: Str, commit: Commit, path: Str) -> Coverage? {
+  at = try commit.layout.owner(path)
+  @file(state, commit.parts[at].source(id), at, path)
+}
+
+// The counts of each of a commit's files whose path begins with `prefix`.
+pub fn Viewer.file_tallies(
+  self,
+  state: State,
+  id: Str,
+  commit: Commit,
+  prefix: Str,
+) -> List<FileTally> {
+  var tallies = List<FileTally>()
+  for at, part in commit.parts {
+    for row in state.files.all().with_prefix((@project_id(), part.source(id), at, prefix)) {
+      tallies.push(FileTally { path: row.key().3, tally: @open(row.value()).tally() })
+    }
+  }
+
+  tallies
 }

@@ -19,6 +19,9 @@ pub data Commit {
   reported: Map<Text, Text> = Map(),  // a hash of each job's report
 } where parts.size == layout.components.size
 
+// The commit whose rows hold this part's files, given the id of the commit that it's a part of.
+pub fn Part.source(self, own_id: Str) -> Text { @carried_from else own_id }
+
 // Whether a component's results are final.
 pub fn Commit.has_finished(self, at: Size) -> Bool {
   require at < @parts.size
@@ -97,7 +100,7 @@ pub fn plan(layout: Layout, parent: Parent?, changed: [FilePath], rerun: [Name])
       }
 
       part = earlier.commit.parts[at]
-      parts[at] = Part { ..part, carried_from: part.carried_from else earlier.id }
+      parts[at] = Part { ..part, carried_from: part.source(earlier.id) }
     }
   }
 

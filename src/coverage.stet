@@ -44,9 +44,13 @@ pub proof fn a_second_job_with_the_same_lines_adds_nothing(so_far: Coverage, job
   claim so_far.merged(job).merged(job) == so_far.merged(job)
 }
 
-pub data Count is Json { covered: Int = 0, total: Int = 0 } where 0 <= covered <= total
+pub fn Coverage.lines_where(self, is_hit: Bool) -> List<Int> {
+  @lines.filter_map((line, was_hit) => if was_hit == is_hit { line } else { none }).sorted()
+}
 
-pub data Tally is Json { lines: Count = Count {}, branches: Count = Count {} }
+pub data Count { covered: Int = 0, total: Int = 0 } where 0 <= covered <= total
+
+pub data Tally { lines: Count = Count {}, branches: Count = Count {} }
 
 pub fn Coverage.tally(self) -> Tally {
   claim result.lines.total == @lines.size
@@ -88,4 +92,29 @@ pub fn Tally.minus(self, part: Tally) -> Tally {
 
 fn Count.minus(self, part: Count) -> Count {
   Count { covered: @covered - part.covered, total: @total - part.total }
+}
+
+pub type Percent = Decimal(2) where 0 <= it <= 100
+
+// This rounds down, so that 100 means every line. It's none if there's nothing to cover.
+pub fn Count.percent(self) -> Percent? {
+  claim (result is none) == (@total == 0)
+  claim if result is some(percent) {
+    percent.units * @total <= @covered * 10_000 < (percent.units + 1) * @total
+  }
+
+  if @total == 0 { none } else { Percent.units(@covered * 10_000 / @total) }
+}
+
+// A Count and a Tally as readers see them.
+pub data Figure { covered: Int, total: Int, percent: Percent? }
+pub Figure is Json { writes_null = true }
+pub data Figures is Json { lines: Figure, branches: Figure }
+
+pub fn Count.figure(self) -> Figure {
+  Figure { covered: @covered, total: @total, percent: @percent() }
+}
+
+pub fn Tally.figures(self) -> Figures {
+  Figures { lines: @lines.figure(), branches: @branches.figure() }
 }

@@ -10,3 +10,9 @@ test "two jobs can each take one side of a condition" {
   expect unit.tally().branches == Count { covered: 1, total: 2 }
   expect unit.merged(e2e).tally().branches == Count { covered: 2, total: 2 }
 }
+
+test "a percentage is never rounded up" {
+  expect Count { covered: 99_999, total: 100_000 }.percent() == 99.99
+  expect Count { covered: 7, total: 7 }.percent() == 100
+  expect Count {}.percent() is none
+}

@@ -4,7 +4,7 @@ import server/http { Request, SignedIn }
 import server/verbs { Verbs }
 import ./access
 import ./commits { CommitId }
-import ./coverage { Tally }
+import ./coverage { Figures }
 import ./runners
 import ./state { database, Entry }
 
@@ -14,7 +14,7 @@ pub fn add_routes(edit router: http.Router<Text>) {
   })
 }
 
-pub data PartView is Json { name: Text, carried_from: Text?, coverage: Tally }
+pub data PartView is Json { name: Text, carried_from: Text?, coverage: Figures }
 
 pub data CommitView is Json {
   id: Text,
@@ -22,7 +22,7 @@ pub data CommitView is Json {
   posted_at: Moment,
   expected_jobs: List<Text>,
   missing_jobs: List<Text>,
-  coverage: Tally,
+  coverage: Figures,
   components: List<PartView>,
 }
 
@@ -34,11 +34,11 @@ pub fn view_of(id: Str, entry: Entry) -> CommitView {
     posted_at: entry.posted_at,
     expected_jobs: commit.expected_jobs(),
     missing_jobs: commit.missing_jobs(),
-    coverage: commit.tally(),
+    coverage: commit.tally().figures(),
     components: List.filled_by(commit.parts.size, at => PartView {
       name: commit.layout.components[at].name,
       carried_from: commit.parts[at].carried_from,
-      coverage: commit.parts[at].tally,
+      coverage: commit.parts[at].tally.figures(),
     }),
   }
 }

@@ -13,6 +13,7 @@ import server/saved_state
 import server/saved_state_disk
 import ./access
 import ./accounts
+import ./browsing
 import ./history
 import ./uploads
 import ./projects
@@ -28,6 +29,7 @@ fn add_routes(edit router: http.Router<Text>) {
   runners.add_routes(edit router)
   uploads.add_routes(edit router)
   history.add_routes(edit router)
+  browsing.add_routes(edit router)
   router.health("/healthz", () => true)
 }
 

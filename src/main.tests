@@ -21,6 +21,7 @@ fn post_history(team: Team, name: Str) {
   branching.branches.push(reports.BranchReport { line: 1, index: 0, taken: true })
   team.measure("{name}-second", second, [branching, file("web/v.js", "+-")])
   _ = team.commit("{name}-third", second)
+  _ = team.read("{first}/file?path={path}")
 }
 
 fn set_up_customer(name: Str) -> Customer {
