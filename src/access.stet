@@ -3,6 +3,7 @@ import error
 import server/private_rows { Private, Reader }
 import ./commits { Commit }
 import ./coverage { Coverage }
+import ./diff { Diff }
 import ./folders { FileTally }
 import ./state { Entry, Project, Role, State }
 
@@ -54,6 +55,11 @@ pub fn Viewer.find_entry(self, state: State, commit: Str) -> Entry? {
 
 pub fn Viewer.entry(self, state: State, commit: Str) -> Entry {
   error.found(@find_entry(state, commit))
+}
+
+pub fn Viewer.diff(self, state: State, commit: Str) -> Diff {
+  row = state.diffs.get((@project_id(), commit)) else panic("a commit is saved with its diff")
+  @open(row).files
 }
 
 // A file's coverage, in the commit that measured it.

@@ -68,13 +68,13 @@ pub fn Commit.part_for(self, job: Name, path: Str) -> Size? {
 
 pub fn Commit.tally(self) -> Tally { coverage.sum(@parts.map(part => part.tally)) }
 
-pub data Parent { id: CommitId, commit: Commit }
+pub data NamedCommit { id: CommitId, commit: Commit }
 
 // Plans a new commit, which changes these files and asks to measure the `rerun` components anyway.
 //
 // A part that the parent is still waiting for is measured again, since the parent's pipeline may
 // have been canceled. So is everything after a change of layout, which can give a file a new owner.
-pub fn plan(layout: Layout, parent: Parent?, changed: [FilePath], rerun: [Name]) -> Commit {
+pub fn plan(layout: Layout, parent: NamedCommit?, changed: [FilePath], rerun: [Name]) -> Commit {
   claim result.layout == layout and result.parent == parent?.id and result.reported.is_empty()
   claim every at, component in layout.components {
     (result.parts[at].carried_from is not none)

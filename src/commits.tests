@@ -5,13 +5,13 @@ const two: Layout = Layout {
   ],
 }
 
-fn after_reports(id: CommitId, take commit: Commit, jobs: [Name]) -> Parent {
+fn after_reports(id: CommitId, take commit: Commit, jobs: [Name]) -> NamedCommit {
   var done = commit
   for job in jobs { done.reported[job] = "" }
-  Parent { id, commit: done }
+  NamedCommit { id, commit: done }
 }
 
-fn finished_root() -> Parent {
+fn finished_root() -> NamedCommit {
   after_reports("a", plan(two, none, [], []), ["api-unit", "e2e", "web-unit"])
 }
 

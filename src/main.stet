@@ -17,6 +17,7 @@ import ./browsing
 import ./history
 import ./uploads
 import ./projects
+import ./reviewing
 import ./runners
 import ./state { database }
 
@@ -30,6 +31,7 @@ fn add_routes(edit router: http.Router<Text>) {
   uploads.add_routes(edit router)
   history.add_routes(edit router)
   browsing.add_routes(edit router)
+  reviewing.add_routes(edit router)
   router.health("/healthz", () => true)
 }
 

@@ -22,6 +22,8 @@ fn post_history(team: Team, name: Str) {
   team.measure("{name}-second", second, [branching, file("web/v.js", "+-")])
   _ = team.commit("{name}-third", second)
   _ = team.read("{first}/file?path={path}")
+  _ = team.read("{first}/folder?path=api")
+  _ = team.read("{name}-second/changes?base={first}")
 }
 
 fn set_up_customer(name: Str) -> Customer {

@@ -7,7 +7,7 @@ import server/http { Request, Response, SignedIn }
 import server/private_rows { Private }
 import server/verbs { Verbs }
 import ./access { Viewer }
-import ./commits { Commit, CommitId, Parent }
+import ./commits { Commit, CommitId, NamedCommit }
 import ./components { Name }
 import ./diff { Diff }
 import ./history
@@ -65,11 +65,11 @@ fn add_commit(
       fail error.conflict("rerun names a component that doesn't exist", code: "unknown_component")
     }
 
-    var parent: Parent? = none
+    var parent: NamedCommit? = none
     if new.parent is some(id) {
       earlier = viewer.find_entry(state, id)
         else fail error.conflict("the parent has to be posted first", code: "unknown_parent")
-      parent = Parent { id, commit: earlier.commit }
+      parent = NamedCommit { id, commit: earlier.commit }
     }
 
     entry = Entry {

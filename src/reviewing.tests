@@ -1,0 +1,86 @@
+import server/scenarios
+import ./scenes { file, new_shop, with_server }
+
+const insert_two_at_top = `"changes":[{"path":"api/a.c","inserted":[{"start":1,"count":2}]}]`
+
+fn child_of(parent: Str, changes: Str) -> Text { "\{\"parent\":\"{parent}\",{changes}}" }
+
+test "new untested lines and lost lines are told from lines that moved" with scenarios {
+  with_server(() => {
+    shop = new_shop("ann")
+    shop.measure("c1", `{"changes":[]}`, [file("api/a.c", "++-"), file("api/b.c", "++")])
+    shop.measure("c2", child_of("c1", insert_two_at_top), [
+      file("api/a.c", "+-++-"),
+      file("api/b.c", "+-"),
+    ])
+
+    changes = shop.read("c2/changes")
+    expect changes.json_at("changed.lines") == `{"covered":1,"total":2,"percent":50.00}`
+    expect changes.json_at("files.0.untested") == "[2]" and changes.json_at("files.0.lost") == "[]"
+    expect changes.text_at("files.1.path") == "api/b.c"
+    expect changes.json_at("files.1.lost") == `[{"line":2,"was":2}]`
+    expect changes.int_at("lost_lines") == 1
+  })
+}
+
+test "a file keeps its history when it moves to another component" with scenarios {
+  with_server(() => {
+    shop = new_shop("ann")
+    shop.measure("c1", `{"changes":[]}`, [file("api/a.c", "++-")])
+    moved = `"changes":[{"path":"web/a.c","status":"renamed","from":"api/a.c"}]`
+    shop.measure("c2", child_of("c1", moved), [file("web/a.c", "+--")])
+
+    changes = shop.read("c2/changes")
+    expect changes.int_at("changed.lines.total") == 0 and changes.int_at("lost_lines") == 1
+    expect changes.text_at("files.0.path") == "web/a.c"
+  })
+}
+
+test "a file that no job reports is lost or unmeasured, unless it has left" with scenarios {
+  with_server(() => {
+    shop = new_shop("ann")
+    shop.measure(
+      "c1",
+      `{"changes":[]}`,
+      ["api/kept.c", "api/gone.c", "api/out.c"].map(path => file(path, "+")),
+    )
+    diff = `
+      "changes": [
+        {"path": "api/gone.c", "status": "deleted"},
+        {"path": "attic/out.c", "status": "renamed", "from": "api/out.c"},
+        {"path": "api/new.c", "status": "added"}
+      ]
+      `
+    shop.measure("c2", child_of("c1", diff), [])
+
+    changes = shop.read("c2/changes")
+    expect changes.int_at("lost_lines") == 1 and changes.text_at("files.0.path") == "api/kept.c"
+    expect changes.json_at("unmeasured_files") == `["api/new.c"]`
+  })
+}
+
+test "a commit whose parent never finished can be compared with an older one" with scenarios {
+  with_server(() => {
+    shop = new_shop("ann")
+    shop.measure("c1", `{"changes":[]}`, [file("api/a.c", "++")])
+    _ = shop.commit("c2", child_of("c1", insert_two_at_top))
+    shop.measure("c3", child_of("c2", insert_two_at_top), [file("api/a.c", "+++-+-")])
+    expect shop.read("c2/changes").text_at("error") == "pending"
+    expect shop.read("c3/changes").text_at("error") == "pending"
+
+    changes = shop.read("c3/changes?base=c1")
+    expect changes.int_at("changed.lines.total") == 4
+    expect changes.json_at("files.0.lost") == `[{"line":6,"was":2}]`
+    expect shop.read("c1/changes?base=c3").text_at("error") == "not_an_ancestor"
+  })
+}
+
+test "a first commit has changed lines, but nothing to lose" with scenarios {
+  with_server(() => {
+    shop = new_shop("ann")
+    added = `{"changes":[{"path":"api/a.c","status":"added"}]}`
+    shop.measure("c1", added, [file("api/a.c", "+-"), file("api/old.c", "--")])
+    changes = shop.read("c1/changes")
+    expect changes.int_at("changed.lines.total") == 2 and changes.int_at("lost_lines") == 0
+  })
+}
