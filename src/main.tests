@@ -28,6 +28,9 @@ fn post_history(team: Team, name: Str) {
 
 fn set_up_customer(name: Str) -> Customer {
   team = new_shop(name)
+  targets =
+    `{"folders":[{"path":"NAME","lines":50,"branches":50}],"changed_lines":80,"max_lost_lines":0}`
+  _ = team.maintainer.put("{team.url}/targets", targets.replace("NAME", name))
   post_history(team, name)
   (developer, spare) = (sign_up("{name}-dev"), sign_up("{name}-spare"))
   _ = team.set_member("{name}-dev", "developer")

@@ -8,6 +8,7 @@ import ./access
 import ./components { Layout }
 import ./runners
 import ./state { database, Project, ProjectName, Role, State }
+import ./targets { Targets }
 
 pub fn add_routes(edit router: http.Router<Text>) {
   router.write("POST /projects", create)
@@ -15,9 +16,11 @@ pub fn add_routes(edit router: http.Router<Text>) {
   router.with(runners.open_to_runners, group => {
     group.read("GET /projects/:project", show)
     group.read("GET /projects/:project/components", show_layout)
+    group.read("GET /projects/:project/targets", show_targets)
   })
 
   router.write("PUT /projects/:project/components", set_layout)
+  router.write("PUT /projects/:project/targets", set_targets)
   router.read("GET /projects/:project/members", list_members)
   router.write("POST /projects/:project/members", set_member)
   router.write("DELETE /projects/:project/members/:member", remove_member)
@@ -68,6 +71,26 @@ fn set_layout(caller: SignedIn<Text>, request: Request, project: Str, layout: La
     current = access.admit(state, tx.user_id, project, :manage).project(state)
     state.projects.put(project, Private(project, Project { ..current, layout }))
     http.json_of(200, layout)
+  })
+}
+
+fn show_targets(caller: SignedIn<Text>, request: Request, project: Str) -> Targets {
+  database.read(
+    request,
+    state => access.admit(state, caller.id, project, :view).project(state).targets,
+  )
+}
+
+fn set_targets(
+  caller: SignedIn<Text>,
+  request: Request,
+  project: Str,
+  targets: Targets,
+) -> Response {
+  database.write(request, caller, (state, tx) => {
+    current = access.admit(state, tx.user_id, project, :manage).project(state)
+    state.projects.put(project, Private(project, Project { ..current, targets }))
+    http.json_of(200, targets)
   })
 }
 

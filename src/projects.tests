@@ -54,3 +54,16 @@ test "a maintainer lists the components" with scenarios {
     expect team.runner.get(url).body == layout
   })
 }
+
+test "a maintainer sets the targets" with scenarios {
+  with_server(() => {
+    team = new_team("ann")
+    url = "{team.url}/targets"
+    expect team.maintainer.put(url, `{"changed_lines":87.5}`).status() == 200
+    for bad in [`{"changed_lines":100.01}`, `{"max_lost_lines":-1}`, `{"changed":90}`] {
+      expect team.maintainer.put(url, bad).status() == 400
+    }
+
+    expect team.runner.get(url).body == `{"folders":[],"changed_lines":87.50}`
+  })
+}

@@ -3,17 +3,19 @@ import error
 import json { Json }
 import server/http { Request, SignedIn }
 import server/verbs { Verbs }
-import ./access
+import ./access { Viewer }
 import ./commits { CommitId }
 import ./comparison { LostLine }
 import ./coverage { Figures }
 import ./runners
-import ./spans
-import ./state { database }
+import ./spans { Awaited, Span }
+import ./state { database, State }
+import ./targets { Checks }
 
 pub fn add_routes(edit router: http.Router<Text>) {
   router.with(runners.open_to_runners, group => {
     group.read("GET /projects/:project/commits/:commit/changes", show_changes)
+    group.read("GET /projects/:project/commits/:commit/verdict", show_verdict)
   })
 }
 
@@ -67,4 +69,47 @@ fn show_changes(
       unmeasured_files: findings.unmeasured.sorted(),
     }
   })
+}
+
+type Status = pending | passed | failed
+
+data Verdict is Json {
+  status: Status,
+  base: Text?,
+  waiting_for: List<Awaited> = [],
+  checks: Checks? = none,
+}
+
+fn show_verdict(
+  caller: SignedIn<Text>,
+  request: Request,
+  project: Str,
+  commit: CommitId,
+  against: Against,
+) -> Verdict {
+  database.read(request, state => {
+    viewer = access.admit(state, caller.id, project, :view)
+    judge(state, viewer, spans.load(state, viewer, commit, against.base))
+  })
+}
+
+fn judge(state: State, viewer: Viewer, span: Span) -> Verdict {
+  claim (result.status is :pending) == not span.is_settled()
+  claim (result.checks is none) == (result.status is :pending)
+  claim if result.checks is some(checks) { (result.status is :passed) == checks.all_passed() }
+
+  waiting_for = span.waiting_for()
+  if not waiting_for.is_empty() {
+    return Verdict { status: :pending, base: span.base?.id, waiting_for }
+  }
+
+  findings = span.compare(state, viewer)
+  files = viewer.file_tallies(state, span.head.id, span.head.commit, "")
+  checks =
+    viewer.project(state).targets.apply(files, findings.changed().lines, findings.lost_lines())
+  Verdict {
+    status: if checks.all_passed() { :passed } else { :failed },
+    base: span.base?.id,
+    checks,
+  }
 }

@@ -84,3 +84,41 @@ test "a first commit has changed lines, but nothing to lose" with scenarios {
     expect changes.int_at("changed.lines.total") == 2 and changes.int_at("lost_lines") == 0
   })
 }
+
+test "there's no verdict until every job has reported, however good or bad it looks"
+    with scenarios {
+  with_server(() => {
+    shop = new_shop("ann")
+    _ = shop.maintainer.put("{shop.url}/targets", `{"folders":[{"path":"api","lines":100}]}`)
+    _ = shop.commit("c1", `{"changes":[]}`)
+    for (job, marks) in [("unit", "+-"), ("e2e", "-+"), ("ui", "")] {
+      verdict = shop.read("c1/verdict")
+      expect verdict.text_at("status") == "pending" and not verdict.contains("checks")
+      expect verdict.text_at("waiting_for.0.job") == job
+      _ = shop.report("c1", job, [file("api/a.c", marks)])
+    }
+
+    expect shop.runner.get("{shop.url}/commits/c1/verdict").text_at("status") == "passed"
+  })
+}
+
+test "a verdict waits for the parent, and then says which targets were missed" with scenarios {
+  with_server(() => {
+    shop = new_shop("ann")
+    targets = `{"folders":[{"path":"","lines":50}],"changed_lines":50,"max_lost_lines":0}`
+    _ = shop.maintainer.put("{shop.url}/targets", targets)
+    _ = shop.commit("c1", `{"changes":[]}`)
+    shop.measure("c2", child_of("c1", insert_two_at_top), [file("api/a.c", "+-+-")])
+    expect shop.read("c2/verdict").json_at("waiting_for.0") == `{"commit":"c1","job":"unit"}`
+
+    shop.measure("c1", `{"changes":[]}`, [file("api/a.c", "++")])
+    verdict = shop.read("c2/verdict")
+    expect verdict.text_at("status") == "failed"
+    expect verdict.json_at("checks.lines.0.passed") == "true"
+    expect verdict.json_at("checks.changed_lines.passed") == "true"
+    expect verdict.json_at("checks.lost_lines") == `{"target":0,"actual":1,"passed":false}`
+
+    _ = shop.maintainer.put("{shop.url}/targets", `{"max_lost_lines":1}`)
+    expect shop.read("c2/verdict").text_at("status") == "passed"
+  })
+}

@@ -6,13 +6,19 @@ import ./commits { Commit }
 import ./components { Layout }
 import ./coverage { Coverage }
 import ./diff { Diff }
+import ./targets { Targets }
 
 const max_projects_founded = 100
 const max_seats = 1_000
 
 pub type ProjectName = Text where not it.is_blank() and it.size <= 200
 
-pub data Project { name: ProjectName, founder: Text, layout: Layout = Layout { components: [] } }
+pub data Project {
+  name: ProjectName,
+  founder: Text,
+  layout: Layout = Layout { components: [] },
+  targets: Targets = Targets {},
+}
 
 pub data ProjectIndexes { founder: store.Index<Text> }
 
