@@ -5,11 +5,13 @@ import server/verbs { Verbs }
 import ./access
 import ./commits { CommitId }
 import ./coverage { Figures }
+import ./projects { PageSize }
 import ./runners
-import ./state { database, Entry }
+import ./state { database, Entry, Ref }
 
 pub fn add_routes(edit router: http.Router<Text>) {
   router.with(runners.open_to_runners, group => {
+    group.read("GET /projects/:project/commits", list)
     group.read("GET /projects/:project/commits/:commit", show)
   })
 }
@@ -19,6 +21,7 @@ pub data PartView is Json { name: Text, carried_from: Text?, coverage: Figures }
 pub data CommitView is Json {
   id: Text,
   parent: Text?,
+  ref: Text?,
   posted_at: Moment,
   expected_jobs: List<Text>,
   missing_jobs: List<Text>,
@@ -31,6 +34,7 @@ pub fn view_of(id: Str, entry: Entry) -> CommitView {
   CommitView {
     id,
     parent: commit.parent,
+    ref: entry.ref,
     posted_at: entry.posted_at,
     expected_jobs: commit.expected_jobs(),
     missing_jobs: commit.missing_jobs(),
@@ -46,5 +50,24 @@ pub fn view_of(id: Str, entry: Entry) -> CommitView {
 fn show(caller: SignedIn<Text>, request: Request, project: Str, commit: CommitId) -> CommitView {
   database.read(request, state => {
     view_of(commit, access.admit(state, caller.id, project, :view).entry(state, commit))
+  })
+}
+
+data Wanted is http.Query { ref: Ref? = none, from: Text = "", limit: PageSize = 50 }
+data History is Json { commits: List<CommitView>, next: Text? }
+
+// Lists the commits that were posted most recently first.
+fn list(caller: SignedIn<Text>, request: Request, project: Str, wanted: Wanted) -> History {
+  database.read(request, state => {
+    viewer = access.admit(state, caller.id, project, :view)
+    page = if wanted.ref is some(ref) {
+      rows = state.commits.all_by(it => it.on_ref).under((project, ref)).reversed()
+      rows.page(wanted.from, wanted.limit, ((_, id), row) => view_of(id, viewer.open(row)))
+    } else {
+      rows = state.commits.all_by(it => it.in_project).under(project).reversed()
+      rows.page(wanted.from, wanted.limit, ((_, id), row) => view_of(id, viewer.open(row)))
+    }
+
+    History { commits: page.items, next: page.next }
   })
 }

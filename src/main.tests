@@ -12,7 +12,7 @@ fn post_history(team: Team, name: Str) {
   team.measure(first, `{"changes":[]}`, [file(path, "++-"), file("web/w.js", "+-")])
 
   second = `
-    {"parent": "PARENT", "rerun": ["api"], "changes": [
+    {"parent": "PARENT", "ref": "main", "rerun": ["api"], "changes": [
       {"path": "web/v.js", "status": "renamed", "from": "web/w.js"},
       {"path": "api/b.c", "deleted": [{"start": 1, "count": 1}], "inserted": [{"start": 1, "count": 2}]}
     ]}

@@ -39,8 +39,24 @@ pub SeatIndexes is store.Indexes<(Text, Text), Role> {
   }
 }
 
-// A commit, with what's known about how it was posted.
-pub data Entry { commit: Commit, posted_at: Moment, fingerprint: Text }
+// A branch or a pull request. It isn't called a branch, since coverage has branches of its own.
+pub type Ref = Text where 1 <= it.size <= 256
+
+// A commit, with what's known about how it was posted. Later entries have a higher `sequence`.
+pub data Entry { commit: Commit, ref: Ref?, sequence: Text, posted_at: Moment, fingerprint: Text }
+
+pub data EntryIndexes {
+  in_project: store.Index<(Text, Text)>,
+  on_ref: store.Index<(Text, Text, Text)>,
+}
+
+pub EntryIndexes is store.Indexes<(Text, Text), Private<Entry>> {
+  fn add_keys(edit self, key: (Text, Text), row: Private<Entry>) {
+    Entry { ref, sequence, .. } = copy row.read_for_index(@in_project)
+    @in_project.add((key.0, sequence))
+    if ref is some(name) { @on_ref.add((key.0, name, sequence)) }
+  }
+}
 
 pub data Changes { files: Diff }
 
@@ -52,7 +68,8 @@ pub type State {
   pub seats: store.Table<(Text, Text), Role, store.InMemory, SeatIndexes> = store.Table(),
 
   // These keep growing, so they're on disk. They're found by project and commit.
-  pub commits: store.Table<(Text, Text), Private<Entry>, store.OnDisk> = store.Table(),
+  pub commits: store.Table<(Text, Text), Private<Entry>, store.OnDisk, EntryIndexes> =
+    store.Table(),
   pub diffs: store.Table<(Text, Text), Private<Changes>, store.OnDisk> = store.Table(),
 
   // Merged coverage, by project, the commit that measured it, its part's position, and its path.

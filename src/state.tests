@@ -25,6 +25,8 @@ fn post(edit state: State, id: Str, finished: Bool = false) {
   layout = Layout { components: [components.Component { name: "all", folder: "", jobs: ["unit"] }] }
   var entry = Entry {
     commit: commits.plan(layout, none, [], []),
+    ref: none,
+    sequence: id,
     posted_at: Moment.epoch(),
     fingerprint: "",
   }

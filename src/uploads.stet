@@ -13,7 +13,7 @@ import ./diff { Diff }
 import ./history
 import ./reports { Report }
 import ./runners
-import ./state { Changes, database, Entry, State }
+import ./state { Changes, database, Entry, Ref, State }
 
 // These keep each merge and each read of a commit short.
 const max_files_in_commit = 100_000
@@ -35,7 +35,12 @@ pub fn add_routes(edit router: http.Router<Text>) {
 // Tells a retry from a different upload, however its JSON was spaced.
 fn fingerprint<T: Json>(upload: T) -> Text { codec.hex(sha256.sha256(json.encode(upload))) }
 
-data NewCommit is Json { parent: CommitId? = none, changes: Diff, rerun: List<Name> = [] }
+data NewCommit is Json {
+  parent: CommitId? = none,
+  ref: Ref? = none,
+  changes: Diff,
+  rerun: List<Name> = [],
+}
 
 // Each of a pipeline's jobs may post the commit, so a repeat succeeds and changes nothing.
 fn add_commit(
@@ -74,6 +79,8 @@ fn add_commit(
 
     entry = Entry {
       commit: commits.plan(layout, parent, diff.changed_paths(new.changes), new.rerun),
+      ref: new.ref,
+      sequence: tx.new_id(),
       posted_at: tx.now,
       fingerprint: posted,
     }
