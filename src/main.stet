@@ -44,12 +44,14 @@ fn main() {
   system.private_file_modes()  // so that this machine's other users can't read what it saves
   host = settings.host("HOST") else "127.0.0.1"
   port = settings.port("PORT") else 8080
+  quota_mb = settings.int("PROJECT_QUOTA_MB", min: 1, max: 1 << 40) else 100_000
+  quota = uploads.Quota { bytes: quota_mb * 1_000_000 }
 
   http_config = http.Config { max_body: 65_536, logged_params: ["project", "commit"] }
 
   // Check the settings first, since opening the data may upgrade it, and that can't be undone.
   http_config.validate(host)
-  with saved_state.Store = saved_state_disk.open(database) {
+  with saved_state.Store = saved_state_disk.open(database), settings.Given = settings.give(quota) {
     // Up to four cores serve requests. They share what's provided above, and each has its own
     // copy of anything that's created inside this call.
     cores.each(config.core_count(port), _ => {

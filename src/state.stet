@@ -67,6 +67,9 @@ pub type State {
   // Who belongs to each project, by the id that they sign in with.
   pub seats: store.Table<(Text, Text), Role, store.InMemory, SeatIndexes> = store.Table(),
 
+  // How many bytes each project has uploaded.
+  pub uploaded: store.Table<Text, Int> = store.Table(),
+
   // These keep growing, so they're on disk. They're found by project and commit.
   pub commits: store.Table<(Text, Text), Private<Entry>, store.OnDisk, EntryIndexes> =
     store.Table(),
@@ -85,7 +88,7 @@ pub State is saved_state.Stored {
 
   fn rules(before: State, after: State, edit tx: Tx) {
     // A new table won't compile until it's listed here.
-    State { projects, seats, commits, diffs, files } = after
+    State { projects, seats, uploaded, commits, diffs, files } = after
 
     owned = projects.all_changes(before.projects, (id, _, row) => row?.owner == id)
       and commits.all_changes(before.commits, ((id, _), _, row) => row?.owner == id)
@@ -103,6 +106,7 @@ pub State is saved_state.Stored {
     )
       and diffs.all_changes(before.diffs, ((id, _), _, _) => before.is_runner(tx.user_id, id))
       and files.all_changes(before.files, ((id, _, _, _), _, _) => before.is_runner(tx.user_id, id))
+      and uploaded.all_changes(before.uploaded, (id, _, _) => before.is_runner(tx.user_id, id))
     tx.guard_rule("only a project's runner posts results", by_runner)
 
     tx.guard_rule("a commit's diff never changes", diffs.all_old_rows(before.diffs, _ => false))

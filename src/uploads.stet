@@ -2,6 +2,7 @@
 import codec
 import error
 import json { Json }
+import settings
 import sha256
 import server/http { Request, Response, SignedIn }
 import server/private_rows { Private }
@@ -32,8 +33,25 @@ pub fn add_routes(edit router: http.Router<Text>) {
   })
 }
 
-// Tells a retry from a different upload, however its JSON was spaced.
-fn fingerprint<T: Json>(upload: T) -> Text { codec.hex(sha256.sha256(json.encode(upload))) }
+// The fingerprint tells a retry from a different upload, however its JSON was spaced.
+data Upload { fingerprint: Text, size: Size }
+
+fn describe<T: Json>(body: T) -> Upload {
+  text = json.encode(body)
+  Upload { fingerprint: codec.hex(sha256.sha256(text)), size: text.size }
+}
+
+// How many bytes one project may upload in all.
+pub data Quota { bytes: Int }
+
+fn charge(edit state: State, project: Str, upload: Upload, quota: Quota) {
+  total = (state.uploaded.get(project) else 0) + upload.size
+  if total > quota.bytes {
+    fail error.conflict("this project has used up its quota", code: "over_quota")
+  }
+
+  state.uploaded.put(project, total)
+}
 
 data NewCommit is Json {
   parent: CommitId? = none,
@@ -50,11 +68,12 @@ fn add_commit(
   commit: CommitId,
   new: NewCommit,
 ) -> Response {
-  posted = request.compute(() => fingerprint(new))
+  quota = settings.Given<Quota>.get()
+  upload = request.compute(() => describe(new))
   database.write(request, caller, (state, tx) => {
     viewer = access.admit(state, tx.user_id, project, :post_results)
     if viewer.find_entry(state, commit) is some(entry) {
-      if entry.fingerprint != posted {
+      if entry.fingerprint != upload.fingerprint {
         fail error.conflict("that commit was posted with other details", code: "commit_differs")
       }
 
@@ -82,9 +101,10 @@ fn add_commit(
       ref: new.ref,
       sequence: tx.new_id(),
       posted_at: tx.now,
-      fingerprint: posted,
+      fingerprint: upload.fingerprint,
     }
 
+    charge(edit state, project, upload, quota)
     state.commits.insert((project, commit), Private(project, entry))
     state.diffs.insert((project, commit), Private(project, Changes { files: new.changes }))
     http.json_of(201, history.view_of(commit, entry))
@@ -110,12 +130,13 @@ fn add_report(
   report: Report,
 ) -> Response {
   name = error.found(Name.of(job.text))
-  posted = request.compute(() => fingerprint(report))
+  quota = settings.Given<Quota>.get()
+  upload = request.compute(() => describe(report))
   database.write(request, caller, (state, tx) => {
     viewer = access.admit(state, tx.user_id, project, :post_results)
     var entry = viewer.entry(state, commit)
     if entry.commit.reported.get(name) is some(earlier) {
-      if earlier != posted {
+      if earlier != upload.fingerprint {
         fail error.conflict("that job has already sent another report", code: "report_differs")
       }
 
@@ -126,8 +147,9 @@ fn add_report(
       fail error.conflict("this commit doesn't expect that job", code: "job_not_expected")
     }
 
+    charge(edit state, project, upload, quota)
     merge_report(edit state, viewer, commit, edit entry.commit, name, report)
-    entry.commit.reported[name] = posted
+    entry.commit.reported[name] = upload.fingerprint
     check_size(entry.commit)
     state.commits.put((project, commit), Private(project, entry))
     http.json_of(201, receipt_for(entry.commit, name, report))

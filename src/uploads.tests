@@ -1,5 +1,6 @@
 import tasks
 import server/scenarios
+import ./main
 import ./scenes { file, new_shop, new_team, with_server }
 
 test "a runner posts a commit, and learns which jobs it needs" with scenarios {
@@ -103,5 +104,20 @@ test "whatever fails, an accepted report is kept and a retry counts once" with s
     expect finished.int_at("missing_jobs.size") == 0
     expect finished.int_at("coverage.lines.covered") == 4
       and finished.int_at("coverage.lines.total") == 5
+  })
+}
+
+test "a project stops at its quota, and others go on" with scenarios {
+  scenarios.run(main.main, settings: ["PROJECT_QUOTA_MB=1"], () => {
+    (shop, other) = (new_shop("ann"), new_shop("bo"))
+    large = List.filled_by(600, i => file("api/{"a".repeat(1_000)}{i}", "+"))
+    for team in [shop, other] {
+      _ = team.commit("c1", `{"changes":[]}`)
+      expect team.report("c1", "unit", large).status() == 201
+    }
+
+    expect shop.report("c1", "e2e", large).text_at("error") == "over_quota"
+    expect shop.report("c1", "unit", large).status() == 200
+    expect shop.read("c1").json_at("missing_jobs") == `["e2e","ui"]`
   })
 }
