@@ -13,7 +13,7 @@ import ./runners
 import ./state { database }
 
 pub fn add_routes(edit router: http.Router<Text>) {
-  router.with(runners.open_to_runners, group => {
+  router.with(runners.long_reads, group => {
     group.read("GET /projects/:project/commits/:commit/folder", show_folder)
     group.read("GET /projects/:project/commits/:commit/file", show_file)
   })

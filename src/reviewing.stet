@@ -13,7 +13,7 @@ import ./state { database, State }
 import ./targets { Checks }
 
 pub fn add_routes(edit router: http.Router<Text>) {
-  router.with(runners.open_to_runners, group => {
+  router.with(runners.long_reads, group => {
     group.read("GET /projects/:project/commits/:commit/changes", show_changes)
     group.read("GET /projects/:project/commits/:commit/verdict", show_verdict)
   })

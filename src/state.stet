@@ -116,12 +116,17 @@ pub State is saved_state.Stored {
         and not entry.commit.missing_jobs().is_empty()
     })
 
-    part_is_open = files.all_changes(before.files, ((id, commit, at, _), _, _) => {
-      before.commits.read((id, commit), row => {
-        row.read(private_rows.read_as(id)) is some(entry)
-          and 0 <= at < entry.commit.parts.size
-          and not entry.commit.has_finished(at)
-      }) == true
+    // A report edits many files of one commit, whose entry is too large to read again for each.
+    var edited_parts = Map<(Text, Text), Set<Int>>()
+    _ = files.all_changes(before.files, ((id, commit, at, _), _, _) => {
+      edited_parts.get_or_insert((id, commit), Set()).add(at)
+      true
+    })
+
+    part_is_open = edited_parts.all((key, parts) => {
+      before.commits.get(key) is some(row)
+        and row.read(private_rows.read_as(key.0)) is some(entry)
+        and parts.all(at => 0 <= at < entry.commit.parts.size and not entry.commit.has_finished(at))
     })
 
     tx.guard_rule("finished results never change", commit_is_open and part_is_open)

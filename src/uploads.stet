@@ -19,11 +19,13 @@ import ./state { Changes, database, Entry, Ref, State }
 // These keep each merge and each read of a commit short.
 const max_files_in_commit = 100_000
 const max_lines_and_branches_in_commit = 5_000_000
+const max_lines_and_branches_in_file = 500_000
 
 const large_uploads: http.Options = http.Options {
   ..runners.open_to_runners,
   max_body: 8 << 20,
-  cpu: 2s,
+  cpu: 10s,
+  memory: 1 << 30,
 }
 
 pub fn add_routes(edit router: http.Router<Text>) {
@@ -174,6 +176,10 @@ fn merge_report(
       merged = earlier.merged(merged)
     } else {
       part.files += 1
+    }
+
+    if merged.lines.size + merged.branches.size > max_lines_and_branches_in_file {
+      fail error.new(413, "a file has too many lines and branches", code: "file_too_large")
     }
 
     part.tally = part.tally.plus(merged.tally())

@@ -1,0 +1,138 @@
+#!/usr/bin/env python3
+"""Sends the largest commits that the limits allow through the built server, and kills it midway."""
+import json, os, subprocess, sys, time, urllib.error, urllib.request
+
+
+def start():
+    server = subprocess.Popen([os.environ["PROGRAM"]], stdout=subprocess.PIPE, stderr=open("log", "a"))
+    assert server.stdout.readline(), "the server didn't start"
+    return server
+
+
+def call(token, method, path, body=None, status=200):
+    headers = {"content-type": "application/json"}
+    if token:
+        headers["authorization"] = f"Bearer {token}"
+    data = None if body is None else json.dumps(body, separators=(",", ":")).encode()
+    began = time.monotonic()
+    try:
+        reply = urllib.request.urlopen(urllib.request.Request(os.environ["URL"] + path, data, headers, method=method))
+    except urllib.error.HTTPError as refusal:
+        reply = refusal
+    text = reply.read()
+    took = time.monotonic() - began
+    if took > 0.25:
+        print(f"{took:5.2f} s  {method} {path[43:]}  sent {len(data or '')}, got {len(text)}", flush=True)
+    assert reply.status == status, (method, path, reply.status, text[:300])
+    return json.loads(text)
+
+
+class Project:
+    def __init__(self, token, components):
+        self.token = token
+        self.url = "/projects/" + call(token, "POST", "/projects", {"name": "large"}, 201)["id"]
+        self.key = call(token, "POST", f"{self.url}/keys", {"label": "ci"}, 201)["key"]
+        call(token, "PUT", f"{self.url}/components", {"components": components})
+
+    def commit(self, name, parent=None, changes=()):
+        call(self.key, "PUT", f"{self.url}/commits/{name}", {"parent": parent, "changes": list(changes)}, 201)
+
+    def report(self, commit, job, files, status=201):
+        call(self.key, "PUT", f"{self.url}/commits/{commit}/jobs/{job}", {"files": files}, status)
+
+    def read(self, path, status=200):
+        return call(self.token, "GET", f"{self.url}/commits/{path}", status=status)
+
+
+def file(path, covered=(), uncovered=(), branches=()):
+    return {"path": path, "covered": list(covered), "uncovered": list(uncovered), "branches": list(branches)}
+
+
+def many_files(token):
+    """100,000 files of 50 lines in 500 components. Every file changes, and loses every line."""
+    project = Project(token, [{"name": f"c{i}", "folder": f"c{i}", "jobs": [f"j{i // 50}", "e2e"]} for i in range(500)])
+    call(token, "PUT", f"{project.url}/targets", {"folders": [{"path": f"c{i}", "lines": 2} for i in range(500)]})
+    paths = [f"c{i // 200}/{i}.c" for i in range(100_000)]
+    project.commit("a")
+    project.commit("b", "a", ({"path": path, "inserted": [{"start": 1, "count": 1}]} for path in paths))
+    for job in range(10):
+        own = paths[job * 10_000:][:10_000]
+        project.report("a", f"j{job}", [file(path, range(1, 51)) for path in own])
+        project.report("b", f"j{job}", [file(path, [1], range(2, 51)) for path in own])
+    project.report("a", "e2e", [file("c0/one-too-many.c")], 413)
+    for commit in "ab":
+        project.report(commit, "e2e", [file(path, [1]) for path in paths[::10]])
+
+    assert project.read("b/folder")["coverage"]["lines"] == {"covered": 100_000, "total": 5_000_000, "percent": 2}
+    assert project.read("b/changes")["lost_lines"] == 4_900_000
+    assert project.read("b/verdict")["status"] == "passed"
+    return project
+
+
+def long_files(token):
+    """Ten files of 500,000 lines, each of which a commit moves by 30,000 insertions."""
+    paths = [f"{i}.c" for i in range(10)]
+    project = Project(token, [{"name": "all", "folder": "", "jobs": [f"j{i}" for i in range(5)] + ["e2e"]}])
+    every_other = [{"start": line, "count": 1} for line in range(1, 60_000, 2)]
+    project.commit("a")
+    project.commit("b", "a", [{"path": path, "inserted": every_other} for path in paths])
+    lines = range(1, 500_001)
+    moved = [line + min(line, 30_000) for line in lines]
+    for i in range(5):
+        project.report("a", f"j{i}", [file(path, lines) for path in paths[2 * i:][:2]])
+        project.report("b", f"j{i}", [file(path, (), moved) for path in paths[2 * i:][:2]])
+        if i == 0:
+            project.report("a", "e2e", [file("0.c", [500_001])], 413)
+    project.report("a", "e2e", [file("extra.c", [1])], 413)
+    for commit in "ab":
+        project.report(commit, "e2e", [file(path, [2]) for path in paths])
+
+    assert len(project.read("a/file?path=0.c")["covered"]) == 500_000
+    assert project.read("b/changes")["lost_lines"] == 4_999_990
+    assert project.read("b/verdict")["status"] == "passed"
+
+
+def many_branches(token):
+    """Ten files of 500,000 branches, to all of which every job adds."""
+    jobs = [f"j{i}" for i in range(25)]
+    paths = [f"{i}.c" for i in range(10)]
+    project = Project(token, [{"name": "all", "folder": "", "jobs": jobs}])
+    project.commit("a", None, [{"path": path, "status": "added"} for path in paths])
+    for i, job in enumerate(jobs):
+        branches = [{"line": line, "index": i, "taken": True} for line in range(1, 20_001)]
+        project.report("a", job, [file(path, branches=branches) for path in paths])
+
+    assert len(project.read("a/file?path=0.c")["branches"]) == 500_000
+    assert project.read("a/changes")["changed"]["branches"]["total"] == 5_000_000
+
+
+def long_history(token):
+    """A comparison across 1,000 commits that each move every line of a file."""
+    project = Project(token, [{"name": "all", "folder": "", "jobs": ["unit"]}])
+    project.commit("0")
+    project.report("0", "unit", [file("a.c", range(1, 10_001))])
+    for i in range(1, 1_002):
+        project.commit(i, str(i - 1), [{"path": "a.c", "inserted": [{"start": 1, "count": 1}]}])
+    project.report("1000", "unit", [file("a.c", range(1_001, 11_001), range(1, 1_001))])
+
+    changes = project.read("1000/changes?base=0")
+    assert changes["lost_lines"] == 0 and changes["changed"]["lines"]["total"] == 1_000
+    project.read("1001/changes?base=0", 409)
+    assert len(call(token, "GET", f"{project.url}/commits?limit=200")["commits"]) == 200
+
+
+server = start()
+try:
+    token = call(None, "POST", "/join", {"name": "ann", "password": "a long password"})["token"]
+    project = many_files(token)
+    server.kill()
+    server.wait()
+    server = start()
+    assert project.read("a/folder")["coverage"]["lines"]["covered"] == 5_000_000
+    long_files(token)
+    long_history(token)
+    if "--branches" in sys.argv:
+        many_branches(token)
+finally:
+    server.kill()
+    server.wait()
