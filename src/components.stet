@@ -2,6 +2,8 @@
 import json { Json }
 import ./paths { FilePath, Folder }
 
+pub const max_components = 500
+
 // The name of a component or a job.
 pub type Name = Text where 1 <= it.size <= 200
 
@@ -15,7 +17,8 @@ pub data Component is Json {
 } where not jobs.is_empty(), "needs at least one job"
 
 pub data Layout is Json { components: List<Component> }
-  where components.size <= 500, "has more than 500 components",
+  where components.size <= max_components, "has more than 500 components",
+    components.sum(it => it.watches.size) <= 1_000, "watches more than 1,000 places",
     paths.are_distinct(components.map(it => it.name)), "has two components with the same name",
     paths.are_distinct(components.map(it => it.folder)), "has two components with the same folder"
 

@@ -33,3 +33,14 @@ pub fn FileReport.coverage(self) -> Coverage {
 
   seen
 }
+
+// A file that's listed several times is merged here, so that its saved row is only rewritten once.
+pub fn Report.by_path(self) -> Map<Text, Coverage> {
+  var files = Map<Text, Coverage>()
+  for file in @files {
+    edit seen = files.get_or_insert(file.path, Coverage {})
+    seen = replace(edit seen, Coverage {}).merged(file.coverage())
+  }
+
+  files
+}

@@ -61,6 +61,8 @@ data NewCommit is Json {
   changes: Diff,
   rerun: List<Name> = [],
 }
+  where changes.size <= 100_000, "changes more than 100,000 files",
+    rerun.size <= components.max_components, "reruns more components than a project can have"
 
 // Each of a pipeline's jobs may post the commit, so a repeat succeeds and changes nothing.
 fn add_commit(
@@ -167,13 +169,13 @@ fn merge_report(
   report: Report,
 ) {
   project = viewer.project_id()
-  for file in report.files {
-    at = commit.part_for(job, file.path) else continue
+  for path, seen in report.by_path() {
+    at = commit.part_for(job, path) else continue
     edit part = commit.parts[at]
-    var merged = file.coverage()
-    if viewer.file(state, id, at, file.path) is some(earlier) {
+    var merged = copy seen
+    if viewer.file(state, id, at, path) is some(earlier) {
       part.tally = part.tally.minus(earlier.tally())
-      merged = earlier.merged(merged)
+      merged = earlier.merged(seen)
     } else {
       part.files += 1
     }
@@ -183,7 +185,7 @@ fn merge_report(
     }
 
     part.tally = part.tally.plus(merged.tally())
-    state.files.put((project, id, at, file.path), Private(project, merged))
+    state.files.put((project, id, at, path), Private(project, merged))
   }
 }
 

@@ -121,3 +121,16 @@ test "a project stops at its quota, and others go on" with scenarios {
     expect shop.read("c1").json_at("missing_jobs") == `["e2e","ui"]`
   })
 }
+
+test "lists that would make planning slow are refused" with scenarios {
+  with_server(() => {
+    shop = new_shop("ann")
+    rerun = json.encode(List.filled_by(501, _ => "api"))
+    expect shop.commit("c1", "\{\"changes\":[],\"rerun\":{rerun}}").status() == 400
+
+    watches = json.encode(List.filled_by(1_001, i => "{i}"))
+    layout = `{"components":[{"name":"a","folder":"","jobs":["j"],"watches":WATCHES}]}`
+    expect shop.maintainer.put("{shop.url}/components", layout.replace("WATCHES", watches)).status()
+      == 400
+  })
+}
