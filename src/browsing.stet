@@ -1,7 +1,7 @@
 // The routes that show one commit's coverage, by folder and by file.
 import error
 import json { Json }
-import server/http { Request, SignedIn }
+import server/http { Request, Response, SignedIn }
 import server/verbs { Verbs }
 import ./access
 import ./commits { CommitId }
@@ -36,7 +36,7 @@ fn show_folder(
   project: Str,
   commit: CommitId,
   which: WhichFolder,
-) -> FolderView {
+) -> Response {
   database.read(request, state => {
     viewer = access.admit(state, caller.id, project, :view)
     found = viewer.entry(state, commit).commit
@@ -46,12 +46,12 @@ fn show_folder(
     })
 
     children.sort_by(child => child.path[..])
-    FolderView {
+    http.json_of(200, FolderView {
       path: which.path,
       missing_jobs: found.missing_jobs(),
       coverage: folders.tally_within(files, which.path).figures(),
       children,
-    }
+    })
   })
 }
 
@@ -72,20 +72,20 @@ fn show_file(
   project: Str,
   commit: CommitId,
   which: WhichFile,
-) -> FileView {
+) -> Response {
   database.read(request, state => {
     viewer = access.admit(state, caller.id, project, :view)
     found = viewer.entry(state, commit).commit
     file = error.found(viewer.file_in(state, commit, found, which.path))
     branches =
       file.branches.map(((line, index), taken) => BranchReport { line, index: u32(index), taken })
-    FileView {
+    http.json_of(200, FileView {
       path: which.path,
       missing_jobs: found.missing_jobs(),
       coverage: file.tally().figures(),
       covered: file.lines_where(is_hit: true),
       uncovered: file.lines_where(is_hit: false),
       branches: branches.sorted_by(branch => (branch.line, branch.index)),
-    }
+    })
   })
 }

@@ -1,7 +1,7 @@
 // The routes that compare a commit with an earlier one.
 import error
 import json { Json }
-import server/http { Request, SignedIn }
+import server/http { Request, Response, SignedIn }
 import server/verbs { Verbs }
 import ./access { Viewer }
 import ./commits { CommitId }
@@ -42,7 +42,7 @@ fn show_changes(
   project: Str,
   commit: CommitId,
   against: Against,
-) -> ChangesView {
+) -> Response {
   database.read(request, state => {
     viewer = access.admit(state, caller.id, project, :view)
     span = spans.load(state, viewer, commit, against.base)
@@ -61,13 +61,13 @@ fn show_changes(
     })
 
     files.sort_by(file => file.path[..])
-    ChangesView {
+    http.json_of(200, ChangesView {
       base: span.base?.id,
       changed: findings.changed().figures(),
       lost_lines: findings.lost_lines(),
       files,
       unmeasured_files: findings.unmeasured.sorted(),
-    }
+    })
   })
 }
 
