@@ -129,9 +129,9 @@ try:
     server.wait()
     server = start()
     assert project.read("a/folder")["coverage"]["lines"]["covered"] == 5_000_000
-    long_files(token)
     long_history(token)
-    if "--branches" in sys.argv:
+    if "--longest-files" in sys.argv:
+        long_files(token)
         many_branches(token)
 finally:
     server.kill()
