@@ -94,11 +94,13 @@ pub State is saved_state.Stored {
       and commits.all_changes(before.commits, ((id, _), _, row) => row?.owner == id)
       and diffs.all_changes(before.diffs, ((id, _), _, row) => row?.owner == id)
       and files.all_changes(before.files, ((id, _, _, _), _, row) => row?.owner == id)
-    tx.guard_rule("a row belongs to the project in its key", owned)
+    kept_owned = tx.keeps_rule("a row belongs to the project in its key", owned)
+    proved require kept_owned
 
     managed = projects.all_changes(before.projects, (id, _, _) => before.may_manage(tx.user_id, id))
       and seats.all_changes(before.seats, ((id, _), _, _) => before.may_manage(tx.user_id, id))
-    tx.guard_rule("only a maintainer changes a project or its people", managed)
+    kept_managed = tx.keeps_rule("only a maintainer changes a project or its people", managed)
+    proved require kept_managed
 
     by_runner = commits.all_changes(
       before.commits,
@@ -107,9 +109,12 @@ pub State is saved_state.Stored {
       and diffs.all_changes(before.diffs, ((id, _), _, _) => before.is_runner(tx.user_id, id))
       and files.all_changes(before.files, ((id, _, _, _), _, _) => before.is_runner(tx.user_id, id))
       and uploaded.all_changes(before.uploaded, (id, _, _) => before.is_runner(tx.user_id, id))
-    tx.guard_rule("only a project's runner posts results", by_runner)
+    kept_by_runner = tx.keeps_rule("only a project's runner posts results", by_runner)
+    proved require kept_by_runner
 
-    tx.guard_rule("a commit's diff never changes", diffs.all_old_rows(before.diffs, _ => false))
+    kept_diffs =
+      tx.keeps_rule("a commit's diff never changes", diffs.all_old_rows(before.diffs, _ => false))
+    proved require kept_diffs
 
     commit_is_open = commits.all_old_rows(before.commits, row => {
       row.read(private_rows.read_as(row.owner)) is some(entry)
