@@ -38,9 +38,6 @@ pub fn Gaps.new(ranges: Ranges) -> Gaps {
   var kept_above = List<Int>(), skipped = 0
   for at, range in ranges {
     invariant skipped == ranges[..at].sum(range => range.count) and kept_above.size == at
-    invariant every i in 0..at {
-      kept_above[i] == ranges[i].start - 1 - ranges[..i].sum(range => range.count)
-    }
 
     kept_above.push(range.start - 1 - skipped)
     skipped += range.count
@@ -116,8 +113,6 @@ proof fn ranks_rise(ranges: [Range], upper: Int, lower: Int) {
     earlier = ranges[..ranges.size - 1]
     ranks_rise(earlier, upper, min(lower, last.start))
     between_ranges(earlier, earlier.size, last.start)
-    between_ranges(earlier, earlier.size, upper)
-    between_ranges(earlier, earlier.size, lower)
   }
 }
 

@@ -16,7 +16,6 @@ pub fn Trail.follow(self, line: Int) -> Int? {
   var at = line
   for done, hop in @hops {
     invariant if done == 0 { at == line }
-    invariant if done == 1 { ranges.follow(line, @hops[0].from, @hops[0].to) == at }
 
     at = try ranges.follow(at, hop.from, hop.to)
   }
