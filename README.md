@@ -1,3 +1,96 @@
 # Test Coverage History
 
-An HTTP service that merges line coverage from parallel test jobs and tracks it across commits. SPEC.md describes it, and NOTES.md lists its rules.
+An HTTP service that merges line and branch coverage from parallel test jobs, and tracks it across commits. It tells newly untested code, and lines that lost their tests, from lines that merely moved. NOTES.md has its rules, its limits and the open questions.
+
+## Running it
+    stet build
+    tmp/main
+
+It listens on `HOST`:`PORT` (127.0.0.1:8080), and keeps its data in the folder `DATA` (data). `PROJECT_QUOTA_MB` (100000) is how much one project may upload in all.
+
+## A tour
+This is a shell session. A maintainer creates a project, lists its components, sets targets and makes a key for CI.
+
+```sh
+S=http://127.0.0.1:8080
+field() { python3 -c "import json, sys; print(json.load(sys.stdin)['$1'])"; }
+
+TOKEN=$(curl -s $S/join --json '{"name": "ann", "password": "a long password"}' | field token)
+ann() { curl -s -H "Authorization: Bearer $TOKEN" "$@"; echo; }
+P=$S/projects/$(ann $S/projects --json '{"name": "shop"}' | field id)
+
+ann -X PUT $P/components --json '{"components": [
+  {"name": "api", "folder": "api", "jobs": ["unit", "e2e"], "watches": ["test/api"]},
+  {"name": "web", "folder": "web", "jobs": ["ui"]}]}'
+ann -X PUT $P/targets --json '{"folders": [{"path": "api", "lines": 60}],
+  "changed_lines": 80, "max_lost_lines": 0}'
+
+KEY=$(ann $P/keys --json '{"label": "CI"}' | field key)
+ci() { curl -s -H "Authorization: Bearer $KEY" -X PUT "$@"; echo; }
+```
+
+CI posts a commit, and the reply's `expected_jobs` says what to run. Each job then reports.
+
+```sh
+ci $P/commits/c1 --json '{"ref": "main", "changes": []}'
+ci $P/commits/c1/jobs/unit --json '{"files": [{"path": "api/cart.py", "covered": [1, 2], "uncovered": [3],
+  "branches": [{"line": 2, "index": 0, "taken": true}, {"line": 2, "index": 1, "taken": false}]}]}'
+ci $P/commits/c1/jobs/e2e --json '{"files": [{"path": "api/cart.py", "covered": [1, 3], "uncovered": [2]}]}'
+ci $P/commits/c1/jobs/ui --json '{"files": [{"path": "web/app.js", "covered": [1], "uncovered": [2]}]}'
+```
+
+The next commit inserts two lines at the top of a file. It doesn't touch web, which is carried forward.
+
+```sh
+ci $P/commits/c2 --json '{"parent": "c1", "ref": "main",
+  "changes": [{"path": "api/cart.py", "inserted": [{"start": 1, "count": 2}]}]}'
+ci $P/commits/c2/jobs/unit --json '{"files": [{"path": "api/cart.py", "covered": [1, 3, 4], "uncovered": [2, 5]}]}'
+ann $P/commits/c2/verdict  # pending, since e2e hasn't reported
+ci $P/commits/c2/jobs/e2e --json '{"files": []}'
+
+ann $P/commits/c2/changes  # Line 2 is new and untested. Line 5, which was line 3, lost its test.
+ann $P/commits/c2/verdict  # failed
+ann "$P/commits/c2/folder?path=api"
+ann "$P/commits?ref=main"
+```
+
+## Routes
+`POST /join` and `POST /login` take a `name` and a `password`, and give a `token`. `POST /logout` ends it. `POST /projects` creates a project, and `GET /projects` lists yours. The rest are under `/projects/ID`.
+
+| Route | Who | What it does |
+|-|-|-|
+| `GET` | all | The project's name, and your role |
+| `GET /members` | people | Lists its people |
+| `POST /members`, `DELETE /members/ID` | maintainers | Gives `name` the `role` of maintainer or developer, or removes someone |
+| `POST /keys`, `GET /keys`, `DELETE /keys/ID` | maintainers | Manages runners' keys. Ten minutes after logging in, making one takes your `password` |
+| `GET`, `PUT /components` | all read, maintainers set | Each has a `name`, a `folder` ("" is the top), its `jobs`, and other places that it `watches` |
+| `GET`, `PUT /targets` | all read, maintainers set | Percentages for `folders` (`path`, `lines`, `branches`) and `changed_lines`, and `max_lost_lines` |
+| `PUT /commits/C` | runners | Posts a commit's `changes`, with an optional `parent`, `ref`, and components to `rerun` though untouched |
+| `PUT /commits/C/jobs/JOB` | runners | Posts a job's report. Write a slash in its name as %2F |
+| `GET /commits?ref=`, `GET /commits/C` | all | Totals and missing jobs, newest first. Pass a page's `next` as `from`, and its size as `limit` |
+| `GET /commits/C/folder?path=` | all | A folder's figures, and those of what's directly inside it |
+| `GET /commits/C/file?path=` | all | A file's merged lines and branches |
+| `GET /commits/C/changes?base=` | all | Coverage of changed lines, and lost lines, since the parent or the ancestor `base` |
+| `GET /commits/C/verdict?base=` | all | `pending` with the jobs that it's `waiting_for`, or `passed` or `failed` with its `checks` |
+
+A change has a `path` and a `status`, which is `modified` (the default), `added`, `deleted`, or `renamed` with a `from`. Its `deleted` ranges count lines in the old file and its `inserted` ranges in the new one, from 1, as the hunks of `git diff -U0` do. List them in order, and leave out empty ones.
+
+A refusal is JSON with an `error` code and a `message`. `GET /healthz` says that the server is up.
+
+## What's proved, and what's tested
+Proved, for every input:
+- Merging gives a line or a branch as covered just when some job covered it, and it's counted once. The order of the jobs, or a repeat, makes no difference.
+- A folder's counts are the sums of its files' counts, and a percentage is rounded down.
+- Across one commit, a kept line maps to the one line that has the same place among the kept lines, and maps back again.
+- Given that mapping, a file's lost lines are exactly those that were covered, were kept and are now untested. Inserting a block of code loses nothing, if the old lines are tested as before.
+- A component is carried forward exactly when the commit doesn't touch it or ask to rerun it, the components are as they were, and the parent's results for it are final.
+- A verdict is pending exactly while the commit or its base lacks an expected report. After that it passes exactly when its figures meet every target.
+- No route lets anyone but a project's runner write its results, or anyone but its maintainer change its settings or people. A handler can read a project's settings and results only by naming a user who belongs to it. That it names the caller is only tested.
+
+Checked on every write: finished results never change, and a project keeps a maintainer.
+
+Only tested:
+- Which folder a path is in, and following lines through renames and through several commits.
+- The code that saves reports, keeps each commit's totals, fetches rows for the proved functions and passes on their answers. src/model.tests compares the whole service with a model repository, on generated edits.
+- That an accepted report survives crashes, a bad disk and jobs that post at once, and that no route leaks one team's data to another.
+- The largest commits, on the built server (test/largest.py, and slow/longest-files.sh by hand).
