@@ -1,6 +1,7 @@
 // A commit's plan: which components it measures, which it carries forward, and what it waits for.
 import ./components { Component, Layout, Name }
 import ./coverage { Tally }
+import ./diff { Diff, FileChange }
 import ./paths { FilePath }
 
 pub type CommitId = Text
@@ -50,6 +51,9 @@ pub fn Commit.expected_jobs(self) -> List<Name> {
 
 pub fn Commit.missing_jobs(self) -> List<Name> {
   claim result.is_empty() == every at in 0..@parts.size { @has_finished(at) }
+  claim every job: Name {
+    result.has(job) == (@expected_jobs().has(job) and not @reported.has(job))
+  }
 
   @expected_jobs().filter(job => not @reported.has(job))
 }
@@ -60,13 +64,24 @@ pub fn Commit.missing_jobs(self) -> List<Name> {
 // would seem to lose its tests in the next commit that doesn't need that job.
 pub fn Commit.part_for(self, job: Name, path: Str) -> Size? {
   claim if result is some(at) { at < @parts.size and @layout.owner(path) == at }
+  claim (result is not none)
+    == (@layout.owner(path) is some(at)
+      and @parts[at].carried_from is none
+      and @layout.components[at].jobs.has(job))
   claim if result is some(at) and not @reported.has(job) { not @has_finished(at) }
 
   at = try @layout.owner(path)
   if @parts[at].carried_from is none and @layout.components[at].jobs.has(job) { at } else { none }
 }
 
-pub fn Commit.tally(self) -> Tally { coverage.sum(@parts.map(part => part.tally)) }
+pub fn Commit.tally(self) -> Tally {
+  claim result.lines.covered == @parts.sum(part => part.tally.lines.covered)
+  claim result.lines.total == @parts.sum(part => part.tally.lines.total)
+  claim result.branches.covered == @parts.sum(part => part.tally.branches.covered)
+  claim result.branches.total == @parts.sum(part => part.tally.branches.total)
+
+  coverage.sum(@parts.map(part => part.tally))
+}
 
 pub data NamedCommit { id: CommitId, commit: Commit }
 
@@ -85,9 +100,15 @@ pub fn plan(layout: Layout, parent: NamedCommit?, changed: [FilePath], rerun: [N
         and not any path in changed { layout.owner(path) == at or component.is_watching(path) })
   }
 
+  // A carried part has its parent's rows and counts, and a measured one starts with nothing.
   claim every at, part in result.parts {
     if part.carried_from is some(source) {
-      parent is some(earlier) and source == (earlier.commit.parts[at].carried_from else earlier.id)
+      parent is some(earlier)
+        and source == (earlier.commit.parts[at].carried_from else earlier.id)
+        and part.files == earlier.commit.parts[at].files
+        and part.tally == earlier.commit.parts[at].tally
+    } else {
+      part.files == 0 and part.tally.lines.total == 0 and part.tally.branches.total == 0
     }
   }
 
@@ -105,4 +126,28 @@ pub fn plan(layout: Layout, parent: NamedCommit?, changed: [FilePath], rerun: [N
   }
 
   Commit { parent: parent?.id, layout, parts }
+}
+
+// The harm in carrying results forward is that they describe code that has since changed. Whatever
+// a commit does to a file, the component that owns either of its names waits for new results.
+pub proof fn changed_code_is_measured_again(
+  layout: Layout,
+  parent: NamedCommit?,
+  changes: Diff,
+  rerun: List<Name>,
+  change: FileChange,
+  path: FilePath,
+) {
+  require changes.has(change) and (path == change.path or path == change.from)
+  claim if layout.owner(path) is some(at) {
+    not plan(layout, parent, diff.changed_paths(changes), rerun).has_finished(at)
+  }
+
+  if layout.owner(path) is some(at) {
+    changed = diff.changed_paths(changes)
+    planned = plan(layout, parent, changed, rerun)
+    prove changed.has(path)
+    prove planned.parts[at].carried_from is none
+    prove not planned.reported.has(layout.components[at].jobs[0])
+  }
 }

@@ -63,5 +63,7 @@ pub fn Layout.touched_by(self, changed: [FilePath]) -> List<Bool> {
 }
 
 pub fn Component.is_watching(self, path: Str) -> Bool {
+  claim result == any place in @watches { paths.is_within(path, place) }
+
   @watches.any(folder => paths.is_within(path, folder))
 }

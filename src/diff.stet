@@ -33,5 +33,9 @@ pub fn changed_paths(changes: [FileChange]) -> List<FilePath> {
     result.has(change.path) and if change.from is some(from) { result.has(from) }
   }
 
+  claim every path in result {
+    any change in changes { path == change.path or path == change.from }
+  }
+
   changes.map(change => change.path) + changes.filter_map(change => change.from)
 }

@@ -15,6 +15,9 @@ pub fn are_distinct(texts: [Text]) -> Bool { Set.of(texts).size == texts.size }
 
 // Whether `path` is `folder` itself or lies below it.
 pub fn is_within(path: Str, folder: Str) -> Bool {
+  claim result
+    == (folder == "" or path == folder or (folder.bytes + ['/']).is_prefix_of(path.bytes))
+
   folder.is_empty()
     or (path.starts_with(folder) and (path.size == folder.size or path[folder.size] == '/'))
 }

@@ -1,6 +1,6 @@
 // What a job posts.
 import json { Json }
-import ./coverage { Coverage }
+import ./coverage { Branch, Coverage }
 import ./paths { FilePath }
 import ./ranges { Line }
 
@@ -17,11 +17,32 @@ pub data FileReport is Json {
 pub data Report is Json { files: List<FileReport> }
   where files.size <= 10_000, "has more than 10,000 files"
 
+spec fn FileReport.covers_line(self, line: Int) -> Bool {
+  any it in @covered { it == line }
+}
+
+spec fn FileReport.lists_line(self, line: Int) -> Bool {
+  @covers_line(line) or any it in @uncovered { it == line }
+}
+
+spec fn FileReport.takes_branch(self, branch: Branch) -> Bool {
+  any it in @branches { it.line == branch.0 and it.index == branch.1 and it.taken }
+}
+
+spec fn FileReport.lists_branch(self, branch: Branch) -> Bool {
+  any it in @branches { it.line == branch.0 and it.index == branch.1 }
+}
+
 // A tool may list a line twice, as for each use of a template. It's covered if any of those is.
 pub fn FileReport.coverage(self) -> Coverage {
-  claim every line: Line {
-    (result.lines.get(line) == true) == @covered.has(line)
-      and result.lines.has(line) == (@covered.has(line) or @uncovered.has(line))
+  claim every line: Int {
+    result.lines.has(line) == @lists_line(line)
+      and (result.lines.get(line) == true) == @covers_line(line)
+  }
+
+  claim every branch: Branch {
+    result.branches.has(branch) == @lists_branch(branch)
+      and (result.branches.get(branch) == true) == @takes_branch(branch)
   }
 
   var seen = Coverage {}
@@ -36,6 +57,27 @@ pub fn FileReport.coverage(self) -> Coverage {
 
 // A file that's listed several times is merged here, so that its saved row is only rewritten once.
 pub fn Report.by_path(self) -> Map<Text, Coverage> {
+  claim every path: Text {
+    result.has(path) == any file in @files { file.path == path }
+  }
+
+  claim every path, merged in result {
+    every line: Int {
+      merged.lines.has(line) == (any file in @files { file.path == path and file.lists_line(line) })
+        and (merged.lines.get(line) == true)
+          == any file in @files { file.path == path and file.covers_line(line) }
+    }
+  }
+
+  claim every path, merged in result {
+    every branch: Branch {
+      merged.branches.has(branch)
+          == (any file in @files { file.path == path and file.lists_branch(branch) })
+        and (merged.branches.get(branch) == true)
+          == any file in @files { file.path == path and file.takes_branch(branch) }
+    }
+  }
+
   var files = Map<Text, Coverage>()
   for file in @files {
     edit seen = files.get_or_insert(file.path, Coverage {})
