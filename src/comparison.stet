@@ -2,10 +2,14 @@
 import json { Json }
 import ./coverage { Coverage }
 import ./ranges
-import ./trails { Trail }
+import ./trails { Hop, Trail }
 
 // Whether a line is new or edited. `back` is none if the whole file is.
-fn is_changed(line: Int, back: Trail?) -> Bool { back?.follow(line) is none }
+fn is_changed(line: Int, back: Trail?) -> Bool {
+  claim result == not (back is some(trail) and trails.after_hops(trail.hops, line) is not none)
+
+  back?.follow(line) is none
+}
 
 // The part of a file's coverage that's on changed lines.
 pub fn on_changed_lines(now: Coverage, back: Trail?) -> Coverage {
@@ -49,9 +53,26 @@ pub fn lost_lines(base: Coverage, forward: Trail, now: Coverage?) -> List<LostLi
     }
   }
 
+  // None is listed twice, by its old number or by its new one.
+  claim every j in 0..result.size {
+    every i in 0..j {
+      result[i].was != result[j].was and result[i].line != result[j].line
+    }
+  }
+
   var lost = List<LostLine>()
   for was, was_hit in base.lines {
+    invariant every earlier in lost { not _rest.has(earlier.was) }
+    invariant every earlier in lost { trails.after_hops(forward.hops, earlier.was) == earlier.line }
+    invariant every j in 0..lost.size {
+      every i in 0..j { lost[i].was != lost[j].was and lost[i].line != lost[j].line }
+    }
+
     if was_hit and forward.follow(was) is some(line) and is_untested(now, line) {
+      prove every earlier in lost { earlier.line != line } by {
+        trails.keeps_order(forward.hops, min(was, earlier.was), max(was, earlier.was))
+      }
+
       lost.push(LostLine { line, was })
     }
   }
@@ -77,4 +98,35 @@ pub proof fn inserting_code_loses_nothing(
   }
 
   claim lost_lines(base, forward, now).is_empty()
+}
+
+// Where a line is after commits that only insert code.
+spec fn after_insertions(hops: [Hop], line: Int) -> Int {
+  last = hops.last() else return line
+  ranges.pushed_down(last.to.ranges, after_insertions(hops[..hops.size - 1], line))
+}
+
+// The same, for any number of blocks in each of any number of commits.
+pub proof fn inserting_code_again_and_again_loses_nothing(
+  base: Coverage,
+  forward: Trail,
+  now: Coverage,
+) {
+  require every hop in forward.hops { hop.from.ranges.is_empty() }
+  require every was, was_hit in base.lines {
+    if was_hit {
+      any line, is_hit in now.lines { is_hit and line == after_insertions(forward.hops, was) }
+    }
+  }
+
+  claim lost_lines(base, forward, now).is_empty()
+
+  if lost_lines(base, forward, now).first() is some(lost) { only_inserting(forward.hops, lost.was) }
+}
+
+proof fn only_inserting(hops: [Hop], line: Int) {
+  require every hop in hops { hop.from.ranges.is_empty() }
+  claim trails.after_hops(hops, line) == after_insertions(hops, line)
+
+  if hops.size > 0 { only_inserting(hops[..hops.size - 1], line) }
 }

@@ -25,6 +25,13 @@ pub spec fn rank_of(ranges: [Range], line: Int) -> Int {
   line - ranges.sum(range => min(max(line - range.start, 0), range.count))
 }
 
+// Where a line is after these blocks have been inserted one by one, from the top.
+pub spec fn pushed_down(blocks: [Range], line: Int) -> Int {
+  last = blocks.last() else return line
+  at = pushed_down(blocks[..blocks.size - 1], line)
+  if at < last.start { at } else { at + last.count }
+}
+
 // Ranges that are ready to be searched, since a large file may have a great many.
 pub type Gaps { pub readonly ranges: Ranges, kept_above: List<Int> }
   claim @kept_above.size == @ranges.size
@@ -80,7 +87,28 @@ pub fn follow(line: Int, from: Gaps, to: Gaps) -> Int? {
     not holds(to.ranges, moved) and rank_of(to.ranges, moved) == rank_of(from.ranges, line)
   }
 
-  to.line_with_rank(try from.rank(line))
+  claim if result is some(moved) { moved == pushed_down(to.ranges, rank_of(from.ranges, line)) }
+
+  rank = try from.rank(line)
+  moved = to.line_with_rank(rank)
+  proof pushing_keeps_rank(to.ranges, rank)
+  proof ranks_rise(to.ranges, moved, pushed_down(to.ranges, rank))
+  proof ranks_rise(to.ranges, pushed_down(to.ranges, rank), moved)
+  moved
+}
+
+pub proof fn pushing_keeps_rank(ranges: [Range], rank: Int) {
+  require every i in 1..ranges.size { ranges[i - 1].start + ranges[i - 1].count <= ranges[i].start }
+  claim not holds(ranges, pushed_down(ranges, rank))
+  claim rank_of(ranges, pushed_down(ranges, rank)) == rank
+
+  if ranges.last() is some(last) {
+    earlier = ranges[..ranges.size - 1]
+    pushing_keeps_rank(earlier, rank)
+    at = pushed_down(earlier, rank)
+    between_ranges(earlier, earlier.size, at)
+    between_ranges(ranges, ranges.size, at + last.count)
+  }
 }
 
 // A line that's past just the first `passed` ranges is in none, and is pushed down by just those.
@@ -103,7 +131,7 @@ proof fn between_ranges(ranges: [Range], passed: Int, line: Int) {
 }
 
 // A line that's outside the ranges has a lower rank than every line below it.
-proof fn ranks_rise(ranges: [Range], upper: Int, lower: Int) {
+pub proof fn ranks_rise(ranges: [Range], upper: Int, lower: Int) {
   require every i in 1..ranges.size { ranges[i - 1].start + ranges[i - 1].count <= ranges[i].start }
   claim if upper < lower and not holds(ranges, upper) {
     rank_of(ranges, upper) < rank_of(ranges, lower)

@@ -8,19 +8,88 @@ pub data Hop { from: Gaps, to: Gaps }
 // Where a file ends up, and how its lines move on the way.
 pub data Trail { path: Text, hops: List<Hop> = [] }
 
+// Where a line ends up, if each commit in turn closes up its deleted lines and inserts its new
+// ones.
+pub spec fn after_hops(hops: [Hop], line: Int) -> Int? {
+  last = hops.last() else return line
+  at = try after_hops(hops[..hops.size - 1], line)
+  if ranges.holds(last.from.ranges, at) { return none }
+  ranges.pushed_down(last.to.ranges, ranges.rank_of(last.from.ranges, at))
+}
+
 // Where a line ends up, or none if one of the commits doesn't keep it.
 pub fn Trail.follow(self, line: Int) -> Int? {
+  claim result == after_hops(@hops, line)
   claim if @hops.is_empty() { result == line }
   claim if @hops.size == 1 { result == ranges.follow(line, @hops[0].from, @hops[0].to) }
 
   var at = line
   for done, hop in @hops {
-    invariant if done == 0 { at == line }
+    invariant after_hops(@hops[..done], line) == at
 
     at = try ranges.follow(at, hop.from, hop.to)
   }
 
   at
+}
+
+// Through any number of commits, kept lines stay in order. So two never land on the same line.
+pub proof fn keeps_order(hops: [Hop], upper: Int, lower: Int) {
+  require upper < lower
+  claim if after_hops(hops, upper) is some(a) and after_hops(hops, lower) is some(b) { a < b }
+
+  if hops.last() is some(last) {
+    earlier = hops[..hops.size - 1]
+    keeps_order(earlier, upper, lower)
+    if after_hops(earlier, upper) is some(a) and after_hops(earlier, lower) is some(b) {
+      (first, second) = (ranges.rank_of(last.from.ranges, a), ranges.rank_of(last.from.ranges, b))
+      ranges.ranks_rise(last.from.ranges, a, b)
+      ranges.pushing_keeps_rank(last.to.ranges, first)
+      ranges.pushing_keeps_rank(last.to.ranges, second)
+      ranges.ranks_rise(
+        last.to.ranges,
+        ranges.pushed_down(last.to.ranges, second),
+        ranges.pushed_down(last.to.ranges, first),
+      )
+    }
+  }
+}
+
+// `back` goes through the same commits as `forward`, but the other way.
+pub spec fn retraces(back: [Hop], forward: [Hop]) -> Bool {
+  back.size == forward.size and every i, hop in forward {
+    back[back.size - 1 - i].from.ranges == hop.to.ranges
+      and back[back.size - 1 - i].to.ranges == hop.from.ranges
+  }
+}
+
+// Following a line through any number of commits and back again gives the same line.
+pub proof fn comes_back(forward: [Hop], back: [Hop], line: Int) {
+  require retraces(back, forward)
+  claim if after_hops(forward, line) is some(moved) { after_hops(back, moved) == line }
+
+  if forward.last() is some(last) and after_hops(forward, line) is some(moved) {
+    earlier = forward[..forward.size - 1]
+    comes_back(earlier, back[1..], line)
+    starts_with_first_hop(back, moved)
+    if after_hops(earlier, line) is some(at) {
+      rank = ranges.rank_of(last.from.ranges, at)
+      ranges.pushing_keeps_rank(last.to.ranges, rank)
+      ranges.pushing_keeps_rank(last.from.ranges, rank)
+      ranges.ranks_rise(last.from.ranges, at, ranges.pushed_down(last.from.ranges, rank))
+      ranges.ranks_rise(last.from.ranges, ranges.pushed_down(last.from.ranges, rank), at)
+      prove after_hops(back[..1], moved) == at
+    }
+  }
+}
+
+proof fn starts_with_first_hop(hops: [Hop], line: Int) {
+  require hops.size > 0
+  claim if after_hops(hops[..1], line) is some(at) {
+    after_hops(hops, line) == after_hops(hops[1..], at)
+  }
+
+  if hops.size > 1 { starts_with_first_hop(hops[..hops.size - 1], line) }
 }
 
 type Fate = ends | becomes(Text, Hop)
