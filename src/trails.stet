@@ -1,5 +1,6 @@
 // Following files and their lines through a run of commits, forward or back.
-import ./diff { Diff }
+import ./diff { Diff, FileChange }
+import ./paths { FilePath }
 import ./ranges { Gaps }
 
 // How one commit moves a file's lines.
@@ -99,16 +100,72 @@ pub type Journey { legs: List<Map<Text, Fate>> }
 
 pub type Direction = forward | back
 
+spec fn name_before(change: FileChange) -> FilePath? {
+  match change.status {
+    :added => none
+    :renamed => change.from
+    :modified | :deleted => some(change.path)
+  }
+}
+
+spec fn name_after(change: FileChange) -> FilePath? {
+  if change.status is :deleted { none } else { some(change.path) }
+}
+
+// Whether a change takes the file that has this name, or leaves one there.
+spec fn leaves(change: FileChange, direction: Direction, name: Str) -> Bool {
+  if direction is :forward { name_before(change) == name } else { name_after(change) == name }
+}
+
+spec fn arrives(change: FileChange, direction: Direction, name: Str) -> Bool {
+  if direction is :forward { name_after(change) == name } else { name_before(change) == name }
+}
+
+spec fn is_hop_of(hop: Hop, change: FileChange, direction: Direction) -> Bool {
+  if direction is :forward {
+    hop.from.ranges == change.deleted and hop.to.ranges == change.inserted
+  } else {
+    hop.from.ranges == change.inserted and hop.to.ranges == change.deleted
+  }
+}
+
+// A file goes where a change takes it. It ends if that's nowhere, or if another takes its name.
+spec fn is_fate(fate: Fate?, changes: [FileChange], direction: Direction, name: Str) -> Bool {
+  is_taken = any change in changes { leaves(change, direction, name) }
+  is_overwritten = any change in changes { arrives(change, direction, name) }
+  nowhere: diff.Status = if direction is :forward { :deleted } else { :added }
+  match fate {
+    none => not is_taken and not is_overwritten
+    some(:ends) => (is_overwritten and not is_taken)
+      or any change in changes { leaves(change, direction, name) and change.status == nowhere }
+    some(:becomes(next, hop)) => any change in changes {
+      leaves(change, direction, name)
+        and arrives(change, direction, next)
+        and is_hop_of(hop, change, direction)
+    }
+  }
+}
+
 // `diffs` is oldest first, whichever way the journey goes.
 pub fn Journey.new(diffs: [Diff], direction: Direction) -> Journey {
+  claim result.legs.size == diffs.size
+  claim every at, fates in result.legs {
+    changes = diffs[if direction is :forward { at } else { diffs.size - 1 - at }]
+    every name: Text { is_fate(fates.get(name), changes, direction, name) }
+  }
+
   var legs = diffs.map(changes => fates_in(changes, direction))
   if direction is :back { legs.reverse() }
   Journey { legs }
 }
 
 fn fates_in(changes: Diff, direction: Direction) -> Map<Text, Fate> {
+  claim every name: Text { is_fate(result.get(name), changes, direction, name) }
+
   var fates = Map<Text, Fate>()
-  for change in changes {
+  for done, change in changes {
+    invariant every name: Text { is_fate(fates.get(name), changes[..done], direction, name) }
+
     var start = change.old_path(), end = change.new_path()
     var hop = Hop { from: Gaps(change.deleted), to: Gaps(change.inserted) }
     if direction is :back {
@@ -126,10 +183,26 @@ fn fates_in(changes: Diff, direction: Direction) -> Map<Text, Fate> {
   fates
 }
 
+// A file's name after these commits, and the hops that it has made.
+spec fn traveled(legs: [Map<Text, Fate>], path: Text) -> (Text, [Hop])? {
+  fates = legs.last() else return (path, [])
+  (name, hops) = try traveled(legs[..legs.size - 1], path)
+  match fates.get(name) {
+    none => (name, hops)
+    some(:ends) => none
+    some(:becomes(next, hop)) => (next, hops + [hop])
+  }
+}
+
 // Returns none if the file isn't there at the other end.
 pub fn Journey.trail(self, path: Str) -> Trail? {
+  claim (result is none) == (traveled(@legs, path) is none)
+  claim if result is some(found) { traveled(@legs, path) == (found.path, found.hops) }
+
   var trail = Trail { path }
-  for fates in @legs {
+  for done, fates in @legs {
+    invariant traveled(@legs[..done], path) == (trail.path, trail.hops)
+
     match fates.get(trail.path) else continue {
       :ends => return none
       :becomes(next, hop) => {
@@ -142,15 +215,38 @@ pub fn Journey.trail(self, path: Str) -> Trail? {
   trail
 }
 
+// Whether the last of these commits to name the file left it there.
+spec fn is_changed_by(diffs: [Diff], name: Str) -> Bool {
+  changes = diffs.last() else return false
+  if any change in changes { name_after(change) == name } { return true }
+  if any change in changes { name_before(change) == name } { return false }
+  is_changed_by(diffs[..diffs.size - 1], name)
+}
+
 // The files that these commits added, edited or renamed, by the names that they end up with.
 pub fn changed_files(diffs: [Diff]) -> List<Text> {
+  claim every name: Text { result.has(name) == is_changed_by(diffs, name) }
+
   var changed = Set<Text>()
-  for changes in diffs {
-    for change in changes {
+  for done, changes in diffs {
+    invariant every name: Text { changed.has(name) == is_changed_by(diffs[..done], name) }
+
+    for at, change in changes {
+      invariant every name: Text {
+        changed.has(name)
+          == (is_changed_by(diffs[..done], name)
+            and every it in changes[..at] { name_before(it) != name })
+      }
+
       if change.old_path() is some(path) { _ = changed.swap_remove(path) }
     }
 
-    for change in changes {
+    spec kept = changed
+    for at, change in changes {
+      invariant every name: Text {
+        changed.has(name) == (kept.has(name) or any it in changes[..at] { name_after(it) == name })
+      }
+
       if change.new_path() is some(path) { changed.add(path) }
     }
   }
