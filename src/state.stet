@@ -6,6 +6,7 @@ import ./commits { Commit }
 import ./components { Layout }
 import ./coverage { Coverage }
 import ./diff { Diff }
+import ./growth
 import ./targets { Targets }
 
 const max_projects_founded = 100
@@ -135,6 +136,15 @@ pub State is saved_state.Stored {
     })
 
     tx.guard_rule("finished results never change", commit_is_open and part_is_open)
+
+    only_reports = commits.all_changes(before.commits, ((id, _), old_row, new_row) => {
+      reader = private_rows.read_as(id)
+      was = old_row?.read(reader) else return old_row is none
+      new_row?.read(reader) is some(now) and growth.only_takes_reports(was, now)
+    })
+
+    kept_reports = tx.keeps_rule("a commit only changes by taking in reports", only_reports)
+    proved require kept_reports
 
     // A request may break the rules that have a message, and then gets 409.
     tx.guard_rule(

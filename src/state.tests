@@ -1,19 +1,27 @@
 // These tests break each rule in `State.rules` on purpose. The routes never do, so nothing else
 // would notice if a rule were weakened.
+import ./commits { Part }
+import ./components { Component }
+import ./coverage { Count, Tally }
 
-// Returns whether the rules let `user_id` make this edit. In project p, Ann is a maintainer, Bo is
-// a developer and "ci" is a runner, which has posted commit c1 and a finished one.
-fn is_allowed(user_id: Str, make_edit: fn(edit State)) -> Bool {
+// Returns the first rule that stops `user_id` from making this edit. In project p, Ann is a
+// maintainer, Bo is a developer and "ci" is a runner, which has posted commits c1, half and done.
+fn rule_against(user_id: Str, make_edit: fn(edit State)) -> Text? {
   var before = State {}
   found(edit before, "p", "ann")
   before.seats.put(("p", "bo"), :developer)
   before.seats.put(("p", "ci"), :runner)
   post(edit before, "c1")
   post(edit before, "done", finished: true)
+  post_halfway(edit before)
   var after = copy before, tx = saved_state.fake_tx(user_id, Moment.epoch())
   make_edit(edit after)
   saved_state.run_rules(before, after, edit tx)
-  tx.broken_rule is none
+  tx.broken_rule.map(it => "{it.text()}")
+}
+
+fn is_allowed(user_id: Str, make_edit: fn(edit State)) -> Bool {
+  rule_against(user_id, make_edit) is none
 }
 
 fn found(edit state: State, id: Str, founder: Str) {
@@ -22,7 +30,7 @@ fn found(edit state: State, id: Str, founder: Str) {
 }
 
 fn post(edit state: State, id: Str, finished: Bool = false) {
-  layout = Layout { components: [components.Component { name: "all", folder: "", jobs: ["unit"] }] }
+  layout = Layout { components: [Component { name: "all", folder: "", jobs: ["unit"] }] }
   var entry = Entry {
     commit: commits.plan(layout, none, [], []),
     ref: none,
@@ -34,6 +42,52 @@ fn post(edit state: State, id: Str, finished: Bool = false) {
   if finished { entry.commit.reported["unit"] = "" }
   state.commits.put(("p", id), Private("p", entry))
   state.diffs.put(("p", id), Private("p", Changes { files: [] }))
+}
+
+const shop: Layout = Layout {
+  components: [
+    Component { name: "api", folder: "api", jobs: ["unit"] },
+    Component { name: "web", folder: "web", jobs: ["unit", "ui", "e2e"] },
+    Component { name: "lib", folder: "lib", jobs: ["e2e", "fuzz"] },
+  ],
+}
+
+const one_of_two: Coverage = Coverage {
+  lines: Map.of_pairs([(1, true), (2, false)]),
+  branches: Map.of_pairs([((1, 0), true), ((1, 1), false)]),
+}
+
+// In the commit "half", api has finished, web waits for ui and e2e, and lib is carried forward.
+fn halfway() -> Entry {
+  part = Part { files: 1, tally: one_of_two.tally() }
+  Entry {
+    commit: Commit {
+      parent: "first",
+      layout: shop,
+      parts: [part, part, Part { ..part, carried_from: "first" }],
+      reported: Map.of_pairs([("unit", "hash")]),
+    },
+    ref: "main",
+    sequence: "half",
+    posted_at: Moment.epoch(),
+    fingerprint: "",
+  }
+}
+
+fn post_halfway(edit state: State) {
+  state.commits.put(("p", "half"), Private("p", halfway()))
+  state.files.put(("p", "half", 0, "api/a.c"), Private("p", one_of_two))
+  state.files.put(("p", "half", 1, "web/w.js"), Private("p", one_of_two))
+}
+
+// The rule against making this edit in the change in which `job` reports.
+fn in_report(job: Str, make_edit: fn(edit State, edit Entry)) -> Text? {
+  rule_against("ci", state => {
+    var entry = halfway()
+    entry.commit.reported[job] = "new hash"
+    make_edit(edit state, edit entry)
+    state.commits.put(("p", "half"), Private("p", entry))
+  })
 }
 
 test "a row belongs to the project in its key" {
@@ -81,4 +135,38 @@ test "finished results never change" {
   expect is_allowed("ci", state => state.files.put(("p", id, 0, "a.c"), file)) == (id == "c1")
   expect is_allowed("ci", state => post(edit state, id, finished: id == "c1")) == (id == "c1")
   expect not is_allowed("ann", state => state.files.put(("p", id, 0, "a.c"), file))
+  expect rule_against("ci", state => post(edit state, "done")) == "finished results never change"
+}
+
+const rewritten = "a commit only changes by taking in reports"
+
+test "an unfinished commit takes reports from the jobs that it's waiting for, and no others" {
+  job = each("ui", "e2e", "unit", "fuzz", "lint", "")
+  expect (in_report(job, (_, _) => {}) is none) == (job == "ui" or job == "e2e")
+}
+
+test "an unfinished commit keeps its reports, and all that was posted about it" {
+  expect in_report("ui", (_, entry) => _ = entry.commit.reported.swap_remove("unit")) == rewritten
+  expect in_report("ui", (_, entry) => entry.commit.parent = "c1") == rewritten
+  expect in_report("ui", (_, entry) => entry.commit.layout.components[1].jobs = ["ui"]) == rewritten
+  expect in_report("ui", (_, entry) => entry.ref = none) == rewritten
+  expect in_report("ui", (_, entry) => entry.sequence = "later") == rewritten
+  expect in_report("ui", (_, entry) => entry.posted_at += 1s) == rewritten
+  expect in_report("ui", (_, entry) => entry.fingerprint = "other") == rewritten
+  expect not is_allowed("ci", state => state.commits.remove(("p", "half")))
+}
+
+test "a report doesn't change a finished or a carried part, or which parts are carried" {
+  at = each(0, 2)
+  expect in_report("e2e", (_, entry) => entry.commit.parts[at].tally = Tally {}) == rewritten
+  expect in_report("e2e", (_, entry) => entry.commit.parts[at].files = 2) == rewritten
+  expect in_report("e2e", (_, entry) => entry.commit.parts[1].carried_from = "first") == rewritten
+  expect in_report("e2e", (_, entry) => entry.commit.parts[2].carried_from = none) == rewritten
+}
+
+test "counts don't change without a report" {
+  var entry = halfway()
+  entry.commit.parts[1].tally.lines = Count { covered: 2, total: 2 }
+  expect rule_against("ci", state => state.commits.put(("p", "half"), Private("p", entry)))
+    == rewritten
 }

@@ -11,6 +11,7 @@ import ./access { Viewer }
 import ./commits { Commit, CommitId, NamedCommit }
 import ./components { Name }
 import ./diff { Diff }
+import ./growth
 import ./history
 import ./reports { Report }
 import ./runners
@@ -151,13 +152,31 @@ fn add_report(
       fail error.conflict("this commit doesn't expect that job", code: "job_not_expected")
     }
 
+    spec was = entry
     charge(edit state, project, upload, quota)
     merge_report(edit state, viewer, commit, edit entry.commit, name, report)
     entry.commit.reported[name] = upload.fingerprint
+    prove growth.keeps_details(was, entry)
+    prove growth.keeps_counts(was.commit, entry.commit)
+    prove growth.keeps_reports(was.commit, entry.commit)
+    prove growth.only_takes_reports(was, entry)
     check_size(entry.commit)
     state.commits.put((project, commit), Private(project, entry))
     http.json_of(201, receipt_for(entry.commit, name, report))
   })
+}
+
+// The two are the same, apart from the counts of measured parts that list this job.
+spec fn only_counts_differ(was: Commit, now: Commit, job: Name) -> Bool {
+  now.parent == was.parent
+    and identical(now.layout, was.layout)
+    and identical(now.reported, was.reported)
+    and every at, part in now.parts {
+      part == was.parts[at]
+        or (part.carried_from is none
+          and was.parts[at].carried_from is none
+          and was.layout.components[at].jobs.has(job))
+    }
 }
 
 fn merge_report(
@@ -168,8 +187,12 @@ fn merge_report(
   job: Name,
   report: Report,
 ) {
+  claim only_counts_differ(old commit, commit, job)
+
   project = viewer.project_id()
   for path, seen in report.by_path() {
+    invariant only_counts_differ(old commit, commit, job)
+
     at = commit.part_for(job, path) else continue
     edit part = commit.parts[at]
     var merged = copy seen
