@@ -20,15 +20,17 @@ spec fn either(a: Bool?, b: Bool?) -> Bool? {
   if a is none and b is none { none } else { a == true or b == true }
 }
 
-pub fn Coverage.merged(take self, other: Coverage) -> Coverage {
-  claim every line: Int {
-    result.lines.get(line) == either((old self).lines.get(line), other.lines.get(line))
-  }
+pub spec fn is_union(union: Coverage, a: Coverage, b: Coverage) -> Bool {
+  (every line: Int {
+    union.lines.get(line) == either(a.lines.get(line), b.lines.get(line))
+  })
+    and every branch: Branch {
+      union.branches.get(branch) == either(a.branches.get(branch), b.branches.get(branch))
+    }
+}
 
-  claim every branch: Branch {
-    result.branches.get(branch)
-      == either((old self).branches.get(branch), other.branches.get(branch))
-  }
+pub fn Coverage.merged(take self, other: Coverage) -> Coverage {
+  claim is_union(result, old self, other)
 
   var union = self
   for line, is_hit in other.lines { record(edit union.lines, line, is_hit) }

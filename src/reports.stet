@@ -55,31 +55,42 @@ pub fn FileReport.coverage(self) -> Coverage {
   seen
 }
 
+// `merged` has each line that's listed under this path, which is covered if any listing covers it.
+spec fn has_lines_of(merged: Coverage, files: [FileReport], path: Str) -> Bool {
+  every line: Int {
+    merged.lines.has(line) == (any file in files { file.path == path and file.lists_line(line) })
+      and (merged.lines.get(line) == true)
+        == any file in files { file.path == path and file.covers_line(line) }
+  }
+}
+
+spec fn has_branches_of(merged: Coverage, files: [FileReport], path: Str) -> Bool {
+  every branch: Branch {
+    merged.branches.has(branch)
+        == (any file in files { file.path == path and file.lists_branch(branch) })
+      and (merged.branches.get(branch) == true)
+        == any file in files { file.path == path and file.takes_branch(branch) }
+  }
+}
+
 // A file that's listed several times is merged here, so that its saved row is only rewritten once.
 pub fn Report.by_path(self) -> Map<Text, Coverage> {
   claim every path: Text {
     result.has(path) == any file in @files { file.path == path }
   }
 
-  claim every path, merged in result {
-    every line: Int {
-      merged.lines.has(line) == (any file in @files { file.path == path and file.lists_line(line) })
-        and (merged.lines.get(line) == true)
-          == any file in @files { file.path == path and file.covers_line(line) }
-    }
-  }
-
-  claim every path, merged in result {
-    every branch: Branch {
-      merged.branches.has(branch)
-          == (any file in @files { file.path == path and file.lists_branch(branch) })
-        and (merged.branches.get(branch) == true)
-          == any file in @files { file.path == path and file.takes_branch(branch) }
-    }
-  }
+  claim every path, merged in result { has_lines_of(merged, @files, path) }
+  claim every path, merged in result { has_branches_of(merged, @files, path) }
 
   var files = Map<Text, Coverage>()
-  for file in @files {
+  for done, file in @files {
+    invariant every path: Text {
+      files.has(path) == any it in @files[..done] { it.path == path }
+    }
+
+    invariant every path, merged in files { has_lines_of(merged, @files[..done], path) }
+    invariant every path, merged in files { has_branches_of(merged, @files[..done], path) }
+
     edit seen = files.get_or_insert(file.path, Coverage {})
     seen = replace(edit seen, Coverage {}).merged(file.coverage())
   }

@@ -6,7 +6,7 @@ import ./commits { Commit }
 import ./components { Layout }
 import ./coverage { Coverage }
 import ./diff { Diff }
-import ./growth
+import ./growth { Gain }
 import ./targets { Targets }
 
 const max_projects_founded = 100
@@ -82,6 +82,14 @@ pub type State {
 
 pub State is store.Tables
 
+pub type FileKey = (Text, Text, Int, Text)
+
+// A file's coverage as it's saved, for claims.
+pub spec fn State.saved_file(self, key: FileKey) -> Coverage? {
+  row = try @files.row(key)
+  try row.read(private_rows.read_as(key.0))
+}
+
 pub const database = saved_state.Database<State>.new()
 
 pub State is saved_state.Stored {
@@ -117,34 +125,23 @@ pub State is saved_state.Stored {
       tx.keeps_rule("a commit's diff never changes", diffs.all_old_rows(before.diffs, _ => false))
     proved require kept_diffs
 
-    commit_is_open = commits.all_old_rows(before.commits, row => {
-      row.read(private_rows.read_as(row.owner)) is some(entry)
-        and not entry.commit.missing_jobs().is_empty()
-    })
-
-    // A report edits many files of one commit, whose entry is too large to read again for each.
-    var edited_parts = Map<(Text, Text), Set<Int>>()
-    _ = files.all_changes(before.files, ((id, commit, at, _), _, _) => {
-      edited_parts.get_or_insert((id, commit), Set()).add(at)
-      true
-    })
-
-    part_is_open = edited_parts.all((key, parts) => {
-      before.commits.get(key) is some(row)
-        and row.read(private_rows.read_as(key.0)) is some(entry)
-        and parts.all(at => 0 <= at < entry.commit.parts.size and not entry.commit.has_finished(at))
-    })
-
-    tx.guard_rule("finished results never change", commit_is_open and part_is_open)
-
     only_reports = commits.all_changes(before.commits, ((id, _), old_row, new_row) => {
       reader = private_rows.read_as(id)
-      was = old_row?.read(reader) else return old_row is none
+      was = old_row?.read(reader) else return true
       new_row?.read(reader) is some(now) and growth.only_takes_reports(was, now)
     })
 
     kept_reports = tx.keeps_rule("a commit only changes by taking in reports", only_reports)
     proved require kept_reports
+
+    // This one is only proved, since checking each line again would slow the largest reports.
+    if not tx.skips_proof {
+      proved require growth.keeps_files(before, after)
+    }
+
+    gains = after.gains_since(before)
+    tx.guard_rule("finished results never change", after.only_edits_open_parts(before, gains))
+    tx.guard_rule("a part's counts are the sums of its files", after.counts_gains(before, gains))
 
     // A request may break the rules that have a message, and then gets 409.
     tx.guard_rule(
@@ -168,6 +165,52 @@ pub State is saved_state.Stored {
       message: "You have created too many projects.",
     )
   }
+}
+
+// By project and commit, and then by part.
+type Gains = Map<(Text, Text), Map<Int, Gain>>
+
+// A report edits many files of one commit, whose entry is too large to read again for each. So the
+// rules that need both first add up the files that were edited.
+fn State.gains_since(self, before: State) -> Gains {
+  var gains: Gains = Map()
+  _ = @files.all_changes(before.files, ((id, commit, at, _), old_row, new_row) => {
+    reader = private_rows.read_as(id)
+    edit gain = gains.get_or_insert((id, commit), Map()).get_or_insert(at, Gain {})
+    if old_row?.read(reader) is some(was) { gain.add(-1, was.tally()) }
+    if new_row?.read(reader) is some(now) { gain.add(1, now.tally()) }
+    true
+  })
+
+  gains
+}
+
+// Each entry that changed was unfinished, and each file that did is in a part that took a report.
+fn State.only_edits_open_parts(self, before: State, gains: Gains) -> Bool {
+  commit_is_open = @commits.all_old_rows(before.commits, row => {
+    row.read(private_rows.read_as(row.owner)) is some(entry)
+      and not entry.commit.missing_jobs().is_empty()
+  })
+
+  commit_is_open and gains.all((key, parts) => {
+    before.saved_commit(key) is some(was)
+      and @saved_commit(key) is some(now)
+      and parts.all((at, _) => growth.takes_report(was, now, at))
+  })
+}
+
+fn State.counts_gains(self, before: State, gains: Gains) -> Bool {
+  @commits.all_changes(before.commits, (key, old_row, new_row) => {
+    reader = private_rows.read_as(key.0)
+    was = old_row?.read(reader) else return true
+    new_row?.read(reader) is some(now)
+      and growth.counts_gains(was.commit, now.commit, gains.get(key) else Map())
+  })
+}
+
+fn State.saved_commit(self, key: (Text, Text)) -> Commit? {
+  row = try @commits.get(key)
+  row.read(private_rows.read_as(key.0))?.commit
 }
 
 // Whoever creates a project manages it during that change.

@@ -129,13 +129,78 @@ test "a commit's diff never changes" {
   expect not is_allowed("ci", state => state.diffs.put(("p", "c1"), other))
 }
 
+const two_of_three: Coverage = Coverage {
+  lines: Map.of_pairs([(1, true), (2, true), (3, false)]),
+  branches: Map.of_pairs([((1, 0), true), ((1, 1), true), ((3, 0), false)]),
+}
+
+// Replaces the only file in a part of "half", and that part's counts.
+fn save(edit state: State, edit entry: Entry, at: Size, path: Str, file: Coverage) {
+  state.files.put(("p", "half", at, path), Private("p", file))
+  entry.commit.parts[at].tally = file.tally()
+}
+
+test "a report adds to the files of a part that's waiting for it, and to that part's counts" {
+  expect in_report(
+    "ui",
+    (state, entry) => save(edit state, edit entry, 1, "web/w.js", two_of_three),
+  ) is none
+  expect in_report("ui", (state, entry) => {
+    state.files.put(("p", "half", 1, "web/new.js"), Private("p", two_of_three))
+    entry.commit.parts[1] = Part { files: 2, tally: one_of_two.tally().plus(two_of_three.tally()) }
+  }) is none
+}
+
 test "finished results never change" {
-  id = each("c1", "done")
+  (id, at) = each(("done", 0), ("half", 0), ("half", 2), ("half", 3), ("unposted", 0))
+  file = Private("p", two_of_three)
+  expect in_report("e2e", (state, _) => state.files.put(("p", id, at, "api/a.c"), file))
+    == "finished results never change"
+  expect not is_allowed("ci", state => post(edit state, "done"))
+  expect is_allowed("ci", state => post(edit state, "c1", finished: true))
+}
+
+test "a file doesn't change without a report" {
   file = Private("p", Coverage {})
-  expect is_allowed("ci", state => state.files.put(("p", id, 0, "a.c"), file)) == (id == "c1")
-  expect is_allowed("ci", state => post(edit state, id, finished: id == "c1")) == (id == "c1")
-  expect not is_allowed("ann", state => state.files.put(("p", id, 0, "a.c"), file))
-  expect rule_against("ci", state => post(edit state, "done")) == "finished results never change"
+  expect not is_allowed(each("ci", "ann"), state => state.files.put(("p", "c1", 0, "a.c"), file))
+}
+
+test "a file never loses what was reported" {
+  var less = copy one_of_two
+  match each(0..6) {
+    0 => less.lines[1] = false
+    1 => _ = less.lines.swap_remove(1)
+    2 => _ = less.lines.swap_remove(2)
+    3 => less.branches[(1, 0)] = false
+    4 => _ = less.branches.swap_remove((1, 0))
+    else => _ = less.branches.swap_remove((1, 1))
+  }
+
+  expect growth.keeps_coverage(one_of_two, two_of_three)
+  expect not growth.keeps_coverage(one_of_two, less)
+  expect in_report("ui", (state, _) => state.files.remove(("p", "half", 1, "web/w.js"))) is not none
+}
+
+test "a part's counts are the sums of its files" {
+  miscounted = "a part's counts are the sums of its files"
+  slip = each(0..5)
+  expect in_report("ui", (state, entry) => {
+    save(edit state, edit entry, 1, "web/w.js", two_of_three)
+    edit part = entry.commit.parts[1]
+    match slip {
+      0 => part.files += 1
+      1 => part.tally.lines.total += 1
+      2 => part.tally.lines.covered += 1
+      3 => part.tally.branches.total += 1
+      else => part.tally.branches.covered += 1
+    }
+  }) == miscounted
+
+  expect in_report("ui", (_, entry) => entry.commit.parts[1].tally = two_of_three.tally())
+    == miscounted
+  file = Private("p", two_of_three)
+  expect in_report("ui", (state, _) => state.files.put(("p", "half", 1, "web/w.js"), file))
+    == miscounted
 }
 
 const rewritten = "a commit only changes by taking in reports"
