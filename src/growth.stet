@@ -1,8 +1,63 @@
 // How saved results may change, for the store's rules. They only ever grow, a report at a time.
 import ./commits { Commit, Part }
-import ./components { Name }
+import ./components { Layout, Name }
 import ./coverage { Coverage, Tally }
+import ./diff { FileChange }
 import ./state { Entry, FileKey, State }
+
+pub spec fn starts_commits_fairly(before: State, after: State) -> Bool {
+  every key: (Text, Text) {
+    if before.commits.row(key) is none and after.saved_commit(key.0, key.1) is some(commit) {
+      after.saved_diff(key.0, key.1) is some(changes)
+        and is_fair_start(before, key.0, commit, changes)
+    }
+  }
+}
+
+// A new commit has the project's components and no reports. All that it starts with is what it
+// inherits, in components that it doesn't touch.
+pub spec fn is_fair_start(
+  state: State,
+  project: Str,
+  commit: Commit,
+  changes: [FileChange],
+) -> Bool {
+  opaque
+  commit.reported.is_empty()
+    and state.saved_project(project)?.layout == commit.layout
+    and every at, part in commit.parts {
+      if part.carried_from is none {
+        part.files == 0 and part.tally.lines.total == 0 and part.tally.branches.total == 0
+      } else {
+        commit.parent is some(id)
+          and state.saved_commit(project, id) is some(parent)
+          and inherits(commit, at, id, parent)
+          and is_untouched(commit.layout, at, changes)
+      }
+    }
+}
+
+// The part is a copy of the parent's, whose results are final.
+spec fn inherits(commit: Commit, at: Size, parent_id: Str, parent: Commit) -> Bool {
+  commit.layout == parent.layout
+    and commit.parts.get(at) is some(part)
+    and parent.parts.get(at) is some(was)
+    and parent.has_finished(at)
+    and part.carried_from == (was.carried_from else parent_id)
+    and part.files == was.files
+    and part.tally == was.tally
+}
+
+spec fn is_untouched(layout: Layout, at: Size, changes: [FileChange]) -> Bool {
+  every change in changes {
+    is_apart(layout, at, change.path)
+      and if change.from is some(from) { is_apart(layout, at, from) }
+  }
+}
+
+spec fn is_apart(layout: Layout, at: Size, path: Str) -> Bool {
+  layout.owner(path) != at and layout.components.get(at) is some(it) and not it.is_watching(path)
+}
 
 pub fn only_takes_reports(was: Entry, now: Entry) -> Bool {
   keeps_details(was, now)

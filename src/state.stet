@@ -84,7 +84,22 @@ pub State is store.Tables
 
 pub type FileKey = (Text, Text, Int, Text)
 
-// A file's coverage as it's saved, for claims.
+// Rows as they're saved, for claims.
+pub spec fn State.saved_project(self, id: Str) -> Project? {
+  row = try @projects.row(id)
+  try row.read(private_rows.read_as(id))
+}
+
+pub spec fn State.saved_commit(self, project: Str, id: Str) -> Commit? {
+  row = try @commits.row((project, id))
+  row.read(private_rows.read_as(project))?.commit
+}
+
+pub spec fn State.saved_diff(self, project: Str, id: Str) -> Diff? {
+  row = try @diffs.row((project, id))
+  row.read(private_rows.read_as(project))?.files
+}
+
 pub spec fn State.saved_file(self, key: FileKey) -> Coverage? {
   row = try @files.row(key)
   try row.read(private_rows.read_as(key.0))
@@ -134,9 +149,10 @@ pub State is saved_state.Stored {
     kept_reports = tx.keeps_rule("a commit only changes by taking in reports", only_reports)
     proved require kept_reports
 
-    // This one is only proved, since checking each line again would slow the largest reports.
+    // These are only proved, since checking each line or path again would slow the largest uploads.
     if not tx.skips_proof {
       proved require growth.keeps_files(before, after)
+      proved require growth.starts_commits_fairly(before, after)
     }
 
     gains = after.gains_since(before)
@@ -193,8 +209,8 @@ fn State.only_edits_open_parts(self, before: State, gains: Gains) -> Bool {
   })
 
   commit_is_open and gains.all((key, parts) => {
-    before.saved_commit(key) is some(was)
-      and @saved_commit(key) is some(now)
+    before.read_commit(key) is some(was)
+      and @read_commit(key) is some(now)
       and parts.all((at, _) => growth.takes_report(was, now, at))
   })
 }
@@ -208,7 +224,7 @@ fn State.counts_gains(self, before: State, gains: Gains) -> Bool {
   })
 }
 
-fn State.saved_commit(self, key: (Text, Text)) -> Commit? {
+fn State.read_commit(self, key: (Text, Text)) -> Commit? {
   row = try @commits.get(key)
   row.read(private_rows.read_as(key.0))?.commit
 }

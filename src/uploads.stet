@@ -86,24 +86,8 @@ fn add_commit(
       return http.json_of(200, history.view_of(commit, entry))
     }
 
-    layout = viewer.project(state).layout
-    if layout.components.is_empty() {
-      fail error.conflict("a maintainer has to list the components first", code: "no_components")
-    }
-
-    if not new.rerun.all(name => layout.components.any(component => component.name == name)) {
-      fail error.conflict("rerun names a component that doesn't exist", code: "unknown_component")
-    }
-
-    var parent: NamedCommit? = none
-    if new.parent is some(id) {
-      earlier = viewer.find_entry(state, id)
-        else fail error.conflict("the parent has to be posted first", code: "unknown_parent")
-      parent = NamedCommit { id, commit: earlier.commit }
-    }
-
     entry = Entry {
-      commit: commits.plan(layout, parent, diff.changed_paths(new.changes), new.rerun),
+      commit: plan_commit(state, viewer, new),
       ref: new.ref,
       sequence: tx.new_id(),
       posted_at: tx.now,
@@ -115,6 +99,31 @@ fn add_commit(
     state.diffs.insert((project, commit), Private(project, Changes { files: new.changes }))
     http.json_of(201, history.view_of(commit, entry))
   })
+}
+
+fn plan_commit(state: State, viewer: Viewer, new: NewCommit) -> Commit {
+  claim if succeeds { result.parent == new.parent }
+  claim if succeeds {
+    growth.is_fair_start(state, viewer.project_id(), result, new.changes)
+  }
+
+  layout = viewer.project(state).layout
+  if layout.components.is_empty() {
+    fail error.conflict("a maintainer has to list the components first", code: "no_components")
+  }
+
+  if not new.rerun.all(name => layout.components.any(component => component.name == name)) {
+    fail error.conflict("rerun names a component that doesn't exist", code: "unknown_component")
+  }
+
+  var parent: NamedCommit? = none
+  if new.parent is some(id) {
+    earlier = viewer.find_entry(state, id)
+      else fail error.conflict("the parent has to be posted first", code: "unknown_parent")
+    parent = NamedCommit { id, commit: earlier.commit }
+  }
+
+  commits.plan(layout, parent, diff.changed_paths(new.changes), new.rerun)
 }
 
 data Receipt is Json { ignored_files: Int, missing_jobs: List<Text> }
