@@ -74,8 +74,38 @@ pub fn Viewer.file_in(self, state: State, id: Str, commit: Commit, path: Str) ->
   @file(state, commit.parts[at].source(id), at, path)
 }
 
-// The counts of each of a commit's files whose path begins with `prefix`.
-pub fn Viewer.file_tallies(
+// The counts of each of a commit's files.
+pub fn Viewer.file_tallies(self, state: State, id: Str, commit: Commit) -> List<FileTally> {
+  spec project = @project_id()
+  claim state.are_files_of(project, id, commit, result)
+
+  var tallies = List<FileTally>()
+  for at, part in commit.parts {
+    invariant every file in tallies { state.has_tally(project, id, commit, file) }
+    invariant every path: Text {
+      tallies.count(file => file.path == path)
+        == state.parts_holding(project, id, commit.parts[..at], path)
+    }
+
+    spec earlier = tallies
+    for row in state.files.all().under((@project_id(), part.source(id), at)) {
+      invariant every file in tallies { state.has_tally(project, id, commit, file) }
+      invariant every path: Text {
+        key = (project, part.source(id), at, path)
+        is_done = state.files.row(key) is not none and not _rest.rows_left().has(key)
+        tallies.count(file => file.path == path)
+          == earlier.count(file => file.path == path) + if is_done { 1 } else { 0 }
+      }
+
+      tallies.push(FileTally { path: row.key().3, tally: @open(row.value()).tally() })
+    }
+  }
+
+  tallies
+}
+
+// The same, for the files whose paths begin with `prefix`. A proof can't tell which rows those are.
+pub fn Viewer.file_tallies_with_prefix(
   self,
   state: State,
   id: Str,

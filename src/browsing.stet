@@ -40,7 +40,7 @@ fn show_folder(
   database.read(request, state => {
     viewer = access.admit(state, caller.id, project, :view)
     found = viewer.entry(state, commit).commit
-    files = viewer.file_tallies(state, commit, found, which.path)
+    files = viewer.file_tallies_with_prefix(state, commit, found, which.path)
     var children = folders.children(files, which.path).map((child, tally) => {
       ChildView { path: child.path, is_folder: child.is_folder, coverage: tally.figures() }
     })

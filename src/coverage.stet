@@ -114,6 +114,8 @@ pub Figure is Json { writes_null = true }
 pub data Figures is Json { lines: Figure, branches: Figure }
 
 pub fn Count.figure(self) -> Figure {
+  claim result.covered == @covered and result.total == @total and result.percent == @percent()
+
   Figure { covered: @covered, total: @total, percent: @percent() }
 }
 

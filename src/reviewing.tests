@@ -1,4 +1,5 @@
 import server/scenarios
+import ./reports { BranchReport, FileReport }
 import ./scenes { file, new_shop, with_server }
 
 const insert_two_at_top = `"changes":[{"path":"api/a.c","inserted":[{"start":1,"count":2}]}]`
@@ -120,5 +121,42 @@ test "a verdict waits for the parent, and then says which targets were missed" w
 
     _ = shop.maintainer.put("{shop.url}/targets", `{"max_lost_lines":1}`)
     expect shop.read("c2/verdict").text_at("status") == "passed"
+  })
+}
+
+test "a verdict turns on a branch target, in measured and carried files alike" with scenarios {
+  with_server(() => {
+    shop = new_shop("ann")
+    var files: List<FileReport> = [file("api/a.c", "++"), file("web/w.js", "++")]
+    for at in 0..files.size {
+      for index in 0..4 {
+        files[at].branches.push(BranchReport {
+          line: 1,
+          index: u32(index),
+          taken: index < 3 - 2 * at,
+        })
+      }
+    }
+
+    shop.measure("c1", `{"changes":[]}`, files)
+    shop.measure("c2", child_of("c1", `"changes":[{"path":"api/a.c"}]`), files)
+    for (path, target, status) in [
+      ("api", "75", "passed"),
+      ("api", "75.01", "failed"),
+      ("web", "25", "passed"),
+      ("web", "25.01", "failed"),
+      ("", "50", "passed"),
+      ("", "50.01", "failed"),
+    ] {
+      targets = `{"folders":[{"path":"PATH","lines":100,"branches":TARGET}]}`
+      _ = shop.maintainer.put(
+        "{shop.url}/targets",
+        targets.replace("PATH", path).replace("TARGET", target),
+      )
+      expect shop.read("c2/verdict").text_at("status") == status
+    }
+
+    expect shop.read("c2/verdict").json_at("checks.branches")
+      == `[{"path":"","target":50.01,"actual":{"covered":4,"total":8,"percent":50.00},"passed":false}]`
   })
 }

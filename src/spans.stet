@@ -14,8 +14,48 @@ const max_commits_in_span = 1_000
 // `diffs` is oldest first. A first commit has no base.
 pub data Span { head: NamedCommit, base: NamedCommit?, diffs: List<Diff> }
 
+// The commit that's this many parents back from `id`.
+spec fn forebear(state: State, project: Str, id: CommitId, steps: Int) -> CommitId? {
+  if steps <= 0 { return id }
+  state.saved_commit(project, try forebear(state, project, id, steps - 1))?.parent
+}
+
+spec fn is_saved(state: State, project: Str, named: NamedCommit) -> Bool {
+  state.saved_commit(project, named.id) is some(commit) and identical(commit, named.commit)
+}
+
+spec fn is_diff_of_forebear(
+  state: State,
+  project: Str,
+  id: CommitId,
+  steps: Int,
+  changes: Diff,
+) -> Bool {
+  forebear(state, project, id, steps) is some(it) and state.saved_diff(project, it) == changes
+}
+
 // The base is the commit's parent, unless the reader names an ancestor.
 pub fn load(state: State, viewer: Viewer, id: CommitId, ancestor: CommitId?) -> Span {
+  spec project = viewer.project_id()
+  claim if succeeds {
+    result.head.id == id and is_saved(state, project, result.head)
+  }
+
+  claim if succeeds { result.base?.id == (ancestor else result.head.commit.parent) }
+  claim if succeeds {
+    if result.base is some(base) {
+      is_saved(state, project, base) and forebear(state, project, id, result.diffs.size) == base.id
+    } else {
+      result.diffs.size == 1
+    }
+  }
+
+  claim if succeeds {
+    every at, changes in result.diffs {
+      is_diff_of_forebear(state, project, id, result.diffs.size - 1 - at, changes)
+    }
+  }
+
   head = NamedCommit { id, commit: viewer.entry(state, id).commit }
   base_id = ancestor
     else head.commit.parent
@@ -23,6 +63,9 @@ pub fn load(state: State, viewer: Viewer, id: CommitId, ancestor: CommitId?) -> 
 
   var base = copy head, diffs = List<Diff>()
   while base.id != base_id {
+    invariant is_saved(state, project, base) and forebear(state, project, id, diffs.size) == base.id
+    invariant every at, changes in diffs { is_diff_of_forebear(state, project, id, at, changes) }
+
     if diffs.size == max_commits_in_span {
       fail error.conflict("the base isn't among the last 1,000 ancestors", code: "not_an_ancestor")
     }
@@ -71,9 +114,20 @@ pub data FileFindings {
 // code, or code that no test loads, and the service can't tell which.
 pub data Findings { files: Map<Text, FileFindings> = Map(), unmeasured: List<Text> = [] }
 
-pub fn Findings.changed(self) -> Tally { coverage.sum(@files.map((_, file) => file.changed)) }
+pub fn Findings.changed(self) -> Tally {
+  claim result.lines.covered == @files.values().sum(file => file.changed.lines.covered)
+  claim result.lines.total == @files.values().sum(file => file.changed.lines.total)
+  claim result.branches.covered == @files.values().sum(file => file.changed.branches.covered)
+  claim result.branches.total == @files.values().sum(file => file.changed.branches.total)
 
-pub fn Findings.lost_lines(self) -> Int { @files.map((_, file) => file.lost.size).sum() }
+  coverage.sum(@files.map((_, file) => file.changed))
+}
+
+pub fn Findings.lost_lines(self) -> Int {
+  claim result == @files.values().sum(file => file.lost.size)
+
+  @files.map((_, file) => file.lost.size).sum()
+}
 
 pub fn Span.compare(self, state: State, viewer: Viewer) -> Findings {
   // Partial results would show lines as lost when their job just hasn't reported yet.

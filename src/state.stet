@@ -2,10 +2,11 @@
 import server/private_rows { Private }
 import server/saved_state { Tx }
 import server/store
-import ./commits { Commit }
+import ./commits { Commit, Part }
 import ./components { Layout }
 import ./coverage { Coverage }
 import ./diff { Diff }
+import ./folders { FileTally }
 import ./growth { Gain }
 import ./targets { Targets }
 
@@ -103,6 +104,36 @@ pub spec fn State.saved_diff(self, project: Str, id: Str) -> Diff? {
 pub spec fn State.saved_file(self, key: FileKey) -> Coverage? {
   row = try @files.row(key)
   try row.read(private_rows.read_as(key.0))
+}
+
+// `files` has the counts of each of this commit's saved files, measured or carried, and no others.
+pub spec fn State.are_files_of(
+  self,
+  project: Str,
+  id: Str,
+  commit: Commit,
+  files: [FileTally],
+) -> Bool {
+  (every file in files { @has_tally(project, id, commit, file) }) and every path: Text {
+    files.count(file => file.path == path) == @parts_holding(project, id, commit.parts, path)
+  }
+}
+
+pub spec fn State.has_tally(self, project: Str, id: Str, commit: Commit, file: FileTally) -> Bool {
+  any at, part in commit.parts {
+    @saved_file((project, part.source(id), at, file.path))?.tally() == file.tally
+  }
+}
+
+pub spec fn State.parts_holding(self, project: Str, id: Str, parts: [Part], path: Text) -> Int {
+  last = parts.last() else return 0
+  at = parts.size - 1
+  @parts_holding(project, id, parts[..at], path)
+    + if Size.of(at) is some(it) and @files.row((project, last.source(id), it, path)) is not none {
+      1
+    } else {
+      0
+    }
 }
 
 pub const database = saved_state.Database<State>.new()

@@ -51,13 +51,16 @@ spec fn folder_passes(target: FolderTarget, tally: coverage.Tally) -> Bool {
     })
 }
 
+pub spec fn Targets.are_met(self, files: [FileTally], changed: Count, lost_lines: Int) -> Bool {
+  (every target in @folders {
+    folder_passes(target, folders.tally_within(files, target.path))
+  })
+    and (if @changed_lines is some(percent) { reaches(changed, percent) })
+    and (if @max_lost_lines is some(most) { lost_lines <= most })
+}
+
 pub fn Targets.apply(self, files: [FileTally], changed: Count, lost_lines: Int) -> Checks {
-  claim result.all_passed()
-    == ((every target in @folders {
-      folder_passes(target, folders.tally_within(files, target.path))
-    })
-      and (if @changed_lines is some(percent) { reaches(changed, percent) })
-      and (if @max_lost_lines is some(most) { lost_lines <= most }))
+  claim result.all_passed() == @are_met(files, changed, lost_lines)
 
   var lines = List<FolderCheck>(), branches = List<FolderCheck>()
   for done, folder in @folders {
