@@ -39,8 +39,15 @@ fn is_untested(now: Coverage?, line: Int) -> Bool {
   if now is some(file) { file.lines.get(line) == false } else { true }
 }
 
+pub spec fn is_lost(lost: LostLine, base: Coverage, forward: Trail, now: Coverage?) -> Bool {
+  base.lines.get(lost.was) == true
+    and trails.after_hops(forward.hops, lost.was) == lost.line
+    and (now is none or now?.lines.get(lost.line) == false)
+}
+
 // The lines that were covered, are still there, and are now untested.
 pub fn lost_lines(base: Coverage, forward: Trail, now: Coverage?) -> List<LostLine> {
+  claim every lost: LostLine { result.has(lost) == is_lost(lost, base, forward, now) }
   claim every lost in result {
     base.lines.get(lost.was) == true
       and forward.follow(lost.was) == lost.line

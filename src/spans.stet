@@ -129,23 +129,111 @@ pub fn Findings.lost_lines(self) -> Int {
   @files.map((_, file) => file.lost.size).sum()
 }
 
+// The counts on a file's changed lines. `back` goes through this span's diffs.
+spec fn Span.changed_in(
+  self,
+  state: State,
+  project: Str,
+  back: Journey,
+  path: Text,
+  tally: Tally,
+) -> Bool {
+  if trails.is_changed_by(@diffs, path) and state.file_in(project, @head, path) is some(now) {
+    comparison.on_changed_lines(now, back.trail(path)).tally() == tally
+  } else {
+    tally == Tally {}
+  }
+}
+
+// Whether a line of the base's file `was`, in its part `at`, is lost in the file that's now at
+// `path`.
+spec fn Span.loses(
+  self,
+  state: State,
+  project: Str,
+  forward: Journey,
+  at: Int,
+  was: Text,
+  path: Text,
+  lost: LostLine,
+) -> Bool {
+  @base is some(base)
+    and base.commit.parts.get(at) is some(part)
+    and @head.commit.parts.get(at)?.source(@head.id) != part.source(base.id)
+    and state.saved_file((project, part.source(base.id), at, was)) is some(file)
+    and @file_loses(state, project, forward, was, file, path, lost)
+}
+
+spec fn Span.file_loses(
+  self,
+  state: State,
+  project: Str,
+  forward: Journey,
+  was: Str,
+  file: Coverage,
+  path: Text,
+  lost: LostLine,
+) -> Bool {
+  opaque
+  forward.trail(was) is some(trail)
+    and trail.path == path
+    and @head.commit.layout.owner(path) is not none
+    and comparison.is_lost(lost, file, trail, state.file_in(project, @head, path))
+}
+
+spec fn Findings.changed_in(self, path: Str) -> Tally { @files.get(path)?.changed else Tally {} }
+
+spec fn Findings.has_lost(self, path: Str, lost: LostLine) -> Bool {
+  @files.get(path) is some(file) and file.lost.has(lost)
+}
+
 pub fn Span.compare(self, state: State, viewer: Viewer) -> Findings {
   // Partial results would show lines as lost when their job just hasn't reported yet.
   proved require @is_settled()
+  spec project = viewer.project_id()
+  claim every path: Text {
+    @changed_in(state, project, Journey(@diffs, :back), path, result.changed_in(path))
+  }
 
-  var findings = Findings {}
-  @find_changed(state, viewer, edit findings)
-  if @base is some(base) { @find_lost(state, viewer, base, edit findings) }
+  claim every path: Text {
+    every lost: LostLine {
+      result.has_lost(path, lost) == any row: (Int, Text) {
+        @loses(state, project, Journey(@diffs, :forward), row.0, row.1, path, lost)
+      }
+    }
+  }
+
+  var findings = @find_changed(state, viewer, Journey(@diffs, :back))
+  @find_lost(state, viewer, Journey(@diffs, :forward), edit findings)
   findings
 }
 
 fn Span.file_now(self, state: State, viewer: Viewer, path: Str) -> Coverage? {
+  claim identical(result, state.file_in(viewer.project_id(), @head, path))
+
   viewer.file_in(state, @head.id, @head.commit, path)
 }
 
-fn Span.find_changed(self, state: State, viewer: Viewer, edit findings: Findings) {
-  back = Journey(@diffs, :back)
-  for path in trails.changed_files(@diffs) {
+fn Span.find_changed(self, state: State, viewer: Viewer, back: Journey) -> Findings {
+  spec project = viewer.project_id()
+  claim every path: Text {
+    @changed_in(state, project, back, path, result.changed_in(path))
+  }
+
+  claim every _, file in result.files { file.lost.is_empty() }
+
+  var findings = Findings {}
+  paths = trails.changed_files(@diffs)
+  for done, path in paths {
+    invariant every _, file in findings.files { file.lost.is_empty() }
+    invariant every name: Text {
+      if paths[..done].has(name) {
+        @changed_in(state, project, back, name, findings.changed_in(name))
+      } else {
+        not findings.files.has(name)
+      }
+    }
+
     if @file_now(state, viewer, path) is some(now) {
       changed = comparison.on_changed_lines(now, back.trail(path))
       if changed.tally() == Tally {} { continue }
@@ -157,24 +245,79 @@ fn Span.find_changed(self, state: State, viewer: Viewer, edit findings: Findings
       findings.unmeasured.push(path)
     }
   }
+
+  findings
 }
 
-fn Span.find_lost(self, state: State, viewer: Viewer, base: NamedCommit, edit findings: Findings) {
-  forward = Journey(@diffs, :forward)
+fn Span.find_lost(self, state: State, viewer: Viewer, forward: Journey, edit findings: Findings) {
+  spec project = viewer.project_id()
+  claim every path: Text { findings.changed_in(path) == (old findings).changed_in(path) }
+  claim every path: Text {
+    every lost: LostLine {
+      findings.has_lost(path, lost)
+        == ((old findings).has_lost(path, lost)
+          or any row: (Int, Text) { @loses(state, project, forward, row.0, row.1, path, lost) })
+    }
+  }
+
+  base = @base else return
   for at, part in base.commit.parts {
+    invariant every path: Text { findings.changed_in(path) == (old findings).changed_in(path) }
+    invariant every path: Text {
+      every lost: LostLine {
+        findings.has_lost(path, lost)
+          == ((old findings).has_lost(path, lost) or any row: (Int, Text) {
+            row.0 < at and @loses(state, project, forward, row.0, row.1, path, lost)
+          })
+      }
+    }
+
     // A part that was carried all the way has the same rows at both ends.
     source = part.source(base.id)
     if @head.commit.parts.get(at)?.source(@head.id) == source { continue }
 
+    spec earlier = findings
     for row in state.files.all().under((viewer.project_id(), source, at)) {
-      // A file that was deleted, or that's now outside every component, has no lines to lose.
-      trail = forward.trail(row.key().3) else continue
-      if @head.commit.layout.owner(trail.path) is none { continue }
+      invariant every path: Text { findings.changed_in(path) == earlier.changed_in(path) }
+      invariant every path: Text {
+        every lost: LostLine {
+          findings.has_lost(path, lost)
+            == (earlier.has_lost(path, lost) or any was: Text {
+              not _rest.rows_left().has((project, part.source(base.id), at, was))
+                and @loses(state, project, forward, at, was, path, lost)
+            })
+        }
+      }
 
-      lost =
-        comparison.lost_lines(viewer.open(row.value()), trail, @file_now(state, viewer, trail.path))
-      if lost.is_empty() { continue }
-      findings.files.get_or_insert(trail.path, FileFindings {}).lost = lost.sorted_by(it => it.line)
+      @add_lost(state, viewer, forward, row.key().3, viewer.open(row.value()), edit findings)
     }
   }
+}
+
+fn Span.add_lost(
+  self,
+  state: State,
+  viewer: Viewer,
+  forward: Journey,
+  was: Str,
+  file: Coverage,
+  edit findings: Findings,
+) {
+  claim every path: Text { findings.changed_in(path) == (old findings).changed_in(path) }
+  claim every path: Text {
+    every lost: LostLine {
+      findings.has_lost(path, lost)
+        == ((old findings).has_lost(path, lost)
+          or @file_loses(state, viewer.project_id(), forward, was, file, path, lost))
+    }
+  }
+
+  // A file that was deleted, or that's now outside every component, has no lines to lose.
+  trail = forward.trail(was) else return
+  if @head.commit.layout.owner(trail.path) is none { return }
+
+  lost = comparison.lost_lines(file, trail, @file_now(state, viewer, trail.path))
+  if lost.is_empty() { return }
+  findings.files.get_or_insert(trail.path, FileFindings {}).lost
+    .append(lost.sorted_by(it => it.line))
 }

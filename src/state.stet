@@ -2,7 +2,7 @@
 import server/private_rows { Private }
 import server/saved_state { Tx }
 import server/store
-import ./commits { Commit, Part }
+import ./commits { Commit, NamedCommit, Part }
 import ./components { Layout }
 import ./coverage { Coverage }
 import ./diff { Diff }
@@ -104,6 +104,12 @@ pub spec fn State.saved_diff(self, project: Str, id: Str) -> Diff? {
 pub spec fn State.saved_file(self, key: FileKey) -> Coverage? {
   row = try @files.row(key)
   try row.read(private_rows.read_as(key.0))
+}
+
+// A file in a commit, whether it was measured there or carried forward.
+pub spec fn State.file_in(self, project: Str, named: NamedCommit, path: Text) -> Coverage? {
+  at = try named.commit.layout.owner(path)
+  @saved_file((project, (try named.commit.parts.get(at)).source(named.id), at, path))
 }
 
 // `files` has the counts of each of this commit's saved files, measured or carried, and no others.

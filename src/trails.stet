@@ -216,7 +216,7 @@ pub fn Journey.trail(self, path: Str) -> Trail? {
 }
 
 // Whether the last of these commits to name the file left it there.
-spec fn is_changed_by(diffs: [Diff], name: Str) -> Bool {
+pub spec fn is_changed_by(diffs: [Diff], name: Str) -> Bool {
   changes = diffs.last() else return false
   if any change in changes { name_after(change) == name } { return true }
   if any change in changes { name_before(change) == name } { return false }
