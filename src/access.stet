@@ -1,6 +1,8 @@
 // Who may do what. Handlers look inside rows only through a Viewer, and don't test the caller.
 import error
+import server/http { SignedIn }
 import server/private_rows { Private, Reader }
+import server/saved_state { Tx }
 import ./commits { Commit }
 import ./coverage { Coverage }
 import ./diff { Diff }
@@ -19,14 +21,33 @@ table may(role: Role, action: Action) -> Bool {
 // Someone who has been let into one project.
 pub check Viewer { reader: Reader, pub readonly role: Role }
 
-// A stranger gets 404, as if the project didn't exist.
-pub fn admit(state: State, user: Str, project: Str, action: Action) -> Viewer {
-  claim if succeeds { result.reader.owner == project }
-  claim succeeds == match action {
+spec fn is_entitled(state: State, user: Str, project: Str, action: Action) -> Bool {
+  match action {
     :view => state.seats.has((project, user))
     :manage => state.seats.get((project, user)) == :maintainer
     :post_results => state.seats.get((project, user)) == :runner
   }
+}
+
+// These take the caller and not an id, so that a handler can't name anyone else.
+pub fn admit(state: State, caller: SignedIn<Text>, project: Str, action: Action) -> Viewer {
+  claim if succeeds { result.reader.owner == project }
+  claim succeeds == is_entitled(state, caller.id, project, action)
+
+  viewer_for(state, caller.id, project, action)
+}
+
+pub fn admit_writer(state: State, tx: Tx, project: Str, action: Action) -> Viewer {
+  claim if succeeds { result.reader.owner == project }
+  claim succeeds == is_entitled(state, tx.user_id, project, action)
+
+  viewer_for(state, tx.user_id, project, action)
+}
+
+// A stranger gets 404, as if the project didn't exist.
+fn viewer_for(state: State, user: Str, project: Str, action: Action) -> Viewer {
+  claim if succeeds { result.reader.owner == project }
+  claim succeeds == is_entitled(state, user, project, action)
 
   role = error.found(state.seats.get((project, user)))
   if not may(role, action) {
@@ -34,6 +55,27 @@ pub fn admit(state: State, user: Str, project: Str, action: Action) -> Viewer {
   }
 
   Viewer { reader: private_rows.read_as(project), role }
+}
+
+// Whatever is saved, and whether or not the project exists, a stranger's refusal is the same.
+pub fn refusal_tells_a_stranger_nothing(
+  one: State,
+  other: State,
+  caller: SignedIn<Text>,
+  project: Str,
+  action: Action,
+) -> ProofOnly<Bool> fails nothing {
+  claim result
+
+  seat = (project, caller.id)
+  if one.seats.has(seat) or other.seats.has(seat) { return proof_only(true) }
+  (first, second) = (refusal(one, caller, project, action), refusal(other, caller, project, action))
+  proof_only(first is not none and identical(first, second))
+}
+
+fn refusal(state: State, caller: SignedIn<Text>, project: Str, action: Action) -> error.Error? {
+  _ = admit(state, caller, project, action) catch failure { return failure }
+  none
 }
 
 pub fn Viewer.project_id(self) -> Str { @reader.owner }

@@ -38,7 +38,7 @@ fn show_folder(
   which: WhichFolder,
 ) -> Response {
   database.read(request, state => {
-    viewer = access.admit(state, caller.id, project, :view)
+    viewer = access.admit(state, caller, project, :view)
     found = viewer.entry(state, commit).commit
     files = viewer.file_tallies_with_prefix(state, commit, found, which.path)
     var children = folders.children(files, which.path).map((child, tally) => {
@@ -74,7 +74,7 @@ fn show_file(
   which: WhichFile,
 ) -> Response {
   database.read(request, state => {
-    viewer = access.admit(state, caller.id, project, :view)
+    viewer = access.admit(state, caller, project, :view)
     found = viewer.entry(state, commit).commit
     file = error.found(viewer.file_in(state, commit, found, which.path))
     branches =

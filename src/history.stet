@@ -49,7 +49,7 @@ pub fn view_of(id: Str, entry: Entry) -> CommitView {
 
 fn show(caller: SignedIn<Text>, request: Request, project: Str, commit: CommitId) -> CommitView {
   database.read(request, state => {
-    view_of(commit, access.admit(state, caller.id, project, :view).entry(state, commit))
+    view_of(commit, access.admit(state, caller, project, :view).entry(state, commit))
   })
 }
 
@@ -59,7 +59,7 @@ data History is Json { commits: List<CommitView>, next: Text? }
 // Lists the commits that were posted most recently first.
 fn list(caller: SignedIn<Text>, request: Request, project: Str, wanted: Wanted) -> History {
   database.read(request, state => {
-    viewer = access.admit(state, caller.id, project, :view)
+    viewer = access.admit(state, caller, project, :view)
     page = if wanted.ref is some(ref) {
       rows = state.commits.all_by(it => it.on_ref).under((project, ref)).reversed()
       rows.page(wanted.from, wanted.limit, ((_, id), row) => view_of(id, viewer.open(row)))

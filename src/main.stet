@@ -21,8 +21,8 @@ import ./reviewing
 import ./runners
 import ./state { database }
 
-// A project's rows can only be read by way of a seat in that project, or by the store's rules.
-claim never uses private_rows.read_as except [access.admit, state.State.rules]
+// A project's rows can only be read by way of the caller's seat in it, or by the store's rules.
+claim never uses private_rows.read_as except [access.admit, access.admit_writer, state.State.rules]
 
 fn add_routes(edit router: http.Router<Text>) {
   accounts.add_routes(edit router)

@@ -3,6 +3,7 @@ import json
 import server/access_test { Customer }
 import server/request_search
 import server/scenarios
+import server/two_worlds
 import ./reports
 import ./scenes { file, new_shop, runner_with, sign_up, Team, with_server }
 
@@ -62,4 +63,28 @@ test "each route keeps teams apart" with scenarios {
 test "no sequence of requests breaks a rule" (seed: request_search.Seed) with scenarios {
   set_time_limit(5m)
   request_search.run(with_server, seed, set_up_customer)
+}
+
+// Every word in the scene is tried in every input, so it has few words and one outsider.
+test "an outsider can't tell that a project exists, or what it has measured" with scenarios {
+  set_time_limit(5m)
+  two_worlds.run(with_server, worlds => {
+    (ann, bo) = (sign_up("ann"), sign_up("bo"))
+    created = worlds.secretly(owner: ann, outsiders: [bo], () => {
+      project = ann.post("/projects", `{"name":"a"}`)
+      url = "/projects/{project.text_at("id")}"
+      _ = ann.put("{url}/components", `{"components":[{"name":"a","folder":"","jobs":["a"]}]}`)
+      runner = runner_with("ci", ann.post("{url}/keys", `{"label":"a"}`))
+      _ = runner.put("{url}/commits/a", `{"changes":[]}`)
+      expect runner.put("{url}/commits/a/jobs/a", json.encode(reports.Report {
+        files: [file("a", "+")],
+      })).status() == 201
+
+      project
+    })
+
+    _ = bo.post("/projects", `{"name":"a"}`)
+    _ = bo.delete("/projects/{created.text_at("id")}/members/a")
+    worlds.also_get(["/projects?limit=1"])
+  })
 }

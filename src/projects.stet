@@ -39,11 +39,11 @@ fn create(caller: SignedIn<Text>, request: Request, new: NewProject) -> Response
 }
 
 fn show(caller: SignedIn<Text>, request: Request, project: Str) -> ProjectView {
-  database.read(request, state => view_of(state, caller.id, project))
+  database.read(request, state => view_of(state, caller, project))
 }
 
-fn view_of(state: State, user: Str, id: Str) -> ProjectView {
-  viewer = access.admit(state, user, id, :view)
+fn view_of(state: State, caller: SignedIn<Text>, id: Str) -> ProjectView {
+  viewer = access.admit(state, caller, id, :view)
   ProjectView { id, name: viewer.project(state).name, role: viewer.role }
 }
 
@@ -54,21 +54,18 @@ data ProjectList is Json { projects: List<ProjectView>, next: Text? }
 fn list(caller: SignedIn<Text>, request: Request, paging: Paging) -> ProjectList {
   database.read(request, state => {
     seats = state.seats.all_with_key(it => it.user, caller.id)
-    page = seats.page(paging.from, paging.limit, ((id, _), _) => view_of(state, caller.id, id))
+    page = seats.page(paging.from, paging.limit, ((id, _), _) => view_of(state, caller, id))
     ProjectList { projects: page.items, next: page.next }
   })
 }
 
 fn show_layout(caller: SignedIn<Text>, request: Request, project: Str) -> Layout {
-  database.read(
-    request,
-    state => access.admit(state, caller.id, project, :view).project(state).layout,
-  )
+  database.read(request, state => access.admit(state, caller, project, :view).project(state).layout)
 }
 
 fn set_layout(caller: SignedIn<Text>, request: Request, project: Str, layout: Layout) -> Response {
   database.write(request, caller, (state, tx) => {
-    current = access.admit(state, tx.user_id, project, :manage).project(state)
+    current = access.admit_writer(state, tx, project, :manage).project(state)
     state.projects.put(project, Private(project, Project { ..current, layout }))
     http.json_of(200, layout)
   })
@@ -77,7 +74,7 @@ fn set_layout(caller: SignedIn<Text>, request: Request, project: Str, layout: La
 fn show_targets(caller: SignedIn<Text>, request: Request, project: Str) -> Targets {
   database.read(
     request,
-    state => access.admit(state, caller.id, project, :view).project(state).targets,
+    state => access.admit(state, caller, project, :view).project(state).targets,
   )
 }
 
@@ -88,7 +85,7 @@ fn set_targets(
   targets: Targets,
 ) -> Response {
   database.write(request, caller, (state, tx) => {
-    current = access.admit(state, tx.user_id, project, :manage).project(state)
+    current = access.admit_writer(state, tx, project, :manage).project(state)
     state.projects.put(project, Private(project, Project { ..current, targets }))
     http.json_of(200, targets)
   })
@@ -99,7 +96,7 @@ data MemberList is Json { members: List<MemberView> }
 
 fn list_members(caller: SignedIn<Text>, request: Request, project: Str) -> MemberList {
   seats = database.read(request, state => {
-    viewer = access.admit(state, caller.id, project, :view)
+    viewer = access.admit(state, caller, project, :view)
     state.seats.all().under(viewer.project_id()).to_list().filter(((_, role)) => role != :runner)
   })
 
@@ -117,7 +114,7 @@ data NewMember is Json { name: Text, role: Role }
 // Adds someone to the project, or changes their role.
 fn set_member(caller: SignedIn<Text>, request: Request, project: Str, new: NewMember) -> Response {
   database.write(request, caller, (state, tx) => {
-    _ = access.admit(state, tx.user_id, project, :manage)
+    _ = access.admit_writer(state, tx, project, :manage)
     account = tx.members.by_name(new.name)
       else fail error.conflict("nobody has that name", code: "unknown_account")
     state.seats.put((project, account.id), new.role)
@@ -128,7 +125,7 @@ fn set_member(caller: SignedIn<Text>, request: Request, project: Str, new: NewMe
 
 fn remove_member(caller: SignedIn<Text>, request: Request, project: Str, member: Str) -> Response {
   database.write(request, caller, (state, tx) => {
-    _ = access.admit(state, tx.user_id, project, :manage)
+    _ = access.admit_writer(state, tx, project, :manage)
     if error.found(state.seats.get((project, member))) is :runner { fail error.not_found() }
     state.seats.remove((project, member))
     tx.withhold_stored_responses(member)

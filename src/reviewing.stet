@@ -44,7 +44,7 @@ fn show_changes(
   against: Against,
 ) -> Response {
   database.read(request, state => {
-    viewer = access.admit(state, caller.id, project, :view)
+    viewer = access.admit(state, caller, project, :view)
     span = spans.load(state, viewer, commit, against.base)
     if not span.waiting_for().is_empty() {
       fail error.conflict("this commit or its base is still waiting for jobs", code: "pending")
@@ -88,7 +88,7 @@ fn show_verdict(
   against: Against,
 ) -> Verdict {
   database.read(request, state => {
-    viewer = access.admit(state, caller.id, project, :view)
+    viewer = access.admit(state, caller, project, :view)
     judge(state, viewer, spans.load(state, viewer, commit, against.base))
   })
 }

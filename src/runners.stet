@@ -41,7 +41,7 @@ fn create(caller: SignedIn<Text>, request: Request, project: Str, new: NewKey) -
     database,
     password_grace: 10m,
     respond: (state, tx, key) => {
-      _ = access.admit(state, tx.user_id, project, :manage)
+      _ = access.admit_writer(state, tx, project, :manage)
       state.seats.put((project, runner_id(key.id)), :runner)
       http.json(201, json.encode(key))
     },
@@ -52,13 +52,13 @@ fn create(caller: SignedIn<Text>, request: Request, project: Str, new: NewKey) -
 data KeyList is Json { keys: List<api_keys.Key> }
 
 fn list(caller: SignedIn<Text>, project: Str) -> KeyList {
-  viewer = access.admit(database.state(), caller.id, project, :manage)
+  viewer = access.admit(database.state(), caller, project, :manage)
   KeyList { keys: api_keys.list(database.members(), :team(viewer.project_id())) }
 }
 
 fn revoke(caller: SignedIn<Text>, request: Request, project: Str, key: Str) -> Response {
   database.write(request, caller, (state, tx) => {
-    _ = access.admit(state, tx.user_id, project, :manage)
+    _ = access.admit_writer(state, tx, project, :manage)
     api_keys.revoke(edit tx, :team(project), key)
     state.seats.remove((project, runner_id(key)))
     http.empty(204)

@@ -77,7 +77,7 @@ fn add_commit(
   quota = settings.Given<Quota>.get()
   upload = request.compute(() => describe(new))
   database.write(request, caller, (state, tx) => {
-    viewer = access.admit(state, tx.user_id, project, :post_results)
+    viewer = access.admit_writer(state, tx, project, :post_results)
     if viewer.find_entry(state, commit) is some(entry) {
       if entry.fingerprint != upload.fingerprint {
         fail error.conflict("that commit was posted with other details", code: "commit_differs")
@@ -148,7 +148,7 @@ fn add_report(
   quota = settings.Given<Quota>.get()
   upload = request.compute(() => describe(report))
   database.write(request, caller, (state, tx) => {
-    viewer = access.admit(state, tx.user_id, project, :post_results)
+    viewer = access.admit_writer(state, tx, project, :post_results)
     var entry = viewer.entry(state, commit)
     if entry.commit.reported.get(name) is some(earlier) {
       if earlier != upload.fingerprint {
