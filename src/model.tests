@@ -1,29 +1,68 @@
 // Compares the whole service with a model repository. There every line has an identity, so the
 // model needs no line mapping, no merging and no carrying forward to know the right answers.
-import json
+import json { Json }
 import server/scenarios { Reply }
 import ./diff { FileChange }
 import ./ranges { Range }
 import ./reports { BranchReport, FileReport }
-import ./scenes { new_shop, Team, with_server }
+import ./scenes { new_team, Team, with_server }
 
-table Place | path: Str      | component: Str | own_job: Str {
-  a         | "api/a.c"      | "api"          | "unit"
-  b         | "api/db/b.c"   | "api"          | "unit"
-  c         | "web/c.js"     | "web"          | "ui"
-  d         | "web/lib/d.js" | "web"          | "ui"
+table Place | path: Str {
+  a         | "api/a.c"
+  b         | "api/db/b.c"
+  c         | "web/c.js"
+  d         | "web/lib/d.js"
+  e         | "api2/e.c"
 }
 
-data Tests { own_job: Bool, e2e: Bool }
+type Job = unit | ui | e2e
+
+// Which jobs exercise a line or a branch.
+data Tests { unit: Bool, ui: Bool, e2e: Bool }
+
+fn Tests.is_hit_by(self, job: Job) -> Bool {
+  match job {
+    :unit => @unit
+    :ui => @ui
+    :e2e => @e2e
+  }
+}
+
+fn Tests.is_hit_by_any(self, jobs: [Job]) -> Bool { jobs.any(job => @is_hit_by(job)) }
 
 // A line with a condition has two branches.
 data SourceLine { id: Int, tests: Tests, branches: [Tests; 2]? }
-data Source { id: Int, place: Place, lines: List<SourceLine> }
 
-fn Tests.is_hit(self) -> Bool { @own_job or @e2e }
+// No job reports a file that no test loads.
+data Source { id: Int, place: Place, lines: List<SourceLine>, is_loaded: Bool = true }
 
-fn Tests.is_hit_by(self, job: Str) -> Bool {
-  if job == "e2e" { @e2e } else { @own_job }
+// The model's component.
+data Piece is Json { name: Text, folder: Text, jobs: List<Job>, watches: List<Text> = [] }
+
+type Setup = flat | reversed | nested | watching | catch_all | web_only
+
+fn Setup.pieces(self) -> List<Piece> {
+  api = Piece { name: "api", folder: "api", jobs: [:unit, :e2e] }
+  web = Piece { name: "web", folder: "web", jobs: [:ui, :e2e] }
+  db = Piece { name: "db", folder: "api/db", jobs: [:unit] }
+  match self {
+    :flat => [api, web]
+    :reversed => [web, api]
+    :nested => [api, db, web]
+    :watching => [
+      db,
+      Piece { ..api, watches: ["test", "api/db"] },
+      Piece { ..web, watches: ["api/a.c"] },
+    ]
+    :catch_all => [Piece { name: "rest", folder: "", jobs: [:ui] }, db]
+    :web_only => [web]
+  }
+}
+
+fn holds(folder: Str, path: Str) -> Bool { folder == "" or "{path}/".starts_with("{folder}/") }
+
+fn Setup.owner(self, path: Str) -> Piece? {
+  @pieces().filter(it => holds(it.folder, path)).max_by(it => it.folder.size)
 }
 
 type Edit =
@@ -32,6 +71,7 @@ type Edit =
   | retest(Place, u8, Tests)
   | rename(Place, Place)
   | remove(Place)
+  | load_or_unload(Place)
 
 type Repository { files: List<Source> = [], next_id: Int = 0 }
 
@@ -68,6 +108,9 @@ fn Repository.apply(edit self, step: Edit) {
       }
     }
     :remove(place) => @files.retain(it => it.place != place)
+    :load_or_unload(place) => for edit source in @files {
+      if source.place == place { source.is_loaded = not source.is_loaded }
+    }
   }
 }
 
@@ -80,7 +123,7 @@ fn only_in(source: Source, other: Source) -> List<Range> {
   found
 }
 
-fn diff_between(before: Repository, after: Repository) -> List<FileChange> {
+fn diff_between(before: Repository, after: Repository, setup: Setup) -> List<FileChange> {
   var changes = List<FileChange>()
   for was in before.files {
     if not after.files.any(it => it.id == was.id) {
@@ -100,15 +143,17 @@ fn diff_between(before: Repository, after: Repository) -> List<FileChange> {
       changes.push(FileChange { path, status: :renamed, from: was.place.path, deleted, inserted })
     } else if deleted.size + inserted.size > 0 {
       changes.push(FileChange { path, deleted, inserted })
-    } else if was != now {
-      changes.push(FileChange { path: "{now.place.component}/tests-{now.id}" })
+    } else if was != now and setup.owner(path) is some(owner) {
+      // Only its tests changed. They're in its component, or in a place that's watched.
+      folder = if owner.watches.has("test") { "test" } else { owner.folder }
+      changes.push(FileChange { path: "{folder}/tests-{now.id}".trim_prefix("/") })
     }
   }
 
   changes
 }
 
-fn Source.report(self, job: Str) -> FileReport {
+fn Source.report(self, job: Job) -> FileReport {
   var report = FileReport { path: @place.path, covered: [], uncovered: [] }
   for at, line in @lines {
     if line.tests.is_hit_by(job) {
@@ -129,39 +174,95 @@ fn Source.report(self, job: Str) -> FileReport {
   report
 }
 
-// Posts a commit, and runs just the jobs that the service asks for.
-fn run_pipeline(shop: Team, number: Int, changes: [FileChange], repository: Repository) {
-  var body = json.object().put("changes", changes)
-  if number > 0 { body = body.put("parent", "c{number - 1}") }
-  plan = shop.commit("c{number}", body.finish())
-  for at in 0..plan.int_at("expected_jobs.size") {
-    job = plan.text_at("expected_jobs.{at}")
-    seen = repository.files.filter(it => job == "e2e" or job == it.place.own_job)
-    expect shop.report("c{number}", job, seen.map(it => it.report(job))).status() == 201
-  }
+// A commit, with the components that it has to measure.
+data Version { id: Text, repository: Repository, setup: Setup, measured: List<Piece> }
+
+fn Piece.is_touched_by(self, path: Str, setup: Setup) -> Bool {
+  setup.owner(path) == self or @watches.any(it => holds(it, path))
 }
 
-// A line, as a reader should be shown it.
-data Measured { id: Int, path: Text, number: Int, is_hit: Bool, branches: List<Bool> }
+// Posts a commit, and checks that the service asks for just the jobs that it needs.
+fn post(
+  shop: Team,
+  id: Str,
+  parent: Version?,
+  repository: Repository,
+  setup: Setup,
+  rerun: Bool,
+) -> Version {
+  layout = json.object().put("components", setup.pieces()).finish()
+  expect shop.maintainer.put("{shop.url}/components", layout).status() == 200
 
-fn Repository.measure(self) -> List<Measured> {
-  var measured = List<Measured>()
-  for source in @files {
+  var body = json.object(), changes = List<FileChange>(), measured = setup.pieces()
+  again = if rerun { measured.first_items(1).map(it => it.name) } else { [] }
+  if parent is some(earlier) {
+    body = body.put("parent", earlier.id)
+    changes = diff_between(earlier.repository, repository, setup)
+    paths = changes.flat_map(it => [it.path, it.from else it.path])
+    measured.retain(piece => {
+      earlier.setup != setup
+        or again.has(piece.name)
+        or paths.any(it => piece.is_touched_by(it, setup))
+    })
+  }
+
+  plan = shop.commit(id, body.put("changes", changes).put("rerun", again).finish())
+  version = Version { id, repository, setup, measured }
+  expect texts_at(plan, "expected_jobs") == version.jobs().map(job => copy job.name).sorted()
+  for at, piece in setup.pieces() {
+    expect plan.json_at("components.{at}").contains("carried_from") == not measured.has(piece)
+  }
+
+  version
+}
+
+fn texts_at(shown: Reply, field: Str) -> List<Text> {
+  List.filled_by(shown.int_at("{field}.size"), at => shown.text_at("{field}.{at}")).sorted()
+}
+
+fn Version.jobs(self) -> List<Job> { Job.all.filter(job => @measured.any(it => it.jobs.has(job))) }
+
+// A job reports every file that's loaded, even in components that it doesn't count toward.
+fn Version.run(self, shop: Team, job: Job) {
+  seen = @repository.files.filter(it => it.is_loaded).map(it => it.report(job))
+  expect shop.report(@id, job.name, seen).status() == 201
+}
+
+// A line that's in a component, and what its jobs say of it.
+data Measured {
+  id: Int,
+  path: Text,
+  number: Int,
+  is_reported: Bool,
+  is_hit: Bool,
+  branches: List<Bool>,
+}
+
+fn Version.lines(self) -> List<Measured> {
+  var lines = List<Measured>()
+  for source in @repository.files {
+    owner = @setup.owner(source.place.path) else continue
+    jobs = owner.jobs.filter(_ => source.is_loaded)
     for at, line in source.lines {
-      measured.push(Measured {
+      lines.push(Measured {
         id: line.id,
         path: source.place.path,
         number: at + 1,
-        is_hit: line.tests.is_hit(),
-        branches: if line.branches is some(both) { both.map(it => it.is_hit()) } else { [] },
+        is_reported: jobs.size > 0,
+        is_hit: line.tests.is_hit_by_any(jobs),
+        branches: if line.branches is some(both) {
+          both.map(it => it.is_hit_by_any(jobs))
+        } else {
+          []
+        },
       })
     }
   }
 
-  measured
+  lines
 }
 
-fn holds(folder: Str, path: Str) -> Bool { folder == "" or "{path}/".starts_with("{folder}/") }
+fn Version.reported_lines(self) -> List<Measured> { @lines().filter(it => it.is_reported) }
 
 fn line_hits(lines: [Measured]) -> List<Bool> { lines.map(it => it.is_hit) }
 
@@ -179,7 +280,7 @@ fn check_figures(shown: Reply, field: Str, lines: [Measured]) {
 
 fn check_folders(shop: Team, commit: Str, lines: [Measured]) {
   check_figures(shop.read(commit), "coverage", lines)
-  for folder in ["", "api", "web/lib"] {
+  for folder in ["", "api", "api/db", "web/lib"] {
     shown = shop.read("{commit}/folder?path={folder}")
     check_figures(shown, "coverage", lines.filter(it => holds(folder, it.path)))
     for i in 0..shown.int_at("children.size") {
@@ -192,14 +293,14 @@ fn check_folders(shop: Team, commit: Str, lines: [Measured]) {
 // `lost` has each line's path, its number, and the number that it had.
 data Difference { changed: List<Measured> = [], lost: List<(Text, Int, Int)> = [] }
 
-fn difference(base: Repository, head: Repository) -> Difference {
-  old_lines = base.measure()
+fn difference(base: Version, head: Version) -> Difference {
+  (old_lines, hits) =
+    (base.repository.files.flat_map(it => it.lines), base.lines().filter(it => it.is_hit))
   var found = Difference {}
-  for line in head.measure() {
-    if old_lines.first_where(it => it.id == line.id) is some(was) {
-      if was.is_hit and not line.is_hit { found.lost.push((line.path, line.number, was.number)) }
-    } else {
-      found.changed.push(line)
+  for line in head.lines() {
+    if line.is_reported and not old_lines.any(it => it.id == line.id) { found.changed.push(line) }
+    if not line.is_hit and hits.first_where(it => it.id == line.id) is some(was) {
+      found.lost.push((line.path, line.number, was.number))
     }
   }
 
@@ -281,8 +382,8 @@ fn first_repository() -> Repository {
   var repository = Repository {}
   for place in Place.all {
     for i in 0..4 {
-      tests = Tests { own_job: i < 2, e2e: i % 2 == 0 }
-      branches = [tests, Tests { own_job: false, e2e: i == 0 }]
+      tests = Tests { unit: i < 2, ui: i == 1, e2e: i % 2 == 0 }
+      branches = [tests, Tests { unit: false, ui: i == 1, e2e: i == 0 }]
       repository.apply(:insert(place, 0, tests, if i < 2 { branches } else { none }))
     }
   }
@@ -290,29 +391,35 @@ fn first_repository() -> Repository {
   repository
 }
 
-// A commit, and the targets that the maintainer sets before reading it.
-data Push { edits: List<Edit>, goals: Goals }
+// Most commits keep their components, or little would be carried forward.
+type Reshaping = keep | keep_too | rerun_one | change_to(Setup)
 
-test "the service agrees with a model repository" (pushes: [Push; 4]) with scenarios {
+// A commit, and the targets that the maintainer sets before reading it.
+data Push { edits: List<Edit>, reshaping: Reshaping, goals: Goals }
+
+test "the service agrees with a model repository" (first: Setup, pushes: [Push; 4]) with scenarios {
   set_time_limit(120s)
   with_server(() => {
-    shop = new_shop("ann")
-    var repository = first_repository()
-    run_pipeline(shop, 0, [], repository)
-    var history: List<Repository> = [repository]
+    shop = new_team("ann")
+    var history: List<Version> = [post(shop, "c0", none, first_repository(), first, rerun: false)]
+    for job in history[0].jobs() { history[0].run(shop, job) }
     for at, push in pushes {
+      var repository = copy history[at].repository
       for step in push.edits { repository.apply(step) }
-      run_pipeline(shop, at + 1, diff_between(history[at], repository), repository)
+      setup = if push.reshaping is :change_to(other) { other } else { history[at].setup }
+      head = post(shop, "c{at + 1}", history[at], repository, setup, push.reshaping is :rerun_one)
+      for job in head.jobs() { head.run(shop, job) }
+
       expect shop.maintainer.put("{shop.url}/targets", push.goals.json()).status() == 200
-      (head, lines) = ("c{at + 1}", repository.measure())
-      check_folders(shop, head, lines)
-      for number, base in history {
-        expected = difference(base, repository)
-        check_changes(shop.read("{head}/changes?base=c{number}"), expected)
-        check_verdict(shop.read("{head}/verdict?base=c{number}"), push.goals, lines, expected)
+      lines = head.reported_lines()
+      check_folders(shop, head.id, lines)
+      for base in history {
+        expected = difference(base, head)
+        check_changes(shop.read("{head.id}/changes?base={base.id}"), expected)
+        check_verdict(shop.read("{head.id}/verdict?base={base.id}"), push.goals, lines, expected)
       }
 
-      history.push(repository)
+      history.push(head)
     }
   })
 }
