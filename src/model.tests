@@ -174,8 +174,20 @@ fn Source.report(self, job: Job) -> FileReport {
   report
 }
 
-// A commit, with the components that it has to measure.
-data Version { id: Text, repository: Repository, setup: Setup, measured: List<Piece> }
+// A commit, with the components that it has to measure and the jobs that have reported.
+data Version {
+  id: Text,
+  ancestors: List<Text>,  // its parent first
+  repository: Repository,
+  setup: Setup,
+  measured: List<Piece>,
+  reported: List<Job> = [],
+}
+
+// The jobs whose results this component has so far.
+fn Version.results_in(self, piece: Piece) -> List<Job> {
+  piece.jobs.filter(job => @reported.has(job) or not @measured.has(piece))
+}
 
 fn Piece.is_touched_by(self, path: Str, setup: Setup) -> Bool {
   setup.owner(path) == self or @watches.any(it => holds(it, path))
@@ -195,20 +207,23 @@ fn post(
 
   var body = json.object(), changes = List<FileChange>(), measured = setup.pieces()
   again = if rerun { measured.first_items(1).map(it => it.name) } else { [] }
+  var ancestors = List<Text>()
   if parent is some(earlier) {
+    ancestors = [earlier.id] + earlier.ancestors
     body = body.put("parent", earlier.id)
     changes = diff_between(earlier.repository, repository, setup)
     paths = changes.flat_map(it => [it.path, it.from else it.path])
     measured.retain(piece => {
       earlier.setup != setup
+        or earlier.results_in(piece) != piece.jobs
         or again.has(piece.name)
         or paths.any(it => piece.is_touched_by(it, setup))
     })
   }
 
   plan = shop.commit(id, body.put("changes", changes).put("rerun", again).finish())
-  version = Version { id, repository, setup, measured }
-  expect texts_at(plan, "expected_jobs") == version.jobs().map(job => copy job.name).sorted()
+  version = Version { id, ancestors, repository, setup, measured }
+  expect texts_at(plan, "expected_jobs") == names(version.jobs())
   for at, piece in setup.pieces() {
     expect plan.json_at("components.{at}").contains("carried_from") == not measured.has(piece)
   }
@@ -220,12 +235,17 @@ fn texts_at(shown: Reply, field: Str) -> List<Text> {
   List.filled_by(shown.int_at("{field}.size"), at => shown.text_at("{field}.{at}")).sorted()
 }
 
+fn names(jobs: [Job]) -> List<Text> { jobs.map(job => copy job.name).sorted() }
+
 fn Version.jobs(self) -> List<Job> { Job.all.filter(job => @measured.any(it => it.jobs.has(job))) }
 
+fn Version.late_jobs(self) -> List<Job> { @jobs().filter(job => not @reported.has(job)) }
+
 // A job reports every file that's loaded, even in components that it doesn't count toward.
-fn Version.run(self, shop: Team, job: Job) {
+fn Version.run(edit self, shop: Team, job: Job) {
   seen = @repository.files.filter(it => it.is_loaded).map(it => it.report(job))
   expect shop.report(@id, job.name, seen).status() == 201
+  @reported.push(job)
 }
 
 // A line that's in a component, and what its jobs say of it.
@@ -242,7 +262,7 @@ fn Version.lines(self) -> List<Measured> {
   var lines = List<Measured>()
   for source in @repository.files {
     owner = @setup.owner(source.place.path) else continue
-    jobs = owner.jobs.filter(_ => source.is_loaded)
+    jobs = @results_in(owner).filter(_ => source.is_loaded)
     for at, line in source.lines {
       lines.push(Measured {
         id: line.id,
@@ -391,35 +411,93 @@ fn first_repository() -> Repository {
   repository
 }
 
+// Reads a commit, and compares it with each commit of the project, ancestor or not.
+fn check_commit(shop: Team, head: Version, history: [Version], goals: Goals) {
+  expect shop.maintainer.put("{shop.url}/targets", goals.json()).status() == 200
+  expect texts_at(shop.read(head.id), "missing_jobs") == names(head.late_jobs())
+  check_folders(shop, head.id, head.reported_lines())
+  for base in history {
+    query = if head.ancestors.first() == base.id { "" } else { "?base={base.id}" }
+    changes = shop.read("{head.id}/changes{query}")
+    verdict = shop.read("{head.id}/verdict{query}")
+    awaited = (head.awaited() + if base.id == head.id { [] } else { base.awaited() }).sorted()
+    if base.id != head.id and not head.ancestors.has(base.id) {
+      expect [changes, verdict].all(it => it.text_at("error") == "not_an_ancestor")
+    } else if awaited.size > 0 {
+      expect changes.text_at("error") == "pending"
+      expect verdict.text_at("status") == "pending" and not verdict.contains("checks")
+      expect awaited
+        == List
+          .filled_by(verdict.int_at("waiting_for.size"), at => {
+            (verdict.text_at("waiting_for.{at}.commit"), verdict.text_at("waiting_for.{at}.job"))
+          })
+          .sorted()
+    } else {
+      expected = difference(base, head)
+      check_changes(changes, expected)
+      check_verdict(verdict, goals, head.reported_lines(), expected)
+    }
+  }
+}
+
+fn Version.awaited(self) -> List<(Text, Text)> {
+  names(@late_jobs()).map(job => (copy @id, copy job))
+}
+
 // Most commits keep their components, or little would be carried forward.
 type Reshaping = keep | keep_too | rerun_one | change_to(Setup)
 
-// A commit, and the targets that the maintainer sets before reading it.
-data Push { edits: List<Edit>, reshaping: Reshaping, goals: Goals }
+type Timing = in_order | in_reverse | late(Job) | all_late
 
-test "the service agrees with a model repository" (first: Setup, pushes: [Push; 4]) with scenarios {
+// A commit, and the targets that the maintainer sets before reading it. It follows the latest
+// commit unless it forks, and its late jobs stay out until a push `catches_up`.
+data Push {
+  forks_from: u8?,
+  edits: List<Edit>,
+  reshaping: Reshaping,
+  timing: Timing,
+  catches_up: Bool,
+  goals: Goals,
+}
+
+fn Version.catch_up(edit self, shop: Team) {
+  for job in @late_jobs() { @run(shop, job) }
+}
+
+fn Push.send(self, shop: Team, history: [Version]) -> Version {
+  parent = history[if @forks_from is some(n) { Int(n) % history.size } else { history.size - 1 }]
+  var repository = copy parent.repository
+  for step in @edits { repository.apply(step) }
+  setup = if @reshaping is :change_to(other) { other } else { parent.setup }
+  var head = post(shop, "c{history.size}", parent, repository, setup, @reshaping is :rerun_one)
+  on_time = match @timing {
+    :in_order => head.jobs()
+    :in_reverse => head.jobs().reversed()
+    :late(slow) => head.jobs().filter(job => job != slow)
+    :all_late => []
+  }
+
+  for job in on_time { head.run(shop, job) }
+  head
+}
+
+test "the service agrees with a model repository" (first: Setup, pushes: [Push; 6]) with scenarios {
   set_time_limit(120s)
   with_server(() => {
     shop = new_team("ann")
     var history: List<Version> = [post(shop, "c0", none, first_repository(), first, rerun: false)]
-    for job in history[0].jobs() { history[0].run(shop, job) }
+    history[0].catch_up(shop)
     for at, push in pushes {
-      var repository = copy history[at].repository
-      for step in push.edits { repository.apply(step) }
-      setup = if push.reshaping is :change_to(other) { other } else { history[at].setup }
-      head = post(shop, "c{at + 1}", history[at], repository, setup, push.reshaping is :rerun_one)
-      for job in head.jobs() { head.run(shop, job) }
-
-      expect shop.maintainer.put("{shop.url}/targets", push.goals.json()).status() == 200
-      lines = head.reported_lines()
-      check_folders(shop, head.id, lines)
-      for base in history {
-        expected = difference(base, head)
-        check_changes(shop.read("{head.id}/changes?base={base.id}"), expected)
-        check_verdict(shop.read("{head.id}/verdict?base={base.id}"), push.goals, lines, expected)
+      history.push(push.send(shop, history))
+      if push.catches_up {
+        for edit version in history[..=at] { version.catch_up(shop) }
       }
 
-      history.push(head)
+      check_commit(shop, history[at + 1], history, push.goals)
     }
+
+    // The last reports come after their commits' children have finished.
+    for at in reverse 0..history.size { history[at].catch_up(shop) }
+    for at, push in pushes { check_commit(shop, history[at + 1], history, push.goals) }
   })
 }
