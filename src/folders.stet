@@ -31,6 +31,17 @@ pub data Child { path: Text, is_folder: Bool }
 
 // The child of `folder` that is this file or holds it, or none if the file is elsewhere.
 fn child_holding(path: Str, folder: Str) -> Child? {
+  claim (result is none) == (path == folder or not paths.is_within(path, folder))
+  claim if result is some(child) {
+    paths.is_within(path, child.path) and child.is_folder == (path != child.path)
+  }
+
+  claim if result is some(child) {
+    paths.is_within(child.path, folder)
+      and folder.size <= child.path.size
+      and every at in folder.size + 1..child.path.size { child.path[at] != '/' }
+  }
+
   if path == folder or not paths.is_within(path, folder) { return none }
   start = if folder.is_empty() { 0 } else { folder.size + 1 }
   (name, rest) = path[start..].cut('/')

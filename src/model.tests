@@ -298,14 +298,51 @@ fn check_figures(shown: Reply, field: Str, lines: [Measured]) {
   check_figure(shown, "{field}.branches", branch_hits(lines))
 }
 
-fn check_folders(shop: Team, commit: Str, lines: [Measured]) {
-  check_figures(shop.read(commit), "coverage", lines)
+fn check_components(shown: Reply, head: Version) {
+  lines = head.reported_lines()
+  expect texts_at(shown, "missing_jobs") == names(head.late_jobs())
+  check_figures(shown, "coverage", lines)
+  for at, piece in head.setup.pieces() {
+    own = lines.filter(it => head.setup.owner(it.path) == piece)
+    check_figures(shown, "components.{at}.coverage", own)
+  }
+}
+
+fn check_folder(shown: Reply, head: Version, folder: Str) {
+  lines = head.reported_lines().filter(it => holds(folder, it.path))
+  expect texts_at(shown, "missing_jobs") == names(head.late_jobs())
+  check_figures(shown, "coverage", lines)
+  var listed = 0
+  for i in 0..shown.int_at("children.size") {
+    child = shown.text_at("children.{i}.path")
+    (above, name) = child.cut_last('/')
+    expect folder == if name is none { "" } else { above }
+    expect shown.json_at("children.{i}.is_folder") == "{not Place.all.any(it => it.path == child)}"
+    check_figures(shown, "children.{i}.coverage", lines.filter(it => holds(child, it.path)))
+    listed += shown.int_at("children.{i}.coverage.lines.total")
+  }
+
+  expect listed == lines.size
+}
+
+fn check_file(shown: Reply, lines: [Measured]) {
+  check_figures(shown, "coverage", lines)
+  expect shown.json_at("covered") == json.encode(lines.filter(it => it.is_hit).map(it => it.number))
+  expect shown.json_at("uncovered")
+    == json.encode(lines.filter(it => not it.is_hit).map(it => it.number))
+  for at, taken in branch_hits(lines) { expect shown.json_at("branches.{at}.taken") == "{taken}" }
+}
+
+fn check_coverage(shop: Team, head: Version) {
+  check_components(shop.read(head.id), head)
   for folder in ["", "api", "api/db", "web/lib"] {
-    shown = shop.read("{commit}/folder?path={folder}")
-    check_figures(shown, "coverage", lines.filter(it => holds(folder, it.path)))
-    for i in 0..shown.int_at("children.size") {
-      child = shown.text_at("children.{i}.path")
-      check_figures(shown, "children.{i}.coverage", lines.filter(it => holds(child, it.path)))
+    check_folder(shop.read("{head.id}/folder?path={folder}"), head, folder)
+  }
+
+  for place in Place.all {
+    lines = head.reported_lines().filter(it => it.path == place.path)
+    if lines.size > 0 {
+      check_file(shop.read("{head.id}/file?path={place.path}"), lines)
     }
   }
 }
@@ -414,8 +451,7 @@ fn first_repository() -> Repository {
 // Reads a commit, and compares it with each commit of the project, ancestor or not.
 fn check_commit(shop: Team, head: Version, history: [Version], goals: Goals) {
   expect shop.maintainer.put("{shop.url}/targets", goals.json()).status() == 200
-  expect texts_at(shop.read(head.id), "missing_jobs") == names(head.late_jobs())
-  check_folders(shop, head.id, head.reported_lines())
+  check_coverage(shop, head)
   for base in history {
     query = if head.ancestors.first() == base.id { "" } else { "?base={base.id}" }
     changes = shop.read("{head.id}/changes{query}")
