@@ -1,3 +1,4 @@
+import tasks
 import server/scenarios
 import ./reports { BranchReport, FileReport }
 import ./scenes { file, new_shop, with_server }
@@ -158,5 +159,27 @@ test "a verdict turns on a branch target, in measured and carried files alike" w
 
     expect shop.read("c2/verdict").json_at("checks.branches")
       == `[{"path":"","target":50.01,"actual":{"covered":4,"total":8,"percent":50.00},"passed":false}]`
+  })
+}
+
+// Without e2e's report a line would look lost, and without unit's the folder would miss its target.
+test "a verdict that's read while the jobs report is pending or final" with scenarios {
+  with_server(() => {
+    shop = new_shop("ann")
+    _ = shop.maintainer.put(
+      "{shop.url}/targets",
+      `{"folders":[{"path":"api","lines":100}],"max_lost_lines":0}`,
+    )
+    shop.measure("c1", `{"changes":[]}`, [file("api/a.c", "++")])
+    _ = shop.commit("c2", child_of("c1", insert_two_at_top))
+    (jobs, marks) = (["unit", "e2e"], ["+++-", "---+"])
+    replies = simulate(only: [], () => tasks.map_index(5, i => {
+      if i >= 2 { return shop.read("c2/verdict") }
+      shop.report("c2", jobs[i], [file("api/a.c", marks[i])])
+    }))
+
+    last = shop.read("c2/verdict")
+    expect last.text_at("status") == "passed"
+    expect replies[2..].all(it => it.text_at("status") == "pending" or it.body == last.body)
   })
 }

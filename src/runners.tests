@@ -1,5 +1,5 @@
 import server/scenarios { wait }
-import ./scenes { new_team, runner_with, with_server }
+import ./scenes { new_shop, new_team, runner_with, sign_up, with_server }
 
 test "a runner's key reads its own project until it's revoked" with scenarios {
   with_server(() => {
@@ -36,5 +36,16 @@ test "an old session needs the password to make a key" with scenarios {
     keys = "{team.url}/keys"
     expect team.maintainer.post(keys, `{"label":"a"}`).status() == 403
     expect team.maintainer.post(keys, `{"label":"a","password":"ann password"}`).status() == 201
+  })
+}
+
+test "a key outlasts the maintainer who made it" with scenarios {
+  with_server(() => {
+    (shop, bo) = (new_shop("ann"), sign_up("bo"))
+    id = shop.set_member("bo", "maintainer").text_at("id")
+    runner = runner_with("nightly", bo.post("{shop.url}/keys", `{"label":"nightly"}`))
+    expect shop.maintainer.delete("{shop.url}/members/{id}").status() == 204
+    expect runner.put("{shop.url}/commits/c1", `{"changes":[]}`).status() == 201
+    expect bo.get("{shop.url}/commits/c1").status() == 404
   })
 }

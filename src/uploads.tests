@@ -134,3 +134,69 @@ test "lists that would make planning slow are refused" with scenarios {
       == 400
   })
 }
+
+test "when a job sends two different reports at once, just one of them counts" with scenarios {
+  with_server(() => {
+    shop = new_shop("ann")
+    _ = shop.commit("c1", `{"changes":[]}`)
+    marks = ["+--", "-++"]
+    statuses = simulate(only: [], () => tasks.map_index(2, i => {
+      shop.report("c1", "unit", [file("api/a.c", marks[i])]).status()
+    }))
+
+    expect statuses.sorted() == [201, 409]
+    covered = shop.read("c1/file?path=api/a.c").json_at("covered")
+    expect covered == if statuses[0] == 201 { "[1]" } else { "[2,3]" }
+  })
+}
+
+test "a job that posts the commit again doesn't undo another's report" with scenarios {
+  with_server(() => {
+    shop = new_shop("ann")
+    jobs = ["unit", "e2e", "ui"]
+    statuses = simulate(only: [], () => tasks.map_index(3, i => {
+      status = shop.commit("c1", `{"changes":[]}`).status()
+      expect shop.report("c1", jobs[i], [file(["api/a.c", "api/b.c", "web/w.js"][i], "+")]).status()
+        == 201
+      status
+    }))
+
+    expect statuses.sorted() == [200, 200, 201]
+    expect shop.read("c1").int_at("coverage.lines.covered") == 3
+    expect shop.read("c1").json_at("missing_jobs") == "[]"
+  })
+}
+
+test "a child that's posted as its parent's jobs report never carries partial results"
+    with scenarios {
+  with_server(() => {
+    shop = new_shop("ann")
+    _ = shop.commit("c1", `{"changes":[]}`)
+    (jobs, marks) = (["unit", "e2e"], ["+-", "-+"])
+    replies = simulate(only: [], () => tasks.map_index(3, i => {
+      if i == 2 { return shop.commit("c2", `{"parent":"c1","changes":[]}`) }
+      shop.report("c1", jobs[i], [file("api/a.c", marks[i])])
+    }))
+
+    expect replies.all(reply => reply.status() == 201)
+    is_carried = not replies[2].json_at("expected_jobs").contains("unit")
+    child = shop.read("c2")
+    expect child.int_at("coverage.lines.covered") == if is_carried { 2 } else { 0 }
+    expect shop.read("c2/folder").json_at("coverage") == child.json_at("coverage")
+  })
+}
+
+test "the longest names are saved, and a job's may have a slash" with scenarios {
+  with_server(() => {
+    team = new_team("ann")
+    (id, ref, path, job) =
+      ("c".repeat(64), "r".repeat(256), "ü".repeat(512), "os/{"j".repeat(197)}")
+    layout = `{"components":[{"name":"all","folder":"","jobs":["JOB"]}]}`.replace("JOB", job)
+    expect team.maintainer.put("{team.url}/components", layout).status() == 200
+    expect team.commit(id, `{"ref":"REF","changes":[]}`.replace("REF", ref)).status() == 201
+    expect team.report(id, job.percent_encode(), [file(path, "+-")]).status() == 201
+    expect team.read("{id}/file?path={path.percent_encode()}").json_at("covered") == "[1]"
+    expect team.read("{id}/verdict").text_at("status") == "passed"
+    expect team.maintainer.get("{team.url}/commits?ref={ref}").text_at("commits.0.id") == id
+  })
+}

@@ -60,6 +60,8 @@ def many_files(token):
         project.report("a", f"j{job}", [file(path, range(1, 51)) for path in own])
         project.report("b", f"j{job}", [file(path, [1], range(2, 51)) for path in own])
     project.report("a", "e2e", [file("c0/one-too-many.c")], 413)
+    project.read("a/file?path=c0/one-too-many.c", 404)
+    project.report("a", "e2e", [file(path) for path in paths[:10_001]], 400)
     for commit in "ab":
         project.report(commit, "e2e", [file(path, [1]) for path in paths[::10]])
 
@@ -117,7 +119,8 @@ def long_history(token):
 
     changes = project.read("1000/changes?base=0")
     assert changes["lost_lines"] == 0 and changes["changed"]["lines"]["total"] == 1_000
-    project.read("1001/changes?base=0", 409)
+    project.report("1001", "unit", [])
+    assert project.read("1001/changes?base=0", 409)["error"] == "not_an_ancestor"
     assert len(call(token, "GET", f"{project.url}/commits?limit=200")["commits"]) == 200
 
 
