@@ -146,8 +146,6 @@ pub proof fn changed_code_is_measured_again(
   if layout.owner(path) is some(at) {
     changed = diff.changed_paths(changes)
     planned = plan(layout, parent, changed, rerun)
-    prove changed.has(path)
-    prove planned.parts[at].carried_from is none
     prove not planned.reported.has(layout.components[at].jobs[0])
   }
 }

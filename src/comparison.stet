@@ -69,8 +69,9 @@ pub fn lost_lines(base: Coverage, forward: Trail, now: Coverage?) -> List<LostLi
 
   var lost = List<LostLine>()
   for was, was_hit in base.lines {
+    // This keeps the proof quick.
+    invariant every earlier in lost { is_lost(earlier, base, forward, now) }
     invariant every earlier in lost { not _rest.has(earlier.was) }
-    invariant every earlier in lost { trails.after_hops(forward.hops, earlier.was) == earlier.line }
     invariant every j in 0..lost.size {
       every i in 0..j { lost[i].was != lost[j].was and lost[i].line != lost[j].line }
     }

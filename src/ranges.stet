@@ -44,6 +44,7 @@ pub fn Gaps.new(ranges: Ranges) -> Gaps {
 
   var kept_above = List<Int>(), skipped = 0
   for at, range in ranges {
+    // `skipped` counts the lines in the ranges above this one.
     invariant skipped == ranges[..at].sum(range => range.count) and kept_above.size == at
 
     kept_above.push(range.start - 1 - skipped)
@@ -105,9 +106,6 @@ pub proof fn pushing_keeps_rank(ranges: [Range], rank: Int) {
   if ranges.last() is some(last) {
     earlier = ranges[..ranges.size - 1]
     pushing_keeps_rank(earlier, rank)
-    at = pushed_down(earlier, rank)
-    between_ranges(earlier, earlier.size, at)
-    between_ranges(ranges, ranges.size, at + last.count)
   }
 }
 
@@ -150,6 +148,8 @@ pub proof fn keeps_order(upper: Int, lower: Int, from: Gaps, to: Gaps) {
   claim if follow(upper, from, to) is some(a) and follow(lower, from, to) is some(b) { a < b }
 
   ranks_rise(from.ranges, upper, lower)
+
+  // If they had swapped places, so would their ranks.
   if follow(upper, from, to) is some(a) and follow(lower, from, to) is some(b) {
     ranks_rise(to.ranges, b, a)
   }

@@ -64,7 +64,6 @@ pub fn load(state: State, viewer: Viewer, id: CommitId, ancestor: CommitId?) -> 
   var base = copy head, diffs = List<Diff>()
   while base.id != base_id {
     invariant is_saved(state, project, base) and forebear(state, project, id, diffs.size) == base.id
-    invariant every at, changes in diffs { is_diff_of_forebear(state, project, id, at, changes) }
 
     if diffs.size == max_commits_in_span {
       fail error.conflict("the base isn't among the last 1,000 ancestors", code: "not_an_ancestor")

@@ -43,15 +43,7 @@ pub proof fn keeps_order(hops: [Hop], upper: Int, lower: Int) {
     earlier = hops[..hops.size - 1]
     keeps_order(earlier, upper, lower)
     if after_hops(earlier, upper) is some(a) and after_hops(earlier, lower) is some(b) {
-      (first, second) = (ranges.rank_of(last.from.ranges, a), ranges.rank_of(last.from.ranges, b))
       ranges.ranks_rise(last.from.ranges, a, b)
-      ranges.pushing_keeps_rank(last.to.ranges, first)
-      ranges.pushing_keeps_rank(last.to.ranges, second)
-      ranges.ranks_rise(
-        last.to.ranges,
-        ranges.pushed_down(last.to.ranges, second),
-        ranges.pushed_down(last.to.ranges, first),
-      )
     }
   }
 }
@@ -79,7 +71,6 @@ pub proof fn comes_back(forward: [Hop], back: [Hop], line: Int) {
       ranges.pushing_keeps_rank(last.from.ranges, rank)
       ranges.ranks_rise(last.from.ranges, at, ranges.pushed_down(last.from.ranges, rank))
       ranges.ranks_rise(last.from.ranges, ranges.pushed_down(last.from.ranges, rank), at)
-      prove after_hops(back[..1], moved) == at
     }
   }
 }

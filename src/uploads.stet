@@ -166,10 +166,13 @@ fn add_report(
     charge(edit state, project, upload, quota)
     merge_report(edit state, viewer, commit, edit entry.commit, name, report)
     entry.commit.reported[name] = upload.fingerprint
+
+    // These guide the proof of the store's rule that a commit only changes by taking in reports.
     prove growth.keeps_details(was, entry)
     prove growth.keeps_counts(was.commit, entry.commit)
     prove growth.keeps_reports(was.commit, entry.commit)
     prove growth.only_takes_reports(was, entry)
+
     check_size(entry.commit)
     state.commits.put((project, commit), Private(project, entry))
     http.json_of(201, receipt_for(entry.commit, name, report))
