@@ -182,6 +182,8 @@ spec fn Span.file_loses(
 
 spec fn Findings.changed_in(self, path: Str) -> Tally { @files.get(path)?.changed else Tally {} }
 
+spec fn Findings.count_lost(self, path: Str) -> Int { @files.get(path)?.lost.size else 0 }
+
 spec fn Findings.has_lost(self, path: Str, lost: LostLine) -> Bool {
   @files.get(path) is some(file) and file.lost.has(lost)
 }
@@ -309,6 +311,19 @@ fn Span.add_lost(
         == ((old findings).has_lost(path, lost)
           or @file_loses(state, viewer.project_id(), forward, was, file, path, lost))
     }
+  }
+
+  // It adds each of those lines once.
+  claim every path: Text {
+    added = if forward.trail(was) is some(trail)
+        and trail.path == path
+        and @head.commit.layout.owner(path) is not none {
+      comparison.lost_lines(file, trail, state.file_in(viewer.project_id(), @head, path)).size
+    } else {
+      0
+    }
+
+    findings.count_lost(path) == (old findings).count_lost(path) + added
   }
 
   // A file that was deleted, or that's now outside every component, has no lines to lose.
