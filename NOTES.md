@@ -15,7 +15,7 @@ SPEC.md is a short brief, so these were decided here. The owner may want another
 3. A line that merely moved never counts as lost coverage, and a line that lost its tests always does.
 4. No verdict is given until every expected job has reported, and no commit passes a target that it misses.
 5. Results are carried forward only for a component that the commit didn't touch.
-6. A report that was accepted is never lost, and a finished commit's results never change.
+6. A report that was accepted is never lost. A commit changes only by taking in the reports that it expects, and a finished component's results never change.
 7. Only a project's people and runners see it. Only its runners post results, and only its maintainers set targets.
 
 ## Other rules

@@ -78,19 +78,33 @@ A change has a `path` and a `status`, which is `modified` (the default), `added`
 A refusal is JSON with an `error` code and a `message`. `GET /healthz` says that the server is up.
 
 ## What's proved, and what's tested
-Proved, for every input:
-- Merging gives a line or a branch as covered just when some job covered it, and it's counted once. The order of the jobs, or a repeat, makes no difference.
-- A folder's counts are the sums of its files' counts, and a percentage is rounded down.
-- Across one commit, a kept line maps to the one line that has the same place among the kept lines, and maps back again.
-- Given that mapping, a file's lost lines are exactly those that were covered, were kept and are now untested. Inserting a block of code loses nothing, if the old lines are tested as before.
-- A component is carried forward exactly when the commit doesn't touch it or ask to rerun it, the components are as they were, and the parent's results for it are final.
-- A verdict is pending exactly while the commit or its base lacks an expected report. After that it passes exactly when its figures meet every target.
-- No route lets anyone but a project's runner write its results, or anyone but its maintainer change its settings or people. A handler can read a project's settings and results only by naming a user who belongs to it. That it names the caller is only tested.
+The proofs take the word of Stet's store and sign-in, and are about calls that return, so they don't rule out a panic.
 
-Checked on every write: finished results never change, and a project keeps a maintainer.
+Proved of every route, including any that's added later:
+- Only a project's runner writes its results, and only its maintainer changes its settings or people. A handler can read a project's settings and results only if its caller belongs to it.
+- A new commit has the project's components and no reports. It carries a component only if its diff doesn't touch it and the parent's results for it are final, and then has the parent's counts. Its other components start empty.
+- A saved commit changes only by taking in reports from the jobs that it expects. It keeps its parent, its diff, its components and every report. A component's counts change only when one of its own jobs reports, so a finished or a carried one's never do.
+- No saved file is removed, loses a line or a branch, or has a covered one become uncovered.
+
+Proved of the functions that the routes call, for every input:
+- A report's lines and branches are merged into each file whose component is measured and lists that job, and into no other. One is covered just when some job covered it, and it's counted once. The order of the jobs, or a repeat, makes no difference.
+- A file belongs to the deepest component that holds it. A component is carried forward exactly when the commit doesn't touch it or ask to rerun it, the components are as they were, and the parent's results for it are final.
+- A folder's counts are the sums of the files in it, given the list of files. A commit's are the sums of its components', and a percentage is rounded down.
+- A comparison uses the saved commit, the ancestor that was asked for, and the diffs between them in order. Files are followed through those diffs' renames, additions and deletions.
+- Through any number of commits, a kept line ends up where the deletions and insertions push it. Kept lines stay in order, and retracing the same edits gives the same line.
+- The counts of changed lines are those of the reported lines that don't lead back to the base.
+- The lost lines are exactly those that were covered, were kept and are now untested, in files that are still in a component. This leaves out a component that was carried all the way, which has the same results at both ends. None of a file's is listed twice.
+- Inserting any number of blocks, in any number of commits, loses nothing if the old lines are tested as before.
+- A verdict is pending exactly while the commit or its base lacks an expected report. After that it passes exactly when the project's saved targets are met by all of the commit's saved files, and by that comparison's changed and lost lines.
+- A stranger's refusal is the same whatever is saved, even if there's no such project.
+
+Checked on every write, and not proved: a file changes only along with a report that its component was waiting for, so finished files never change. A component's counts move by just as much as its files'. A project keeps a maintainer, and stays within its limits on people and keys.
 
 Only tested:
-- Which folder a path is in, and following lines through renames and through several commits.
-- The code that saves reports, keeps each commit's totals, fetches rows for the proved functions and passes on their answers. src/model.tests compares the whole service with a model repository, on generated edits.
-- That an accepted report survives crashes, a bad disk and jobs that post at once, and that no route leaks one team's data to another.
+- That each route passes its request to those functions and sends their answer, including the figures shown beside a verdict, and the lists of untested lines and unmeasured files.
+- Fetching the files for a folder's view. The prover doesn't know which rows have a prefix.
+- That no two files are followed to the same name, which would count a lost line twice, and that following a file back retraces the way forward.
+- The whole service, against a model repository (src/model.tests). That has generated edits, branches, targets, nested and watching components, changes of components, forks and late jobs.
+- That an accepted report survives crashes and a bad disk, and that uploads and reads may race.
+- That no route leaks one team's data to another, and that an outsider's replies are the same whether or not a project exists. How long a reply takes isn't compared.
 - The largest commits, on the built server (test/largest.py, and slow/longest-files.sh by hand).
