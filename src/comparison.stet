@@ -70,6 +70,10 @@ pub fn lost_lines(base: Coverage, forward: Trail, now: Coverage?) -> List<LostLi
   var lost = List<LostLine>()
   for was, was_hit in base.lines {
     // This keeps the proof quick.
+    invariant every it: LostLine {
+      lost.has(it) == (not _rest.has(it.was) and is_lost(it, base, forward, now))
+    }
+
     invariant every earlier in lost { is_lost(earlier, base, forward, now) }
     invariant every earlier in lost { not _rest.has(earlier.was) }
     invariant every j in 0..lost.size {
