@@ -55,6 +55,19 @@ test "a maintainer lists the components" with scenarios {
   })
 }
 
+test "a job whose name couldn't be in its report's URL is refused" with scenarios {
+  with_server(() => {
+    team = new_team("ann")
+    for job in ["./gradlew test", "..\\test.bat", "cd a;..", ".", "unit\r"] {
+      expect team.set_only_job(job).status() == 400
+    }
+
+    for job in ["go test ./...", "test (linux/arm64, 3.12)", ".net", "100% #1?", "ü"] {
+      expect team.set_only_job(job).status() == 200
+    }
+  })
+}
+
 test "a maintainer sets the targets" with scenarios {
   with_server(() => {
     team = new_team("ann")

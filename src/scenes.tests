@@ -29,6 +29,12 @@ pub fn Team.set_member(self, name: Str, role: Str) -> Reply {
   @maintainer.post("{@url}/members", json.object().put("name", name).put("role", role).finish())
 }
 
+// Makes the whole repository one component, with this job.
+pub fn Team.set_only_job(self, job: Str) -> Reply {
+  layout = `{"components":[{"name":"all","folder":"","jobs":[JOB]}]}`
+  @maintainer.put("{@url}/components", layout.replace("JOB", json.quote(job)))
+}
+
 // A project with two components, which share the job e2e.
 pub fn new_shop(name: Str) -> Team {
   team = new_team(name)

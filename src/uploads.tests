@@ -191,8 +191,7 @@ test "the longest names are saved, and a job's may have a slash" with scenarios 
     team = new_team("ann")
     (id, ref, path, job) =
       ("c".repeat(64), "r".repeat(256), "ü".repeat(512), "os/{"j".repeat(197)}")
-    layout = `{"components":[{"name":"all","folder":"","jobs":["JOB"]}]}`.replace("JOB", job)
-    expect team.maintainer.put("{team.url}/components", layout).status() == 200
+    expect team.set_only_job(job).status() == 200
     expect team.commit(id, `{"ref":"REF","changes":[]}`.replace("REF", ref)).status() == 201
     expect team.report(id, job.percent_encode(), [file(path, "+-")]).status() == 201
     expect team.read("{id}/file?path={path.percent_encode()}").json_at("covered") == "[1]"
