@@ -199,3 +199,33 @@ test "the longest names are saved, and a job's may have a slash" with scenarios 
     expect team.maintainer.get("{team.url}/commits?ref={ref}").text_at("commits.0.id") == id
   })
 }
+
+// What a URL gives a meaning to, or can't carry.
+table Mark  | text: Str {
+  letter    | "a"
+  dot       | "."
+  dots      | ".."
+  slash     | "/"
+  backslash | "\\"
+  semicolon | ";"
+  question  | "?"
+  hash      | "#"
+  escape    | "%2e"
+  space     | " "
+  line_end  | "\n"
+}
+
+// Otherwise its commits would wait for good.
+test "any job that a maintainer can list can report" (spelled: [[Mark?; 4]; 10], other: Text)
+    with scenarios {
+  with_server(() => {
+    team = new_team("ann")
+    jobs = spelled.map(marks => marks.filter_map(mark => mark?.text).join("")) + [other]
+    for at, job in jobs {
+      if team.set_only_job(job).status() == 400 { continue }
+      expect team.commit("c{at}", `{"changes":[]}`).text_at("expected_jobs.0") == job
+      expect team.report("c{at}", job.percent_encode(), []).status() == 201
+      expect team.read("c{at}/verdict").text_at("status") == "passed"
+    }
+  })
+}
