@@ -49,3 +49,15 @@ test "a key outlasts the maintainer who made it" with scenarios {
     expect bo.get("{shop.url}/commits/c1").status() == 404
   })
 }
+
+test "a stranger who asks for a key can't tell a full project from none" with scenarios {
+  with_server(() => {
+    (team, bo) = (new_team("ann"), sign_up("bo"))
+    (keys, body) = ("{team.url}/keys", `{"label":"a"}`)
+    for _ in 1..100 { expect team.maintainer.post(keys, body).status() == 201 }
+    expect team.maintainer.post(keys, body).text_at("error") == "too_many_keys"
+
+    missing = bo.post("/projects/none/keys", body)
+    expect missing.status() == 404 and bo.post(keys, body).body == missing.body
+  })
+}
