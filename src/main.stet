@@ -4,6 +4,7 @@
 import cores
 import settings
 import system
+import server/api_keys
 import server/auth
 import server/config
 import server/http
@@ -23,6 +24,14 @@ import ./state { database }
 
 // A project's rows can only be read by way of the caller's seat in it, or by the store's rules.
 claim never uses private_rows.read_as except [access.admit, access.admit_writer, state.State.rules]
+
+// Keys aren't `Private`, and even the library's refusals tell something about them. So only these
+// handlers reach them, and each claims that it first lets the caller in as a maintainer.
+claim never uses api_keys.create except [runners.create]
+claim never uses api_keys.add except [api_keys.create]
+claim never uses api_keys.list except [runners.list]
+claim never uses api_keys.revoke except [runners.revoke, api_keys.create]
+claim never uses api_keys.revoke_team_keys
 
 fn add_routes(edit router: http.Router<Text>) {
   accounts.add_routes(edit router)

@@ -33,6 +33,10 @@ data NewKey is Json { label: Text, password: account.Password? }
 
 // A key outlasts a session, so ten minutes after logging in this takes the caller's password.
 fn create(caller: SignedIn<Text>, request: Request, project: Str, new: NewKey) -> Response {
+  claim before api_keys.create(rights: rights) {
+    rights is :team(id) and access.admit(project: id, action: :manage) returned _
+  }
+
   api_keys.create(
     request,
     caller,
@@ -52,11 +56,19 @@ fn create(caller: SignedIn<Text>, request: Request, project: Str, new: NewKey) -
 data KeyList is Json { keys: List<api_keys.Key> }
 
 fn list(caller: SignedIn<Text>, project: Str) -> KeyList {
+  claim before api_keys.list(_, owner) {
+    owner is :team(id) and access.admit(project: id, action: :manage) returned _
+  }
+
   viewer = access.admit(database.state(), caller, project, :manage)
   KeyList { keys: api_keys.list(database.members(), :team(viewer.project_id())) }
 }
 
 fn revoke(caller: SignedIn<Text>, request: Request, project: Str, key: Str) -> Response {
+  claim before api_keys.revoke(_, owner, _) {
+    owner is :team(id) and access.admit_writer(project: id, action: :manage) returned _
+  }
+
   database.write(request, caller, (state, tx) => {
     _ = access.admit_writer(state, tx, project, :manage)
     api_keys.revoke(edit tx, :team(project), key)
