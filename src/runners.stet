@@ -37,6 +37,8 @@ fn create(caller: SignedIn<Text>, request: Request, project: Str, new: NewKey) -
     rights is :team(id) and access.admit(project: id, action: :manage) returned _
   }
 
+  // The library may refuse before it calls `respond`, where the caller's seat is checked again.
+  _ = access.admit(database.state(), caller, project, :manage)
   api_keys.create(
     request,
     caller,
