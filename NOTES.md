@@ -3,11 +3,16 @@
 ## Open questions
 SPEC.md is a short brief, so these were decided here. The owner may want another answer.
 
+- **Should a new file that no test loads fail the verdict?** It doesn't. Many tools leave such a file out of their reports, and the service can't tell it from a README. So a commit that adds only untested files passes a target of 100% for changed lines, and only `changes` names them, in `unmeasured_files`. Maintainers could list which file endings are code instead. Until then, have the tool report every source file.
+- **Is a line lost if its file is reported without it?** No, it's taken to have stopped being code, even if the commit didn't touch the file. So a runner that lists only the lines that it ran, with `uncovered` empty, always shows 100% and never loses a line. Counting such lines as lost would raise false alarms when a tool or a build flag changes.
+- **Does the service have to withstand a hostile account?** It doesn't, though anyone may sign up. All projects share one writer, and a report rewrites each file that it names. In a commit at the size limit, a report of a few hundred bytes takes 1 to 3 seconds, and 24 at once from 8 projects held another team's upload for 15. The quota doesn't bound the disk either: each commit saves a copy of the components, which can be over 1,000 times what was uploaded. Closing sign-up would deal with both, as would charging each project for its time and its rows.
+- **Can a commit be on two refs?** No. After a fast-forward merge, posting it again for main gets 409, and it stays out of main's history. A commit could keep a list of refs instead.
+- **Is a backslash a separator?** No, it's part of a name, as in git. So a Windows job has to send `src/a.c`, or its `src\a.c` is ignored or counted as a second file. Paths with one could be refused instead.
 - **Who says which jobs are expected?** Maintainers list each component's jobs, and the service tells the runner which of them a commit needs. A runner can ask for more, but never for fewer.
 - **What if the parent never finishes?** Lost lines can't be known without the parent's results, so the verdict waits for its jobs too. A reader can name an older ancestor to compare with instead.
 - **Do new targets apply to old commits?** Yes. A verdict is worked out when it's read, from the commit's fixed results and today's targets.
 - **Should an untouched component be measured again when its callers change?** Not by default, so a loss that's caused from outside shows only when it's next measured. A component can watch other folders to prevent that.
-- **Who may sign up, and what may be deleted?** Anyone who can reach the service may sign up and create projects. Nothing deletes an account, a project or a commit.
+- **Who may sign up, and what may be deleted?** Anyone who can reach the service may sign up and create projects. A maintainer adds people without asking them, and a developer can't leave unaided. Nothing deletes an account, a project or a commit.
 
 ## Rules that must always hold
 1. A line or a branch that several jobs exercise counts once, in whatever order they report.
@@ -37,4 +42,4 @@ SPEC.md is a short brief, so these were decided here. The owner may want another
 - An upload has up to 8 MiB, and any other body 64 KiB. A report has up to 10,000 files, and a diff 100,000.
 - A commit has up to 100,000 measured files and 5,000,000 lines and branches, of which one file has up to 500,000. A report that would go past those is refused whole.
 - A project has up to 500 components, 1,000 watched places, 500 folder targets, 100 keys, and 1,000 people and keys together. A person creates up to 100 projects.
-- A `base` is at most 1,000 commits back. A read that takes over 30 seconds is stopped.
+- A `base` is at most 1,000 commits back. A read is stopped if it takes over 30 seconds or 1 GiB, which a comparison does at about 2,000,000 file changes.
