@@ -75,13 +75,14 @@ ann "$P/commits?ref=main"
 
 A change has a `path` and a `status`, which is `modified` (the default), `added`, `deleted`, or `renamed` with a `from`. Its `deleted` ranges count lines in the old file and its `inserted` ranges in the new one, from 1, as the hunks of `git diff -U0` do. List them in order, and leave out empty ones.
 
-A refusal is JSON with an `error` code and a `message`. `GET /healthz` says that the server is up.
+A refusal is JSON with an `error` code and a `message`. When many large reports arrive at once, some may get 503, so have runners retry, which is always safe. `GET /healthz` says that the server is up.
 
 ## What's proved, and what's tested
 The proofs take the word of Stet's store and sign-in, and are about calls that return, so they don't rule out a panic.
 
 Proved of every route, including any that's added later:
-- Only a project's runner writes its results, and only its maintainer changes its settings or people. A handler can read a project's settings and results only if its caller belongs to it.
+- Only a project's runner writes its results, and only its maintainer changes its settings or people. A handler can read a project's settings, diffs and coverage only if its caller belongs to it.
+- A project's keys are made, listed or revoked only after the caller has been let in as its maintainer.
 - A new commit has the project's components and no reports. It carries a component only if its diff doesn't touch it and the parent's results for it are final, and then has the parent's counts. Its other components start empty.
 - A saved commit changes only by taking in reports from the jobs that it expects. It keeps its parent, its diff, its components and every report. A component's counts change only when one of its own jobs reports, so a finished or a carried one's never do.
 - No saved file is removed, loses a line or a branch, or has a covered one become uncovered.
@@ -93,18 +94,19 @@ Proved of the functions that the routes call, for every input:
 - A comparison uses the saved commit, the ancestor that was asked for, and the diffs between them in order. Files are followed through those diffs' renames, additions and deletions.
 - Through any number of commits, a kept line ends up where the deletions and insertions push it. Kept lines stay in order, and retracing the same edits gives the same line.
 - The counts of changed lines are those of the reported lines that don't lead back to the base.
-- The lost lines are exactly those that were covered, were kept and are now untested, in files that are still in a component. This leaves out a component that was carried all the way, which has the same results at both ends. None of a file's is listed twice.
+- The lost lines are exactly those that were covered, were kept and are now untested, in files that are still in a component. A line is untested if it's reported as uncovered, or its file isn't reported at all. This leaves out a component that was carried all the way, which has the same results at both ends. None of a file's is listed twice.
 - Inserting any number of blocks, in any number of commits, loses nothing if the old lines are tested as before.
 - A verdict is pending exactly while the commit or its base lacks an expected report. After that it passes exactly when the project's saved targets are met by all of the commit's saved files, and by that comparison's changed and lost lines.
-- A stranger's refusal is the same whatever is saved, even if there's no such project.
+- The access check gives a stranger the same refusal whatever is saved, even if there's no such project.
 
 Checked on every write, and not proved: a file changes only along with a report that its component was waiting for, so finished files never change. A component's counts move by just as much as its files'. A project keeps a maintainer, and stays within its limits on people and keys.
 
 Only tested:
 - That each route passes its request to those functions and sends their answer, including the figures shown beside a verdict, and the lists of untested lines and unmeasured files.
+- That any job that a maintainer can list can report.
 - Fetching the files for a folder's view. The prover doesn't know which rows have a prefix.
 - That no two files are followed to the same name, which would count a lost line twice, and that following a file back retraces the way forward.
 - The whole service, against a model repository (src/model.tests). That has generated edits, branches, targets, nested and watching components, changes of components, forks and late jobs.
 - That an accepted report survives crashes and a bad disk, and that uploads and reads may race.
-- That no route leaks one team's data to another, and that an outsider's replies are the same whether or not a project exists. How long a reply takes isn't compared.
+- That no route leaks one team's data to another, and that an outsider's replies are the same whether or not a project exists. No proof keeps a project's commit ids, refs, file names or people from a stranger, or says that a route makes the access check before any other. How long a reply takes isn't compared.
 - The largest commits, on the built server (test/largest.py, and slow/longest-files.sh by hand).
