@@ -58,7 +58,7 @@ test "a maintainer lists the components" with scenarios {
 test "a job whose name couldn't be in its report's URL is refused" with scenarios {
   with_server(() => {
     team = new_team("ann")
-    for job in ["./gradlew test", "..\\test.bat", "cd a;..", ".", "unit\r"] {
+    for job in ["./gradlew test", "..\\test.bat", "cd a;..", ".", "unit\r", "\u{fffd}"] {
       expect team.set_only_job(job).status() == 400
     }
 
