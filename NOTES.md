@@ -25,7 +25,7 @@ SPEC.md is a short brief, so these were decided here. The owner may want another
 
 ## Other rules
 - A file belongs to the component with the deepest folder that holds it. A file outside every component isn't counted, and changing it touches only the components that watch it.
-- A job's name goes in a URL. So it's refused if it has a control character, or if a part between `/`, `\` or `;` is `.` or `..`, as in `./gradlew test`.
+- A job's name goes in a URL. So it's refused if it has a control character, if it's just U+FFFD, or if a part between `/`, `\` or `;` is `.` or `..`, as in `./gradlew test`.
 - A job counts only toward measured components that list it. The reply says how many of its files were ignored.
 - A commit keeps the components that it was posted under. After any change to them, the next commit measures everything.
 - A component that the parent is still waiting for is measured again, and not carried.

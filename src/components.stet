@@ -12,7 +12,9 @@ const url_separators = ascii_set(`/\;`)
 // A job reports to a URL that ends in its name, and the server refuses some however they're
 // escaped. This isn't a part of `Name`, since older layouts that break it still have to be read.
 pub fn fits_in_url(job: Name) -> Bool {
-  not job.has_controls() and job.split_in(url_separators).all(part => part != "." and part != "..")
+  not job.has_controls()
+    and job != "\u{fffd}"
+    and job.split_in(url_separators).all(part => part != "." and part != "..")
 }
 
 // A component owns the files in its folder, apart from those in a deeper component's. A change in

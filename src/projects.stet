@@ -66,7 +66,7 @@ fn show_layout(caller: SignedIn<Text>, request: Request, project: Str) -> Layout
 fn set_layout(caller: SignedIn<Text>, request: Request, project: Str, layout: Layout) -> Response {
   if not layout.components.all(component => component.jobs.all(components.fits_in_url)) {
     fail error.bad_request(
-      "a job's name goes in a URL, so it can't have a control character, or a . or .. part",
+      "a job's name goes in a URL, so it has to be readable, with no . or .. part",
       code: "bad_job_name",
     )
   }
