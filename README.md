@@ -8,6 +8,8 @@ An HTTP service that merges line and branch coverage from parallel test jobs, an
 
 It listens on `HOST`:`PORT` (127.0.0.1:8080), and keeps its data in the folder `DATA` (data). `PROJECT_QUOTA_MB` (100000) is how much one project may upload in all.
 
+Run it where only people who trust each other can reach it. Anyone who can reach it may sign up, and it isn't built to withstand a hostile account.
+
 ## A tour
 This is a shell session. A maintainer creates a project, lists its components, sets targets and makes a key for CI.
 
