@@ -25,7 +25,8 @@ ann -X PUT $P/components --json '{"components": [
   {"name": "api", "folder": "api", "jobs": ["unit", "e2e"], "watches": ["test/api"]},
   {"name": "web", "folder": "web", "jobs": ["ui"]}]}'
 ann -X PUT $P/targets --json '{"folders": [{"path": "api", "lines": 60}],
-  "changed_lines": 80, "max_lost_lines": 0}'
+  "changed_lines": 80, "max_lost_lines": 0,
+  "must_measure": [{"path": "api", "ending": ".py"}, {"path": "web", "ending": ".js"}]}'
 
 KEY=$(ann $P/keys --json '{"label": "CI"}' | field key)
 ci() { curl -s -H "Authorization: Bearer $KEY" -X PUT "$@"; echo; }
@@ -56,6 +57,15 @@ ann "$P/commits/c2/folder?path=api"
 ann "$P/commits?ref=main"
 ```
 
+Many tools leave out a file that no test loads, so it has no lines to miss a target with. `must_measure` catches it, and lets the notes beside it through.
+
+```sh
+ci $P/commits/c3 --json '{"parent": "c2", "ref": "pr/1", "changes": [
+  {"path": "web/refund.js", "status": "added"}, {"path": "web/NOTES.md", "status": "added"}]}'
+ci $P/commits/c3/jobs/ui --json '{"files": [{"path": "web/app.js", "covered": [1], "uncovered": [2]}]}'
+ann $P/commits/c3/verdict  # failed, with web/refund.js in unmeasured_files
+```
+
 ## Routes
 `POST /join` and `POST /login` take a `name` and a `password`, and give a `token`. `POST /logout` ends it. `POST /projects` creates a project, and `GET /projects` lists yours. The rest are under `/projects/ID`.
 
@@ -66,7 +76,7 @@ ann "$P/commits?ref=main"
 | `POST /members`, `DELETE /members/ID` | maintainers | Gives `name` the `role` of maintainer or developer, or removes someone |
 | `POST /keys`, `GET /keys`, `DELETE /keys/ID` | maintainers | Manages runners' keys. Ten minutes after logging in, making one takes your `password` |
 | `GET`, `PUT /components` | all read, maintainers set | Each has a `name`, a `folder` ("" is the top), its `jobs`, and other places that it `watches` |
-| `GET`, `PUT /targets` | all read, maintainers set | Percentages for `folders` (`path`, `lines`, `branches`) and `changed_lines`, and `max_lost_lines` |
+| `GET`, `PUT /targets` | all read, maintainers set | Percentages for `folders` (`path`, `lines`, `branches`) and `changed_lines`, `max_lost_lines`, and which changed files a job `must_measure` (`path`, and an `ending` of 1 to 64 bytes) |
 | `PUT /commits/C` | runners | Posts a commit's `changes`, with an optional `parent`, `ref`, and components to `rerun` though untouched |
 | `PUT /commits/C/jobs/JOB` | runners | Posts a job's report. Write a slash in its name as %2F |
 | `GET /commits?ref=`, `GET /commits/C` | all | Totals and missing jobs, newest first. Pass a page's `next` as `from`, and its size as `limit` |

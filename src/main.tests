@@ -29,8 +29,10 @@ fn post_history(team: Team, name: Str) {
 
 fn set_up_customer(name: Str) -> Customer {
   team = new_shop(name)
-  targets =
-    `{"folders":[{"path":"NAME","lines":50,"branches":50}],"changed_lines":80,"max_lost_lines":0}`
+  targets = `
+    {"folders": [{"path": "NAME", "lines": 50, "branches": 50}], "changed_lines": 80,
+      "max_lost_lines": 0, "must_measure": [{"path": "api", "ending": ".c"}]}
+    `
   _ = team.maintainer.put("{team.url}/targets", targets.replace("NAME", name))
   post_history(team, name)
   (developer, spare) = (sign_up("{name}-dev"), sign_up("{name}-spare"))

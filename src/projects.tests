@@ -77,6 +77,34 @@ test "a maintainer sets the targets" with scenarios {
       expect team.maintainer.put(url, bad).status() == 400
     }
 
-    expect team.runner.get(url).body == `{"folders":[],"changed_lines":87.50}`
+    expect team.runner.get(url).body == `{"folders":[],"changed_lines":87.50,"must_measure":[]}`
+  })
+}
+
+test "must_measure has up to 500 entries, each with a folder and an ending of 1 to 64 bytes"
+    with scenarios {
+  with_server(() => {
+    team = new_team("ann")
+    longest = json.object().put("path", "src").put("ending", "ü".repeat(32)).finish()
+    for (entries, status) in [
+      (List.filled_by(500, _ => copy longest).join(","), 200),
+      (List.filled_by(501, _ => copy longest).join(","), 400),
+      (longest.replace("ü\"", "üc\""), 400),
+    ] {
+      expect team.set_targets("\{\"must_measure\":[{entries}]}").status() == status
+    }
+
+    for bad in [
+      `[{"path":"src","ending":""}]`,
+      `[{"path":"src/","ending":".c"}]`,
+      `[{"path":"src"}]`,
+      `[{"ending":".c"}]`,
+      `[".c"]`,
+      `null`,
+    ] {
+      expect team.set_targets("\{\"must_measure\":{bad}}").status() == 400
+    }
+
+    expect team.runner.get("{team.url}/targets").int_at("must_measure.size") == 500
   })
 }

@@ -99,15 +99,19 @@ fn judge(state: State, viewer: Viewer, span: Span) -> Verdict {
   claim if result.checks is some(checks) { (result.status is :passed) == checks.all_passed() }
 
   // It passes just when this project's targets are met by all of this commit's files, and by the
-  // changed and lost lines that were found in this span.
+  // changed lines, lost lines and unmeasured files that were found in this span.
   claim if result.status is not :pending {
     state.saved_project(viewer.project_id()) is some(project)
       and any Span.compare(compared, _, _) returned findings {
         identical(compared, span)
           and any Viewer.file_tallies(_, _, _, _) returned files {
             state.are_files_of(viewer.project_id(), span.head.id, span.head.commit, files)
-              and (result.status is :passed)
-                == project.targets.are_met(files, findings.changed().lines, findings.lost_lines())
+              and (result.status is :passed) == project.targets.are_met(
+                files,
+                findings.changed().lines,
+                findings.lost_lines(),
+                findings.unmeasured,
+              )
           }
       }
   }
@@ -119,8 +123,8 @@ fn judge(state: State, viewer: Viewer, span: Span) -> Verdict {
 
   findings = span.compare(state, viewer)
   files = viewer.file_tallies(state, span.head.id, span.head.commit)
-  checks =
-    viewer.project(state).targets.apply(files, findings.changed().lines, findings.lost_lines())
+  checks = viewer.project(state).targets
+    .apply(files, findings.changed().lines, findings.lost_lines(), findings.unmeasured)
   Verdict {
     status: if checks.all_passed() { :passed } else { :failed },
     base: span.base?.id,

@@ -1,7 +1,7 @@
 import tasks
 import server/scenarios
 import ./reports { BranchReport, FileReport }
-import ./scenes { file, new_shop, with_server }
+import ./scenes { file, new_shop, new_strict_team, with_server }
 
 const insert_two_at_top = `"changes":[{"path":"api/a.c","inserted":[{"start":1,"count":2}]}]`
 
@@ -181,5 +181,59 @@ test "a verdict that's read while the jobs report is pending or final" with scen
     last = shop.read("c2/verdict")
     expect last.text_at("status") == "passed"
     expect replies[2..].all(it => it.text_at("status") == "pending" or it.body == last.body)
+  })
+}
+
+const add_four_files = `
+  "ref": "pr/1", "changes": [
+    {"path": "src/refund.c", "status": "added"},
+    {"path": "src/NOTES.md", "status": "added"},
+    {"path": "src/B.C", "status": "added"},
+    {"path": "srcx/b.c", "status": "added"}
+  ]
+  `
+
+const measure_c_files = `
+  {"changed_lines": 100, "max_lost_lines": 0,
+    "must_measure": [{"path": "src", "ending": ".c"}, {"path": "", "ending": "refund.c"}]}
+  `
+
+const edit_a_test = `"changes":[{"path":"test/t.c","deleted":[{"start":1,"count":1}]}]`
+
+test "a new file that no test loads fails the verdict, once a maintainer says that it's code"
+    with scenarios {
+  with_server(() => {
+    team = new_strict_team("ann")
+    team.measure("c2", child_of("c1", add_four_files), [file("src/a.c", "+++-")])
+    (before, changes) = (team.read("c2/verdict"), team.read("c2/changes"))
+    expect before.text_at("status") == "passed" and not before.contains("unmeasured_files")
+    expect changes.int_at("unmeasured_files.size") == 4
+
+    expect team.set_targets(measure_c_files).status() == 200
+    verdict = team.read("c2/verdict")
+    expect verdict.text_at("status") == "failed"
+    expect verdict.json_at("checks.unmeasured_files")
+      == `{"actual":["src/refund.c"],"passed":false}`
+    expect verdict.json_at("checks.changed_lines") == before.json_at("checks.changed_lines")
+    expect team.read("c2/changes").body == changes.body
+    expect team.read("c2/verdict?base=c2").text_at("status") == "passed"
+  })
+}
+
+test "an unmeasured file counts against any base that's older than it, until it's reported"
+    with scenarios {
+  with_server(() => {
+    team = new_strict_team("ann")
+    expect team.set_targets(measure_c_files).status() == 200
+    same = file("src/a.c", "+++-")
+    team.measure("c2", child_of("c1", add_four_files), [same])
+    team.measure("c3", child_of("c2", `"changes":[{"path":"src/NOTES.md"}]`), [same])
+    verdict = team.read("c3/verdict")
+    expect verdict.text_at("status") == "passed"
+    expect verdict.json_at("checks.unmeasured_files") == `{"actual":[],"passed":true}`
+    expect team.read("c3/verdict?base=c1").text_at("status") == "failed"
+
+    team.measure("c4", child_of("c3", edit_a_test), [same, file("src/refund.c", "++")])
+    expect team.read("c4/verdict?base=c1").text_at("status") == "passed"
   })
 }

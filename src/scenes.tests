@@ -35,6 +35,18 @@ pub fn Team.set_only_job(self, job: Str) -> Reply {
   @maintainer.put("{@url}/components", layout.replace("JOB", json.quote(job)))
 }
 
+pub fn Team.set_targets(self, targets: Str) -> Reply { @maintainer.put("{@url}/targets", targets) }
+
+// A project with one component and one job, which allows no untested change and no lost line. Its
+// commit c1, on main, has three of the four lines of src/a.c covered.
+pub fn new_strict_team(name: Str) -> Team {
+  team = new_team(name)
+  expect team.set_only_job("unit").status() == 200
+  expect team.set_targets(`{"changed_lines":100,"max_lost_lines":0}`).status() == 200
+  team.measure("c1", `{"ref":"main","changes":[]}`, [file("src/a.c", "+++-")])
+  team
+}
+
 // A project with two components, which share the job e2e.
 pub fn new_shop(name: Str) -> Team {
   team = new_team(name)

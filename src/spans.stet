@@ -110,7 +110,7 @@ pub data FileFindings {
 }
 
 // `unmeasured` is the changed files in a component that no job reported on. Each is either not
-// code, or code that no test loads, and the service can't tell which.
+// code, or code that no test loads, and only a maintainer's targets can tell which.
 pub data Findings { files: Map<Text, FileFindings> = Map(), unmeasured: List<Text> = [] }
 
 pub fn Findings.changed(self) -> Tally {

@@ -6,22 +6,41 @@ import ./paths { Folder }
 
 pub data FolderTarget is Json { path: Folder, lines: Percent? = none, branches: Percent? = none }
 
+pub type Ending = Text where 1 <= it.size <= 64
+
+// Files that a maintainer says are code.
+pub data CodeFiles is Json { path: Folder, ending: Ending }
+
 // A target that's left out isn't checked.
 pub data Targets is Json {
   folders: List<FolderTarget> = [],
   changed_lines: Percent? = none,
   max_lost_lines: Size? = none,
-} where folders.size <= 500, "has more than 500 folders"
+  must_measure: List<CodeFiles> = [],
+}
+  where folders.size <= 500, "has more than 500 folders",
+    must_measure.size <= 500, "has more than 500 entries in must_measure"
+
+pub fn Targets.is_code(self, file: Str) -> Bool {
+  claim result == any entry in @must_measure {
+    paths.is_within(file, entry.path)
+      and file.bytes.last_items(entry.ending.size) == entry.ending.bytes
+  }
+
+  @must_measure.any(entry => file.ends_with(entry.ending) and paths.is_within(file, entry.path))
+}
 
 pub data FolderCheck is Json { path: Text, target: Percent, actual: Figure, passed: Bool }
 pub data ChangedCheck is Json { target: Percent, actual: Figure, passed: Bool }
 pub data LostCheck is Json { target: Int, actual: Int, passed: Bool }
+pub data UnmeasuredCheck is Json { actual: List<Text>, passed: Bool }
 
 pub data Checks is Json {
   lines: List<FolderCheck>,
   branches: List<FolderCheck>,
   changed_lines: ChangedCheck?,
   lost_lines: LostCheck?,
+  unmeasured_files: UnmeasuredCheck?,
 }
 
 pub fn Checks.all_passed(self) -> Bool {
@@ -29,6 +48,7 @@ pub fn Checks.all_passed(self) -> Bool {
     and @branches.all(it => it.passed)
     and @changed_lines?.passed != false
     and @lost_lines?.passed != false
+    and @unmeasured_files?.passed != false
 }
 
 // Exactly, with no rounding. So having nothing to cover reaches any target.
@@ -51,16 +71,29 @@ spec fn folder_passes(target: FolderTarget, tally: coverage.Tally) -> Bool {
     })
 }
 
-pub spec fn Targets.are_met(self, files: [FileTally], changed: Count, lost_lines: Int) -> Bool {
+pub spec fn Targets.are_met(
+  self,
+  files: [FileTally],
+  changed: Count,
+  lost_lines: Int,
+  unmeasured: [Text],
+) -> Bool {
   (every target in @folders {
     folder_passes(target, folders.tally_within(files, target.path))
   })
     and (if @changed_lines is some(percent) { reaches(changed, percent) })
     and (if @max_lost_lines is some(most) { lost_lines <= most })
+    and (every file in unmeasured { not @is_code(file) })
 }
 
-pub fn Targets.apply(self, files: [FileTally], changed: Count, lost_lines: Int) -> Checks {
-  claim result.all_passed() == @are_met(files, changed, lost_lines)
+pub fn Targets.apply(
+  self,
+  files: [FileTally],
+  changed: Count,
+  lost_lines: Int,
+  unmeasured: [Text],
+) -> Checks {
+  claim result.all_passed() == @are_met(files, changed, lost_lines, unmeasured)
 
   var lines = List<FolderCheck>(), branches = List<FolderCheck>()
   for done, folder in @folders {
@@ -88,7 +121,14 @@ pub fn Targets.apply(self, files: [FileTally], changed: Count, lost_lines: Int) 
     lost_lines: @max_lost_lines.map(target => {
       LostCheck { target, actual: lost_lines, passed: lost_lines <= target }
     }),
+    unmeasured_files: @check_unmeasured(unmeasured),
   }
+}
+
+fn Targets.check_unmeasured(self, unmeasured: [Text]) -> UnmeasuredCheck? {
+  if @must_measure.is_empty() { return none }
+  actual = unmeasured.filter(file => @is_code(file)).sorted()
+  UnmeasuredCheck { actual, passed: actual.is_empty() }
 }
 
 fn check_folder(path: Str, has_code: Bool, count: Count, target: Percent) -> FolderCheck {
