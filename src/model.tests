@@ -181,6 +181,7 @@ data Version {
   repository: Repository,
   setup: Setup,
   measured: List<Piece>,
+  test_files: List<Text>,  // those that it edits, which no job reports
   reported: List<Job> = [],
 }
 
@@ -222,7 +223,8 @@ fn post(
   }
 
   plan = shop.commit(id, body.put("changes", changes).put("rerun", again).finish())
-  version = Version { id, ancestors, repository, setup, measured }
+  test_files = changes.map(it => "{it.path}").filter(path => path.contains("tests-"))
+  version = Version { id, ancestors, repository, setup, measured, test_files }
   expect texts_at(plan, "expected_jobs") == names(version.jobs())
   for at, piece in setup.pieces() {
     expect plan.json_at("components.{at}").contains("carried_from") == not measured.has(piece)
@@ -348,12 +350,43 @@ fn check_coverage(shop: Team, head: Version) {
 }
 
 // `lost` has each line's path, its number, and the number that it had.
-data Difference { changed: List<Measured> = [], lost: List<(Text, Int, Int)> = [] }
+data Difference {
+  changed: List<Measured> = [],
+  lost: List<(Text, Int, Int)> = [],
+  unmeasured: List<Text> = [],
+}
 
-fn difference(base: Version, head: Version) -> Difference {
+// The commits after `base`, up to and including `head`.
+fn between(base: Version, head: Version, history: [Version]) -> List<Version> {
+  history.filter(
+    it => it.ancestors.has(base.id) and (it.id == head.id or head.ancestors.has(it.id))
+  )
+}
+
+fn Version.source(self, id: Int) -> Source? { @repository.files.first_where(it => it.id == id) }
+
+fn Version.line_ids(self, file: Int) -> List<Int>? { @source(file)?.lines.map(it => it.id) }
+
+fn is_edited(file: Int, base: Version, since: [Version]) -> Bool {
+  since.any(it => it.line_ids(file) != base.line_ids(file))
+}
+
+fn unmeasured_files(base: Version, head: Version, since: [Version]) -> List<Text> {
+  var changed = since.flat_map(it => it.test_files)
+  for source in head.repository.files {
+    was_moved = since.any(it => it.source(source.id)?.place != base.source(source.id)?.place)
+    if not source.is_loaded and (was_moved or is_edited(source.id, base, since)) {
+      changed.push(source.place.path)
+    }
+  }
+
+  Set.of(changed).keys().filter(path => head.setup.owner(path) is not none).sorted()
+}
+
+fn difference(base: Version, head: Version, since: [Version]) -> Difference {
   (old_lines, hits) =
     (base.repository.files.flat_map(it => it.lines), base.lines().filter(it => it.is_hit))
-  var found = Difference {}
+  var found = Difference { unmeasured: unmeasured_files(base, head, since) }
   for line in head.lines() {
     if line.is_reported and not old_lines.any(it => it.id == line.id) { found.changed.push(line) }
     if not line.is_hit and hits.first_where(it => it.id == line.id) is some(was) {
@@ -382,6 +415,7 @@ fn check_changes(shown: Reply, expected: Difference) {
   expect untested
     == expected.changed.filter(it => not it.is_hit).map(it => (it.path, it.number)).sorted()
   expect lost == expected.lost.sorted() and shown.int_at("lost_lines") == lost.size
+  expect shown.json_at("unmeasured_files") == json.encode(expected.unmeasured)
   check_figures(shown, "changed", expected.changed)
 }
 
@@ -401,7 +435,21 @@ table Area   | path: Str {
   misspelled | "ap"
 }
 
-data Goals { area: Area, lines: Share?, branches: Share?, changed: Share?, lost: Bool? }
+table Suffix | text: Str {
+  c          | ".c"
+  js         | ".js"
+  capital    | ".C"
+  whole_name | "/b.c"
+}
+
+data Goals {
+  area: Area,
+  lines: Share?,
+  branches: Share?,
+  changed: Share?,
+  lost: Bool?,
+  code: List<(Area, Suffix)>,
+}
 
 fn Goals.json(self) -> Text {
   var folder = json.object().put("path", @area.path)
@@ -410,7 +458,10 @@ fn Goals.json(self) -> Text {
   var text = "\{\"folders\":[{folder.finish()}]"
   if @changed is some(share) { text.add(",\"changed_lines\":{share.percent}") }
   if @lost is some(allows_one) { text.add(",\"max_lost_lines\":{Int(allows_one)}") }
-  text + "}"
+  entries = @code.map(
+    ((area, suffix)) => json.object().put("path", area.path).put("ending", suffix.text).finish()
+  )
+  text + ",\"must_measure\":[{entries.join(",")}]}"
 }
 
 // Returns whether the target is met, after comparing the check that's shown for it.
@@ -423,6 +474,21 @@ fn check_target(shown: Reply, field: Str, target: Share?, hits: [Bool], has_code
   is_met
 }
 
+// The same, for the files that must be measured.
+fn check_code(shown: Reply, code: [(Area, Suffix)], unmeasured: [Text]) -> Bool {
+  if code.is_empty() {
+    expect not shown.contains("unmeasured_files")
+    return true
+  }
+
+  missed = unmeasured.filter(
+    path => code.any(((area, suffix)) => holds(area.path, path) and path.ends_with(suffix.text))
+  )
+  expect shown.json_at("checks.unmeasured_files.actual") == json.encode(missed)
+  expect shown.json_at("checks.unmeasured_files.passed") == "{missed.is_empty()}"
+  missed.is_empty()
+}
+
 fn check_verdict(shown: Reply, goals: Goals, all: [Measured], expected: Difference) {
   lines = all.filter(it => holds(goals.area.path, it.path))
   met = [
@@ -430,6 +496,7 @@ fn check_verdict(shown: Reply, goals: Goals, all: [Measured], expected: Differen
     check_target(shown, "branches.0", goals.branches, branch_hits(lines), lines.size > 0),
     check_target(shown, "changed_lines", goals.changed, line_hits(expected.changed), true),
     if goals.lost is some(allows_one) { expected.lost.size <= Int(allows_one) } else { true },
+    check_code(shown, goals.code, expected.unmeasured),
   ]
 
   expect shown.text_at("status") == if met.has(false) { "failed" } else { "passed" }
@@ -469,7 +536,7 @@ fn check_commit(shop: Team, head: Version, history: [Version], goals: Goals) {
           })
           .sorted()
     } else {
-      expected = difference(base, head)
+      expected = difference(base, head, between(base, head, history))
       check_changes(changes, expected)
       check_verdict(verdict, goals, head.reported_lines(), expected)
     }

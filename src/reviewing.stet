@@ -116,6 +116,13 @@ fn judge(state: State, viewer: Viewer, span: Span) -> Verdict {
       }
   }
 
+  // The harm is that code which no test loads gets through.
+  claim if result.status is :passed and state.saved_project(viewer.project_id()) is some(project) {
+    every path: Text {
+      if span.is_unmeasured(state, viewer.project_id(), path) { not project.targets.is_code(path) }
+    }
+  }
+
   waiting_for = span.waiting_for()
   if not waiting_for.is_empty() {
     return Verdict { status: :pending, base: span.base?.id, waiting_for }

@@ -180,6 +180,13 @@ spec fn Span.file_loses(
     and comparison.is_lost(lost, file, trail, state.file_in(project, @head, path))
 }
 
+// A changed file that's in a component, and that no job reported.
+pub spec fn Span.is_unmeasured(self, state: State, project: Str, path: Text) -> Bool {
+  trails.is_changed_by(@diffs, path)
+    and @head.commit.layout.owner(path) is not none
+    and state.file_in(project, @head, path) is none
+}
+
 spec fn Findings.changed_in(self, path: Str) -> Tally { @files.get(path)?.changed else Tally {} }
 
 spec fn Findings.count_lost(self, path: Str) -> Int { @files.get(path)?.lost.size else 0 }
@@ -204,6 +211,10 @@ pub fn Span.compare(self, state: State, viewer: Viewer) -> Findings {
     }
   }
 
+  claim every path: Text {
+    result.unmeasured.has(path) == @is_unmeasured(state, project, path)
+  }
+
   var findings = @find_changed(state, viewer, Journey(@diffs, :back))
   @find_lost(state, viewer, Journey(@diffs, :forward), edit findings)
   findings
@@ -222,6 +233,9 @@ fn Span.find_changed(self, state: State, viewer: Viewer, back: Journey) -> Findi
   }
 
   claim every _, file in result.files { file.lost.is_empty() }
+  claim every path: Text {
+    result.unmeasured.has(path) == @is_unmeasured(state, project, path)
+  }
 
   var findings = Findings {}
   paths = trails.changed_files(@diffs)
@@ -233,6 +247,11 @@ fn Span.find_changed(self, state: State, viewer: Viewer, back: Journey) -> Findi
       } else {
         not findings.files.has(name)
       }
+    }
+
+    invariant every name: Text {
+      findings.unmeasured.has(name)
+        == (paths[..done].has(name) and @is_unmeasured(state, project, name))
     }
 
     if @file_now(state, viewer, path) is some(now) {
@@ -252,6 +271,7 @@ fn Span.find_changed(self, state: State, viewer: Viewer, back: Journey) -> Findi
 
 fn Span.find_lost(self, state: State, viewer: Viewer, forward: Journey, edit findings: Findings) {
   spec project = viewer.project_id()
+  claim findings.unmeasured == old findings.unmeasured
   claim every path: Text { findings.changed_in(path) == (old findings).changed_in(path) }
   claim every path: Text {
     every lost: LostLine {
@@ -304,6 +324,7 @@ fn Span.add_lost(
   file: Coverage,
   edit findings: Findings,
 ) {
+  claim findings.unmeasured == old findings.unmeasured
   claim every path: Text { findings.changed_in(path) == (old findings).changed_in(path) }
   claim every path: Text {
     every lost: LostLine {
