@@ -237,3 +237,46 @@ test "an unmeasured file counts against any base that's older than it, until it'
     expect team.read("c4/verdict?base=c1").text_at("status") == "passed"
   })
 }
+
+test "a covered line that's left out of an unedited file's report is lost" with scenarios {
+  with_server(() => {
+    team = new_strict_team("ann")
+    team.measure("c2", child_of("c1", edit_a_test), [file("src/a.c", "+")])
+    expect team.read("c2/changes").int_at("lost_lines") == 2
+    expect team.read("c2/changes").json_at("files.0.lost")
+      == `[{"line":2,"was":2},{"line":3,"was":3}]`
+    expect team.read("c2/verdict").text_at("status") == "failed"
+
+    team.measure("empty", child_of("c1", edit_a_test), [file("src/a.c", "")])
+    expect team.read("empty/changes").json_at("files.0.lost")
+      == `[{"line":1,"was":1},{"line":2,"was":2},{"line":3,"was":3}]`
+    expect team.read("empty/verdict").text_at("status") == "failed"
+  })
+}
+
+test "a rename alone isn't an edit" with scenarios {
+  with_server(() => {
+    team = new_strict_team("ann")
+    renamed =
+      `"changes":[{"path":"test/t.c"},{"path":"src/b.c","status":"renamed","from":"src/a.c"}]`
+    team.measure("c2", child_of("c1", renamed), [file("src/b.c", "+")])
+    changes = team.read("c2/changes")
+    expect changes.int_at("lost_lines") == 2 and changes.text_at("files.0.path") == "src/b.c"
+    expect changes.json_at("files.0.lost") == `[{"line":2,"was":2},{"line":3,"was":3}]`
+  })
+}
+
+test "a line that's left out isn't lost if any commit since the base edited its file"
+    with scenarios {
+  with_server(() => {
+    team = new_strict_team("ann")
+    inserted = `"changes":[{"path":"src/a.c","inserted":[{"start":1,"count":1}]}]`
+    team.measure("c2", child_of("c1", inserted), [file("src/a.c", ".++")])
+    expect team.read("c2/changes").int_at("lost_lines") == 0
+
+    team.measure("c3", child_of("c2", edit_a_test), [file("src/a.c", ".+")])
+    expect team.read("c3/changes").int_at("lost_lines") == 1
+    expect team.read("c3/changes").json_at("files.0.lost") == `[{"line":3,"was":3}]`
+    expect team.read("c3/changes?base=c1").int_at("lost_lines") == 0
+  })
+}
