@@ -92,6 +92,29 @@ pub fn lost_lines(base: Coverage, forward: Trail, now: Coverage?) -> List<LostLi
   lost
 }
 
+// The harm in a silent loss. If nobody edited a file, a line that was covered is still covered or
+// is counted as lost, whatever the jobs now list.
+pub proof fn an_unedited_file_hides_no_loss(
+  base: Coverage,
+  forward: Trail,
+  now: Coverage?,
+  line: Int,
+) {
+  require every hop in forward.hops { hop.from.ranges.is_empty() and hop.to.ranges.is_empty() }
+  require base.lines.get(line) == true
+  claim lost_lines(base, forward, now).has(LostLine { line, was: line })
+    == (now?.lines.get(line) != true)
+
+  staying_put(forward.hops, line)
+}
+
+proof fn staying_put(hops: [Hop], line: Int) {
+  require every hop in hops { hop.from.ranges.is_empty() and hop.to.ranges.is_empty() }
+  claim trails.after_hops(hops, line) == line
+
+  if hops.size > 0 { staying_put(hops[..hops.size - 1], line) }
+}
+
 // The harm that the spec names. Insert any number of lines at any place, tested or not. If the old
 // lines are as well tested as before, just further down, then nothing is lost.
 pub proof fn inserting_code_loses_nothing(

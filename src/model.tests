@@ -30,8 +30,8 @@ fn Tests.is_hit_by(self, job: Job) -> Bool {
 
 fn Tests.is_hit_by_any(self, jobs: [Job]) -> Bool { jobs.any(job => @is_hit_by(job)) }
 
-// A line with a condition has two branches.
-data SourceLine { id: Int, tests: Tests, branches: [Tests; 2]? }
+// A line with a condition has two branches. No job reports one that the tool doesn't list.
+data SourceLine { id: Int, tests: Tests, branches: [Tests; 2]?, is_listed: Bool = true }
 
 // No job reports a file that no test loads.
 data Source { id: Int, place: Place, lines: List<SourceLine>, is_loaded: Bool = true }
@@ -69,6 +69,7 @@ type Edit =
   | insert(Place, u8, Tests, [Tests; 2]?)
   | delete(Place, u8)
   | retest(Place, u8, Tests)
+  | list_or_unlist(Place, u8)
   | rename(Place, Place)
   | remove(Place)
   | load_or_unload(Place)
@@ -98,6 +99,11 @@ fn Repository.apply(edit self, step: Edit) {
     :retest(place, at, tests) => {
       edit source = @files.first_where(it => it.place == place and it.lines.size > 0) else return
       source.lines[Int(at) % source.lines.size].tests = tests
+    }
+    :list_or_unlist(place, at) => {
+      edit source = @files.first_where(it => it.place == place and it.lines.size > 0) else return
+      edit line = source.lines[Int(at) % source.lines.size]
+      line.is_listed = not line.is_listed
     }
     // If both exist, they swap names.
     :rename(from, to) => for edit source in @files {
@@ -156,6 +162,7 @@ fn diff_between(before: Repository, after: Repository, setup: Setup) -> List<Fil
 fn Source.report(self, job: Job) -> FileReport {
   var report = FileReport { path: @place.path, covered: [], uncovered: [] }
   for at, line in @lines {
+    if not line.is_listed { continue }
     if line.tests.is_hit_by(job) {
       report.covered.push(at + 1)
     } else {
@@ -253,8 +260,10 @@ fn Version.run(edit self, shop: Team, job: Job) {
 // A line that's in a component, and what its jobs say of it.
 data Measured {
   id: Int,
+  file: Int,
   path: Text,
   number: Int,
+  is_loaded: Bool,
   is_reported: Bool,
   is_hit: Bool,
   branches: List<Bool>,
@@ -264,12 +273,14 @@ fn Version.lines(self) -> List<Measured> {
   var lines = List<Measured>()
   for source in @repository.files {
     owner = @setup.owner(source.place.path) else continue
-    jobs = @results_in(owner).filter(_ => source.is_loaded)
     for at, line in source.lines {
+      jobs = @results_in(owner).filter(_ => source.is_loaded and line.is_listed)
       lines.push(Measured {
         id: line.id,
+        file: source.id,
         path: source.place.path,
         number: at + 1,
+        is_loaded: source.is_loaded,
         is_reported: jobs.size > 0,
         is_hit: line.tests.is_hit_by_any(jobs),
         branches: if line.branches is some(both) {
@@ -389,6 +400,9 @@ fn difference(base: Version, head: Version, since: [Version]) -> Difference {
   var found = Difference { unmeasured: unmeasured_files(base, head, since) }
   for line in head.lines() {
     if line.is_reported and not old_lines.any(it => it.id == line.id) { found.changed.push(line) }
+
+    // In an edited file, a line that's left out has stopped being code.
+    if line.is_loaded and not line.is_reported and is_edited(line.file, base, since) { continue }
     if not line.is_hit and hits.first_where(it => it.id == line.id) is some(was) {
       found.lost.push((line.path, line.number, was.number))
     }
