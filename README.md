@@ -87,6 +87,8 @@ ann $P/commits/c3/verdict  # failed, with web/refund.js in unmeasured_files
 
 A change has a `path` and a `status`, which is `modified` (the default), `added`, `deleted`, or `renamed` with a `from`. Its `deleted` ranges count lines in the old file and its `inserted` ranges in the new one, from 1, as the hunks of `git diff -U0` do. List them in order, and leave out empty ones.
 
+Have runners list a file's `uncovered` lines as well as its `covered` ones, since a line that isn't listed counts toward no percentage. A covered line that the reports now leave out is lost, if no commit since the base inserted or deleted a line in its file. So changing a tool or a build flag can show losses once. In an edited file, a missing line is taken to have stopped being code, so a loss there goes unnoticed unless the line is listed as uncovered.
+
 A refusal is JSON with an `error` code and a `message`. When many large reports arrive at once, some may get 503, so have runners retry, which is always safe. `GET /healthz` says that the server is up.
 
 ## What's proved, and what's tested
@@ -106,7 +108,7 @@ Proved of the functions that the routes call, for every input:
 - A comparison uses the saved commit, the ancestor that was asked for, and the diffs between them in order. Files are followed through those diffs' renames, additions and deletions.
 - Through any number of commits, a kept line ends up where the deletions and insertions push it. Kept lines stay in order, and retracing the same edits gives the same line.
 - The counts of changed lines are those of the reported lines that don't lead back to the base.
-- The lost lines are exactly those that were covered, were kept and are now untested, in files that are still in a component. A line is untested if it's reported as uncovered, or its file isn't reported at all. This leaves out a component that was carried all the way, which has the same results at both ends. None of a file's is listed twice.
+- The lost lines are exactly those that were covered, were kept and are now untested, in files that are still in a component. A line is untested if it's reported as uncovered, if it's left out of a file that wasn't edited, or if its file isn't reported at all. This leaves out a component that was carried all the way, which has the same results at both ends. None of a file's is listed twice.
 - Inserting any number of blocks, in any number of commits, loses nothing if the old lines are tested as before.
 - A verdict is pending exactly while the commit or its base lacks an expected report. After that it passes exactly when the project's saved targets are met by all of the commit's saved files, and by that comparison's changed and lost lines.
 - The access check gives a stranger the same refusal whatever is saved, even if there's no such project.

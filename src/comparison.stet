@@ -31,18 +31,24 @@ pub fn on_changed_lines(now: Coverage, back: Trail?) -> Coverage {
 
 pub data LostLine is Json { line: Int, was: Int }
 
-// Many tools leave out a file that no test loads, so all of such a file is untested. A line that's
-// missing from a file that was reported has stopped being code, as when a statement is rewrapped.
-fn is_untested(now: Coverage?, line: Int) -> Bool {
-  claim result == (now is none or now?.lines.get(line) == false)
+// Many tools leave out a file or a function that no test uses, so what's missing is untested. But a
+// line that's missing from an edited file has stopped being code, as when a statement is rewrapped.
+fn is_untested(now: Coverage?, line: Int, is_edited: Bool) -> Bool {
+  claim result
+    == (now is none
+      or now?.lines.get(line) == false
+      or (now?.lines.get(line) is none and not is_edited))
 
-  if now is some(file) { file.lines.get(line) == false } else { true }
+  file = now else return true
+  is_hit = file.lines.get(line) else return not is_edited
+  not is_hit
 }
 
 pub spec fn is_lost(lost: LostLine, base: Coverage, forward: Trail, now: Coverage?) -> Bool {
   base.lines.get(lost.was) == true
     and trails.after_hops(forward.hops, lost.was) == lost.line
-    and (now is none or now?.lines.get(lost.line) == false)
+    and now?.lines.get(lost.line) != true
+    and (not forward.is_edited() or now is none or now?.lines.get(lost.line) == false)
 }
 
 // The lines that were covered, are still there, and are now untested.
@@ -51,11 +57,13 @@ pub fn lost_lines(base: Coverage, forward: Trail, now: Coverage?) -> List<LostLi
   claim every lost in result {
     base.lines.get(lost.was) == true
       and forward.follow(lost.was) == lost.line
-      and is_untested(now, lost.line)
+      and is_untested(now, lost.line, forward.is_edited())
   }
 
   claim every was, was_hit in base.lines {
-    if was_hit and forward.follow(was) is some(line) and is_untested(now, line) {
+    if was_hit
+        and forward.follow(was) is some(line)
+        and is_untested(now, line, forward.is_edited()) {
       result.has(LostLine { line, was })
     }
   }
@@ -67,6 +75,7 @@ pub fn lost_lines(base: Coverage, forward: Trail, now: Coverage?) -> List<LostLi
     }
   }
 
+  is_edited = forward.is_edited()
   var lost = List<LostLine>()
   for was, was_hit in base.lines {
     // This keeps the proof quick.
@@ -80,7 +89,7 @@ pub fn lost_lines(base: Coverage, forward: Trail, now: Coverage?) -> List<LostLi
       every i in 0..j { lost[i].was != lost[j].was and lost[i].line != lost[j].line }
     }
 
-    if was_hit and forward.follow(was) is some(line) and is_untested(now, line) {
+    if was_hit and forward.follow(was) is some(line) and is_untested(now, line, is_edited) {
       prove every earlier in lost { earlier.line != line } by {
         trails.keeps_order(forward.hops, min(was, earlier.was), max(was, earlier.was))
       }

@@ -24,7 +24,12 @@ test "a line that moves and also loses its tests is lost" {
 test "a line that's deleted, edited or no longer code isn't lost" {
   expect lost_lines(drawn("++-"), trail(top_two, []), drawn("-")).is_empty()
   expect lost_lines(drawn("++-"), trail(top_two, top_two), drawn("---")).is_empty()
-  expect lost_lines(drawn("++-"), trail([], []), drawn("+.-")).is_empty()
+  expect lost_lines(drawn("++-"), trail([], top_two), drawn("..+.-")).is_empty()
+  expect lost_lines(drawn("--++-"), trail(top_two, []), drawn("+.-")).is_empty()
+}
+
+test "a covered line that's left out of an unedited file is lost" {
+  expect lost_lines(drawn("++-"), trail([], []), drawn("+.-")) == [LostLine { line: 2, was: 2 }]
 }
 
 test "a file that drops out of the reports loses every covered line" {

@@ -9,6 +9,13 @@ pub data Hop { from: Gaps, to: Gaps }
 // Where a file ends up, and how its lines move on the way.
 pub data Trail { path: Text, hops: List<Hop> = [] }
 
+// Whether any of the commits inserted or deleted a line. A rename alone isn't an edit.
+pub fn Trail.is_edited(self) -> Bool {
+  claim result == any hop in @hops { hop.from.ranges.size + hop.to.ranges.size > 0 }
+
+  @hops.any(hop => not hop.from.ranges.is_empty() or not hop.to.ranges.is_empty())
+}
+
 // Where a line ends up, if each commit in turn closes up its deleted lines and inserts its new
 // ones.
 pub spec fn after_hops(hops: [Hop], line: Int) -> Int? {
