@@ -1,5 +1,6 @@
-import server/scenarios { Reply }
-import ./scenes { file, new_shop, with_server }
+import server/scenarios { kill, Reply, start }
+import ./diff { FileChange }
+import ./scenes { file, new_shop, new_strict_team, Team, with_server }
 
 fn ids(page: Reply) -> List<Text> {
   List.filled_by(page.int_at("commits.size"), at => page.text_at("commits.{at}.id"))
@@ -23,5 +24,77 @@ test "history is newest first, in pages, for the project or for one ref" with sc
     expect ids(on_main) == ["a", "m"]
     expect on_main.json_at("commits.0.coverage.lines.percent") == "100.00"
     expect on_main.json_at("commits.1.coverage.lines.percent") == "50.00"
+  })
+}
+
+// A child of c1 that changes one file.
+fn on_ref(ref: Str?, path: Str = "test/t.c") -> Text {
+  var body = json.object().put("parent", "c1").put("changes", [FileChange { path }])
+  if ref is some(name) { body = body.put("ref", name) }
+  body.finish()
+}
+
+// Reads a ref's history, or else the whole one, to its end.
+fn history_of(team: Team, ref: Str?, limit: Int = 50) -> List<Text> {
+  url = "{team.url}/commits?ref={ref else ""}&limit={limit}"
+  var page = team.maintainer.get(url), found = ids(page)
+  while page.body.contains(`"next":`) {
+    page = team.maintainer.get("{url}&from={page.text_at("next")}")
+    found.append(ids(page))
+  }
+
+  found
+}
+
+test "a fast-forward merge puts a commit in main's history, and changes nothing else"
+    with scenarios {
+  with_server(() => {
+    team = new_strict_team("ann")
+    team.measure("c2", on_ref("pr/1"), [file("src/a.c", "+++-")])
+    expect team.commit("c3", on_ref("pr/2")).status() == 201
+    (before, verdict) = (team.read("c2"), team.read("c2/verdict"))
+
+    merged = team.commit("c2", on_ref("main"))
+    expect merged.status() == 200 and merged.json_at("missing_jobs") == "[]"
+    expect merged.text_at("ref") == "pr/1" and merged.json_at("refs") == `["pr/1","main"]`
+    expect merged.body == before.body.replace(`["pr/1"]`, `["pr/1","main"]`)
+    for body in [on_ref("main"), on_ref("pr/1"), on_ref(none)] {
+      again = team.commit("c2", body)
+      expect again.status() == 200 and again.body == merged.body
+    }
+
+    if each(false, true) {
+      kill()
+      start([])
+    }
+
+    for limit in [1, 50] {
+      expect history_of(team, "main", limit) == ["c2", "c1"]
+      expect history_of(team, "pr/1", limit) == ["c2"]
+      expect history_of(team, none, limit) == ["c3", "c2", "c1"]
+    }
+
+    expect team.read("c2").body == merged.body and team.read("c2/verdict").body == verdict.body
+  })
+}
+
+test "a commit takes up to 20 refs, and none from a post that differs in another way"
+    with scenarios {
+  with_server(() => {
+    team = new_strict_team("ann")
+    expect team.commit("c2", on_ref("pr/1")).status() == 201
+    other = team.commit("c2", on_ref("release", "src/a.c"))
+    expect other.status() == 409 and other.text_at("error") == "commit_differs"
+    expect history_of(team, "release").is_empty()
+
+    for i in 0..19 { expect team.commit("c2", on_ref("v{i}")).status() == 200 }
+    full = team.commit("c2", on_ref("release"))
+    expect full.status() == 409 and full.text_at("error") == "too_many_refs"
+    expect team.commit("c2", on_ref("release", "src/a.c")).text_at("error") == "commit_differs"
+    for body in [on_ref("pr/1"), on_ref("v18"), on_ref(none)] {
+      expect team.commit("c2", body).status() == 200
+    }
+
+    expect team.read("c2").int_at("refs.size") == 20 and history_of(team, "release").is_empty()
   })
 }
