@@ -98,3 +98,63 @@ test "a commit takes up to 20 refs, and none from a post that differs in another
     expect team.read("c2").int_at("refs.size") == 20 and history_of(team, "release").is_empty()
   })
 }
+
+type Candidate = x | y | z
+type Where = main | pr | release
+
+// All but the ref of what a runner says about a commit.
+type Details = usual | other_diff | no_parent | rerun
+
+fn Details.with_ref(self, ref: Where?) -> Text {
+  path: Str = if self is :other_diff { "src/a.c" } else { "test/t.c" }
+  var body = json.object().put("changes", [FileChange { path }])
+  if self is not :no_parent { body = body.put("parent", "c1") }
+  if self is :rerun { body = body.put("rerun", ["all"]) }
+  if ref is some(it) { body = body.put("ref", it.name) }
+  body.finish()
+}
+
+data Post { commit: Candidate, ref: Where?, details: Details, then_reports: Bool }
+
+// What the accepted posts have said about a commit.
+data Known { details: Text, refs: List<Where> = [] }
+
+fn results_of(team: Team, id: Str) -> List<Text> {
+  ["verdict", "changes", "folder"].map(view => copy team.read("{id}/{view}").body)
+}
+
+test "a commit is in the history of each ref that it was posted on, with the same results" (
+  posts: [Post; 10],
+) with scenarios {
+  with_server(() => {
+    team = new_strict_team("ann")
+    var known = Map<Candidate, Known>()
+    for post in posts {
+      (id, details) = (post.commit.name, post.details.with_ref(none))
+      before = results_of(team, id)
+      reply = team.commit(id, post.details.with_ref(post.ref))
+      is_new = not known.has(post.commit)
+      edit saved = known.get_or_insert(post.commit, Known { details })
+      if saved.details == details {
+        expect reply.status() == if is_new { 201 } else { 200 }
+        if post.ref is some(ref) { saved.refs.push_unique(ref) }
+      } else {
+        expect reply.status() == 409 and reply.text_at("error") == "commit_differs"
+      }
+
+      expect is_new or results_of(team, id) == before
+      if post.then_reports {
+        expect team.report(id, "unit", [file("src/a.c", "++--")]).status() < 300
+      }
+    }
+
+    newest_first = known.keys().reversed()
+    expect history_of(team, none, 2) == newest_first.map(it => copy it.name) + ["c1"]
+    for ref in Where.all {
+      var expected =
+        newest_first.filter(it => known.get(it)?.refs.has(ref) == true).map(it => copy it.name)
+      if ref is :main { expected.push("c1") }
+      expect history_of(team, ref.name, 2) == expected
+    }
+  })
+}
