@@ -2,7 +2,6 @@
 
 ## Open questions
 - **Should `must_measure` reach a file that's outside every component, or that's reported with no lines?** It doesn't, since its check goes by the `unmeasured_files` of `changes`, which has neither. So a commit passes if it adds code in a folder that no component holds, or if a job names the new file and lists nothing in it. A component with the folder "" deals with the first. Failing the second would also fail a header that has only declarations.
-- **Can a commit be on two refs?** No. After a fast-forward merge, posting it again for main gets 409, and it stays out of main's history. A commit could keep a list of refs instead.
 - **Is a backslash a separator?** No, it's part of a name, as in git. So a Windows job has to send `src/a.c`, or its `src\a.c` is ignored or counted as a second file. Paths with one could be refused instead.
 
 ## Rules that must always hold
@@ -11,10 +10,11 @@
 3. A line that merely moved never counts as lost coverage, and a line that lost its tests always does.
 4. No verdict is given until every expected job has reported, and no commit passes a target that it misses.
 5. Results are carried forward only for a component that the commit didn't touch.
-6. A report that was accepted is never lost. A commit changes only by taking in the reports that it expects, and a finished component's results never change.
+6. A report that was accepted is never lost. A commit changes only by taking in the reports that it expects or by gaining refs, and a finished component's results never change.
 7. Only a project's people and runners see it. Only its runners post results, and only its maintainers set targets.
 8. No commit passes with a changed file that must be measured and wasn't.
 9. A covered line in an unedited file never stops being covered without counting as lost, while the file is in a component.
+10. Adding a ref never changes a commit's results or verdict.
 
 ## Other rules
 - The service is for people who trust each other, and needn't withstand a hostile account. All projects share one writer, so one's large uploads delay the others', and the quota counts what's uploaded and not what's stored.
@@ -28,6 +28,7 @@
 - A component that the parent is still waiting for is measured again, and not carried.
 - A parent has to be posted before its child. For a merge, post one parent and the diff from it.
 - Posting the same commit or report again succeeds and changes nothing. A different one gets 409, as does a report from a job that isn't expected.
+- A post that differs from the saved commit only in `ref` gets 200, and adds that ref if it's new. It isn't charged to the quota. A commit that was first posted with no ref never has a `ref`, though it gains `refs`.
 - A line that a report lists as both covered and uncovered is covered.
 - An edited line is a changed line, and is never lost. So is a line that was cut and pasted, since a diff shows it as deleted and inserted.
 - If a file is still in a component but no job reports it any more, all of its covered lines are lost. So is a covered line that's missing from a reported file, unless a commit since the base inserted or deleted a line in that file. Then it's taken to be no longer code. A rename alone isn't an edit.

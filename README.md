@@ -85,6 +85,8 @@ ann $P/commits/c3/verdict  # failed, with web/refund.js in unmeasured_files
 | `GET /commits/C/changes?base=` | all | Coverage of changed lines, and lost lines, since the parent or the ancestor `base` |
 | `GET /commits/C/verdict?base=` | all | `pending` with the jobs that it's `waiting_for`, or `passed` or `failed` with its `checks` |
 
+After a fast-forward merge, post the same commit with its new `ref`. It gets 200, and no job has to report again. A commit's `refs` lists them in the order that they came, and its `ref` stays as first posted. It's in each of their histories, placed by when it was first posted. It has up to 20 refs, and one more gets 409 `too_many_refs`.
+
 A change has a `path` and a `status`, which is `modified` (the default), `added`, `deleted`, or `renamed` with a `from`. Its `deleted` ranges count lines in the old file and its `inserted` ranges in the new one, from 1, as the hunks of `git diff -U0` do. List them in order, and leave out empty ones.
 
 Have runners list a file's `uncovered` lines as well as its `covered` ones, since a line that isn't listed counts toward no percentage. A covered line that the reports now leave out is lost, if no commit since the base inserted or deleted a line in its file. So changing a tool or a build flag can show losses once. In an edited file, a missing line is taken to have stopped being code, so a loss there goes unnoticed unless the line is listed as uncovered.
@@ -98,7 +100,7 @@ Proved of every route, including any that's added later:
 - Only a project's runner writes its results, and only its maintainer changes its settings or people. A handler can read a project's settings, diffs and coverage only if its caller belongs to it.
 - A project's keys are made, listed or revoked only after the caller has been let in as its maintainer.
 - A new commit has the project's components and no reports. It carries a component only if its diff doesn't touch it and the parent's results for it are final, and then has the parent's counts. Its other components start empty.
-- A saved commit changes only by taking in reports from the jobs that it expects. It keeps its parent, its diff, its components and every report. A component's counts change only when one of its own jobs reports, so a finished or a carried one's never do.
+- A saved commit changes only by taking in reports from the jobs that it expects, or by gaining a ref that's new to it, up to 20. A change that adds a ref leaves the rest of the commit's entry as it was. A commit keeps its refs, its parent, its diff, its components and every report. A component's counts change only when one of its own jobs reports, so a finished or a carried one's never do.
 - No saved file is removed, loses a line or a branch, or has a covered one become uncovered.
 
 Proved of the functions that the routes call, for every input:

@@ -65,15 +65,24 @@ pub fn only_takes_reports(was: Entry, now: Entry) -> Bool {
     and keeps_counts(was.commit, now.commit)
 }
 
+// It has one more ref, which is new to it, and nothing else about it differs.
+pub fn only_gains_a_ref(was: Entry, now: Entry) -> Bool {
+  added = now.later_refs.last() else return false
+  not was.refs().has(added)
+    and was.refs().size < state.max_refs
+    and now == Entry { ..was, later_refs: was.later_refs + [added] }
+}
+
 // What the runner posted about the commit, and the components that it was posted under.
 pub fn keeps_details(was: Entry, now: Entry) -> Bool {
   // A new field won't compile until it's listed here.
-  Entry { commit, ref, sequence, posted_at, fingerprint } = now
+  Entry { commit, ref, sequence, posted_at, fingerprint, later_refs } = now
   Commit { parent, layout, parts: _, reported: _ } = commit
   ref == was.ref
     and sequence == was.sequence
     and posted_at == was.posted_at
     and fingerprint == was.fingerprint
+    and later_refs == was.later_refs
     and parent == was.commit.parent
     and layout == was.commit.layout
 }

@@ -22,6 +22,7 @@ pub data CommitView is Json {
   id: Text,
   parent: Text?,
   ref: Text?,
+  refs: List<Ref>,
   posted_at: Moment,
   expected_jobs: List<Text>,
   missing_jobs: List<Text>,
@@ -35,6 +36,7 @@ pub fn view_of(id: Str, entry: Entry) -> CommitView {
     id,
     parent: commit.parent,
     ref: entry.ref,
+    refs: entry.refs(),
     posted_at: entry.posted_at,
     expected_jobs: commit.expected_jobs(),
     missing_jobs: commit.missing_jobs(),
@@ -56,7 +58,7 @@ fn show(caller: SignedIn<Text>, request: Request, project: Str, commit: CommitId
 data Wanted is http.Query { ref: Ref? = none, from: Text = "", limit: PageSize = 50 }
 data History is Json { commits: List<CommitView>, next: Text? }
 
-// Lists the commits that were posted most recently first.
+// Lists the commits newest first, by when each was first posted.
 fn list(caller: SignedIn<Text>, request: Request, project: Str, wanted: Wanted) -> History {
   database.read(request, state => {
     viewer = access.admit(state, caller, project, :view)

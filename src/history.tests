@@ -138,6 +138,7 @@ test "a commit is in the history of each ref that it was posted on, with the sam
       if saved.details == details {
         expect reply.status() == if is_new { 201 } else { 200 }
         if post.ref is some(ref) { saved.refs.push_unique(ref) }
+        expect reply.json_at("refs") == json.encode(saved.refs.map(it => copy it.name))
       } else {
         expect reply.status() == 409 and reply.text_at("error") == "commit_differs"
       }
@@ -156,5 +157,16 @@ test "a commit is in the history of each ref that it was posted on, with the sam
       if ref is :main { expected.push("c1") }
       expect history_of(team, ref.name, 2) == expected
     }
+  })
+}
+
+test "a commit that was first posted with no ref gains refs, and still has no `ref`"
+    with scenarios {
+  with_server(() => {
+    team = new_strict_team("ann")
+    expect team.commit("c2", on_ref(none)).json_at("refs") == "[]"
+    merged = team.commit("c2", on_ref("main"))
+    expect merged.json_at("refs") == `["main"]` and not merged.body.contains(`"ref":`)
+    expect team.maintainer.get("{team.url}/commits").json_at("commits.0.refs") == `["main"]`
   })
 }

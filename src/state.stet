@@ -44,8 +44,25 @@ pub SeatIndexes is store.Indexes<(Text, Text), Role> {
 // A branch or a pull request. It isn't called a branch, since coverage has branches of its own.
 pub type Ref = Text where 1 <= it.size <= 256
 
+pub const max_refs = 20
+
 // A commit, with what's known about how it was posted. Later entries have a higher `sequence`.
-pub data Entry { commit: Commit, ref: Ref?, sequence: Text, posted_at: Moment, fingerprint: Text }
+// `ref` and `fingerprint` are those of its first post.
+pub data Entry {
+  commit: Commit,
+  ref: Ref?,
+  sequence: Text,
+  posted_at: Moment,
+  fingerprint: Text,
+  later_refs: List<Ref> = [],
+}
+
+// In the order that they came.
+pub fn Entry.refs(self) -> List<Ref> {
+  var refs = copy @later_refs
+  if @ref is some(first) { refs.insert(0, first) }
+  refs
+}
 
 pub data EntryIndexes {
   in_project: store.Index<(Text, Text)>,
@@ -54,9 +71,9 @@ pub data EntryIndexes {
 
 pub EntryIndexes is store.Indexes<(Text, Text), Private<Entry>> {
   fn add_keys(edit self, key: (Text, Text), row: Private<Entry>) {
-    Entry { ref, sequence, .. } = copy row.read_for_index(@in_project)
-    @in_project.add((key.0, sequence))
-    if ref is some(name) { @on_ref.add((key.0, name, sequence)) }
+    entry = copy row.read_for_index(@in_project)
+    @in_project.add((key.0, entry.sequence))
+    for ref in entry.refs() { @on_ref.add((key.0, ref, entry.sequence)) }
   }
 }
 
@@ -177,14 +194,15 @@ pub State is saved_state.Stored {
       tx.keeps_rule("a commit's diff never changes", diffs.all_old_rows(before.diffs, _ => false))
     proved require kept_diffs
 
-    only_reports = commits.all_changes(before.commits, ((id, _), old_row, new_row) => {
+    only_grows = commits.all_changes(before.commits, ((id, _), old_row, new_row) => {
       reader = private_rows.read_as(id)
       was = old_row?.read(reader) else return true
-      new_row?.read(reader) is some(now) and growth.only_takes_reports(was, now)
+      new_row?.read(reader) is some(now)
+        and (growth.only_takes_reports(was, now) or growth.only_gains_a_ref(was, now))
     })
 
-    kept_reports = tx.keeps_rule("a commit only changes by taking in reports", only_reports)
-    proved require kept_reports
+    kept_growing = tx.keeps_rule("a commit only changes by taking in reports or a ref", only_grows)
+    proved require kept_growing
 
     // These are only proved, since checking each line or path again would slow the largest uploads.
     if not tx.skips_proof {
@@ -238,11 +256,12 @@ fn State.gains_since(self, before: State) -> Gains {
   gains
 }
 
-// Each entry that changed was unfinished, and each file that did is in a part that took a report.
+// Results only changed in unfinished commits, and files only in parts that took a report.
 fn State.only_edits_open_parts(self, before: State, gains: Gains) -> Bool {
-  commit_is_open = @commits.all_old_rows(before.commits, row => {
-    row.read(private_rows.read_as(row.owner)) is some(entry)
-      and not entry.commit.missing_jobs().is_empty()
+  commit_is_open = @commits.all_changes(before.commits, (key, old_row, new_row) => {
+    reader = private_rows.read_as(key.0)
+    was = old_row?.read(reader) else return true
+    not was.commit.missing_jobs().is_empty() or new_row?.read(reader)?.commit == was.commit
   })
 
   commit_is_open and gains.all((key, parts) => {

@@ -203,7 +203,7 @@ test "a part's counts are the sums of its files" {
     == miscounted
 }
 
-const rewritten = "a commit only changes by taking in reports"
+const rewritten = "a commit only changes by taking in reports or a ref"
 
 test "an unfinished commit takes reports from the jobs that it's waiting for, and no others" {
   job = each("ui", "e2e", "unit", "fuzz", "lint", "")
@@ -215,6 +215,7 @@ test "an unfinished commit keeps its reports, and all that was posted about it" 
   expect in_report("ui", (_, entry) => entry.commit.parent = "c1") == rewritten
   expect in_report("ui", (_, entry) => entry.commit.layout.components[1].jobs = ["ui"]) == rewritten
   expect in_report("ui", (_, entry) => entry.ref = none) == rewritten
+  expect in_report("ui", (_, entry) => entry.later_refs.push("next")) == rewritten
   expect in_report("ui", (_, entry) => entry.sequence = "later") == rewritten
   expect in_report("ui", (_, entry) => entry.posted_at += 1s) == rewritten
   expect in_report("ui", (_, entry) => entry.fingerprint = "other") == rewritten
@@ -234,4 +235,30 @@ test "counts don't change without a report" {
   entry.commit.parts[1].tally.lines = Count { covered: 2, total: 2 }
   expect rule_against("ci", state => state.commits.put(("p", "half"), Private("p", entry)))
     == rewritten
+}
+
+// The rule against making this edit in the change in which a commit gains the ref "next".
+fn with_new_ref(id: Str, make_edit: fn(edit State, edit Entry)) -> Text? {
+  rule_against("ci", state => {
+    row = state.commits.get(("p", id)) else panic("it was posted")
+    var entry = copy (row.read(private_rows.read_as("p")) else panic("it's in p"))
+    entry.later_refs.push("next")
+    make_edit(edit state, edit entry)
+    state.commits.put(("p", id), Private("p", entry))
+  })
+}
+
+test "a commit gains a ref whether or not it has finished, and nothing else changes with it" {
+  id = each("half", "done")
+  expect with_new_ref(id, (_, _) => {}) is none
+  expect with_new_ref(id, (_, entry) => entry.ref = "other") == rewritten
+  expect with_new_ref(id, (_, entry) => entry.sequence = "later") == rewritten
+  expect with_new_ref(id, (_, entry) => entry.commit.reported.clear()) == rewritten
+  expect with_new_ref(id, (_, entry) => entry.commit.parts[0].files += 1) == rewritten
+  expect with_new_ref(id, (_, entry) => entry.later_refs.push("next")) == rewritten
+  expect with_new_ref("half", (_, entry) => entry.later_refs = ["main"]) == rewritten
+
+  file = Private("p", two_of_three)
+  expect with_new_ref(id, (state, _) => state.files.put(("p", id, 0, "api/a.c"), file))
+    == "finished results never change"
 }

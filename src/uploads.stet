@@ -16,7 +16,7 @@ import ./growth
 import ./history
 import ./reports { Report }
 import ./runners
-import ./state { Changes, database, Entry, FileKey, Ref, State }
+import ./state { Changes, database, Entry, FileKey, max_refs, Ref, State }
 
 // These keep each merge and each read of a commit short.
 const max_files_in_commit = 100_000
@@ -66,7 +66,15 @@ data NewCommit is Json {
   where changes.size <= 100_000, "changes more than 100,000 files",
     rerun.size <= components.max_components, "reruns more components than a project can have"
 
-// Each of a pipeline's jobs may post the commit, so a repeat succeeds and changes nothing.
+// Whether this post is the entry's first one again, apart from its ref. A fingerprint covers the
+// ref.
+fn NewCommit.repeats(self, upload: Upload, entry: Entry) -> Bool {
+  if @ref == entry.ref { return upload.fingerprint == entry.fingerprint }
+  describe(NewCommit { ..self, ref: entry.ref }).fingerprint == entry.fingerprint
+}
+
+// Each of a pipeline's jobs may post the commit, so a repeat succeeds and changes nothing. After a
+// fast-forward merge it's posted for another ref, which is added to it.
 fn add_commit(
   caller: SignedIn<Text>,
   request: Request,
@@ -78,9 +86,19 @@ fn add_commit(
   upload = request.compute(() => describe(new))
   database.write(request, caller, (state, tx) => {
     viewer = access.admit_writer(state, tx, project, :post_results)
-    if viewer.find_entry(state, commit) is some(entry) {
-      if entry.fingerprint != upload.fingerprint {
+    if viewer.find_entry(state, commit) is some(saved) {
+      if not new.repeats(upload, saved) {
         fail error.conflict("that commit was posted with other details", code: "commit_differs")
+      }
+
+      var entry = saved
+      if new.ref is some(ref) and not entry.refs().has(ref) {
+        if entry.refs().size >= max_refs {
+          fail error.conflict("a commit has up to 20 refs", code: "too_many_refs")
+        }
+
+        entry.later_refs.push(ref)
+        state.commits.put((project, commit), Private(project, entry))
       }
 
       return http.json_of(200, history.view_of(commit, entry))
