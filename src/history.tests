@@ -1,3 +1,4 @@
+import tasks
 import server/scenarios { kill, Reply, start }
 import ./diff { FileChange }
 import ./scenes { file, new_shop, new_strict_team, Team, with_server }
@@ -168,5 +169,41 @@ test "a commit that was first posted with no ref gains refs, and still has no `r
     merged = team.commit("c2", on_ref("main"))
     expect merged.json_at("refs") == `["main"]` and not merged.body.contains(`"ref":`)
     expect team.maintainer.get("{team.url}/commits").json_at("commits.0.refs") == `["main"]`
+  })
+}
+
+// They're posted at the same time, while the server crashes, loses power or fills its disk.
+test "whatever fails, new refs and a report don't undo each other" with scenarios {
+  with_server(() => {
+    team = new_strict_team("ann")
+    expect team.commit("c2", on_ref("pr/1")).status() == 201
+    (refs, files) = (["main", "main", "release"], [file("src/a.c", "+++-")])
+    replies = simulate(() => tasks.map_index(4, i => {
+      if i == 3 { team.report("c2", "unit", files) } else { team.commit("c2", on_ref(refs[i])) }
+    }))
+
+    for i, ref in refs {
+      if replies[i].end is :status(200) { expect history_of(team, ref).has("c2") }
+    }
+
+    retry = team.report("c2", "unit", files).status()
+    expect retry == 200 or (retry == 201 and replies[3].end is not :status(201))
+    for ref in refs { expect team.commit("c2", on_ref(ref)).status() == 200 }
+    expect team.read("c2").int_at("refs.size") == 3 and history_of(team, "main") == ["c2", "c1"]
+    expect team.read("c2/verdict").text_at("status") == "passed"
+  })
+}
+
+test "of two refs that race for the last place, one gets it" with scenarios {
+  with_server(() => {
+    team = new_strict_team("ann")
+    for i in 0..19 { _ = team.commit("c2", on_ref("v{i}")) }
+    refs = ["a", "b"]
+    statuses =
+      simulate(only: [], () => tasks.map_index(2, i => team.commit("c2", on_ref(refs[i])).status()))
+    expect statuses.sorted() == [200, 409]
+    for i, ref in refs {
+      expect history_of(team, ref).has("c2") == (statuses[i] == 200)
+    }
   })
 }
