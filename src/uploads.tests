@@ -1,7 +1,7 @@
 import tasks
 import server/scenarios
 import ./main
-import ./scenes { file, new_shop, new_team, with_server }
+import ./scenes { file, new_shop, new_strict_team, new_team, Team, with_server }
 
 test "a runner posts a commit, and learns which jobs it needs" with scenarios {
   with_server(() => {
@@ -237,4 +237,34 @@ test "a commit's fingerprint is what earlier releases saved" {
   )
   expect describe(posted).fingerprint
     == "2b366606abd0225a804ebe9d63d0e285e8b1c4875d200c742922f6fe61441fe9"
+}
+
+// Reports four lines of each of these files, however their paths are spelled.
+fn report_as_spelled(team: Team, commit: Str, job: Str, spellings: [Str]) -> scenarios.Reply {
+  files = spellings.map(
+    path => `{"path":PATH,"covered":[1,2,3],"uncovered":[4]}`.replace("PATH", json.quote(path))
+  )
+  team.runner.put("{team.url}/commits/{commit}/jobs/{job}", "\{\"files\":[{files.join(",")}]}")
+}
+
+test "a report with a backslash in a path is refused whole, though a diff may have one"
+    with scenarios {
+  with_server(() => {
+    team = new_strict_team("ann")
+    posted = `
+      {"parent": "c1", "ref": "pr/1",
+        "changes": [{"path": "test/t.c"}, {"path": "docs\\x.txt", "status": "added"}]}
+      `
+    expect team.commit("c2", posted).status() == 201
+    for path in [`src\a.c`, `.\src\a.c`, `C:\src\a.c`, `./src\a.c`] {
+      refusal = report_as_spelled(team, "c2", "unit", ["src/b.c", path])
+      expect refusal.status() == 400 and refusal.text_at("message").contains("use /")
+    }
+
+    expect team.read("c2").json_at("missing_jobs") == `["unit"]`
+    expect team.read("c2").int_at("coverage.lines.total") == 0
+    expect team.report("c2", "unit", [file("src/a.c", "+++-")]).status() == 201
+    expect team.read("c2").int_at("coverage.lines.total") == 4
+    expect team.read("c2/changes").text_at("unmeasured_files.0") == `docs\x.txt`
+  })
 }
