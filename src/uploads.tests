@@ -268,3 +268,34 @@ test "a report with a backslash in a path is refused whole, though a diff may ha
     expect team.read("c2/changes").text_at("unmeasured_files.0") == `docs\x.txt`
   })
 }
+
+// How some system or tool writes the way from a folder to what's in it.
+table Separator     | text: Str {
+  slash             | "/"
+  backslash         | "\\"
+  two_slashes       | "//"
+  two_backslashes   | "\\\\"
+  by_dot            | "/./"
+  by_windows_dot    | "\\.\\"
+  by_parent         | "/x/../"
+  by_windows_parent | "\\x\\..\\"
+}
+
+test "a file counts once, however a job spells its path" (
+  lead: Separator?,
+  separators: [Separator; 2],
+) with scenarios {
+  with_server(() => {
+    team = new_team("ann")
+    layout = `{"components":[{"name":"all","folder":"","jobs":["linux","other"]}]}`
+    expect team.maintainer.put("{team.url}/components", layout).status() == 200
+    _ = team.commit("c1", `{"changes":[]}`)
+    expect report_as_spelled(team, "c1", "linux", ["src/db/a.c"]).status() == 201
+
+    start = if lead is some(it) { ".{it.text}" } else { "" }
+    spelled = "{start}src{separators[0].text}db{separators[1].text}a.c"
+    reply = report_as_spelled(team, "c1", "other", [spelled])
+    expect team.read("c1").int_at("coverage.lines.total") == 4
+    expect reply.status() == if spelled == "src/db/a.c" { 201 } else { 400 }
+  })
+}
