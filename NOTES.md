@@ -2,7 +2,6 @@
 
 ## Open questions
 - **Should `must_measure` reach a file that's outside every component, or that's reported with no lines?** It doesn't, since its check goes by the `unmeasured_files` of `changes`, which has neither. So a commit passes if it adds code in a folder that no component holds, or if a job names the new file and lists nothing in it. A component with the folder "" deals with the first. Failing the second would also fail a header that has only declarations.
-- **Is a backslash a separator?** No, it's part of a name, as in git. So a Windows job has to send `src/a.c`, or its `src\a.c` is ignored or counted as a second file. Paths with one could be refused instead.
 
 ## Rules that must always hold
 1. A line or a branch that several jobs exercise counts once, in whatever order they report.
@@ -29,6 +28,7 @@
 - A parent has to be posted before its child. For a merge, post one parent and the diff from it.
 - Posting the same commit or report again succeeds and changes nothing. A different one gets 409, as does a report from a job that isn't expected.
 - A post that differs from the saved commit only in `ref` gets 200, and adds that ref if it's new. It isn't charged to the quota. A commit that was first posted with no ref never has a `ref`, though it gains `refs`.
+- A report with a backslash in any path gets 400, even if it repeats one that an earlier release accepted. Results that were saved under such a path stay readable, and their covered lines show as lost when their component is next measured.
 - A line that a report lists as both covered and uncovered is covered.
 - An edited line is a changed line, and is never lost. So is a line that was cut and pasted, since a diff shows it as deleted and inserted.
 - If a file is still in a component but no job reports it any more, all of its covered lines are lost. So is a covered line that's missing from a reported file, unless a commit since the base inserted or deleted a line in that file. Then it's taken to be no longer code. A rename alone isn't an edit.

@@ -91,6 +91,8 @@ A change has a `path` and a `status`, which is `modified` (the default), `added`
 
 Have runners list a file's `uncovered` lines as well as its `covered` ones, since a line that isn't listed counts toward no percentage. A covered line that the reports now leave out is lost, if no commit since the base inserted or deleted a line in its file. So changing a tool or a build flag can show losses once. In an edited file, a missing line is taken to have stopped being code, so a loss there goes unnoticed unless the line is listed as uncovered.
 
+Paths use `/`, on Windows too. A report with a backslash in any path is refused whole with 400, and its job is still expected. So a file with a backslash in its name can't be measured, though a diff may name it.
+
 A refusal is JSON with an `error` code and a `message`. When many large reports arrive at once, some may get 503, so have runners retry, which is always safe. `GET /healthz` says that the server is up.
 
 ## What's proved, and what's tested

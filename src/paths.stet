@@ -3,6 +3,12 @@
 pub type FilePath = Text
   where is_path(it), "must be a path such as src/app.c, with no empty, . or .. part"
 
+// A backslash is part of a name in git, but a separator on Windows, where it would give a file a
+// second spelling. This isn't a part of `FilePath`, since diffs and older results may have one.
+pub type ReportedPath = Text
+  where not it.has('\\'), "has a backslash, so use / between folders",
+    is_path(it), "must be a path such as src/app.c, with no empty, . or .. part"
+
 // The top of the repository is "".
 pub type Folder = Text
   where it.is_empty() or is_path(it), "must be empty, or a path such as src/api"

@@ -1,14 +1,14 @@
 // What a job posts.
 import json { Json }
 import ./coverage { Branch, Coverage }
-import ./paths { FilePath }
+import ./paths { ReportedPath }
 import ./ranges { Line }
 
 pub data BranchReport is Json { line: Line, index: u32, taken: Bool }
 
 // `uncovered` has no default, because a runner that forgot it would show full coverage.
 pub data FileReport is Json {
-  path: FilePath,
+  path: ReportedPath,
   covered: List<Line>,
   uncovered: List<Line>,
   branches: List<BranchReport> = [],

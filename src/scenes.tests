@@ -2,7 +2,7 @@
 import json
 import server/scenarios { Reply, TestClient, anonymous, as_user }
 import ./main
-import ./paths { FilePath }
+import ./paths { ReportedPath }
 import ./reports { FileReport, Report }
 
 pub fn with_server(scene: fn()) { scenarios.run(main.main, scene) }
@@ -66,7 +66,7 @@ pub fn Team.commit(self, id: Str, body: Str) -> Reply { @runner.put("{@url}/comm
 pub fn Team.read(self, path: Str) -> Reply { @maintainer.get("{@url}/commits/{path}") }
 
 // Draws a file with a mark for each line: + is covered, - is uncovered, and . isn't code.
-pub fn file(path: FilePath, marks: Str) -> FileReport {
+pub fn file(path: ReportedPath, marks: Str) -> FileReport {
   var report = FileReport { path, covered: [], uncovered: [] }
   for at, mark in marks.bytes {
     if mark == '+' { report.covered.push(at + 1) }
