@@ -34,8 +34,9 @@ class Project:
         self.key = call(token, "POST", f"{self.url}/keys", {"label": "ci"}, 201)["key"]
         call(token, "PUT", f"{self.url}/components", {"components": components})
 
-    def commit(self, name, parent=None, changes=()):
-        call(self.key, "PUT", f"{self.url}/commits/{name}", {"parent": parent, "changes": list(changes)}, 201)
+    def commit(self, name, parent=None, changes=(), ref=None, status=201):
+        body = {"parent": parent, "ref": ref, "changes": list(changes)}
+        return call(self.key, "PUT", f"{self.url}/commits/{name}", body, status)
 
     def report(self, commit, job, files, status=201):
         call(self.key, "PUT", f"{self.url}/commits/{commit}/jobs/{job}", {"files": files}, status)
@@ -71,13 +72,28 @@ def many_files(token):
     return project
 
 
+def many_unmeasured(token):
+    """An 8 MiB commit of 100,000 files that no job reports, each of which is tried against 500 entries."""
+    project = Project(token, [{"name": f"c{i}", "folder": f"c{i}", "jobs": ["unit"]} for i in range(500)])
+    ending = "x" * 30 + ".c"
+    code = [{"path": f"c{i}", "ending": ending} for i in range(500)]
+    call(token, "PUT", f"{project.url}/targets", {"must_measure": code})
+    paths = [f"c{i // 200}/{i:017}{ending}" for i in range(100_000)]
+    changes = [{"path": path, "status": "added"} for path in paths]
+    project.commit("a", None, changes, "pr/1")
+    project.report("a", "unit", [])
+    assert project.commit("a", None, changes, "main", 200)["refs"] == ["pr/1", "main"]
+    assert project.read("a/verdict")["checks"]["unmeasured_files"] == {"actual": sorted(paths), "passed": False}
+
+
 def long_files(token):
     """Ten files of 500,000 lines, each of which a commit moves by 30,000 insertions."""
     paths = [f"{i}.c" for i in range(10)]
     project = Project(token, [{"name": "all", "folder": "", "jobs": [f"j{i}" for i in range(5)] + ["e2e"]}])
     every_other = [{"start": line, "count": 1} for line in range(1, 60_000, 2)]
     project.commit("a")
-    project.commit("b", "a", [{"path": path, "inserted": every_other} for path in paths])
+    for ref, status in ("pr/1", 201), ("main", 200):
+        project.commit("b", "a", [{"path": path, "inserted": every_other} for path in paths], ref, status)
     lines = range(1, 500_001)
     moved = [line + min(line, 30_000) for line in lines]
     for i in range(5):
@@ -133,6 +149,7 @@ try:
     server = start()
     assert project.read("a/folder")["coverage"]["lines"]["covered"] == 5_000_000
     long_history(token)
+    many_unmeasured(token)
     if "--longest-files" in sys.argv:
         long_files(token)
         many_branches(token)
