@@ -102,7 +102,7 @@ Proved of every route, including any that's added later:
 - Only a project's runner writes its results, and only its maintainer changes its settings or people. A handler can read a project's settings, diffs and coverage only if its caller belongs to it.
 - A project's keys are made, listed or revoked only after the caller has been let in as its maintainer.
 - A new commit has the project's components and no reports. It carries a component only if its diff doesn't touch it and the parent's results for it are final, and then has the parent's counts. Its other components start empty.
-- A saved commit changes only by taking in reports from the jobs that it expects, or by gaining a ref that's new to it, up to 20. A change that adds a ref leaves the rest of the commit's entry as it was. A commit keeps its refs, its parent, its diff, its components and every report. A component's counts change only when one of its own jobs reports, so a finished or a carried one's never do.
+- A saved commit changes only by taking in reports from the jobs that it expects, or by gaining a ref that's new to it, up to 20. Gaining a ref leaves its reports and counts as they were. It keeps its refs, its place in history, its parent, its diff, its components and every report. A component's counts change only when one of its own jobs reports, so a finished or a carried one's never do.
 - No saved file is removed, loses a line or a branch, or has a covered one become uncovered.
 
 Proved of the functions that the routes call, for every input:
@@ -113,18 +113,22 @@ Proved of the functions that the routes call, for every input:
 - Through any number of commits, a kept line ends up where the deletions and insertions push it. Kept lines stay in order, and retracing the same edits gives the same line.
 - The counts of changed lines are those of the reported lines that don't lead back to the base.
 - The lost lines are exactly those that were covered, were kept and are now untested, in files that are still in a component. A line is untested if it's reported as uncovered, if it's left out of a file that wasn't edited, or if its file isn't reported at all. This leaves out a component that was carried all the way, which has the same results at both ends. None of a file's is listed twice.
+- So if no commit inserted or deleted a line in a file, each line that was covered is either still covered or lost, whatever the jobs list.
+- The unmeasured files are exactly the changed ones that are in a component, and have no saved results there.
 - Inserting any number of blocks, in any number of commits, loses nothing if the old lines are tested as before.
-- A verdict is pending exactly while the commit or its base lacks an expected report. After that it passes exactly when the project's saved targets are met by all of the commit's saved files, and by that comparison's changed and lost lines.
+- A verdict is pending exactly while the commit or its base lacks an expected report. After that it passes exactly when the project's saved targets are met by all of the commit's saved files, and by that comparison's changed lines, lost lines and unmeasured files. So it never passes with an unmeasured file that matches `must_measure`.
 - The access check gives a stranger the same refusal whatever is saved, even if there's no such project.
 
-Checked on every write, and not proved: a file changes only along with a report that its component was waiting for, so finished files never change. A component's counts move by just as much as its files'. A project keeps a maintainer, and stays within its limits on people and keys.
+Checked on every write, and not proved: a file changes only along with a report that its component was waiting for, so finished files never change, and adding a ref changes none. A component's counts move by just as much as its files'. A project keeps a maintainer, and stays within its limits on people and keys.
 
 Only tested:
-- That each route passes its request to those functions and sends their answer, including the figures shown beside a verdict, and the lists of untested lines and unmeasured files.
+- That each route passes its request to those functions and sends their answer, including the figures shown beside a verdict, the list of untested lines, and the order and contents of the list in the `unmeasured_files` check.
+- That a post which differs only in its ref is recognized, that each history lists the right commits, and that a verdict reads the same after a new ref.
+- That a file counts once, whichever separators a job writes in its path.
 - That any job that a maintainer can list can report.
 - Fetching the files for a folder's view. The prover doesn't know which rows have a prefix.
 - That no two files are followed to the same name, which would count a lost line twice, and that following a file back retraces the way forward.
-- The whole service, against a model repository (src/model.tests). That has generated edits, branches, targets, nested and watching components, changes of components, forks and late jobs.
-- That an accepted report survives crashes and a bad disk, and that uploads and reads may race.
+- The whole service, against a model repository (src/model.tests). That has generated edits, lines and files that reports leave out, branches, targets, nested and watching components, changes of components, forks and late jobs.
+- That an accepted report or ref survives crashes and a bad disk, and that uploads and reads may race.
 - That no route leaks one team's data to another, and that an outsider's replies are the same whether or not a project exists. No proof keeps a project's commit ids, refs, file names or people from a stranger, or says that a route makes the access check before any other. How long a reply takes isn't compared.
 - The largest commits, on the built server (test/largest.py, and slow/longest-files.sh by hand).
