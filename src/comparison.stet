@@ -83,12 +83,6 @@ pub fn lost_lines(base: Coverage, forward: Trail, now: Coverage?) -> List<LostLi
       lost.has(it) == (not _rest.has(it.was) and is_lost(it, base, forward, now))
     }
 
-    invariant every earlier in lost { is_lost(earlier, base, forward, now) }
-    invariant every earlier in lost { not _rest.has(earlier.was) }
-    invariant every j in 0..lost.size {
-      every i in 0..j { lost[i].was != lost[j].was and lost[i].line != lost[j].line }
-    }
-
     if was_hit and forward.follow(was) is some(line) and is_untested(now, line, is_edited) {
       prove every earlier in lost { earlier.line != line } by {
         trails.keeps_order(forward.hops, min(was, earlier.was), max(was, earlier.was))

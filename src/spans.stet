@@ -240,7 +240,6 @@ fn Span.find_changed(self, state: State, viewer: Viewer, back: Journey) -> Findi
   var findings = Findings {}
   paths = trails.changed_files(@diffs)
   for done, path in paths {
-    invariant every _, file in findings.files { file.lost.is_empty() }
     invariant every name: Text {
       if paths[..done].has(name) {
         @changed_in(state, project, back, name, findings.changed_in(name))
