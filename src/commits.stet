@@ -18,6 +18,7 @@ pub data Commit {
   layout: Layout,                     // as it was when the commit was posted
   parts: List<Part>,                  // one for each component
   reported: Map<Text, Text> = Map(),  // a hash of each job's report
+  merged_parent: CommitId? = none,
 } where parts.size == layout.components.size
 
 // The commit whose rows hold this part's files, given the id of the commit that it's a part of.

@@ -77,13 +77,14 @@ pub fn only_gains_a_ref(was: Entry, now: Entry) -> Bool {
 pub fn keeps_details(was: Entry, now: Entry) -> Bool {
   // A new field won't compile until it's listed here.
   Entry { commit, ref, sequence, posted_at, fingerprint, later_refs } = now
-  Commit { parent, layout, parts: _, reported: _ } = commit
+  Commit { parent, merged_parent, layout, parts: _, reported: _ } = commit
   ref == was.ref
     and sequence == was.sequence
     and posted_at == was.posted_at
     and fingerprint == was.fingerprint
     and later_refs == was.later_refs
     and parent == was.commit.parent
+    and merged_parent == was.commit.merged_parent
     and layout == was.commit.layout
 }
 

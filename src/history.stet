@@ -21,6 +21,7 @@ pub data PartView is Json { name: Text, carried_from: Text?, coverage: Figures }
 pub data CommitView is Json {
   id: Text,
   parent: Text?,
+  merged_parent: Text?,
   ref: Text?,
   refs: List<Ref>,
   posted_at: Moment,
@@ -35,6 +36,7 @@ pub fn view_of(id: Str, entry: Entry) -> CommitView {
   CommitView {
     id,
     parent: commit.parent,
+    merged_parent: commit.merged_parent,
     ref: entry.ref,
     refs: entry.refs(),
     posted_at: entry.posted_at,

@@ -1,8 +1,10 @@
 // Steps that the tests of routes share. They run the real server on a simulated network and disk.
-import json
+import json { Json }
 import server/scenarios { Reply, TestClient, anonymous, as_user }
+import ./diff { FileChange }
 import ./main
 import ./paths { ReportedPath }
+import ./ranges { Range }
 import ./reports { FileReport, Report }
 
 pub fn with_server(scene: fn()) { scenarios.run(main.main, scene) }
@@ -86,4 +88,69 @@ pub fn Team.measure(self, id: Str, body: Str, files: [FileReport]) {
   for at in 0..plan.int_at("expected_jobs.size") {
     expect @report(id, plan.text_at("expected_jobs.{at}"), files).status() == 201
   }
+}
+
+// What a runner says about a commit.
+pub data Posted is Json {
+  parent: Text? = none,
+  ref: Text? = none,
+  changes: List<FileChange> = [],
+  merged: Merged? = none,
+  rerun: List<Text> = [],
+}
+
+pub data Merged { parent: Text, changes: List<FileChange> = [] }
+
+pub fn Team.post(self, id: Str, posted: Posted) -> Reply { @commit(id, json.encode(posted)) }
+
+// Posts a new commit, and the same report from each job that it expects.
+pub fn Team.push(self, id: Str, posted: Posted, files: [FileReport] = []) {
+  @measure(id, json.encode(posted), files)
+}
+
+pub const api_insertion: FileChange = FileChange {
+  path: "api/a.c",
+  inserted: [Range { start: 1, count: 2 }],
+}
+
+pub const web_insertion: FileChange = FileChange {
+  path: "web/w.js",
+  inserted: [Range { start: 1, count: 1 }],
+}
+
+pub const readme_edit: FileChange = FileChange { path: "README.md" }
+
+// A project that allows no untested change and no lost line, with these commits:
+//
+//     m1 -- m2         main, where m2 adds an untested line to web
+//       \-- p1 -- p2   pr/7, where p1 adds one to api and loses another, and p2 mends a typo
+pub fn new_forked_team(m2_reports: Bool = true) -> Team {
+  team = new_team("ann")
+  layout = `
+    {"components": [
+      {"name": "api", "folder": "api", "jobs": ["unit"]},
+      {"name": "web", "folder": "web", "jobs": ["ui"]}
+    ]}
+    `
+  expect team.maintainer.put("{team.url}/components", layout).status() == 200
+  expect team.set_targets(`{"changed_lines":100,"max_lost_lines":0}`).status() == 200
+  team.push("m1", Posted { ref: "main" }, [file("api/a.c", "+++"), file("web/w.js", "+")])
+  team.push("p1", Posted { parent: "m1", ref: "pr/7", changes: [api_insertion] }, [
+    file("api/a.c", "+-++-"),
+  ])
+  team.push("p2", Posted { parent: "p1", ref: "pr/7", changes: [readme_edit] })
+  expect team.post("m2", Posted { parent: "m1", ref: "main", changes: [web_insertion] }).status()
+    == 201
+  if m2_reports {
+    expect team.report("m2", "ui", [file("web/w.js", "-+")]).status() == 201
+  }
+
+  team
+}
+
+// In that project, the commit that merges main into pr/7.
+pub const merge_of_main: Posted = Posted {
+  parent: "p2",
+  changes: [web_insertion],
+  merged: Merged { parent: "m2", changes: [api_insertion, readme_edit] },
 }

@@ -94,6 +94,9 @@ pub type State {
     store.Table(),
   pub diffs: store.Table<(Text, Text), Private<Changes>, store.OnDisk> = store.Table(),
 
+  // Each merge's diff from its second parent.
+  pub merged_diffs: store.Table<(Text, Text), Private<Changes>, store.OnDisk> = store.Table(),
+
   // Merged coverage, by project, the commit that measured it, its part's position, and its path.
   pub files: store.Table<(Text, Text, Int, Text), Private<Coverage>, store.OnDisk> = store.Table(),
 }
@@ -166,11 +169,12 @@ pub State is saved_state.Stored {
 
   fn rules(before: State, after: State, edit tx: Tx) {
     // A new table won't compile until it's listed here.
-    State { projects, seats, uploaded, commits, diffs, files } = after
+    State { projects, seats, uploaded, commits, diffs, merged_diffs, files } = after
 
     owned = projects.all_changes(before.projects, (id, _, row) => row?.owner == id)
       and commits.all_changes(before.commits, ((id, _), _, row) => row?.owner == id)
       and diffs.all_changes(before.diffs, ((id, _), _, row) => row?.owner == id)
+      and merged_diffs.all_changes(before.merged_diffs, ((id, _), _, row) => row?.owner == id)
       and files.all_changes(before.files, ((id, _, _, _), _, row) => row?.owner == id)
     kept_owned = tx.keeps_rule("a row belongs to the project in its key", owned)
     proved require kept_owned
@@ -185,13 +189,18 @@ pub State is saved_state.Stored {
       ((id, _), _, _) => before.is_runner(tx.user_id, id),
     )
       and diffs.all_changes(before.diffs, ((id, _), _, _) => before.is_runner(tx.user_id, id))
+      and merged_diffs.all_changes(
+        before.merged_diffs,
+        ((id, _), _, _) => before.is_runner(tx.user_id, id),
+      )
       and files.all_changes(before.files, ((id, _, _, _), _, _) => before.is_runner(tx.user_id, id))
       and uploaded.all_changes(before.uploaded, (id, _, _) => before.is_runner(tx.user_id, id))
     kept_by_runner = tx.keeps_rule("only a project's runner posts results", by_runner)
     proved require kept_by_runner
 
-    kept_diffs =
-      tx.keeps_rule("a commit's diff never changes", diffs.all_old_rows(before.diffs, _ => false))
+    same_diffs = diffs.all_old_rows(before.diffs, _ => false)
+      and merged_diffs.all_old_rows(before.merged_diffs, _ => false)
+    kept_diffs = tx.keeps_rule("a commit's diff never changes", same_diffs)
     proved require kept_diffs
 
     only_grows = commits.all_changes(before.commits, ((id, _), old_row, new_row) => {

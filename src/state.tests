@@ -14,6 +14,7 @@ fn rule_against(user_id: Str, make_edit: fn(edit State)) -> Text? {
   post(edit before, "c1")
   post(edit before, "done", finished: true)
   post_halfway(edit before)
+  before.merged_diffs.put(("p", "half"), Private("p", Changes { files: [] }))
   var after = copy before, tx = saved_state.fake_tx(user_id, Moment.epoch())
   make_edit(edit after)
   saved_state.run_rules(before, after, edit tx)
@@ -63,6 +64,7 @@ fn halfway() -> Entry {
   Entry {
     commit: Commit {
       parent: "first",
+      merged_parent: "second",
       layout: shop,
       parts: [part, part, Part { ..part, carried_from: "first" }],
       reported: Map.of_pairs([("unit", "hash")]),
@@ -94,6 +96,10 @@ test "a row belongs to the project in its key" {
   project = Project { name: "store", founder: "ann" }
   expect is_allowed("ann", state => state.projects.put("p", Private("p", project)))
   expect not is_allowed("ann", state => state.projects.put("p", Private("q", project)))
+
+  owner = each("p", "q")
+  changes = Private(owner, Changes { files: [] })
+  expect is_allowed("ci", state => state.merged_diffs.put(("p", "c2"), changes)) == (owner == "p")
 }
 
 test "only a maintainer changes a project or its people" {
@@ -122,11 +128,15 @@ test "a member creates at most 100 projects" {
 test "only a project's runner posts results" {
   user = each("ann", "bo", "ci", "stranger", "")
   expect is_allowed(user, state => post(edit state, "c2")) == (user == "ci")
+
+  changes = Private("p", Changes { files: [] })
+  expect is_allowed(user, state => state.merged_diffs.put(("p", "c2"), changes)) == (user == "ci")
 }
 
 test "a commit's diff never changes" {
   other = Private("p", Changes { files: [diff.FileChange { path: "a.c" }] })
   expect not is_allowed("ci", state => state.diffs.put(("p", "c1"), other))
+  expect not is_allowed("ci", state => state.merged_diffs.put(("p", "half"), other))
 }
 
 const two_of_three: Coverage = Coverage {
@@ -213,6 +223,7 @@ test "an unfinished commit takes reports from the jobs that it's waiting for, an
 test "an unfinished commit keeps its reports, and all that was posted about it" {
   expect in_report("ui", (_, entry) => _ = entry.commit.reported.swap_remove("unit")) == rewritten
   expect in_report("ui", (_, entry) => entry.commit.parent = "c1") == rewritten
+  expect in_report("ui", (_, entry) => entry.commit.merged_parent = none) == rewritten
   expect in_report("ui", (_, entry) => entry.commit.layout.components[1].jobs = ["ui"]) == rewritten
   expect in_report("ui", (_, entry) => entry.ref = none) == rewritten
   expect in_report("ui", (_, entry) => entry.later_refs.push("next")) == rewritten

@@ -57,14 +57,23 @@ fn charge(edit state: State, project: Str, upload: Upload, quota: Quota) {
   state.uploaded.put(project, total)
 }
 
+const max_files_in_diff = 100_000
+
+// A merge's second parent, and the diff from that.
+data Merged is Json { parent: CommitId, changes: Diff }
+  where changes.size <= max_files_in_diff, "changes more than 100,000 files"
+
 data NewCommit is Json {
   parent: CommitId? = none,
   ref: Ref? = none,
   changes: Diff,
   rerun: List<Name> = [],
+  merged: Merged? = none,
 }
-  where changes.size <= 100_000, "changes more than 100,000 files",
-    rerun.size <= components.max_components, "reruns more components than a project can have"
+  where changes.size <= max_files_in_diff, "changes more than 100,000 files",
+    rerun.size <= components.max_components, "reruns more components than a project can have",
+    merged is none or (parent is not none and parent != merged?.parent),
+    "has `merged` without a different `parent`"
 
 // Whether this post is the entry's first one again, apart from its ref. A fingerprint covers the
 // ref.
@@ -115,6 +124,12 @@ fn add_commit(
     charge(edit state, project, upload, quota)
     state.commits.insert((project, commit), Private(project, entry))
     state.diffs.insert((project, commit), Private(project, Changes { files: new.changes }))
+    if new.merged is some(merged) {
+      state.merged_diffs.insert((project, commit), Private(project, Changes {
+        files: merged.changes,
+      }))
+    }
+
     http.json_of(201, history.view_of(commit, entry))
   })
 }
@@ -135,13 +150,20 @@ fn plan_commit(state: State, viewer: Viewer, new: NewCommit) -> Commit {
   }
 
   var parent: NamedCommit? = none
-  if new.parent is some(id) {
-    earlier = viewer.find_entry(state, id)
-      else fail error.conflict("the parent has to be posted first", code: "unknown_parent")
-    parent = NamedCommit { id, commit: earlier.commit }
+  if new.parent is some(id) { parent = find_parent(state, viewer, id) }
+
+  var commit = commits.plan(layout, parent, diff.changed_paths(new.changes), new.rerun)
+  if new.merged is some(merged) {
+    commit.merged_parent = find_parent(state, viewer, merged.parent).id
   }
 
-  commits.plan(layout, parent, diff.changed_paths(new.changes), new.rerun)
+  commit
+}
+
+fn find_parent(state: State, viewer: Viewer, id: CommitId) -> NamedCommit {
+  entry = viewer.find_entry(state, id)
+    else fail error.conflict("the parent has to be posted first", code: "unknown_parent")
+  NamedCommit { id, commit: entry.commit }
 }
 
 data Receipt is Json { ignored_files: Int, missing_jobs: List<Text> }

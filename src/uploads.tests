@@ -1,7 +1,10 @@
 import tasks
 import server/scenarios
 import ./main
-import ./scenes { file, new_shop, new_strict_team, new_team, Team, with_server }
+import ./scenes {
+  file, merge_of_main, new_forked_team, new_shop, new_strict_team, new_team, Posted, Team,
+  with_server,
+}
 
 test "a runner posts a commit, and learns which jobs it needs" with scenarios {
   with_server(() => {
@@ -297,5 +300,54 @@ test "a file counts once, however a job spells its path" (
     reply = report_as_spelled(team, "c1", "other", [spelled])
     expect team.read("c1").int_at("coverage.lines.total") == 4
     expect reply.status() == if spelled == "src/db/a.c" { 201 } else { 400 }
+  })
+}
+
+test "a merge names its second parent wherever it's shown" with scenarios {
+  with_server(() => {
+    team = new_forked_team()
+    posted = team.post("x", merge_of_main)
+    expect posted.status() == 201 and team.read("x").body == posted.body
+    expect posted.text_at("parent") == "p2" and posted.text_at("merged_parent") == "m2"
+    expect team.maintainer.get("{team.url}/commits").text_at("commits.0.merged_parent") == "m2"
+    expect not team.read("p2").contains("merged_parent")
+  })
+}
+
+test "a merge needs two different parents that were posted, and a valid diff" with scenarios {
+  with_server(() => {
+    team = new_forked_team()
+    expect team.post("x", Posted { ..merge_of_main, parent: none }).status() == 400
+    expect team.post("x", Posted { ..merge_of_main, parent: "m2" }).status() == 400
+
+    body = `{"parent":"p2","changes":[],"merged":MERGED}`
+    for merged in [
+      `{"parent":"m2"}`,
+      `{"parent":"m2","changes":[{"path":"a"},{"path":"a"}]}`,
+      `
+        {"parent": "m2", "changes": [
+          {"path": "a", "inserted": [{"start": 1, "count": 2}, {"start": 2, "count": 1}]}]}
+        `,
+    ] {
+      expect team.commit("x", body.replace("MERGED", merged)).status() == 400
+    }
+
+    unknown = team.commit("x", body.replace("MERGED", `{"parent":"x","changes":[]}`))
+    expect unknown.status() == 409 and unknown.text_at("error") == "unknown_parent"
+    expect team.read("x").status() == 404
+  })
+}
+
+test "a merge can be posted again with a new ref, but not with another `merged`" with scenarios {
+  with_server(() => {
+    team = new_forked_team()
+    expect team.post("x", merge_of_main).status() == 201
+    again = team.post("x", Posted { ..merge_of_main, ref: "pr/7" })
+    expect again.status() == 200 and again.json_at("refs") == `["pr/7"]`
+
+    for merged in [none, some(scenes.Merged { parent: "m2" })] {
+      other = team.post("x", Posted { ..merge_of_main, merged })
+      expect other.status() == 409 and other.text_at("error") == "commit_differs"
+    }
   })
 }
