@@ -3,7 +3,7 @@ import error
 import server/http { SignedIn }
 import server/private_rows { Private, Reader }
 import server/saved_state { Tx }
-import ./commits { Commit }
+import ./commits { Commit, Side }
 import ./coverage { Coverage }
 import ./diff { Diff }
 import ./folders { FileTally }
@@ -99,9 +99,10 @@ pub fn Viewer.entry(self, state: State, commit: Str) -> Entry {
   error.found(@find_entry(state, commit))
 }
 
-pub fn Viewer.diff(self, state: State, commit: Str) -> Diff {
-  row = state.diffs.get((@project_id(), commit)) else panic("a commit is saved with its diff")
-  @open(row).files
+pub fn Viewer.diff(self, state: State, commit: Str, side: Side) -> Diff {
+  key = (@project_id(), commit)
+  row = if side is :first { state.diffs.get(key) } else { state.merged_diffs.get(key) }
+  @open(row else panic("a commit is saved with its diffs")).files
 }
 
 // A file's coverage, in the commit that measured it.

@@ -21,6 +21,13 @@ pub data Commit {
   merged_parent: CommitId? = none,
 } where parts.size == layout.components.size
 
+// One of a commit's two parents.
+pub type Side = first | merged
+
+pub fn Commit.parent_on(self, side: Side) -> CommitId? {
+  if side is :first { @parent } else { @merged_parent }
+}
+
 // The commit whose rows hold this part's files, given the id of the commit that it's a part of.
 pub fn Part.source(self, own_id: Str) -> Text { @carried_from else own_id }
 

@@ -8,7 +8,7 @@ import ./state { Entry, FileKey, State }
 pub spec fn starts_commits_fairly(before: State, after: State) -> Bool {
   every key: (Text, Text) {
     if before.commits.row(key) is none and after.saved_commit(key.0, key.1) is some(commit) {
-      after.saved_diff(key.0, key.1) is some(changes)
+      after.saved_diff(key.0, key.1, :first) is some(changes)
         and is_fair_start(before, key.0, commit, changes)
     }
   }

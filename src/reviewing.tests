@@ -1,7 +1,12 @@
 import tasks
 import server/scenarios
+import ./diff { FileChange }
+import ./ranges { Range }
 import ./reports { BranchReport, FileReport }
-import ./scenes { file, new_shop, new_strict_team, with_server }
+import ./scenes {
+  changed_lines, file, merge_of_main, Merged, new_forked_team, new_shop, new_strict_team, Posted,
+  with_server,
+}
 
 const insert_two_at_top = `"changes":[{"path":"api/a.c","inserted":[{"start":1,"count":2}]}]`
 
@@ -278,5 +283,38 @@ test "a line that's left out isn't lost if any commit since the base edited its 
     expect team.read("c3/changes").int_at("lost_lines") == 1
     expect team.read("c3/changes").json_at("files.0.lost") == `[{"line":3,"was":3}]`
     expect team.read("c3/changes?base=c1").int_at("lost_lines") == 0
+  })
+}
+
+test "a merge is compared with its first parent, or with an ancestor through either"
+    with scenarios {
+  with_server(() => {
+    team = new_forked_team()
+    team.push("x", merge_of_main, [file("api/a.c", "+-++-"), file("web/w.js", "-+")])
+    own = team.read("x/changes")
+    expect own.text_at("base") == "p2" and changed_lines(own) == (0, 1)
+    expect changed_lines(team.read("x/changes?base=m2")) == (1, 2)
+    expect changed_lines(team.read("x/changes?base=m1")) == (1, 3)
+    expect team.read("x/changes?base=nope").text_at("error") == "not_an_ancestor"
+  })
+}
+
+const top_line: Range = Range { start: 1, count: 1 }
+
+test "a comparison takes the shortest way, and the first parent in a tie" with scenarios {
+  with_server(() => {
+    team = new_forked_team()
+    changes = [FileChange { path: "api/a.c", deleted: [top_line], inserted: [top_line] }]
+    expect team.post("s1", Posted { parent: "m1", changes }).status() == 201
+    expect team.post("s2", Posted { parent: "s1" }).status() == 201
+    team.push("t1", Posted { parent: "m1" })
+
+    files = [file("api/a.c", "+++")]
+    team.push("z", Posted { parent: "s1", changes, merged: Merged { parent: "t1" } }, files)
+    team.push("swapped", Posted { parent: "t1", merged: Merged { parent: "s1", changes } }, files)
+    team.push("longer", Posted { parent: "s2", changes, merged: Merged { parent: "t1" } }, files)
+    expect changed_lines(team.read("z/changes?base=m1")) == (1, 1)
+    expect changed_lines(team.read("swapped/changes?base=m1")) == (0, 0)
+    expect changed_lines(team.read("longer/changes?base=m1")) == (0, 0)
   })
 }

@@ -154,3 +154,8 @@ pub const merge_of_main: Posted = Posted {
   changes: [web_insertion],
   merged: Merged { parent: "m2", changes: [api_insertion, readme_edit] },
 }
+
+// How many of the changed lines are covered, and how many there are.
+pub fn changed_lines(changes: Reply) -> (Int, Int) {
+  (changes.int_at("changed.lines.covered"), changes.int_at("changed.lines.total"))
+}

@@ -1,40 +1,38 @@
 // A commit, the ancestor that it's compared with, and what changed between them.
-import error
 import json { Json }
 import ./access { Viewer }
-import ./commits { Commit, CommitId, NamedCommit }
+import ./commits { Commit, CommitId, NamedCommit, Side }
 import ./comparison { LostLine }
 import ./coverage { Coverage, Tally }
 import ./diff { Diff }
 import ./state { State }
 import ./trails { Journey }
-
-const max_commits_in_span = 1_000
+import ./ways
 
 // `diffs` is oldest first. A first commit has no base.
 pub data Span { head: NamedCommit, base: NamedCommit?, diffs: List<Diff> }
-
-// The commit that's this many parents back from `id`.
-spec fn forebear(state: State, project: Str, id: CommitId, steps: Int) -> CommitId? {
-  if steps <= 0 { return id }
-  state.saved_commit(project, try forebear(state, project, id, steps - 1))?.parent
-}
 
 spec fn is_saved(state: State, project: Str, named: NamedCommit) -> Bool {
   state.saved_commit(project, named.id) is some(commit) and identical(commit, named.commit)
 }
 
-spec fn is_diff_of_forebear(
+// These are the saved diffs on some way from `base` to `head`, in order.
+spec fn connects(
   state: State,
   project: Str,
-  id: CommitId,
-  steps: Int,
-  changes: Diff,
+  base: CommitId,
+  head: CommitId,
+  diffs: [Diff],
 ) -> Bool {
-  forebear(state, project, id, steps) is some(it) and state.saved_diff(project, it) == changes
+  last = diffs.last() else return head == base
+  any side: Side {
+    state.saved_diff(project, head, side) == last
+      and state.saved_commit(project, head)?.parent_on(side) is some(parent)
+      and connects(state, project, base, parent, diffs[..diffs.size - 1])
+  }
 }
 
-// The base is the commit's parent, unless the reader names an ancestor.
+// The base is the commit's first parent, unless the reader names an ancestor.
 pub fn load(state: State, viewer: Viewer, id: CommitId, ancestor: CommitId?) -> Span {
   spec project = viewer.project_id()
   claim if succeeds {
@@ -44,38 +42,23 @@ pub fn load(state: State, viewer: Viewer, id: CommitId, ancestor: CommitId?) -> 
   claim if succeeds { result.base?.id == (ancestor else result.head.commit.parent) }
   claim if succeeds {
     if result.base is some(base) {
-      is_saved(state, project, base) and forebear(state, project, id, result.diffs.size) == base.id
+      is_saved(state, project, base) and connects(state, project, base.id, id, result.diffs)
     } else {
-      result.diffs.size == 1
-    }
-  }
-
-  claim if succeeds {
-    every at, changes in result.diffs {
-      is_diff_of_forebear(state, project, id, result.diffs.size - 1 - at, changes)
+      result.diffs.size == 1 and state.saved_diff(project, id, :first) == result.diffs[0]
     }
   }
 
   head = NamedCommit { id, commit: viewer.entry(state, id).commit }
   base_id = ancestor
     else head.commit.parent
-    else return Span { head, base: none, diffs: [viewer.diff(state, id)] }
+    else return Span { head, base: none, diffs: [viewer.diff(state, id, :first)] }
 
-  var base = copy head, diffs = List<Diff>()
-  while base.id != base_id {
-    invariant is_saved(state, project, base) and forebear(state, project, id, diffs.size) == base.id
-
-    if diffs.size == max_commits_in_span {
-      fail error.conflict("the base isn't among the last 1,000 ancestors", code: "not_an_ancestor")
-    }
-
-    diffs.push(viewer.diff(state, base.id))
-    parent = base.commit.parent
-      else fail error.conflict("the base isn't an ancestor", code: "not_an_ancestor")
-    base = NamedCommit { id: parent, commit: viewer.entry(state, parent).commit }
+  var diffs = List<Diff>()
+  for step in ways.shortest(state, viewer, id, base_id) {
+    diffs.push(viewer.diff(state, step.child, step.side))
   }
 
-  diffs.reverse()
+  base = NamedCommit { id: base_id, commit: viewer.entry(state, base_id).commit }
   Span { head, base, diffs }
 }
 

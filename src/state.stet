@@ -2,7 +2,7 @@
 import server/private_rows { Private }
 import server/saved_state { Tx }
 import server/store
-import ./commits { Commit, NamedCommit, Part }
+import ./commits { Commit, NamedCommit, Part, Side }
 import ./components { Layout }
 import ./coverage { Coverage }
 import ./diff { Diff }
@@ -116,8 +116,13 @@ pub spec fn State.saved_commit(self, project: Str, id: Str) -> Commit? {
   row.read(private_rows.read_as(project))?.commit
 }
 
-pub spec fn State.saved_diff(self, project: Str, id: Str) -> Diff? {
-  row = try @diffs.row((project, id))
+pub spec fn State.saved_diff(self, project: Str, id: Str, side: Side) -> Diff? {
+  row = try if side is :first {
+    @diffs.row((project, id))
+  } else {
+    @merged_diffs.row((project, id))
+  }
+
   row.read(private_rows.read_as(project))?.files
 }
 
