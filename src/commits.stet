@@ -93,67 +93,113 @@ pub fn Commit.tally(self) -> Tally {
 
 pub data NamedCommit { id: CommitId, commit: Commit }
 
-// Plans a new commit, which changes these files and asks to measure the `rerun` components anyway.
-//
-// A part that the parent is still waiting for is measured again, since the parent's pipeline may
-// have been canceled. So is everything after a change of layout, which can give a file a new owner.
-pub fn plan(layout: Layout, parent: NamedCommit?, changed: [FilePath], rerun: [Name]) -> Commit {
-  claim result.layout == layout and result.parent == parent?.id and result.reported.is_empty()
-  claim every at, component in layout.components {
-    (result.parts[at].carried_from is not none)
-      == (parent is some(earlier)
-        and earlier.commit.layout == layout
-        and earlier.commit.has_finished(at)
-        and not rerun.has(component.name)
-        and not any path in changed { layout.owner(path) == at or component.is_watching(path) })
-  }
+// A new commit's parent, and the files that the diff from it names.
+pub data Parent { id: CommitId, commit: Commit, changed: List<FilePath> }
 
-  // A carried part has its parent's rows and counts, and a measured one starts with nothing.
-  claim every at, part in result.parts {
-    if part.carried_from is some(source) {
-      parent is some(earlier)
-        and source == (earlier.commit.parts[at].carried_from else earlier.id)
-        and part.files == earlier.commit.parts[at].files
-        and part.tally == earlier.commit.parts[at].tally
-    } else {
-      part.files == 0 and part.tally.lines.total == 0 and part.tally.branches.total == 0
-    }
-  }
-
-  var parts = List.filled(layout.components.size, Part {})
-  if parent is some(earlier) and earlier.commit.layout == layout {
-    touched = layout.touched_by(changed)
-    for at, component in layout.components {
-      if touched[at] or rerun.has(component.name) or not earlier.commit.has_finished(at) {
-        continue
-      }
-
-      part = earlier.commit.parts[at]
-      parts[at] = Part { ..part, carried_from: part.source(earlier.id) }
-    }
-  }
-
-  Commit { parent: parent?.id, layout, parts }
+spec fn can_carry(parent: Parent?, layout: Layout, at: Size) -> Bool {
+  parent is some(earlier)
+    and earlier.commit.layout == layout
+    and layout.components.get(at) is some(component)
+    and earlier.commit.has_finished(at)
+    and not any path in earlier.changed { layout.owner(path) == at or component.is_watching(path) }
 }
 
-// The harm in carrying results forward is that they describe code that has since changed. Whatever
-// a commit does to a file, the component that owns either of its names waits for new results.
-pub proof fn changed_code_is_measured_again(
-  layout: Layout,
-  parent: NamedCommit?,
-  changes: Diff,
-  rerun: List<Name>,
-  change: FileChange,
-  path: FilePath,
-) {
-  require changes.has(change) and (path == change.path or path == change.from)
-  claim if layout.owner(path) is some(at) {
-    not plan(layout, parent, diff.changed_paths(changes), rerun).has_finished(at)
+// The part has this parent's rows and counts.
+spec fn is_carried(part: Part, parent: Parent?, at: Size) -> Bool {
+  parent is some(earlier)
+    and earlier.commit.parts.get(at) is some(was)
+    and part.carried_from == (was.carried_from else earlier.id)
+    and part.files == was.files
+    and part.tally == was.tally
+}
+
+// For each component, the part that a child could carry from this parent.
+//
+// That leaves out a part that the parent is still waiting for, since its pipeline may have been
+// canceled, and everything after a change of layout, which can give a file a new owner.
+fn parts_to_carry(layout: Layout, parent: Parent?) -> List<Part?> {
+  claim result.size == layout.components.size
+  claim every at, offered in result {
+    (offered is not none) == can_carry(parent, layout, at)
+      and if offered is some(part) { is_carried(part, parent, at) }
   }
 
-  if layout.owner(path) is some(at) {
-    changed = diff.changed_paths(changes)
-    planned = plan(layout, parent, changed, rerun)
-    prove not planned.reported.has(layout.components[at].jobs[0])
+  var parts: List<Part?> = List.filled(layout.components.size, none)
+  if parent is some(earlier) and earlier.commit.layout == layout {
+    touched = layout.touched_by(earlier.changed)
+    for at, part in earlier.commit.parts {
+      if not touched[at] and earlier.commit.has_finished(at) {
+        parts[at] = Part { ..part, carried_from: part.source(earlier.id) }
+      }
+    }
   }
+
+  parts
+}
+
+// Plans a new commit, which asks to measure the `rerun` components even if they could be carried.
+pub fn plan(layout: Layout, parent: Parent?, merged: Parent?, rerun: [Name]) -> Commit {
+  claim result.layout == layout and result.reported.is_empty()
+  claim result.parent == parent?.id and result.merged_parent == merged?.id
+  claim every at, component in layout.components {
+    (result.parts[at].carried_from is not none)
+      == (not rerun.has(component.name)
+        and (can_carry(parent, layout, at) or can_carry(merged, layout, at)))
+  }
+
+  // A part is carried from the first parent if it can be, and a measured one starts with nothing.
+  claim every at, part in result.parts {
+    if part.carried_from is none {
+      part.files == 0 and part.tally.lines.total == 0 and part.tally.branches.total == 0
+    } else if can_carry(parent, layout, at) {
+      is_carried(part, parent, at)
+    } else {
+      is_carried(part, merged, at)
+    }
+  }
+
+  (first, second) = (parts_to_carry(layout, parent), parts_to_carry(layout, merged))
+  parts = List.filled_by(layout.components.size, at => {
+    if rerun.has(layout.components[at].name) {
+      Part {}
+    } else {
+      first[at] else second[at] else Part {}
+    }
+  })
+
+  Commit { parent: parent?.id, merged_parent: merged?.id, layout, parts }
+}
+
+// The diff does something to one of the component's files, under either of its names.
+spec fn changes_code_in(changes: [FileChange], layout: Layout, at: Size) -> Bool {
+  any change in changes {
+    layout.owner(change.path) == at or (change.from is some(from) and layout.owner(from) == at)
+  }
+}
+
+// The harm in carrying results forward is that they describe code that has since changed. A
+// component whose code differs from each parent's waits for new results.
+pub proof fn changed_code_is_measured_again(
+  layout: Layout,
+  parent: Parent?,
+  changes: Diff,
+  merged: Parent?,
+  merged_changes: Diff,
+  rerun: List<Name>,
+  at: Size,
+) {
+  require if parent is some(first) {
+    first.changed == diff.changed_paths(changes) and changes_code_in(changes, layout, at)
+  }
+
+  require if merged is some(second) {
+    second.changed == diff.changed_paths(merged_changes)
+      and changes_code_in(merged_changes, layout, at)
+  }
+
+  require at < layout.components.size
+  claim not plan(layout, parent, merged, rerun).has_finished(at)
+
+  planned = plan(layout, parent, merged, rerun)
+  prove not planned.reported.has(layout.components[at].jobs[0])
 }

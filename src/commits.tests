@@ -5,36 +5,38 @@ const two: Layout = Layout {
   ],
 }
 
-fn after_reports(id: CommitId, take commit: Commit, jobs: [Name]) -> NamedCommit {
+fn after_reports(id: CommitId, take commit: Commit, jobs: [Name]) -> Parent {
   var done = commit
   for job in jobs { done.reported[job] = "" }
-  NamedCommit { id, commit: done }
+  Parent { id, commit: done, changed: [] }
 }
 
-fn finished_root() -> NamedCommit {
-  after_reports("a", plan(two, none, [], []), ["api-unit", "e2e", "web-unit"])
+fn Parent.changing(self, changed: [FilePath]) -> Parent { Parent { ..self, changed } }
+
+fn finished_root() -> Parent {
+  after_reports("a", plan(two, none, none, []), ["api-unit", "e2e", "web-unit"])
 }
 
 test "a first commit expects every job, once" {
-  expect plan(two, none, [], []).missing_jobs() == ["api-unit", "e2e", "web-unit"]
+  expect plan(two, none, none, []).missing_jobs() == ["api-unit", "e2e", "web-unit"]
 }
 
 test "an untouched component is carried from the commit that measured it" {
-  second = plan(two, finished_root(), ["api/a.c"], [])
+  second = plan(two, finished_root().changing(["api/a.c"]), none, [])
   expect second.expected_jobs() == ["api-unit", "e2e"]
 
-  third = plan(two, after_reports("b", second, ["api-unit", "e2e"]), ["README"], [])
+  third = plan(two, after_reports("b", second, ["api-unit", "e2e"]).changing(["README"]), none, [])
   expect third.parts.map(part => part.carried_from) == ["b", "a"]
   expect third.missing_jobs().is_empty()
 }
 
 test "a runner can ask for an untouched component to be measured" {
-  expect plan(two, finished_root(), [], ["web"]).expected_jobs() == ["web-unit", "e2e"]
+  expect plan(two, finished_root(), none, ["web"]).expected_jobs() == ["web-unit", "e2e"]
 }
 
 test "partial results aren't carried" {
-  parent = after_reports("a", plan(two, none, [], []), ["api-unit", "e2e"])
-  expect plan(two, parent, [], []).parts.map(part => part.carried_from) == ["a", none]
+  parent = after_reports("a", plan(two, none, none, []), ["api-unit", "e2e"])
+  expect plan(two, parent, none, []).parts.map(part => part.carried_from) == ["a", none]
 }
 
 test "nothing is carried across a change of layout" {
@@ -42,5 +44,21 @@ test "nothing is carried across a change of layout" {
     components: two.components + [Component { name: "db", folder: "api/db", jobs: ["db"] }],
   }
 
-  expect plan(layout, finished_root(), [], []).parts.all(part => part.carried_from is none)
+  expect plan(layout, finished_root(), none, []).parts.all(part => part.carried_from is none)
+}
+
+test "a component is carried from the merged parent only if the first can't give it" {
+  first = finished_root().changing(["api/a.c"])
+  second = Parent { ..finished_root(), id: "b" }
+  expect plan(two, first, second, []).parts.map(part => part.carried_from) == ["b", "a"]
+  expect plan(two, first, second, ["api"]).parts.map(part => part.carried_from) == [none, "a"]
+
+  var unfit = copy second
+  match each(0..3) {
+    0 => unfit.changed = ["api/b.c"]
+    1 => _ = unfit.commit.reported.swap_remove("api-unit")
+    else => unfit.commit.layout = Layout { components: two.components.reversed() }
+  }
+
+  expect plan(two, first, unfit, []).parts.map(part => part.carried_from) == [none, "a"]
 }

@@ -1,26 +1,27 @@
 // How saved results may change, for the store's rules. They only ever grow, a report at a time.
-import ./commits { Commit, Part }
+import ./commits { Commit, CommitId, Part }
 import ./components { Layout, Name }
 import ./coverage { Coverage, Tally }
-import ./diff { FileChange }
+import ./diff { Diff, FileChange }
 import ./state { Entry, FileKey, State }
 
 pub spec fn starts_commits_fairly(before: State, after: State) -> Bool {
   every key: (Text, Text) {
     if before.commits.row(key) is none and after.saved_commit(key.0, key.1) is some(commit) {
       after.saved_diff(key.0, key.1, :first) is some(changes)
-        and is_fair_start(before, key.0, commit, changes)
+        and is_fair_start(before, key.0, commit, changes, after.saved_diff(key.0, key.1, :merged))
     }
   }
 }
 
 // A new commit has the project's components and no reports. All that it starts with is what it
-// inherits, in components that it doesn't touch.
+// inherits from a parent, in components that the diff from that parent doesn't touch.
 pub spec fn is_fair_start(
   state: State,
   project: Str,
   commit: Commit,
-  changes: [FileChange],
+  changes: Diff,
+  merged_changes: Diff?,
 ) -> Bool {
   opaque
   commit.reported.is_empty()
@@ -29,12 +30,25 @@ pub spec fn is_fair_start(
       if part.carried_from is none {
         part.files == 0 and part.tally.lines.total == 0 and part.tally.branches.total == 0
       } else {
-        commit.parent is some(id)
-          and state.saved_commit(project, id) is some(parent)
-          and inherits(commit, at, id, parent)
-          and is_untouched(commit.layout, at, changes)
+        carries(state, project, commit, at, commit.parent, changes)
+          or (merged_changes is some(other)
+            and carries(state, project, commit, at, commit.merged_parent, other))
       }
     }
+}
+
+spec fn carries(
+  state: State,
+  project: Str,
+  commit: Commit,
+  at: Size,
+  from: CommitId?,
+  changes: Diff,
+) -> Bool {
+  from is some(id)
+    and state.saved_commit(project, id) is some(parent)
+    and inherits(commit, at, id, parent)
+    and is_untouched(commit.layout, at, changes)
 }
 
 // The part is a copy of the parent's, whose results are final.

@@ -290,7 +290,7 @@ test "a merge is compared with its first parent, or with an ancestor through eit
     with scenarios {
   with_server(() => {
     team = new_forked_team()
-    team.push("x", merge_of_main, [file("api/a.c", "+-++-"), file("web/w.js", "-+")])
+    team.push("x", merge_of_main)
     own = team.read("x/changes")
     expect own.text_at("base") == "p2" and changed_lines(own) == (0, 1)
     expect changed_lines(team.read("x/changes?base=m2")) == (1, 2)
@@ -308,13 +308,37 @@ test "a comparison takes the shortest way, and the first parent in a tie" with s
     expect team.post("s1", Posted { parent: "m1", changes }).status() == 201
     expect team.post("s2", Posted { parent: "s1" }).status() == 201
     team.push("t1", Posted { parent: "m1" })
-
-    files = [file("api/a.c", "+++")]
-    team.push("z", Posted { parent: "s1", changes, merged: Merged { parent: "t1" } }, files)
-    team.push("swapped", Posted { parent: "t1", merged: Merged { parent: "s1", changes } }, files)
-    team.push("longer", Posted { parent: "s2", changes, merged: Merged { parent: "t1" } }, files)
+    team.push("z", Posted { parent: "s1", changes, merged: Merged { parent: "t1" } })
+    team.push("swapped", Posted { parent: "t1", merged: Merged { parent: "s1", changes } })
+    team.push("longer", Posted { parent: "s2", changes, merged: Merged { parent: "t1" } })
     expect changed_lines(team.read("z/changes?base=m1")) == (1, 1)
     expect changed_lines(team.read("swapped/changes?base=m1")) == (0, 0)
     expect changed_lines(team.read("longer/changes?base=m1")) == (0, 0)
+  })
+}
+
+// The first parent moved api/a.c to web, where it isn't tested, and the merge brings a copy back.
+test "a component that's carried by another way loses what it would if it were measured"
+    with scenarios {
+  with_server(() => {
+    team = new_forked_team()
+    moved = FileChange { path: "web/a.c", status: :renamed, from: "api/a.c" }
+    expect team.post("s1", Posted { parent: "m1", changes: [moved] }).status() == 201
+    team.push("t1", Posted { parent: "m1" })
+
+    merge = Posted {
+      parent: "s1",
+      changes: [FileChange { path: "api/a.c", status: :added }],
+      merged: Merged { parent: "t1", changes: [FileChange { path: "web/a.c", status: :added }] },
+    }
+
+    files = [file("api/a.c", "+++"), file("web/a.c", "+--"), file("web/w.js", "+")]
+    team.push("carried", merge, files)
+    team.push("measured", Posted { ..merge, rerun: ["api"] }, files)
+    expect team.read("carried").text_at("components.0.carried_from") == "m1"
+
+    changes = team.read("carried/changes?base=m1")
+    expect changes.int_at("lost_lines") == 2
+    expect changes.body == team.read("measured/changes?base=m1").body
   })
 }

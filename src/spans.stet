@@ -127,6 +127,31 @@ spec fn Span.changed_in(
   }
 }
 
+// Whether any of the diffs names a file in this part of the head.
+spec fn Span.changes_part(self, at: Int) -> Bool {
+  any changes in @diffs {
+    any change in changes {
+      @head.commit.layout.owner(change.path) == at
+        or (change.from is some(from) and @head.commit.layout.owner(from) == at)
+    }
+  }
+}
+
+fn Span.changed_parts(self) -> Set<Int> {
+  claim every at: Int { result.has(at) == @changes_part(at) }
+
+  var named = Set<Text>(), parts = Set<Int>()
+  for changes in @diffs {
+    for change in changes {
+      named.add(change.path)
+      if change.from is some(from) { named.add(from) }
+    }
+  }
+
+  for path in named { parts.add(@head.commit.layout.owner(path) else continue) }
+  parts
+}
+
 // Whether a line of the base's file `was`, in its part `at`, is lost in the file that's now at
 // `path`.
 spec fn Span.loses(
@@ -141,7 +166,7 @@ spec fn Span.loses(
 ) -> Bool {
   @base is some(base)
     and base.commit.parts.get(at) is some(part)
-    and @head.commit.parts.get(at)?.source(@head.id) != part.source(base.id)
+    and (@head.commit.parts.get(at)?.source(@head.id) != part.source(base.id) or @changes_part(at))
     and state.saved_file((project, part.source(base.id), at, was)) is some(file)
     and @file_loses(state, project, forward, was, file, path, lost)
 }
@@ -264,6 +289,7 @@ fn Span.find_lost(self, state: State, viewer: Viewer, forward: Journey, edit fin
   }
 
   base = @base else return
+  changed_parts = @changed_parts()
   for at, part in base.commit.parts {
     invariant every path: Text { findings.changed_in(path) == (old findings).changed_in(path) }
     invariant every path: Text {
@@ -275,9 +301,12 @@ fn Span.find_lost(self, state: State, viewer: Viewer, forward: Journey, edit fin
       }
     }
 
-    // A part that was carried all the way has the same rows at both ends.
+    // A part that was carried all the way has the same rows at both ends, and nothing to lose. One
+    // that was carried by another way has too, but these diffs may still have moved its lines.
     source = part.source(base.id)
-    if @head.commit.parts.get(at)?.source(@head.id) == source { continue }
+    if @head.commit.parts.get(at)?.source(@head.id) == source and not changed_parts.has(at) {
+      continue
+    }
 
     spec earlier = findings
     for row in state.files.all().under((viewer.project_id(), source, at)) {

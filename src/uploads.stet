@@ -8,7 +8,7 @@ import server/http { Request, Response, SignedIn }
 import server/private_rows { Private }
 import server/verbs { Verbs }
 import ./access { Viewer }
-import ./commits { Commit, CommitId, NamedCommit, Part }
+import ./commits { Commit, CommitId, Parent, Part }
 import ./components { Name }
 import ./coverage { Coverage }
 import ./diff { Diff }
@@ -135,9 +135,12 @@ fn add_commit(
 }
 
 fn plan_commit(state: State, viewer: Viewer, new: NewCommit) -> Commit {
-  claim if succeeds { result.parent == new.parent }
   claim if succeeds {
-    growth.is_fair_start(state, viewer.project_id(), result, new.changes)
+    result.parent == new.parent and result.merged_parent == new.merged?.parent
+  }
+
+  claim if succeeds {
+    growth.is_fair_start(state, viewer.project_id(), result, new.changes, new.merged?.changes)
   }
 
   layout = viewer.project(state).layout
@@ -149,21 +152,16 @@ fn plan_commit(state: State, viewer: Viewer, new: NewCommit) -> Commit {
     fail error.conflict("rerun names a component that doesn't exist", code: "unknown_component")
   }
 
-  var parent: NamedCommit? = none
-  if new.parent is some(id) { parent = find_parent(state, viewer, id) }
-
-  var commit = commits.plan(layout, parent, diff.changed_paths(new.changes), new.rerun)
-  if new.merged is some(merged) {
-    commit.merged_parent = find_parent(state, viewer, merged.parent).id
-  }
-
-  commit
+  var parent: Parent? = none, merged: Parent? = none
+  if new.parent is some(id) { parent = find_parent(state, viewer, id, new.changes) }
+  if new.merged is some(it) { merged = find_parent(state, viewer, it.parent, it.changes) }
+  commits.plan(layout, parent, merged, new.rerun)
 }
 
-fn find_parent(state: State, viewer: Viewer, id: CommitId) -> NamedCommit {
+fn find_parent(state: State, viewer: Viewer, id: CommitId, changes: Diff) -> Parent {
   entry = viewer.find_entry(state, id)
     else fail error.conflict("the parent has to be posted first", code: "unknown_parent")
-  NamedCommit { id, commit: entry.commit }
+  Parent { id, commit: entry.commit, changed: diff.changed_paths(changes) }
 }
 
 data Receipt is Json { ignored_files: Int, missing_jobs: List<Text> }

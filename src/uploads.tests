@@ -314,6 +314,23 @@ test "a merge names its second parent wherever it's shown" with scenarios {
   })
 }
 
+test "merging main needn't run main's jobs again" with scenarios {
+  with_server(() => {
+    team = new_forked_team(m2_reports: false)
+    expect team.post("early", merge_of_main).json_at("expected_jobs") == `["ui"]`
+    expect team.report("m2", "ui", [file("web/w.js", "-+")]).status() == 201
+
+    merge = team.post("x", merge_of_main)
+    expect merge.json_at("expected_jobs") == "[]"
+    expect merge.text_at("components.0.carried_from") == "p1"
+    expect merge.text_at("components.1.carried_from") == "m2"
+    expect team.read("x/file?path=web/w.js").json_at("covered") == "[2]"
+
+    again = team.post("again", Posted { ..merge_of_main, rerun: ["web"] })
+    expect again.json_at("expected_jobs") == `["ui"]`
+  })
+}
+
 test "a merge needs two different parents that were posted, and a valid diff" with scenarios {
   with_server(() => {
     team = new_forked_team()
