@@ -9,8 +9,8 @@ import ./state { Entry, State }
 // How a generated commit picks its parents among the earlier ones.
 pub data Pick { first: u8, merged: u8 }
 
-// Each commit's parents, by their positions.
-pub data Graph { parents: List<List<Int>> }
+// Each commit's parents, and the commits that have the ref main, by their positions.
+pub data Graph { parents: List<List<Int>>, on_main: List<Int> = [] }
 
 // Most parents are recent, so that there are long ways, and many that are equally short.
 pub fn Graph.new(picks: [Pick]) -> Graph {
@@ -47,7 +47,7 @@ pub fn Graph.save(self, edit state: State, project: Str) -> Viewer {
 
     entry = Entry {
       commit,
-      ref: none,
+      ref: if @on_main.has(at) { "main" } else { none },
       sequence: at.zero_pad(4),
       posted_at: Moment.epoch(),
       fingerprint: "",

@@ -67,6 +67,10 @@ pub fn Entry.refs(self) -> List<Ref> {
 pub data EntryIndexes {
   in_project: store.Index<(Text, Text)>,
   on_ref: store.Index<(Text, Text, Text)>,
+
+  // By project and sequence, with both parents, so that a long walk needn't decode the entries. A
+  // missing parent is "".
+  lineage: store.Index<(Text, Text, Text, Text)>,
 }
 
 pub EntryIndexes is store.Indexes<(Text, Text), Private<Entry>> {
@@ -74,6 +78,9 @@ pub EntryIndexes is store.Indexes<(Text, Text), Private<Entry>> {
     entry = copy row.read_for_index(@in_project)
     @in_project.add((key.0, entry.sequence))
     for ref in entry.refs() { @on_ref.add((key.0, ref, entry.sequence)) }
+
+    (first, merged) = (entry.commit.parent else "", entry.commit.merged_parent else "")
+    @lineage.add((key.0, entry.sequence, first, merged))
   }
 }
 
