@@ -7,7 +7,7 @@ import ./commits { Commit, Side }
 import ./coverage { Coverage }
 import ./diff { Diff }
 import ./folders { FileTally }
-import ./state { Entry, Project, Role, State }
+import ./state { Entry, Project, Pull, Role, State }
 
 pub type Action = view | manage | post_results
 
@@ -98,6 +98,13 @@ pub fn Viewer.find_entry(self, state: State, commit: Str) -> Entry? {
 pub fn Viewer.entry(self, state: State, commit: Str) -> Entry {
   error.found(@find_entry(state, commit))
 }
+
+pub fn Viewer.find_pull(self, state: State, id: Str) -> Pull? {
+  row = try state.pulls.get((@project_id(), id))
+  @open(row)
+}
+
+pub fn Viewer.pull(self, state: State, id: Str) -> Pull { error.found(@find_pull(state, id)) }
 
 pub fn Viewer.diff(self, state: State, commit: Str, side: Side) -> Diff {
   key = (@project_id(), commit)

@@ -18,6 +18,7 @@ import ./browsing
 import ./history
 import ./uploads
 import ./projects
+import ./pulls
 import ./reviewing
 import ./runners
 import ./state { database }
@@ -40,6 +41,7 @@ fn add_routes(edit router: http.Router<Text>) {
   uploads.add_routes(edit router)
   history.add_routes(edit router)
   browsing.add_routes(edit router)
+  pulls.add_routes(edit router)
   reviewing.add_routes(edit router)
   router.health("/healthz", () => true)
 }
@@ -56,7 +58,7 @@ fn main() {
   quota_mb = settings.int("PROJECT_QUOTA_MB", min: 1, max: 1 << 40) else 100_000
   quota = uploads.Quota { bytes: quota_mb * 1_000_000 }
 
-  http_config = http.Config { max_body: 65_536, logged_params: ["project", "commit"] }
+  http_config = http.Config { max_body: 65_536, logged_params: ["project", "commit", "pull"] }
 
   // Check the settings first, since opening the data may upgrade it, and that can't be undone.
   http_config.validate(host)

@@ -5,9 +5,11 @@ import server/request_search
 import server/scenarios
 import server/two_worlds
 import ./reports
-import ./scenes { file, new_shop, runner_with, sign_up, Team, with_server }
+import ./scenes {
+  file, Merged, new_shop, Posted, readme_edit, runner_with, sign_up, Team, with_server,
+}
 
-// Two finished commits, and one that's still waiting for its jobs.
+// Two finished commits, one that's still waiting for its jobs, and a merge with its pull request.
 fn post_history(team: Team, name: Str) {
   (first, path) = ("{name}-first", "api/{name}.c")
   team.measure(first, `{"changes":[]}`, [file(path, "++-"), file("web/w.js", "+-")])
@@ -22,6 +24,9 @@ fn post_history(team: Team, name: Str) {
   branching.branches.push(reports.BranchReport { line: 1, index: 0, taken: true })
   team.measure("{name}-second", second, [branching, file("web/v.js", "+-")])
   _ = team.commit("{name}-third", second)
+  merged = Merged { parent: "{name}-second", changes: [readme_edit] }
+  team.push("{name}-merge", Posted { parent: first, merged })
+  expect team.set_pull("{name}-pull", "{name}-merge", force: true).status() == 201
   _ = team.read("{first}/file?path={path}")
   _ = team.read("{first}/folder?path=api")
   _ = team.read("{name}-second/changes?base={first}")
@@ -44,7 +49,10 @@ fn set_up_customer(name: Str) -> Customer {
     people: [team.maintainer, developer, team.runner],
     refused: [
       (developer, "POST PUT DELETE /projects/:project/*"),
-      (team.runner, "POST PUT DELETE /projects/* except /projects/:project/commits/*"),
+      (
+        team.runner,
+        "POST PUT DELETE /projects/* except /projects/:project/commits/* /projects/:project/pulls/*",
+      ),
     ],
     leavers: [
       (spare, team.maintainer.new_request("DELETE", "{team.url}/members/{spare_id}", "")),
@@ -77,11 +85,13 @@ test "an outsider can't tell that a project exists, or what it has measured" wit
       url = "/projects/{project.text_at("id")}"
       _ = ann.put("{url}/components", `{"components":[{"name":"a","folder":"","jobs":["a"]}]}`)
       runner = runner_with("ci", ann.post("{url}/keys", `{"label":"a"}`))
-      _ = runner.put("{url}/commits/a", `{"changes":[]}`)
+      _ = runner.put("{url}/commits/a", `{"ref":"a","changes":[]}`)
       expect runner.put("{url}/commits/a/jobs/a", json.encode(reports.Report {
         files: [file("a", "+")],
       })).status() == 201
 
+      _ = runner.put("{url}/commits/b", `{"parent":"a","changes":[]}`)
+      expect runner.put("{url}/pulls/a", `{"head":"b","into":"a"}`).status() == 201
       project
     })
 

@@ -159,3 +159,12 @@ pub const merge_of_main: Posted = Posted {
 pub fn changed_lines(changes: Reply) -> (Int, Int) {
   (changes.int_at("changed.lines.covered"), changes.int_at("changed.lines.total"))
 }
+
+pub fn Team.set_pull(self, id: Str, head: Str, into: Str = "main", force: Bool = false) -> Reply {
+  var body = json.object().put("head", head).put("into", into)
+  if force { body = body.put("force", true) }
+  @runner.put("{@url}/pulls/{id}", body.finish())
+}
+
+// Reads a pull request, or something below it.
+pub fn Team.read_pull(self, path: Str) -> Reply { @maintainer.get("{@url}/pulls/{path}") }

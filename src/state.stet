@@ -2,7 +2,7 @@
 import server/private_rows { Private }
 import server/saved_state { Tx }
 import server/store
-import ./commits { Commit, NamedCommit, Part, Side }
+import ./commits { Commit, CommitId, NamedCommit, Part, Side }
 import ./components { Layout }
 import ./coverage { Coverage }
 import ./diff { Diff }
@@ -86,6 +86,11 @@ pub EntryIndexes is store.Indexes<(Text, Text), Private<Entry>> {
 
 pub data Changes { files: Diff }
 
+pub type PullId = CommitId
+
+// A pull request. `base` was the fork point when its head or target was last set.
+pub data Pull { head: CommitId, into: Ref, base: CommitId }
+
 // Every key begins with a project's id, and that project is the owner of a `Private` row.
 pub type State {
   pub projects: store.Table<Text, Private<Project>, store.InMemory, ProjectIndexes> = store.Table(),
@@ -106,6 +111,8 @@ pub type State {
 
   // Merged coverage, by project, the commit that measured it, its part's position, and its path.
   pub files: store.Table<(Text, Text, Int, Text), Private<Coverage>, store.OnDisk> = store.Table(),
+
+  pub pulls: store.Table<(Text, Text), Private<Pull>, store.OnDisk> = store.Table(),
 }
 
 pub State is store.Tables
@@ -181,13 +188,14 @@ pub State is saved_state.Stored {
 
   fn rules(before: State, after: State, edit tx: Tx) {
     // A new table won't compile until it's listed here.
-    State { projects, seats, uploaded, commits, diffs, merged_diffs, files } = after
+    State { projects, seats, uploaded, commits, diffs, merged_diffs, files, pulls } = after
 
     owned = projects.all_changes(before.projects, (id, _, row) => row?.owner == id)
       and commits.all_changes(before.commits, ((id, _), _, row) => row?.owner == id)
       and diffs.all_changes(before.diffs, ((id, _), _, row) => row?.owner == id)
       and merged_diffs.all_changes(before.merged_diffs, ((id, _), _, row) => row?.owner == id)
       and files.all_changes(before.files, ((id, _, _, _), _, row) => row?.owner == id)
+      and pulls.all_changes(before.pulls, ((id, _), _, row) => row?.owner == id)
     kept_owned = tx.keeps_rule("a row belongs to the project in its key", owned)
     proved require kept_owned
 
@@ -207,6 +215,7 @@ pub State is saved_state.Stored {
       )
       and files.all_changes(before.files, ((id, _, _, _), _, _) => before.is_runner(tx.user_id, id))
       and uploaded.all_changes(before.uploaded, (id, _, _) => before.is_runner(tx.user_id, id))
+      and pulls.all_changes(before.pulls, ((id, _), _, _) => before.is_runner(tx.user_id, id))
     kept_by_runner = tx.keeps_rule("only a project's runner posts results", by_runner)
     proved require kept_by_runner
 
@@ -224,6 +233,16 @@ pub State is saved_state.Stored {
 
     kept_growing = tx.keeps_rule("a commit only changes by taking in reports or a ref", only_grows)
     proved require kept_growing
+
+    same_bases = pulls.all_changes(before.pulls, ((id, _), old_row, new_row) => {
+      reader = private_rows.read_as(id)
+      was = old_row?.read(reader) else return true
+      new_row?.read(reader) is some(now)
+        and (now.base == was.base or now.head != was.head or now.into != was.into)
+    })
+
+    kept_bases = tx.keeps_rule("a base only changes with a new head or target", same_bases)
+    proved require kept_bases
 
     // These are only proved, since checking each line or path again would slow the largest uploads.
     if not tx.skips_proof {

@@ -15,11 +15,14 @@ fn rule_against(user_id: Str, make_edit: fn(edit State)) -> Text? {
   post(edit before, "done", finished: true)
   post_halfway(edit before)
   before.merged_diffs.put(("p", "half"), Private("p", Changes { files: [] }))
+  before.pulls.put(("p", "7"), Private("p", open_pull))
   var after = copy before, tx = saved_state.fake_tx(user_id, Moment.epoch())
   make_edit(edit after)
   saved_state.run_rules(before, after, edit tx)
   tx.broken_rule.map(it => "{it.text()}")
 }
+
+const open_pull: Pull = Pull { head: "half", into: "main", base: "first" }
 
 fn is_allowed(user_id: Str, make_edit: fn(edit State)) -> Bool {
   rule_against(user_id, make_edit) is none
@@ -100,6 +103,8 @@ test "a row belongs to the project in its key" {
   owner = each("p", "q")
   changes = Private(owner, Changes { files: [] })
   expect is_allowed("ci", state => state.merged_diffs.put(("p", "c2"), changes)) == (owner == "p")
+  pull = Private(owner, open_pull)
+  expect is_allowed("ci", state => state.pulls.put(("p", "8"), pull)) == (owner == "p")
 }
 
 test "only a maintainer changes a project or its people" {
@@ -131,6 +136,8 @@ test "only a project's runner posts results" {
 
   changes = Private("p", Changes { files: [] })
   expect is_allowed(user, state => state.merged_diffs.put(("p", "c2"), changes)) == (user == "ci")
+  pull = Private("p", open_pull)
+  expect is_allowed(user, state => state.pulls.put(("p", "8"), pull)) == (user == "ci")
 }
 
 test "a commit's diff never changes" {
@@ -272,4 +279,15 @@ test "a commit gains a ref whether or not it has finished, and nothing else chan
   file = Private("p", two_of_three)
   expect with_new_ref(id, (state, _) => state.files.put(("p", id, 0, "api/a.c"), file))
     == "finished results never change"
+}
+
+fn may_become(pull: Pull) -> Bool {
+  is_allowed("ci", state => state.pulls.put(("p", "7"), Private("p", pull)))
+}
+
+test "a base only changes with a new head or target" {
+  expect may_become(Pull { ..open_pull, head: "done", base: "c1" })
+  expect may_become(Pull { ..open_pull, into: "release", base: "c1" })
+  expect not may_become(Pull { ..open_pull, base: "c1" })
+  expect not is_allowed("ci", state => state.pulls.remove(("p", "7")))
 }

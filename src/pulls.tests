@@ -1,0 +1,145 @@
+import tasks
+import server/scenarios { kill, Reply, start }
+import ./scenes {
+  api_insertion, Merged, new_forked_team, Posted, readme_edit, sign_up, Team, web_insertion,
+  with_server,
+}
+
+fn is_refused(reply: Reply, code: Str) -> Bool {
+  reply.status() == 409 and reply.text_at("error") == code
+}
+
+fn status_and_base(reply: Reply) -> (Int, Text) { (reply.status(), reply.text_at("base")) }
+
+// The commit that merges pr/7 into main.
+const merge_into_main: Posted = Posted {
+  parent: "m2",
+  ref: "main",
+  changes: [api_insertion, readme_edit],
+  merged: Merged { parent: "p2", changes: [web_insertion] },
+}
+
+test "a pull request keeps its base over a push, and takes an older head only by force"
+    with scenarios {
+  with_server(() => {
+    team = new_forked_team()
+    opened = team.set_pull("7", "p1")
+    expect opened.status() == 201 and team.read_pull("7").body == opened.body
+    expect opened.body == `{"id":"7","head":"p1","into":"main","base":"m1"}`
+    expect status_and_base(team.set_pull("7", "p2")) == (200, "m1")
+
+    expect is_refused(team.set_pull("7", "p1"), "stale_head")
+    expect team.read_pull("7").text_at("head") == "p2"
+    expect team.set_pull("7", "p1", force: true).status() == 200
+    expect team.read_pull("7").body == opened.body
+  })
+}
+
+test "the first refusal that applies is the answer, and nothing changes" with scenarios {
+  with_server(() => {
+    team = new_forked_team()
+    expect is_refused(team.set_pull("5", "nope"), "unknown_head")
+    expect team.read_pull("5").status() == 404
+
+    saved = team.set_pull("7", "p2")
+    expect is_refused(team.set_pull("7", "nope", "release"), "unknown_head")
+    expect is_refused(team.set_pull("7", "m1"), "stale_head")
+    expect is_refused(team.set_pull("7", "p1", "release"), "stale_head")
+    expect is_refused(team.set_pull("7", "m1", force: true), "already_merged")
+    expect is_refused(team.set_pull("7", "p1", "release", force: true), "no_fork_point")
+    expect team.read_pull("7").body == saved.body
+  })
+}
+
+test "merging a pull request leaves it as it was" with scenarios {
+  with_server(() => {
+    team = new_forked_team()
+    saved = team.set_pull("7", "p2")
+    team.push("m3", merge_into_main)
+    expect team.read_pull("7").body == saved.body
+    expect status_and_base(team.set_pull("7", "p2", force: each(false, true))) == (200, "m1")
+
+    kill()
+    start([])
+    expect team.read_pull("7").body == saved.body
+    on_main = team.maintainer.get("{team.url}/commits?ref=main")
+    expect List.filled_by(on_main.int_at("commits.size"), at => on_main.text_at("commits.{at}.id"))
+      == ["m3", "m2", "m1"]
+  })
+}
+
+test "a branch that was merged is on the target, and later work forks from it" with scenarios {
+  with_server(() => {
+    team = new_forked_team()
+    team.push("m3", merge_into_main)
+    expect is_refused(team.set_pull("8", "p2"), "already_merged")
+
+    team.push("p3", Posted { parent: "p2", changes: [readme_edit] })
+    expect status_and_base(team.set_pull("8", "p3")) == (201, "p2")
+
+    team.push("y", Posted {
+      parent: "p2",
+      changes: [web_insertion],
+      merged: Merged { parent: "m3" },
+    })
+
+    expect status_and_base(team.set_pull("8", "y")) == (200, "m3")
+  })
+}
+
+test "a new target gives a new base, which needn't have that ref" with scenarios {
+  with_server(() => {
+    team = new_forked_team()
+    team.push("q1", Posted { parent: "p1", ref: "pr/9", changes: [readme_edit] })
+    expect status_and_base(team.set_pull("9", "q1", "pr/7")) == (201, "p1")
+    expect status_and_base(team.set_pull("9", "q1")) == (200, "m1")
+    expect is_refused(team.set_pull("9", "q1", "release"), "no_fork_point")
+    expect team.read_pull("9").text_at("into") == "main"
+
+    expect team.post("p2", Posted { parent: "p1", ref: "release", changes: [readme_edit] }).status()
+      == 200
+    expect status_and_base(team.set_pull("9", "q1", "release")) == (200, "p1")
+  })
+}
+
+test "only a runner sets a pull request, and only the project reads it" with scenarios {
+  with_server(() => {
+    (team, developer, stranger) = (new_forked_team(), sign_up("bo"), sign_up("cy"))
+    _ = team.set_member("bo", "developer")
+    saved = team.set_pull("7", "p1")
+    (url, body) = ("{team.url}/pulls/7", `{"head":"p2","into":"main"}`)
+    expect [team.maintainer, developer].all(person => person.put(url, body).status() == 403)
+    expect stranger.put(url, body).status() == 404 and stranger.get(url).status() == 404
+    expect [team.maintainer, developer, team.runner].all(it => it.get(url).body == saved.body)
+    expect team.set_pull("7.1", "p1").status() == 404
+  })
+}
+
+// They're sent at the same time, while the server crashes, loses power or fills its disk.
+test "whatever fails, a slow pipeline doesn't undo a newer push" with scenarios {
+  with_server(() => {
+    team = new_forked_team()
+    heads = ["p1", "p2", "p1"]
+    replies = simulate(() => tasks.map_index(3, i => team.set_pull("7", heads[i])))
+    expect replies.count(reply => reply.end is :status(201)) <= 1
+    if replies[1].end is :status(200 | 201) { expect team.read_pull("7").text_at("head") == "p2" }
+
+    expect team.set_pull("7", "p2").text_at("base") == "m1"
+    expect is_refused(team.set_pull("7", "p1"), "stale_head")
+  })
+}
+
+test "a push that races with its own merge keeps the old base, or is refused" with scenarios {
+  with_server(() => {
+    team = new_forked_team()
+    _ = team.set_pull("7", "p1")
+    replies = simulate(only: [], () => tasks.map_index(2, i => {
+      if i == 0 { team.set_pull("7", "p2") } else { team.post("m3", merge_into_main) }
+    }))
+
+    saved = team.read_pull("7")
+    expect saved.text_at("base") == "m1"
+    expect saved.text_at("head")
+      == if is_refused(replies[0], "already_merged") { "p1" } else { "p2" }
+  })
+}
