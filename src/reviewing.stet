@@ -1,4 +1,5 @@
-// The routes that compare a commit with an earlier one.
+// The routes that compare a commit with an earlier one, or a pull request's head with its base.
+// Only a pull request's replies have `head`.
 import error
 import json { Json }
 import server/http { Request, Response, SignedIn }
@@ -9,13 +10,15 @@ import ./comparison { LostLine }
 import ./coverage { Figures }
 import ./runners
 import ./spans { Awaited, Span }
-import ./state { database, State }
+import ./state { database, PullId, State }
 import ./targets { Checks }
 
 pub fn add_routes(edit router: http.Router<Text>) {
   router.with(runners.long_reads, group => {
     group.read("GET /projects/:project/commits/:commit/changes", show_changes)
     group.read("GET /projects/:project/commits/:commit/verdict", show_verdict)
+    group.read("GET /projects/:project/pulls/:pull/changes", show_pull_changes)
+    group.read("GET /projects/:project/pulls/:pull/verdict", show_pull_verdict)
   })
 }
 
@@ -29,6 +32,7 @@ data FileChangesView is Json {
 }
 
 data ChangesView is Json {
+  head: Text? = none,
   base: Text?,
   changed: Figures,
   lost_lines: Int,
@@ -45,36 +49,58 @@ fn show_changes(
 ) -> Response {
   database.read(request, state => {
     viewer = access.admit(state, caller, project, :view)
-    span = spans.load(state, viewer, commit, against.base)
-    if not span.waiting_for().is_empty() {
-      fail error.conflict("this commit or its base is still waiting for jobs", code: "pending")
-    }
-
-    findings = span.compare(state, viewer)
-    var files = findings.files.map((path, file) => {
-      FileChangesView {
-        path,
-        changed: file.changed.figures(),
-        untested: file.untested,
-        lost: file.lost,
-      }
-    })
-
-    files.sort_by(file => file.path[..])
-    http.json_of(200, ChangesView {
-      base: span.base?.id,
-      changed: findings.changed().figures(),
-      lost_lines: findings.lost_lines(),
-      files,
-      unmeasured_files: findings.unmeasured.sorted(),
-    })
+    http.json_of(200, changes_in(state, viewer, spans.load(state, viewer, commit, against.base)))
   })
+}
+
+fn show_pull_changes(
+  caller: SignedIn<Text>,
+  request: Request,
+  project: Str,
+  pull: PullId,
+) -> Response {
+  database.read(request, state => {
+    viewer = access.admit(state, caller, project, :view)
+    span = span_of_pull(state, viewer, pull)
+    http.json_of(200, ChangesView { ..changes_in(state, viewer, span), head: span.head.id })
+  })
+}
+
+fn span_of_pull(state: State, viewer: Viewer, id: PullId) -> Span {
+  pull = viewer.pull(state, id)
+  spans.load(state, viewer, pull.head, pull.base)
+}
+
+fn changes_in(state: State, viewer: Viewer, span: Span) -> ChangesView {
+  if not span.waiting_for().is_empty() {
+    fail error.conflict("this commit or its base is still waiting for jobs", code: "pending")
+  }
+
+  findings = span.compare(state, viewer)
+  var files = findings.files.map((path, file) => {
+    FileChangesView {
+      path,
+      changed: file.changed.figures(),
+      untested: file.untested,
+      lost: file.lost,
+    }
+  })
+
+  files.sort_by(file => file.path[..])
+  ChangesView {
+    base: span.base?.id,
+    changed: findings.changed().figures(),
+    lost_lines: findings.lost_lines(),
+    files,
+    unmeasured_files: findings.unmeasured.sorted(),
+  }
 }
 
 type Status = pending | passed | failed
 
 data Verdict is Json {
   status: Status,
+  head: Text? = none,
   base: Text?,
   waiting_for: List<Awaited> = [],
   checks: Checks? = none,
@@ -90,6 +116,19 @@ fn show_verdict(
   database.read(request, state => {
     viewer = access.admit(state, caller, project, :view)
     judge(state, viewer, spans.load(state, viewer, commit, against.base))
+  })
+}
+
+fn show_pull_verdict(
+  caller: SignedIn<Text>,
+  request: Request,
+  project: Str,
+  pull: PullId,
+) -> Verdict {
+  database.read(request, state => {
+    viewer = access.admit(state, caller, project, :view)
+    span = span_of_pull(state, viewer, pull)
+    Verdict { ..judge(state, viewer, span), head: span.head.id }
   })
 }
 
