@@ -5,7 +5,7 @@ import server/scenarios { Reply }
 import ./diff { FileChange }
 import ./ranges { Range }
 import ./reports { BranchReport, FileReport }
-import ./scenes { new_team, Team, with_server }
+import ./scenes { Merged, new_team, Posted, Team, with_server }
 
 table Place | path: Str {
   a         | "api/a.c"
@@ -120,6 +120,13 @@ fn Repository.apply(edit self, step: Edit) {
   }
 }
 
+// A merge takes each of these places as the other side has it.
+fn Repository.take_from(edit self, other: Repository, places: [Place]) {
+  taken = other.files.filter(it => places.has(it.place))
+  @files.retain(ours => not places.has(ours.place) and not taken.any(it => it.id == ours.id))
+  @files.append(taken)
+}
+
 fn only_in(source: Source, other: Source) -> List<Range> {
   var found = List<Range>()
   for at, line in source.lines {
@@ -181,14 +188,16 @@ fn Source.report(self, job: Job) -> FileReport {
   report
 }
 
+type Branch = main | topic
+
 // A commit, with the components that it has to measure and the jobs that have reported.
 data Version {
   id: Text,
-  ancestors: List<Text>,  // its parent first
+  parents: List<Text>,
+  ref: Branch?,
   repository: Repository,
   setup: Setup,
   measured: List<Piece>,
-  test_files: List<Text>,  // those that it edits, which no job reports
   reported: List<Job> = [],
 }
 
@@ -205,7 +214,8 @@ fn Piece.is_touched_by(self, path: Str, setup: Setup) -> Bool {
 fn post(
   shop: Team,
   id: Str,
-  parent: Version?,
+  parents: [Version],
+  ref: Branch?,
   repository: Repository,
   setup: Setup,
   rerun: Bool,
@@ -213,25 +223,27 @@ fn post(
   layout = json.object().put("components", setup.pieces()).finish()
   expect shop.maintainer.put("{shop.url}/components", layout).status() == 200
 
-  var body = json.object(), changes = List<FileChange>(), measured = setup.pieces()
-  again = if rerun { measured.first_items(1).map(it => it.name) } else { [] }
-  var ancestors = List<Text>()
-  if parent is some(earlier) {
-    ancestors = [earlier.id] + earlier.ancestors
-    body = body.put("parent", earlier.id)
+  var measured = setup.pieces(), posted = Posted { ref: ref?.name }
+  if rerun { posted.rerun = [measured[0].name] }
+  for at, earlier in parents {
     changes = diff_between(earlier.repository, repository, setup)
     paths = changes.flat_map(it => [it.path, it.from else it.path])
     measured.retain(piece => {
       earlier.setup != setup
         or earlier.results_in(piece) != piece.jobs
-        or again.has(piece.name)
+        or posted.rerun.has(piece.name)
         or paths.any(it => piece.is_touched_by(it, setup))
     })
+
+    if at == 0 {
+      posted = Posted { ..posted, parent: earlier.id, changes }
+    } else {
+      posted.merged = Merged { parent: earlier.id, changes }
+    }
   }
 
-  plan = shop.commit(id, body.put("changes", changes).put("rerun", again).finish())
-  test_files = changes.map(it => "{it.path}").filter(path => path.contains("tests-"))
-  version = Version { id, ancestors, repository, setup, measured, test_files }
+  plan = shop.post(id, posted)
+  version = Version { id, parents: parents.map(it => it.id), ref, repository, setup, measured }
   expect texts_at(plan, "expected_jobs") == names(version.jobs())
   for at, piece in setup.pieces() {
     expect plan.json_at("components.{at}").contains("carried_from") == not measured.has(piece)
@@ -367,11 +379,15 @@ data Difference {
   unmeasured: List<Text> = [],
 }
 
-// The commits after `base`, up to and including `head`.
-fn between(base: Version, head: Version, history: [Version]) -> List<Version> {
-  history.filter(
-    it => it.ancestors.has(base.id) and (it.id == head.id or head.ancestors.has(it.id))
-  )
+fn version_of(id: Str, history: [Version]) -> Version {
+  history.first_where(it => it.id == id) else panic("it was posted")
+}
+
+// The commits after `base`, up to and including `head`, on the first of the shortest ways.
+fn between(base: Version, head: Version, history: [Version]) -> List<Version>? {
+  if head.id == base.id { return [] }
+  ways = head.parents.filter_map(id => between(base, version_of(id, history), history))
+  (try ways.first_where(way => ways.all(other => way.size <= other.size))) + [head]
 }
 
 fn Version.source(self, id: Int) -> Source? { @repository.files.first_where(it => it.id == id) }
@@ -383,7 +399,13 @@ fn is_edited(file: Int, base: Version, since: [Version]) -> Bool {
 }
 
 fn unmeasured_files(base: Version, head: Version, since: [Version]) -> List<Text> {
-  var changed = since.flat_map(it => it.test_files)
+  var changed = List<Text>()
+  for at, now in since {
+    was = if at == 0 { base } else { since[at - 1] }
+    paths = diff_between(was.repository, now.repository, now.setup).map(it => "{it.path}")
+    changed.append(paths.filter(path => path.contains("tests-")))  // No job reports these.
+  }
+
   for source in head.repository.files {
     was_moved = since.any(it => it.source(source.id)?.place != base.source(source.id)?.place)
     if not source.is_loaded and (was_moved or is_edited(source.id, base, since)) {
@@ -395,11 +417,14 @@ fn unmeasured_files(base: Version, head: Version, since: [Version]) -> List<Text
 }
 
 fn difference(base: Version, head: Version, since: [Version]) -> Difference {
-  (old_lines, hits) =
-    (base.repository.files.flat_map(it => it.lines), base.lines().filter(it => it.is_hit))
+  hits = base.lines().filter(it => it.is_hit)
   var found = Difference { unmeasured: unmeasured_files(base, head, since) }
   for line in head.lines() {
-    if line.is_reported and not old_lines.any(it => it.id == line.id) { found.changed.push(line) }
+    // A line that was deleted on the way, and that a merge brought back, is new.
+    if not ([base] + since).all(it => it.line_ids(line.file)?.has(line.id) == true) {
+      if line.is_reported { found.changed.push(line) }
+      continue
+    }
 
     // In an edited file, a line that's left out has stopped being code.
     if line.is_loaded and not line.is_reported and is_edited(line.file, base, since) { continue }
@@ -534,32 +559,97 @@ fn check_commit(shop: Team, head: Version, history: [Version], goals: Goals) {
   expect shop.maintainer.put("{shop.url}/targets", goals.json()).status() == 200
   check_coverage(shop, head)
   for base in history {
-    query = if head.ancestors.first() == base.id { "" } else { "?base={base.id}" }
-    changes = shop.read("{head.id}/changes{query}")
-    verdict = shop.read("{head.id}/verdict{query}")
-    awaited = (head.awaited() + if base.id == head.id { [] } else { base.awaited() }).sorted()
-    if base.id != head.id and not head.ancestors.has(base.id) {
-      expect [changes, verdict].all(it => it.text_at("error") == "not_an_ancestor")
-    } else if awaited.size > 0 {
-      expect changes.text_at("error") == "pending"
-      expect verdict.text_at("status") == "pending" and not verdict.contains("checks")
-      expect awaited
-        == List
-          .filled_by(verdict.int_at("waiting_for.size"), at => {
-            (verdict.text_at("waiting_for.{at}.commit"), verdict.text_at("waiting_for.{at}.job"))
-          })
-          .sorted()
-    } else {
-      expected = difference(base, head, between(base, head, history))
-      check_changes(changes, expected)
-      check_verdict(verdict, goals, head.reported_lines(), expected)
-    }
+    query = if head.parents.first() == base.id { "" } else { "?base={base.id}" }
+    (changes, verdict) =
+      (shop.read("{head.id}/changes{query}"), shop.read("{head.id}/verdict{query}"))
+    check_comparison(changes, verdict, base, head, history, goals)
+  }
+}
+
+fn check_comparison(
+  changes: Reply,
+  verdict: Reply,
+  base: Version,
+  head: Version,
+  history: [Version],
+  goals: Goals,
+) {
+  since = between(base, head, history) else {
+    expect [changes, verdict].all(it => it.text_at("error") == "not_an_ancestor")
+    return
+  }
+
+  awaited = (head.awaited() + if base.id == head.id { [] } else { base.awaited() }).sorted()
+  if awaited.size > 0 {
+    expect changes.text_at("error") == "pending"
+    expect verdict.text_at("status") == "pending" and not verdict.contains("checks")
+    expect awaited
+      == List
+        .filled_by(verdict.int_at("waiting_for.size"), at => {
+          (verdict.text_at("waiting_for.{at}.commit"), verdict.text_at("waiting_for.{at}.job"))
+        })
+        .sorted()
+  } else {
+    expected = difference(base, head, since)
+    check_changes(changes, expected)
+    check_verdict(verdict, goals, head.reported_lines(), expected)
   }
 }
 
 fn Version.awaited(self) -> List<(Text, Text)> {
   names(@late_jobs()).map(job => (copy @id, copy job))
 }
+
+// What a runner says of the pull request. Its head is the latest commit, unless it names another.
+data Proposal { head: u8?, into: Branch, force: Bool }
+
+data Pull { head: Size, into: Branch, base: Size }
+
+type Answer = accepted(Pull) | refused(Text)
+
+fn Proposal.answer(self, head: Size, saved: Pull?, history: [Version]) -> Answer {
+  if saved is some(pull) {
+    if pull.head == head and pull.into == @into { return :accepted(pull) }
+    if head < pull.head and not @force { return :refused("stale_head") }
+  }
+
+  base = history.find_last_where(it => {
+    between(it, history[head], history) is not none
+      and history.any(tip => tip.ref == @into and between(it, tip, history) is not none)
+  }) else return :refused("no_fork_point")
+
+  if base == head {
+    :refused("already_merged")
+  } else {
+    :accepted(Pull { head, into: @into, base })
+  }
+}
+
+fn Proposal.send(self, shop: Team, edit saved: Pull?, history: [Version]) {
+  head = if @head is some(n) { Int(n) % history.size } else { history.size - 1 }
+  reply = shop.set_pull("1", history[head].id, @into.name, @force)
+  match @answer(head, saved, history) {
+    :refused(code) => expect reply.status() == 409 and reply.text_at("error") == code
+    :accepted(pull) => {
+      expect reply.status() == if saved is none { 201 } else { 200 }
+      saved = pull
+    }
+  }
+}
+
+fn check_pull(shop: Team, saved: Pull?, history: [Version], goals: Goals) {
+  shown = shop.read_pull("1")
+  expect shown.status() == if saved is none { 404 } else { 200 }
+  pull = saved else return
+  (head, base) = (history[pull.head], history[pull.base])
+  expect shown.text_at("head") == head.id and shown.text_at("base") == base.id
+  expect shown.text_at("into") == pull.into.name
+  (changes, verdict) = (shop.read_pull("1/changes"), shop.read_pull("1/verdict"))
+  check_comparison(changes, verdict, base, head, history, goals)
+}
+
+// The second parent, and for each place, whether it's taken from there.
+data Merge { parent: u8, takes: [Bool; 5] }
 
 // Most commits keep their components, or little would be carried forward.
 type Reshaping = keep | keep_too | rerun_one | change_to(Setup)
@@ -570,11 +660,14 @@ type Timing = in_order | in_reverse | late(Job) | all_late
 // commit unless it forks, and its late jobs stay out until a push `catches_up`.
 data Push {
   forks_from: u8?,
+  merges: Merge?,
+  ref: Branch?,
   edits: List<Edit>,
   reshaping: Reshaping,
   timing: Timing,
   catches_up: Bool,
   goals: Goals,
+  proposal: Proposal,
 }
 
 fn Version.catch_up(edit self, shop: Team) {
@@ -583,10 +676,18 @@ fn Version.catch_up(edit self, shop: Team) {
 
 fn Push.send(self, shop: Team, history: [Version]) -> Version {
   parent = history[if @forks_from is some(n) { Int(n) % history.size } else { history.size - 1 }]
-  var repository = copy parent.repository
+  var repository = copy parent.repository, parents: List<Version> = [parent]
+  repository.next_id = history.size << 32  // so that two branches never use the same id
+  if @merges is some(merge) {
+    other = history[Int(merge.parent) % history.size]
+    repository.take_from(other.repository, Place.all.filter(place => merge.takes[Int(place)]))
+    parents.push_unique(other)
+  }
+
   for step in @edits { repository.apply(step) }
   setup = if @reshaping is :change_to(other) { other } else { parent.setup }
-  var head = post(shop, "c{history.size}", parent, repository, setup, @reshaping is :rerun_one)
+  var head =
+    post(shop, "c{history.size}", parents, @ref, repository, setup, @reshaping is :rerun_one)
   on_time = match @timing {
     :in_order => head.jobs()
     :in_reverse => head.jobs().reversed()
@@ -602,7 +703,10 @@ test "the service agrees with a model repository" (first: Setup, pushes: [Push; 
   set_time_limit(120s)
   with_server(() => {
     shop = new_team("ann")
-    var history: List<Version> = [post(shop, "c0", none, first_repository(), first, rerun: false)]
+    var history: List<Version> = [
+      post(shop, "c0", [], :main, first_repository(), first, rerun: false),
+    ]
+    var pull: Pull? = none
     history[0].catch_up(shop)
     for at, push in pushes {
       history.push(push.send(shop, history))
@@ -611,6 +715,8 @@ test "the service agrees with a model repository" (first: Setup, pushes: [Push; 
       }
 
       check_commit(shop, history[at + 1], history, push.goals)
+      push.proposal.send(shop, edit pull, history)
+      check_pull(shop, pull, history, push.goals)
     }
 
     // The last reports come after their commits' children have finished.
