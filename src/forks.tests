@@ -27,26 +27,25 @@ test "the fork point is the latest ancestor that's on the target" (
   }
 }
 
-// The head's first parent leads to "late" in this many steps. "late" and its parent "early" are on
-// the target.
-fn fork_of_long_branch(steps: Int, merged: CommitId?) -> Fork? {
-  var search = Search("n{steps}")
-  for at in reverse 1..=steps {
-    var parents: List<CommitId> = [if at == 1 { "late" } else { "n{at - 1}" }]
-    if at == steps and merged is some(id) { parents.push(id) }
-    if search.visit(Link { id: "n{at}", parents, has_ref: false }) is some(fork) { return fork }
-  }
+// Commits 0 and 1 are on main. A line of commits grows from 1, and the head is this many steps
+// along.
+fn fork_of_long_branch(steps: Int, merged: Int?) -> Fork {
+  var state = State {}, parents: List<List<Int>> = [[]]
+  for parent in 0..=steps { parents.push([parent]) }
 
-  search.visit(Link { id: "late", parents: ["early"], has_ref: true })
+  head = steps + 1
+  if merged is some(at) { parents[head].push(at) }
+  viewer = Graph { parents, on_main: [1] }.save(edit state, "p")
+  find(state, viewer, id_of(head), "main")
 }
 
 test "a fork point is at most 1,000 steps from the head, by the shortest way" {
-  expect fork_of_long_branch(1_000, none) == :at("late")
-  expect fork_of_long_branch(1_001, none) == :missing
-  expect fork_of_long_branch(2_000, "n999") == :at("late")
-  expect fork_of_long_branch(2_000, "n1000") == :missing
+  expect fork_of_long_branch(1_000, merged: none) == :at(id_of(1))
+  expect fork_of_long_branch(1_001, merged: none) == :missing
+  expect fork_of_long_branch(2_000, merged: 1_000) == :at(id_of(1))
+  expect fork_of_long_branch(2_000, merged: 1_001) == :missing
 }
 
 test "an older ancestor doesn't stand in for a fork point that's too far" {
-  expect fork_of_long_branch(each(1_001, 2_000), "early") == :missing
+  expect fork_of_long_branch(each(1_001, 2_000), merged: 0) == :missing
 }

@@ -26,7 +26,7 @@ pub fn Graph.new(picks: [Pick]) -> Graph {
 }
 
 // Ids don't sort in the order that they were posted.
-pub fn id_of(at: Int) -> CommitId { "c{at * 7 % 31}" }
+pub fn id_of(at: Int) -> CommitId { "c{at * 7 % 5}-{at}" }
 
 // Every way from a commit back to another, as the commits that it passes, with both ends. Of two
 // ways, the one that takes the first parent where they part comes first.

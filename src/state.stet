@@ -67,10 +67,7 @@ pub fn Entry.refs(self) -> List<Ref> {
 pub data EntryIndexes {
   in_project: store.Index<(Text, Text)>,
   on_ref: store.Index<(Text, Text, Text)>,
-
-  // By project and sequence, with both parents, so that a long walk needn't decode the entries. A
-  // missing parent is "".
-  lineage: store.Index<(Text, Text, Text, Text)>,
+  child_of: store.Index<(Text, Text)>,
 }
 
 pub EntryIndexes is store.Indexes<(Text, Text), Private<Entry>> {
@@ -78,9 +75,8 @@ pub EntryIndexes is store.Indexes<(Text, Text), Private<Entry>> {
     entry = copy row.read_for_index(@in_project)
     @in_project.add((key.0, entry.sequence))
     for ref in entry.refs() { @on_ref.add((key.0, ref, entry.sequence)) }
-
-    (first, merged) = (entry.commit.parent else "", entry.commit.merged_parent else "")
-    @lineage.add((key.0, entry.sequence, first, merged))
+    if entry.commit.parent is some(parent) { @child_of.add((key.0, parent)) }
+    if entry.commit.merged_parent is some(parent) { @child_of.add((key.0, parent)) }
   }
 }
 
