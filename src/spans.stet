@@ -10,7 +10,7 @@ import ./trails { Journey }
 import ./ways
 
 // `diffs` is oldest first. A first commit has no base.
-pub data Span { head: NamedCommit, base: NamedCommit?, diffs: List<Diff> }
+pub data Span { head: NamedCommit, base: NamedCommit?, diffs: List<Diff>, has_merge: Bool = false }
 
 spec fn is_saved(state: State, project: Str, named: NamedCommit) -> Bool {
   state.saved_commit(project, named.id) is some(commit) and identical(commit, named.commit)
@@ -53,13 +53,12 @@ pub fn load(state: State, viewer: Viewer, id: CommitId, ancestor: CommitId?) -> 
     else head.commit.parent
     else return Span { head, base: none, diffs: [viewer.diff(state, id, :first)] }
 
+  way = ways.shortest(state, viewer, id, base_id)
   var diffs = List<Diff>()
-  for step in ways.shortest(state, viewer, id, base_id) {
-    diffs.push(viewer.diff(state, step.child, step.side))
-  }
+  for step in way { diffs.push(viewer.diff(state, step.child, step.side)) }
 
   base = NamedCommit { id: base_id, commit: viewer.entry(state, base_id).commit }
-  Span { head, base, diffs }
+  Span { head, base, diffs, has_merge: way.any(step => step.is_merge) }
 }
 
 pub data Awaited is Json { commit: Text, job: Text }
@@ -166,7 +165,8 @@ spec fn Span.loses(
 ) -> Bool {
   @base is some(base)
     and base.commit.parts.get(at) is some(part)
-    and (@head.commit.parts.get(at)?.source(@head.id) != part.source(base.id) or @changes_part(at))
+    and (@head.commit.parts.get(at)?.source(@head.id) != part.source(base.id)
+      or (@has_merge and @changes_part(at)))
     and state.saved_file((project, part.source(base.id), at, was)) is some(file)
     and @file_loses(state, project, forward, was, file, path, lost)
 }
@@ -289,7 +289,7 @@ fn Span.find_lost(self, state: State, viewer: Viewer, forward: Journey, edit fin
   }
 
   base = @base else return
-  changed_parts = @changed_parts()
+  changed_parts = if @has_merge { @changed_parts() } else { Set<Int>() }
   for at, part in base.commit.parts {
     invariant every path: Text { findings.changed_in(path) == (old findings).changed_in(path) }
     invariant every path: Text {
@@ -302,7 +302,7 @@ fn Span.find_lost(self, state: State, viewer: Viewer, forward: Journey, edit fin
     }
 
     // A part that was carried all the way has the same rows at both ends, and nothing to lose. One
-    // that was carried by another way has too, but these diffs may still have moved its lines.
+    // that a merge carried by another way has too, but these diffs may still have moved its lines.
     source = part.source(base.id)
     if @head.commit.parts.get(at)?.source(@head.id) == source and not changed_parts.has(at) {
       continue

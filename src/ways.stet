@@ -7,7 +7,7 @@ import ./state { State }
 pub const max_steps = 1_000
 
 // From a commit to one of its parents.
-pub data Step { child: CommitId, side: Side }
+pub data Step { child: CommitId, side: Side, is_merge: Bool }
 
 // Returns the steps, oldest first. Where equally short ways part, it takes the first parent.
 pub fn shortest(state: State, viewer: Viewer, head: CommitId, base: CommitId) -> List<Step> {
@@ -48,7 +48,7 @@ fn reach_parents(
     commit = viewer.entry(state, child).commit
     for side in Side.all {
       if commit.parent_on(side) is some(parent) and not reached.has(parent) {
-        reached[parent] = Step { child, side }
+        reached[parent] = Step { child, side, is_merge: commit.merged_parent is not none }
         next.push(parent)
       }
     }

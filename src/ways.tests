@@ -19,6 +19,7 @@ test "the way is the first of the shortest, among all ways" (picks: [Pick; 12]) 
       steps = List.filled_by(best.size - 1, at => Step {
         child: id_of(best[at]),
         side: if graph.parents[best[at]][0] == best[at + 1] { :first } else { :merged },
+        is_merge: graph.parents[best[at]].size == 2,
       })
 
       expect shortest(state, viewer, id_of(head), id_of(base)) == steps.reversed()
