@@ -34,8 +34,8 @@ class Project:
         self.key = call(token, "POST", f"{self.url}/keys", {"label": "ci"}, 201)["key"]
         call(token, "PUT", f"{self.url}/components", {"components": components})
 
-    def commit(self, name, parent=None, changes=(), ref=None, status=201):
-        body = {"parent": parent, "ref": ref, "changes": list(changes)}
+    def commit(self, name, parent=None, changes=(), ref=None, status=201, merged=None):
+        body = {"parent": parent, "ref": ref, "changes": list(changes), "merged": merged}
         return call(self.key, "PUT", f"{self.url}/commits/{name}", body, status)
 
     def report(self, commit, job, files, status=201):
@@ -43,6 +43,12 @@ class Project:
 
     def read(self, path, status=200):
         return call(self.token, "GET", f"{self.url}/commits/{path}", status=status)
+
+    def pull(self, name, head, status=201):
+        return call(self.key, "PUT", f"{self.url}/pulls/{name}", {"head": head, "into": "main"}, status)
+
+    def read_pull(self, path):
+        return call(self.token, "GET", f"{self.url}/pulls/{path}")
 
 
 def file(path, covered=(), uncovered=(), branches=()):
@@ -54,7 +60,7 @@ def many_files(token):
     project = Project(token, [{"name": f"c{i}", "folder": f"c{i}", "jobs": [f"j{i // 50}", "e2e"]} for i in range(500)])
     call(token, "PUT", f"{project.url}/targets", {"folders": [{"path": f"c{i}", "lines": 2} for i in range(500)]})
     paths = [f"c{i // 200}/{i}.c" for i in range(100_000)]
-    project.commit("a")
+    project.commit("a", ref="main")
     project.commit("b", "a", ({"path": path, "inserted": [{"start": 1, "count": 1}]} for path in paths))
     for job in range(10):
         own = paths[job * 10_000:][:10_000]
@@ -69,6 +75,15 @@ def many_files(token):
     assert project.read("b/folder")["coverage"]["lines"] == {"covered": 100_000, "total": 5_000_000, "percent": 2}
     assert project.read("b/changes")["lost_lines"] == 4_900_000
     assert project.read("b/verdict")["status"] == "passed"
+
+    # Only the second parent's diff leaves the components alone, and each diff is as long as it may be.
+    notes = [{"path": f"notes/{i}"} for i in range(100_001)]
+    changes = [{"path": path} for path in paths]
+    project.commit("merge", "a", changes, status=400, merged={"parent": "b", "changes": notes})
+    assert project.commit("merge", "a", changes, merged={"parent": "b", "changes": notes[1:]})["expected_jobs"] == []
+    project.pull(1, "b")
+    assert project.read_pull("1/changes")["lost_lines"] == 4_900_000
+    assert project.read_pull("1/verdict")["status"] == "passed"
     return project
 
 
@@ -140,6 +155,37 @@ def long_history(token):
     assert len(call(token, "GET", f"{project.url}/commits?limit=200")["commits"]) == 200
 
 
+def long_branches(token, components):
+    """Pull requests 1,000 steps long, whose target has moved on by 2,000 commits."""
+    project = Project(token, [{"name": f"c{i}", "folder": f"c{i}", "jobs": ["unit"]} for i in range(components)])
+    call(token, "PUT", f"{project.url}/targets", {"changed_lines": 100, "max_lost_lines": 0})
+    project.commit("m1", ref="main")
+    project.report("m1", "unit", [file("c0/a.c", [1, 2, 3])])
+    project.commit("p1", "m1", ref="pr/7")
+    project.commit("p2", "p1", ref="pr/7")
+    for i in range(2, 2_003):
+        project.commit(f"m{i}", f"m{i - 1}", ref="main")
+    assert project.pull(7, "p2")["base"] == "m1"
+
+    for i in range(1, 1_002):
+        project.commit(f"n{i}", f"n{i - 1}" if i > 1 else "m1")
+    assert project.pull(10, "n1000")["base"] == "m1"
+    assert project.read_pull("10/verdict")["status"] == "passed"
+    assert project.pull(10, "n1001", 409)["error"] == "no_fork_point"
+    project.commit("merge", "n1001", merged={"parent": "m2", "changes": []})
+    assert project.pull(10, "merge", 200)["base"] == "m2"
+    assert project.read_pull("10/verdict")["status"] == "passed"
+
+    # Each of these merges the two before it, so there are far too many ways to try them all.
+    ladder = ["m1", "p1"]
+    for i in range(2, 2_002):
+        project.commit(f"l{i}", ladder[-1], merged={"parent": ladder[-2], "changes": []})
+        ladder.append(f"l{i}")
+    assert project.pull(11, "l2000")["base"] == "m1"
+    assert project.read_pull("11/verdict")["status"] == "passed"
+    assert project.pull(11, "l2001", 409)["error"] == "no_fork_point"
+
+
 server = start()
 try:
     token = call(None, "POST", "/join", {"name": "ann", "password": "a long password"})["token"]
@@ -149,10 +195,12 @@ try:
     server = start()
     assert project.read("a/folder")["coverage"]["lines"]["covered"] == 5_000_000
     long_history(token)
+    long_branches(token, components=2)
     many_unmeasured(token)
     if "--longest-files" in sys.argv:
         long_files(token)
         many_branches(token)
+        long_branches(token, components=500)
 finally:
     server.kill()
     server.wait()
