@@ -1,7 +1,7 @@
 // Finding where a pull request's head forked from its target.
 import sorted { SortedMap }
 import ./access { Viewer }
-import ./commits { CommitId, Side }
+import ./commits { CommitId }
 import ./state { Ref, State }
 import ./ways { max_steps }
 
@@ -11,29 +11,69 @@ pub type Fork = at(CommitId) | already_merged | missing
 // Tries the head's ancestors, latest first. Children are posted after their parents, so a commit's
 // turn comes after all that could shorten its way from the head.
 pub fn find(state: State, viewer: Viewer, head: CommitId, into: Ref) -> Fork {
+  spec project = viewer.project_id()
+  claim if succeeds and result is :at(base) {
+    base != head and ways.is_within(state, project, head, base, 1_000)
+  }
+
   var target = find_target(state, viewer, into) else return :missing
 
-  // How many steps each is from the head, by sequence and id. Those that are too far are tried too,
-  // since one of them may be the fork point, and then an older one mustn't stand in for it.
-  var pending = SortedMap<(Text, CommitId), Int>()
-  _ = pending.put((viewer.entry(state, head).sequence, head), 0)
-  while pending.iter().any((_, steps) => steps <= max_steps) {
-    latest = pending.pop_last() else panic("one was just seen")
-    (id, steps) = (latest.key.1, latest.value)
+  // Those that are too far are tried too, since one of them may be the fork point, and then an
+  // older one mustn't stand in for it.
+  var pending = Pending {}
+  pending.add(state, viewer, head, 0)
+  while pending.steps.any((_, steps) => steps <= max_steps) {
+    invariant pending.are_ancestors(state, project, head)
+
+    (id, steps) = pending.take_latest()
     if target.holds(state, viewer, id) {
       if id == head { return :already_merged }
+      proof ways.more_steps_reach_as_far(state, project, head, steps, max_steps)
       return if steps <= max_steps { :at(id) } else { :missing }
     }
 
-    commit = viewer.entry(state, id).commit
-    for side in Side.all {
-      parent = commit.parent_on(side) else continue
-      key = (viewer.entry(state, parent).sequence, parent)
-      _ = pending.put(key, min(steps + 1, pending.get(key) else (steps + 1)))
-    }
+    pending.add_parents(state, viewer, id, steps + 1)
   }
 
   :missing
+}
+
+// The ancestors that are still to be tried, and how many steps each is from the head.
+type Pending {
+  by_sequence: SortedMap<Text, CommitId> = SortedMap(),
+  steps: Map<CommitId, Int> = Map(),
+}
+
+spec fn Pending.are_ancestors(self, state: State, project: Str, head: CommitId) -> Bool {
+  every id, steps in @steps { ways.is_within(state, project, head, id, steps) }
+}
+
+fn Pending.add(edit self, state: State, viewer: Viewer, id: CommitId, steps: Int) {
+  claim every other, count in @steps {
+    (old @steps).get(other) == count or (other == id and count == steps)
+  }
+
+  _ = @by_sequence.put(viewer.entry(state, id).sequence, id)
+  @steps[id] = min(steps, @steps.get(id) else steps)
+}
+
+fn Pending.add_parents(edit self, state: State, viewer: Viewer, child: CommitId, steps: Int) {
+  claim every id, count in @steps {
+    (old @steps).get(id) == count
+      or (ways.is_parent(state, viewer.project_id(), child, id) and count == steps)
+  }
+
+  commit = viewer.entry(state, child).commit
+  if commit.parent is some(id) { @add(state, viewer, id, steps) }
+  if commit.merged_parent is some(id) { @add(state, viewer, id, steps) }
+}
+
+fn Pending.take_latest(edit self) -> (CommitId, Int) {
+  claim (old @steps).get(result.0) == result.1
+  claim every id, steps in @steps { (old @steps).get(id) == steps }
+
+  latest = @by_sequence.pop_last()?.value else panic("an ancestor is pending")
+  (latest, @steps.swap_remove(latest) else panic("both maps have the same commits"))
 }
 
 // `newest` is the sequence of the last commit to be posted that has the ref.

@@ -9,6 +9,7 @@ import ./commits { CommitId }
 import ./forks
 import ./runners
 import ./state { database, Pull, PullId, Ref, State }
+import ./ways
 
 // The fork point is found inside the change, and any number of commits may have come since.
 const long_searches: http.Options = http.Options { ..runners.open_to_runners, cpu: 10s }
@@ -52,6 +53,24 @@ fn set(
 }
 
 fn decide(state: State, viewer: Viewer, saved: Pull?, new: NewPull) -> Pull {
+  spec project = viewer.project_id()
+  spec is_repeat = saved?.head == new.head and saved?.into == new.into
+  claim if succeeds { result.head == new.head and result.into == new.into }
+  claim if is_repeat and state.saved_commit(project, new.head) is not none {
+    succeeds and saved == result
+  }
+
+  claim if succeeds and not is_repeat {
+    result.base != new.head and ways.is_within(state, project, new.head, result.base, 1_000)
+  }
+
+  // The harm is that a slow pipeline undoes a newer push.
+  claim if succeeds and not new.force and saved is some(pull) {
+    state.saved_sequence(project, pull.head) is some(was)
+      and state.saved_sequence(project, result.head) is some(now)
+      and was <= now
+  }
+
   head = viewer.find_entry(state, new.head)
     else fail error.conflict("the head has to be posted first", code: "unknown_head")
   if saved is some(pull) {

@@ -67,6 +67,14 @@ fn show_pull_changes(
 }
 
 fn span_of_pull(state: State, viewer: Viewer, id: PullId) -> Span {
+  // The harm is that an earlier push goes unjudged, so the diffs have to reach from end to end.
+  claim if succeeds {
+    state.saved_pull(viewer.project_id(), id) is some(saved)
+      and result.head.id == saved.head
+      and result.base?.id == saved.base
+      and spans.connects(state, viewer.project_id(), saved.base, saved.head, result.diffs)
+  }
+
   pull = viewer.pull(state, id)
   spans.load(state, viewer, pull.head, pull.base)
 }

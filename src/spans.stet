@@ -17,7 +17,7 @@ spec fn is_saved(state: State, project: Str, named: NamedCommit) -> Bool {
 }
 
 // These are the saved diffs on some way from `base` to `head`, in order.
-spec fn connects(
+pub spec fn connects(
   state: State,
   project: Str,
   base: CommitId,
@@ -48,6 +48,10 @@ pub fn load(state: State, viewer: Viewer, id: CommitId, ancestor: CommitId?) -> 
     }
   }
 
+  claim if succeeds and result.base is some(base) {
+    not ways.is_within(state, project, id, base.id, result.diffs.size - 1)
+  }
+
   head = NamedCommit { id, commit: viewer.entry(state, id).commit }
   base_id = ancestor
     else head.commit.parent
@@ -55,7 +59,12 @@ pub fn load(state: State, viewer: Viewer, id: CommitId, ancestor: CommitId?) -> 
 
   way = ways.shortest(state, viewer, id, base_id)
   var diffs = List<Diff>()
-  for step in way { diffs.push(viewer.diff(state, step.child, step.side)) }
+  for done, step in way {
+    invariant diffs.size == done
+      and connects(state, project, base_id, ways.reached_by(way, base_id, done), diffs)
+
+    diffs.push(viewer.diff(state, step.child, step.side))
+  }
 
   base = NamedCommit { id: base_id, commit: viewer.entry(state, base_id).commit }
   Span { head, base, diffs, has_merge: way.any(step => step.is_merge) }
@@ -126,28 +135,57 @@ spec fn Span.changed_in(
   }
 }
 
+spec fn is_named(diffs: [Diff], path: Text) -> Bool {
+  changes = diffs.last() else return false
+  is_named(diffs[..diffs.size - 1], path)
+    or any change in changes { change.path == path or change.from == path }
+}
+
+fn named_paths(diffs: [Diff]) -> Set<Text> {
+  claim every path: Text { result.has(path) == is_named(diffs, path) }
+
+  var named = Set<Text>()
+  for done, changes in diffs {
+    invariant every path: Text { named.has(path) == is_named(diffs[..done], path) }
+
+    for at, change in changes {
+      invariant every path: Text {
+        named.has(path)
+          == (is_named(diffs[..done], path)
+            or any it in changes[..at] { it.path == path or it.from == path })
+      }
+
+      named.add(change.path)
+      if change.from is some(from) { named.add(from) }
+    }
+  }
+
+  named
+}
+
 // Whether any of the diffs names a file in this part of the head.
 spec fn Span.changes_part(self, at: Int) -> Bool {
-  any changes in @diffs {
-    any change in changes {
-      @head.commit.layout.owner(change.path) == at
-        or (change.from is some(from) and @head.commit.layout.owner(from) == at)
-    }
+  any path: Text {
+    is_named(@diffs, path) and @head.commit.layout.owner(path) == at
   }
 }
 
 fn Span.changed_parts(self) -> Set<Int> {
   claim every at: Int { result.has(at) == @changes_part(at) }
 
-  var named = Set<Text>(), parts = Set<Int>()
-  for changes in @diffs {
-    for change in changes {
-      named.add(change.path)
-      if change.from is some(from) { named.add(from) }
+  var parts = Set<Int>()
+  named = named_paths(@diffs)
+  for path in named {
+    invariant every at in parts { @changes_part(at) }
+    invariant every done: Text {
+      if named.has(done) and not _rest.has(done) and @head.commit.layout.owner(done) is some(at) {
+        parts.has(at)
+      }
     }
+
+    if @head.commit.layout.owner(path) is some(at) { parts.add(at) }
   }
 
-  for path in named { parts.add(@head.commit.layout.owner(path) else continue) }
   parts
 }
 

@@ -126,6 +126,11 @@ pub spec fn State.saved_commit(self, project: Str, id: Str) -> Commit? {
   row.read(private_rows.read_as(project))?.commit
 }
 
+pub spec fn State.saved_sequence(self, project: Str, id: Str) -> Text? {
+  row = try @commits.row((project, id))
+  row.read(private_rows.read_as(project))?.sequence
+}
+
 pub spec fn State.saved_diff(self, project: Str, id: Str, side: Side) -> Diff? {
   row = try if side is :first {
     @diffs.row((project, id))
@@ -134,6 +139,11 @@ pub spec fn State.saved_diff(self, project: Str, id: Str, side: Side) -> Diff? {
   }
 
   row.read(private_rows.read_as(project))?.files
+}
+
+pub spec fn State.saved_pull(self, project: Str, id: Str) -> Pull? {
+  row = try @pulls.row((project, id))
+  try row.read(private_rows.read_as(project))
 }
 
 pub spec fn State.saved_file(self, key: FileKey) -> Coverage? {
