@@ -146,8 +146,6 @@ fn named_paths(diffs: [Diff]) -> Set<Text> {
 
   var named = Set<Text>()
   for done, changes in diffs {
-    invariant every path: Text { named.has(path) == is_named(diffs[..done], path) }
-
     for at, change in changes {
       invariant every path: Text {
         named.has(path)
