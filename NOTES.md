@@ -47,3 +47,4 @@
 - A commit has up to 100,000 measured files and 5,000,000 lines and branches, of which one file has up to 500,000. A report that would go past those is refused whole.
 - A project has up to 500 components, 1,000 watched places, 500 folder targets, 500 entries in `must_measure`, 100 keys, and 1,000 people and keys together. A person creates up to 100 projects.
 - A `base` is at most 1,000 steps back, by the shortest way. A read is stopped if it takes over 30 seconds or 1 GiB, which a comparison does at about 2,000,000 file changes.
+- Setting a pull request is stopped after 10 seconds, and then changes nothing. The search goes forward from each of the head's ancestors, and ends at the nearest commit that has the target ref. So that takes about 1,000,000 descendants that lack the ref, or 60,000 in a project of 500 components.

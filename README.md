@@ -66,6 +66,37 @@ ci $P/commits/c3/jobs/ui --json '{"files": [{"path": "web/app.js", "covered": [1
 ann $P/commits/c3/verdict  # failed, with web/refund.js in unmeasured_files
 ```
 
+`must_measure` reaches neither a file that's outside every component, nor one that's reported with no lines.
+
+A commit's verdict looks only at its parent. A pull request's covers everything since it forked from its target, so a second push doesn't hide the first.
+
+```sh
+NEW='{"path": "web/app.js", "inserted": [{"start": 3, "count": 1}]}'
+ci $P/commits/p1 --json '{"parent": "c2", "ref": "pr/7", "changes": ['"$NEW"']}'
+ci $P/commits/p1/jobs/ui --json '{"files": [{"path": "web/app.js", "covered": [1], "uncovered": [2, 3]}]}'
+ci $P/pulls/7 --json '{"head": "p1", "into": "main"}'  # Its base is c2.
+
+TYPO='{"path": "README.md"}'
+ci $P/commits/p2 --json '{"parent": "p1", "ref": "pr/7", "changes": ['"$TYPO"']}'
+ci $P/pulls/7 --json '{"head": "p2", "into": "main"}'
+ann $P/commits/p2/verdict  # passed
+ann $P/pulls/7/verdict     # failed, for line 3 of web/app.js
+```
+
+Main then gains an untested line of its own, and is merged into the pull request. The merge is posted with the diff from each parent. It needs no job, since api is carried from c4 and web from p1.
+
+```sh
+MAIN='{"path": "api/cart.py", "inserted": [{"start": 6, "count": 1}]}'
+ci $P/commits/c4 --json '{"parent": "c2", "ref": "main", "changes": ['"$MAIN"']}'
+ci $P/commits/c4/jobs/unit --json '{"files": [{"path": "api/cart.py", "covered": [1, 2, 3, 4, 5], "uncovered": [6]}]}'
+ci $P/commits/c4/jobs/e2e --json '{"files": []}'
+
+ci $P/commits/p3 --json '{"parent": "p2", "ref": "pr/7", "changes": ['"$MAIN"'],
+  "merged": {"parent": "c4", "changes": ['"$NEW, $TYPO"']}}'
+ci $P/pulls/7 --json '{"head": "p3", "into": "main"}'  # Its base is now c4.
+ann $P/pulls/7/changes  # Line 3 of web/app.js is still untested, and main's line isn't counted.
+```
+
 ## Routes
 `POST /join` and `POST /login` take a `name` and a `password`, and give a `token`. `POST /logout` ends it. `POST /projects` creates a project, and `GET /projects` lists yours. The rest are under `/projects/ID`.
 
@@ -77,13 +108,24 @@ ann $P/commits/c3/verdict  # failed, with web/refund.js in unmeasured_files
 | `POST /keys`, `GET /keys`, `DELETE /keys/ID` | maintainers | Manages runners' keys. Ten minutes after logging in, making one takes your `password` |
 | `GET`, `PUT /components` | all read, maintainers set | Each has a `name`, a `folder` ("" is the top), its `jobs`, and other places that it `watches` |
 | `GET`, `PUT /targets` | all read, maintainers set | Percentages for `folders` (`path`, `lines`, `branches`) and `changed_lines`, `max_lost_lines`, and which changed files a job `must_measure` (`path`, and an `ending` of 1 to 64 bytes) |
-| `PUT /commits/C` | runners | Posts a commit's `changes`, with an optional `parent`, `ref`, and components to `rerun` though untouched |
+| `PUT /commits/C` | runners | Posts a commit's `changes`, with an optional `parent`, `merged`, `ref`, and components to `rerun` though untouched |
 | `PUT /commits/C/jobs/JOB` | runners | Posts a job's report. Write a slash in its name as %2F |
 | `GET /commits?ref=`, `GET /commits/C` | all | Totals and missing jobs, newest first. Pass a page's `next` as `from`, and its size as `limit` |
 | `GET /commits/C/folder?path=` | all | A folder's figures, and those of what's directly inside it |
 | `GET /commits/C/file?path=` | all | A file's merged lines and branches |
 | `GET /commits/C/changes?base=` | all | Coverage of changed lines, and lost lines, since the parent or the ancestor `base` |
 | `GET /commits/C/verdict?base=` | all | `pending` with the jobs that it's `waiting_for`, or `passed` or `failed` with its `checks` |
+| `PUT /pulls/N` | runners | Sets a pull request's `head`, and the ref that it goes `into`. N is spelled like a commit's id |
+| `GET /pulls/N` | all | Its `id`, `head`, `into` and `base` |
+| `GET /pulls/N/changes`, `GET /pulls/N/verdict` | all | The head's changes or verdict against that base, with `head` added |
+
+A merge's post has `merged`, with its second `parent` and the `changes` from that, and the commit then shows `merged_parent`. A component that can't be carried from the first parent is carried from the second, on the same conditions. Ancestors are reached through either. A comparison follows the diffs along the shortest way to its base, and takes the first parent where equally short ways part.
+
+A commit is *on* a ref if it has that ref, or is an ancestor of one that does. When a pull request gets a new head or target, its base becomes the fork point: of the head's ancestors that are on the target, the one whose first post came last. Sending the saved head and target again keeps the saved base, even after a merge. Otherwise the first of these that applies gets 409, and changes nothing:
+- `unknown_head`: the head hasn't been posted.
+- `stale_head`: it was first posted before the saved head, and the body doesn't have `"force": true`.
+- `already_merged`: it's on the target.
+- `no_fork_point`: there's none, or it's more than 1,000 steps from the head.
 
 After a fast-forward merge, post the same commit with its new `ref`. It gets 200, and no job has to report again. A commit's `refs` lists them in the order that they came, and its `ref` stays as first posted. It's in each of their histories, placed by when it was first posted. It has up to 20 refs, and one more gets 409 `too_many_refs`.
 
@@ -99,20 +141,23 @@ A refusal is JSON with an `error` code and a `message`. When many large reports 
 The proofs take the word of Stet's store and sign-in, and are about calls that return, so they don't rule out a panic.
 
 Proved of every route, including any that's added later:
-- Only a project's runner writes its results, and only its maintainer changes its settings or people. A handler can read a project's settings, diffs and coverage only if its caller belongs to it.
+- Only a project's runner writes its results and pull requests, and only its maintainer changes its settings or people. A handler can read a project's settings, diffs, coverage and pull requests' heads and bases only if its caller belongs to it.
 - A project's keys are made, listed or revoked only after the caller has been let in as its maintainer.
-- A new commit has the project's components and no reports. It carries a component only if its diff doesn't touch it and the parent's results for it are final, and then has the parent's counts. Its other components start empty.
-- A saved commit changes only by taking in reports from the jobs that it expects, or by gaining a ref that's new to it, up to 20. Gaining a ref leaves its reports and counts as they were. It keeps its refs, its place in history, its parent, its diff, its components and every report. A component's counts change only when one of its own jobs reports, so a finished or a carried one's never do.
+- A new commit has the project's components and no reports. It carries a component only from a parent whose results for it are final, and whose diff doesn't touch it, and then has that parent's counts. Its other components start empty.
+- A saved commit changes only by taking in reports from the jobs that it expects, or by gaining a ref that's new to it, up to 20. Gaining a ref leaves its reports and counts as they were. It keeps its refs, its place in history, its parents, its diffs, its components and every report. A component's counts change only when one of its own jobs reports, so a finished or a carried one's never do.
 - No saved file is removed, loses a line or a branch, or has a covered one become uncovered.
+- A pull request is never removed, and its base changes only along with its head or its target.
 
 Proved of the functions that the routes call, for every input:
 - A report's lines and branches are merged into each file whose component is measured and lists that job, and into no other. One is covered just when some job covered it, and it's counted once. The order of the jobs, or a repeat, makes no difference.
-- A file belongs to the deepest component that holds it. A component is carried forward exactly when the commit doesn't touch it or ask to rerun it, the components are as they were, and the parent's results for it are final.
+- A file belongs to the deepest component that holds it. A component is carried forward exactly when the commit doesn't ask to rerun it, and a parent has the same components, final results for it, and a diff that doesn't touch it. If both parents do, it's carried from the first.
 - A folder's counts are the sums of the files in it, given the list of files. A commit's are the sums of its components', and a percentage is rounded down.
-- A comparison uses the saved commit, the ancestor that was asked for, and the diffs between them in order. Files are followed through those diffs' renames, additions and deletions.
+- A comparison uses the saved commit, the ancestor that was asked for, and the diffs along a shortest way between them, in order. A way is found exactly when there's one of up to 1,000 steps. Files are followed through those diffs' renames, additions and deletions.
+- A pull request's comparison has every diff on a way from its saved base to its saved head.
+- A pull request's new base is an ancestor of its head, at most 1,000 steps back. Sending the same head and target keeps its base, and without `force` its head never becomes one that was posted earlier.
 - Through any number of commits, a kept line ends up where the deletions and insertions push it. Kept lines stay in order, and retracing the same edits gives the same line.
 - The counts of changed lines are those of the reported lines that don't lead back to the base.
-- The lost lines are exactly those that were covered, were kept and are now untested, in files that are still in a component. A line is untested if it's reported as uncovered, if it's left out of a file that wasn't edited, or if its file isn't reported at all. This leaves out a component that was carried all the way, which has the same results at both ends. None of a file's is listed twice.
+- The lost lines are exactly those that were covered, were kept and are now untested, in files that are still in a component. A line is untested if it's reported as uncovered, if it's left out of a file that wasn't edited, or if its file isn't reported at all. This leaves out a component that has the same saved results at both ends, unless the way has a merge and its diffs name one of the component's files. None of a file's is listed twice.
 - So if no commit inserted or deleted a line in a file, each line that was covered is either still covered or lost, whatever the jobs list.
 - The unmeasured files are exactly the changed ones that are in a component, and have no saved results there.
 - Inserting any number of blocks, in any number of commits, loses nothing if the old lines are tested as before.
@@ -123,12 +168,14 @@ Checked on every write, and not proved: a file changes only along with a report 
 
 Only tested:
 - That each route passes its request to those functions and sends their answer, including the figures shown beside a verdict, the list of untested lines, and the order and contents of the list in the `unmeasured_files` check.
+- That a new base is on the target and is the latest such ancestor, and which refusal a pull request gets. The search is compared with a slow one on generated graphs of commits.
+- Which of two equally short ways a comparison takes, on the same graphs, and that it notices a merge on the way.
 - That a post which differs only in its ref is recognized, that each history lists the right commits, and that a verdict reads the same after a new ref.
 - That a file counts once, whichever separators a job writes in its path.
 - That any job that a maintainer can list can report.
 - Fetching the files for a folder's view. The prover doesn't know which rows have a prefix.
 - That no two files are followed to the same name, which would count a lost line twice, and that following a file back retraces the way forward.
-- The whole service, against a model repository (src/model.tests). That has generated edits, lines and files that reports leave out, branches, targets, nested and watching components, changes of components, forks and late jobs.
-- That an accepted report or ref survives crashes and a bad disk, and that uploads and reads may race.
-- That no route leaks one team's data to another, and that an outsider's replies are the same whether or not a project exists. No proof keeps a project's commit ids, refs, file names or people from a stranger, or says that a route makes the access check before any other. How long a reply takes isn't compared.
-- The largest commits, on the built server (test/largest.py, and slow/longest-files.sh by hand).
+- The whole service, against a model repository (src/model.tests). That has generated edits, lines and files that reports leave out, branches, targets, nested and watching components, changes of components, forks, merges, a pull request and late jobs.
+- That an accepted report, ref or pull request survives crashes and a bad disk, and that uploads and reads may race.
+- That no route leaks one team's data to another, and that an outsider's replies are the same whether or not a project exists. No proof keeps a project's commit ids, pull requests' ids, refs, file names or people from a stranger, or says that a route makes the access check before any other. How long a reply takes isn't compared.
+- The largest commits and the longest pull requests, on the built server (test/largest.py, and slow/longest-files.sh by hand).
