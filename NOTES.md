@@ -1,8 +1,7 @@
 # Notes
 
 ## Open questions
-- **Should a pull request that has been merged take another push?** It does, since the ticket's list of refusals has none for it. The new head's base is the old head, so the pull request is then judged on that push alone, and may pass where it had failed.
-- **Should a slow pipeline be able to undo a change of target?** It can, if it has the saved head and the old `into`, since `stale_head` compares only heads.
+- **Should `unaffected_by` cover a file that a job has reported?** The ticket says that no file with a listed ending touches the component. But carrying such a file's old line numbers would count moved lines as lost, and pass changed lines that nobody measured, against rules 3, 4 and 8. So a change to a file that the parent has results for still touches the component that owns it.
 
 ## Rules that must always hold
 1. A line or a branch that several jobs exercise counts once, in whatever order they report.
@@ -17,6 +16,8 @@
 10. Adding a ref never changes a commit's results or verdict.
 11. A pull request is judged on everything since its base, however many pushes and merges that took. When it's set, that base is the latest ancestor of the head that's on the target.
 12. A pull request's base changes only when a runner gives a new head or target. Merging a failed pull request never makes it pass.
+13. A change to a file that has none of a component's `unaffected_by` endings touches it, if the file is its own or is in a place that it watches.
+14. One component's `unaffected_by` never decides whether another is touched.
 
 ## Other rules
 - The service is for people who trust each other, and needn't withstand a hostile account. All projects share one writer, so one's large uploads delay the others', and the quota counts what's uploaded and not what's stored.
@@ -24,6 +25,7 @@
 - Maintainers list each component's jobs, and the service tells the runner which of them a commit needs. A runner can ask for more, but never for fewer.
 - An untouched component isn't measured again when its callers change, unless it watches their folders. So a loss that's caused from outside shows only when it's next measured.
 - A file belongs to the component with the deepest folder that holds it. A file outside every component isn't counted, and changing it touches only the components that watch it.
+- A file with one of a component's `unaffected_by` endings doesn't touch it, unless the component has results for that file in the parent. So a new one isn't measured until something else touches the component, and a measured file that's renamed to such a name from another component loses its covered lines.
 - A job's name goes in a URL. So it's refused if it has a control character, if it's just U+FFFD, or if a part between `/`, `\` or `;` is `.` or `..`, as in `./gradlew test`.
 - A job counts only toward measured components that list it. The reply says how many of its files were ignored.
 - A commit keeps the components that it was posted under. After any change to them, the next commit measures everything.
