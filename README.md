@@ -127,6 +127,8 @@ A commit is *on* a ref if it has that ref, or is an ancestor of one that does. W
 - `already_merged`: it's on the target.
 - `no_fork_point`: there's none, or it's more than 1,000 steps from the head.
 
+A pull request that has been merged still takes a new head. Its base is then the new fork point, so it's judged on the later work alone, and may pass where it had failed. With the same head, the last target that's sent stands, even if a slow pipeline sent it.
+
 After a fast-forward merge, post the same commit with its new `ref`. It gets 200, and no job has to report again. A commit's `refs` lists them in the order that they came, and its `ref` stays as first posted. It's in each of their histories, placed by when it was first posted. It has up to 20 refs, and one more gets 409 `too_many_refs`.
 
 A change has a `path` and a `status`, which is `modified` (the default), `added`, `deleted`, or `renamed` with a `from`. Its `deleted` ranges count lines in the old file and its `inserted` ranges in the new one, from 1, as the hunks of `git diff -U0` do. List them in order, and leave out empty ones.

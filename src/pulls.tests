@@ -111,6 +111,28 @@ test "a new target gives a new base, which needn't have that ref" with scenarios
   })
 }
 
+test "a merged pull request still takes a new head" with scenarios {
+  with_server(() => {
+    team = new_forked_team()
+    _ = team.set_pull("7", "p2")
+    team.push("m3", merge_into_main)
+    team.push("p3", Posted { parent: "p2", changes: [readme_edit] })
+    expect status_and_base(team.set_pull("7", "p3")) == (200, "p2")
+    expect team.read_pull("7/verdict").text_at("status") == "passed"
+  })
+}
+
+test "with the same head, the last target that's sent stands" with scenarios {
+  with_server(() => {
+    team = new_forked_team()
+    team.push("q1", Posted { parent: "p1", changes: [readme_edit] })
+    first = team.set_pull("9", "q1", "main")
+    expect status_and_base(team.set_pull("9", "q1", "pr/7")) == (200, "p1")
+    expect status_and_base(team.set_pull("9", "q1", "main")) == (200, "m1")
+    expect team.read_pull("9").body == first.body
+  })
+}
+
 test "only a runner sets a pull request, and only the project reads it" with scenarios {
   with_server(() => {
     (team, developer, stranger) = (new_forked_team(), sign_up("bo"), sign_up("cy"))
