@@ -1,6 +1,6 @@
 // How a repository is divided into components, and which jobs test each one.
 import json { Json }
-import ./paths { FilePath, Folder }
+import ./paths { Ending, FilePath, Folder }
 
 pub const max_components = 500
 
@@ -24,7 +24,10 @@ pub data Component is Json {
   folder: Folder,
   jobs: List<Name>,
   watches: List<Folder> = [],
-} where not jobs.is_empty(), "needs at least one job"
+  unaffected_by: List<Ending> = [],
+}
+  where not jobs.is_empty(), "needs at least one job",
+    unaffected_by.size <= 20, "has more than 20 endings in unaffected_by"
 
 pub data Layout is Json { components: List<Component> }
   where components.size <= max_components, "has more than 500 components",

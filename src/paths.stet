@@ -13,6 +13,9 @@ pub type ReportedPath = Text
 pub type Folder = Text
   where it.is_empty() or is_path(it), "must be empty, or a path such as src/api"
 
+// How a file's name ends, such as ".md".
+pub type Ending = Text where 1 <= it.size <= 64
+
 fn is_path(text: Str) -> Bool {
   text.size <= 1_024 and text.split('/').all(part => part != "" and part != "." and part != "..")
 }

@@ -51,7 +51,33 @@ test "a maintainer lists the components" with scenarios {
     layout = `{"components":[{"name":"api","folder":"api","jobs":["unit"],"watches":[]}]}`
     expect team.maintainer.put(url, layout).status() == 200
     expect team.maintainer.put(url, layout.replace(`"unit"`, "")).status() == 400
-    expect team.runner.get(url).body == layout
+    expect team.runner.get(url).body == layout.replace("[]", `[],"unaffected_by":[]`)
+  })
+}
+
+test "a component is unaffected by up to 20 endings, each of 1 to 64 bytes" with scenarios {
+  with_server(() => {
+    team = new_team("ann")
+    url = "{team.url}/components"
+    layout = `
+      {"components": [
+        {"name": "api", "folder": "api", "jobs": ["unit"], "unaffected_by": ENDINGS},
+        {"name": "web", "folder": "web", "jobs": ["ui"]}
+      ]}
+      `
+    saved = team.maintainer.put(url, layout.replace("ENDINGS", `[".md",".png"]`))
+    expect saved.json_at("components.0.unaffected_by") == `[".md",".png"]`
+    expect saved.json_at("components.1.unaffected_by") == "[]"
+
+    longest = List.filled_by(21, i => "{"ü".repeat(31)}{i.zero_pad(2)}")
+    for bad in [`[""]`, "[\"{longest[0]}c\"]", json.encode(longest), `".md"`, "[1]", "null"] {
+      expect team.maintainer.put(url, layout.replace("ENDINGS", bad)).status() == 400
+      expect team.runner.get(url).body == saved.body
+    }
+
+    twenty = json.encode(copy longest[..20])
+    expect team.maintainer.put(url, layout.replace("ENDINGS", twenty)).status() == 200
+    expect team.runner.get(url).json_at("components.0.unaffected_by") == twenty
   })
 }
 

@@ -2,11 +2,9 @@
 import json { Json }
 import ./coverage { Count, Figure, Percent }
 import ./folders { FileTally }
-import ./paths { Folder }
+import ./paths { Ending, Folder }
 
 pub data FolderTarget is Json { path: Folder, lines: Percent? = none, branches: Percent? = none }
-
-pub type Ending = Text where 1 <= it.size <= 64
 
 // Files that a maintainer says are code.
 pub data CodeFiles is Json { path: Folder, ending: Ending }
