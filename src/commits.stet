@@ -99,9 +99,9 @@ pub data Parent { id: CommitId, commit: Commit, changed: List<FilePath> }
 spec fn can_carry(parent: Parent?, layout: Layout, at: Size) -> Bool {
   parent is some(earlier)
     and earlier.commit.layout == layout
-    and layout.components.get(at) is some(component)
+    and at < layout.components.size
     and earlier.commit.has_finished(at)
-    and not any path in earlier.changed { layout.owner(path) == at or component.is_watching(path) }
+    and not any path in earlier.changed { layout.is_touched(at, path) }
 }
 
 // The part has this parent's rows and counts.
@@ -170,10 +170,17 @@ pub fn plan(layout: Layout, parent: Parent?, merged: Parent?, rerun: [Name]) -> 
   Commit { parent: parent?.id, merged_parent: merged?.id, layout, parts }
 }
 
-// The diff does something to one of the component's files, under either of its names.
+spec fn is_code_in(path: Str, layout: Layout, at: Size) -> Bool {
+  layout.owner(path) == at
+    and layout.components.get(at) is some(component)
+    and not component.is_unaffected_by(path)
+}
+
+// The diff does something to the component's code, under either of a file's names.
 spec fn changes_code_in(changes: [FileChange], layout: Layout, at: Size) -> Bool {
   any change in changes {
-    layout.owner(change.path) == at or (change.from is some(from) and layout.owner(from) == at)
+    is_code_in(change.path, layout, at)
+      or (change.from is some(from) and is_code_in(from, layout, at))
   }
 }
 

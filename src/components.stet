@@ -18,7 +18,8 @@ pub fn fits_in_url(job: Name) -> Bool {
 }
 
 // A component owns the files in its folder, apart from those in a deeper component's. A change in
-// one of the places that it `watches`, such as its tests or a library, touches it too.
+// one of the places that it `watches`, such as its tests or a library, touches it too. A
+// file with an ending that it's `unaffected_by` doesn't, in either place.
 pub data Component is Json {
   name: Name,
   folder: Folder,
@@ -57,18 +58,29 @@ pub fn Layout.owner(self, path: Str) -> Size? {
   deepest
 }
 
+// Whether a change to this file touches the component at this position.
+pub spec fn Layout.is_touched(self, at: Size, path: Str) -> Bool {
+  @components.get(at) is some(component)
+    and (@owner(path) == at or component.is_watching(path))
+    and not component.is_unaffected_by(path)
+}
+
 // For each component, whether a change to these files touches it.
 pub fn Layout.touched_by(self, changed: [FilePath]) -> List<Bool> {
   claim result.size == @components.size
   claim every at in 0..@components.size {
-    result[at] == any path in changed { @owner(path) == at or @components[at].is_watching(path) }
+    result[at] == any path in changed { @is_touched(at, path) }
   }
 
   var touched = List.filled(@components.size, false)
   for path in changed {
     owner = @owner(path)
     for at, component in @components {
-      if not touched[at] and (owner == at or component.is_watching(path)) { touched[at] = true }
+      if not touched[at]
+          and (owner == at or component.is_watching(path))
+          and not component.is_unaffected_by(path) {
+        touched[at] = true
+      }
     }
   }
 
@@ -79,4 +91,11 @@ pub fn Component.is_watching(self, path: Str) -> Bool {
   claim result == any place in @watches { paths.is_within(path, place) }
 
   @watches.any(folder => paths.is_within(path, folder))
+}
+
+pub fn Component.is_unaffected_by(self, path: Str) -> Bool {
+  claim result
+    == any ending in @unaffected_by { path.bytes.last_items(ending.size) == ending.bytes }
+
+  @unaffected_by.any(ending => path.ends_with(ending))
 }

@@ -23,6 +23,18 @@ test "a change touches the file's owner, and the components that watch it" {
   expect nested.touched_by([]) == [false, false]
 }
 
+test "an ending spares only the component that lists it, in its folder and where it watches" {
+  var layout = copy nested
+  layout.components[0].unaffected_by = [".md", "/LICENSE"]
+  layout.components[1].watches = ["src/api/docs"]
+  expect layout.touched_by([
+    each("src/api/a.md", "src/api/.md", "src/api/LICENSE", "test/api/a.md"),
+  ]) == [false, false]
+  expect layout.touched_by([each("src/a.md", "src/api/docs/a.md")]) == [false, true]
+  expect layout.touched_by([each("src/api/a.MD", "src/api/a.md/b", "src/api/md"), "src/api/a.md"])
+    == [true, false]
+}
+
 test "a layout that's ambiguous, or that could never be measured, is refused" {
   components = each(
     `{"name":"a","folder":"x","jobs":[]}`,

@@ -70,7 +70,8 @@ spec fn is_untouched(layout: Layout, at: Size, changes: [FileChange]) -> Bool {
 }
 
 spec fn is_apart(layout: Layout, at: Size, path: Str) -> Bool {
-  layout.owner(path) != at and layout.components.get(at) is some(it) and not it.is_watching(path)
+  layout.components.get(at) is some(it)
+    and (it.is_unaffected_by(path) or (layout.owner(path) != at and not it.is_watching(path)))
 }
 
 pub fn only_takes_reports(was: Entry, now: Entry) -> Bool {

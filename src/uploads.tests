@@ -1,8 +1,11 @@
 import tasks
 import server/scenarios
+import ./diff { FileChange }
 import ./main
+import ./paths { FilePath }
+import ./ranges { Range }
 import ./scenes {
-  file, merge_of_main, new_forked_team, new_shop, new_strict_team, new_team, Posted, Team,
+  file, merge_of_main, Merged, new_forked_team, new_shop, new_strict_team, new_team, Posted, Team,
   with_server,
 }
 
@@ -362,9 +365,156 @@ test "a merge can be posted again with a new ref, but not with another `merged`"
     again = team.post("x", Posted { ..merge_of_main, ref: "pr/7" })
     expect again.status() == 200 and again.json_at("refs") == `["pr/7"]`
 
-    for merged in [none, some(scenes.Merged { parent: "m2" })] {
+    for merged in [none, some(Merged { parent: "m2" })] {
       other = team.post("x", Posted { ..merge_of_main, merged })
       expect other.status() == 409 and other.text_at("error") == "commit_differs"
     }
+  })
+}
+
+const documented_layout = `
+  {"components": [
+    {"name": "api", "folder": "api", "jobs": ["unit"], "watches": ["test"],
+      "unaffected_by": [".md", ".png"]},
+    {"name": "web", "folder": "web", "jobs": ["ui"], "watches": ["api/docs"]}
+  ]}
+  `
+
+// A project that allows no untested change and no lost line. Its commit c1, on main, is all
+// covered.
+fn new_documented_team(layout: Str = documented_layout) -> Team {
+  team = new_team("ann")
+  expect team.maintainer.put("{team.url}/components", layout).status() == 200
+  expect team.set_targets(`{"changed_lines":100,"max_lost_lines":0}`).status() == 200
+  team.push("c1", Posted { ref: "main" }, [file("api/a.c", "+++"), file("web/w.js", "+")])
+  team
+}
+
+fn edited(path: FilePath) -> FileChange { FileChange { path } }
+
+fn renamed(from: FilePath, path: FilePath) -> FileChange {
+  FileChange { path, status: :renamed, from }
+}
+
+fn inserted_at_top(path: FilePath, count: u8) -> FileChange {
+  FileChange { path, inserted: [Range { start: 1, count }] }
+}
+
+// Posts a commit, and returns the jobs that it expects.
+fn jobs_for(team: Team, id: Str, changes: [FileChange], parent: Str = "c1") -> Text {
+  team.post(id, Posted { parent, changes }).json_at("expected_jobs")
+}
+
+test "documents and pictures need no job, but still count as changed" with scenarios {
+  with_server(() => {
+    team = new_documented_team()
+    expect jobs_for(team, "c2", [
+      inserted_at_top("api/README.md", 2),
+      FileChange { path: "test/logo.png", status: :added },
+      FileChange { path: "api/old.md", status: :deleted },
+    ]) == "[]"
+
+    shown = team.read("c2")
+    expect shown.text_at("components.0.carried_from") == "c1"
+    expect shown.int_at("components.0.coverage.lines.covered") == 3
+    expect shown.int_at("components.0.coverage.lines.total") == 3
+    expect team.read("c2/verdict").text_at("status") == "passed"
+    expect team.read("c2/changes").json_at("unmeasured_files") == `["api/README.md"]`
+
+    expect team.set_targets(`{"must_measure":[{"path":"api","ending":".md"}]}`).status() == 200
+    verdict = team.read("c2/verdict")
+    expect verdict.text_at("status") == "failed"
+    expect verdict.json_at("checks.unmeasured_files.actual") == `["api/README.md"]`
+  })
+}
+
+test "any other file touches a component, and `rerun` still has it measured" with scenarios {
+  with_server(() => {
+    team = new_documented_team()
+    readme = edited("api/README.md")
+    expect jobs_for(team, "both", [readme, edited("api/a.c")]) == `["unit"]`
+    expect jobs_for(team, "capital", [edited("api/NOTES.MD")]) == `["unit"]`
+    expect jobs_for(team, "inside", [edited("api/a.md.c")]) == `["unit"]`
+    expect jobs_for(team, "watched", [edited("test/t.c")]) == `["unit"]`
+
+    rerun = team.post("rerun", Posted { parent: "c1", changes: [readme], rerun: ["api"] })
+    expect rerun.json_at("expected_jobs") == `["unit"]`
+  })
+}
+
+test "one component's endings don't spare another" with scenarios {
+  with_server(() => {
+    team = new_documented_team()
+    expect jobs_for(team, "own", [edited("web/README.md")]) == `["ui"]`
+    expect jobs_for(team, "watched", [edited("api/docs/guide.md")]) == `["ui"]`
+  })
+}
+
+test "each of a renamed file's names is judged by itself" with scenarios {
+  with_server(() => {
+    team = new_documented_team()
+    expect jobs_for(team, "neither", [renamed("api/notes.md", "api/guide.md")]) == "[]"
+    expect jobs_for(team, "old", [renamed("api/notes.txt", "api/notes.md")]) == `["unit"]`
+    expect jobs_for(team, "new", [renamed("api/notes.md", "api/notes.txt")]) == `["unit"]`
+    expect jobs_for(team, "across", [renamed("web/w.js", "api/w.md")]) == `["ui"]`
+    _ = team.report("across", "ui", [])
+    expect team.read("across/changes").int_at("lost_lines") == 1
+  })
+}
+
+test "a typo fix doesn't carry a component that its parent is waiting for" with scenarios {
+  with_server(() => {
+    team = new_documented_team()
+    expect jobs_for(team, "p1", [edited("api/a.c")]) == `["unit"]`
+    expect jobs_for(team, "p2", [edited("api/README.md")], parent: "p1") == `["unit"]`
+  })
+}
+
+test "a typo fix that merges main carries main's results" with scenarios {
+  with_server(() => {
+    team = new_documented_team()
+    (code, readme) = (inserted_at_top("api/a.c", 1), edited("api/README.md"))
+    team.push("m2", Posted { parent: "c1", ref: "main", changes: [code] }, [
+      file("api/a.c", "++++"),
+    ])
+    expect jobs_for(team, "d1", [readme]) == "[]"
+
+    merged = Merged { parent: "m2", changes: [readme] }
+    merge = team.post("x", Posted { parent: "d1", changes: [code], merged })
+    expect merge.json_at("expected_jobs") == "[]"
+    expect merge.text_at("components.0.carried_from") == "m2"
+    expect merge.int_at("components.0.coverage.lines.covered") == 4
+    expect merge.int_at("components.0.coverage.lines.total") == 4
+    expect team.set_pull("7", "x").text_at("base") == "m2"
+    expect team.read_pull("7/verdict").text_at("status") == "passed"
+  })
+}
+
+test "after a change to one component's endings, everything is measured" with scenarios {
+  with_server(() => {
+    team = new_documented_team()
+    layout = documented_layout.replace(".png", ".svg")
+    expect team.maintainer.put("{team.url}/components", layout).status() == 200
+    expect jobs_for(team, "c2", []) == `["unit","ui"]`
+  })
+}
+
+test "components that were set without endings have none, and are carried as before"
+    with scenarios {
+  with_server(() => {
+    team = new_documented_team(`
+      {"components": [
+        {"name": "api", "folder": "api", "jobs": ["unit"], "watches": ["test"]},
+        {"name": "web", "folder": "web", "jobs": ["ui"], "watches": ["api/docs"]}
+      ]}
+      `)
+    shown = team.runner.get("{team.url}/components")
+    for at in 0..2 {
+      expect shown.json_at("components.{at}.unaffected_by") == "[]"
+    }
+
+    expect team.maintainer.put("{team.url}/components", shown.body).status() == 200
+    expect jobs_for(team, "empty", []) == "[]"
+    expect jobs_for(team, "typo", [edited("api/README.md")]) == `["unit"]`
   })
 }
