@@ -1,7 +1,7 @@
 # Notes
 
 ## Open questions
-- **Should `unaffected_by` cover a file that a job has reported?** The ticket says that no file with a listed ending touches the component. But carrying such a file's old line numbers would count moved lines as lost, and pass changed lines that nobody measured, against rules 3, 4 and 8. So a change to a file that the parent has results for still touches the component that owns it.
+- **Should `unaffected_by` cover a file that a job has reported?** The ticket says that no file with a listed ending touches the component. But carrying such a file's old line numbers would count moved lines as lost, and pass changed lines that nobody measured, against rules 3, 4 and 8. So a change to a file that either parent has results for still touches the component that owns it. A renamed file's new name is judged by itself, as the ticket says. So a measured file that moves to another component, under a name which that one is unaffected by, loses its covered lines unless the commit asks to `rerun` it.
 
 ## Rules that must always hold
 1. A line or a branch that several jobs exercise counts once, in whatever order they report.
@@ -25,7 +25,7 @@
 - Maintainers list each component's jobs, and the service tells the runner which of them a commit needs. A runner can ask for more, but never for fewer.
 - An untouched component isn't measured again when its callers change, unless it watches their folders. So a loss that's caused from outside shows only when it's next measured.
 - A file belongs to the component with the deepest folder that holds it. A file outside every component isn't counted, and changing it touches only the components that watch it.
-- A file with one of a component's `unaffected_by` endings doesn't touch it, unless the component has results for that file in the parent. So a new one isn't measured until something else touches the component, and a measured file that's renamed to such a name from another component loses its covered lines.
+- A new file with one of its component's `unaffected_by` endings isn't measured until the component next is, even if a job would report it.
 - A job's name goes in a URL. So it's refused if it has a control character, if it's just U+FFFD, or if a part between `/`, `\` or `;` is `.` or `..`, as in `./gradlew test`.
 - A job counts only toward measured components that list it. The reply says how many of its files were ignored.
 - A commit keeps the components that it was posted under. After any change to them, the next commit measures everything.

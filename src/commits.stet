@@ -93,15 +93,18 @@ pub fn Commit.tally(self) -> Tally {
 
 pub data NamedCommit { id: CommitId, commit: Commit }
 
-// A new commit's parent, and the files that the diff from it names.
-pub data Parent { id: CommitId, commit: Commit, changed: List<FilePath> }
+// A new commit's parent, and the files that the diff from it names. `measured` is those that either
+// parent has results for, though their owner is unaffected by their ending. They touch it all the
+// same, or it would carry line numbers that no longer fit, or drop the other parent's results.
+pub data Parent { id: CommitId, commit: Commit, changed: List<FilePath>, measured: List<FilePath> }
 
 spec fn can_carry(parent: Parent?, layout: Layout, at: Size) -> Bool {
   parent is some(earlier)
     and earlier.commit.layout == layout
     and at < layout.components.size
     and earlier.commit.has_finished(at)
-    and not any path in earlier.changed { layout.is_touched(at, path) }
+    and (every path in earlier.changed { not layout.is_touched(at, path) })
+    and every path in earlier.measured { layout.owner(path) != at }
 }
 
 // The part has this parent's rows and counts.
@@ -126,7 +129,11 @@ fn parts_to_carry(layout: Layout, parent: Parent?) -> List<Part?> {
 
   var parts: List<Part?> = List.filled(layout.components.size, none)
   if parent is some(earlier) and earlier.commit.layout == layout {
-    touched = layout.touched_by(earlier.changed)
+    var touched = layout.touched_by(earlier.changed)
+    for path in earlier.measured {
+      if layout.owner(path) is some(at) { touched[at] = true }
+    }
+
     for at, part in earlier.commit.parts {
       if not touched[at] and earlier.commit.has_finished(at) {
         parts[at] = Part { ..part, carried_from: part.source(earlier.id) }

@@ -87,6 +87,17 @@ pub fn Layout.touched_by(self, changed: [FilePath]) -> List<Bool> {
   touched
 }
 
+// Those of these files whose owner is unaffected by them.
+pub fn Layout.ignored_by_owners(self, files: [FilePath]) -> List<FilePath> {
+  claim every path: FilePath {
+    result.has(path)
+      == (files.has(path) and @owner(path) is some(at) and @components[at].is_unaffected_by(path))
+  }
+
+  if @components.all(it => it.unaffected_by.is_empty()) { return [] }
+  files.filter(path => @owner(path) is some(at) and @components[at].is_unaffected_by(path))
+}
+
 pub fn Component.is_watching(self, path: Str) -> Bool {
   claim result == any place in @watches { paths.is_within(path, place) }
 

@@ -49,6 +49,7 @@ spec fn carries(
     and state.saved_commit(project, id) is some(parent)
     and inherits(commit, at, id, parent)
     and is_untouched(commit.layout, at, changes)
+    and has_no_stale_file(state, project, id, parent, at, changes)
 }
 
 // The part is a copy of the parent's, whose results are final.
@@ -72,6 +73,23 @@ spec fn is_untouched(layout: Layout, at: Size, changes: [FileChange]) -> Bool {
 spec fn is_apart(layout: Layout, at: Size, path: Str) -> Bool {
   layout.components.get(at) is some(it)
     and (it.is_unaffected_by(path) or (layout.owner(path) != at and not it.is_watching(path)))
+}
+
+// The harm in carrying is that line numbers outlive the file that they describe. So whatever
+// endings a component lists, the diff names none of its files that have results.
+spec fn has_no_stale_file(
+  state: State,
+  project: Str,
+  id: Str,
+  parent: Commit,
+  at: Size,
+  changes: [FileChange],
+) -> Bool {
+  every path: Text {
+    if parent.layout.owner(path) == at and state.has_results(project, id, path) {
+      every change in changes { change.path != path and change.from != path }
+    }
+  }
 }
 
 pub fn only_takes_reports(was: Entry, now: Entry) -> Bool {

@@ -157,6 +157,14 @@ pub spec fn State.file_in(self, project: Str, named: NamedCommit, path: Text) ->
   @saved_file((project, (try named.commit.parts.get(at)).source(named.id), at, path))
 }
 
+// Whether a saved commit has a row for this file, measured or carried.
+pub spec fn State.has_results(self, project: Str, id: Str, path: Text) -> Bool {
+  @saved_commit(project, id) is some(commit)
+    and commit.layout.owner(path) is some(at)
+    and commit.parts.get(at) is some(part)
+    and @files.row((project, part.source(id), at, path)) is not none
+}
+
 // `files` has the counts of each of this commit's saved files, measured or carried, and no others.
 pub spec fn State.are_files_of(
   self,

@@ -14,6 +14,7 @@ import ./coverage { Coverage }
 import ./diff { Diff }
 import ./growth
 import ./history
+import ./paths { FilePath }
 import ./reports { Report }
 import ./runners
 import ./state { Changes, database, Entry, FileKey, max_refs, Ref, State }
@@ -153,15 +154,45 @@ fn plan_commit(state: State, viewer: Viewer, new: NewCommit) -> Commit {
   }
 
   var parent: Parent? = none, merged: Parent? = none
-  if new.parent is some(id) { parent = find_parent(state, viewer, id, new.changes) }
-  if new.merged is some(it) { merged = find_parent(state, viewer, it.parent, it.changes) }
+  if new.parent is some(id) {
+    parent = find_parent(state, viewer, id, new.changes, other: new.merged?.parent)
+  }
+
+  if new.merged is some(it) {
+    merged = find_parent(state, viewer, it.parent, it.changes, other: new.parent)
+  }
+
   commits.plan(layout, parent, merged, new.rerun)
 }
 
-fn find_parent(state: State, viewer: Viewer, id: CommitId, changes: Diff) -> Parent {
+fn find_parent(
+  state: State,
+  viewer: Viewer,
+  id: CommitId,
+  changes: Diff,
+  other: CommitId?,
+) -> Parent {
   entry = viewer.find_entry(state, id)
     else fail error.conflict("the parent has to be posted first", code: "unknown_parent")
-  Parent { id, commit: entry.commit, changed: diff.changed_paths(changes) }
+  changed = diff.changed_paths(changes)
+  ignored = entry.commit.layout.ignored_by_owners(changed)
+  var measured = measured_in(state, viewer, id, ignored)
+  if other is some(it) { measured.append(measured_in(state, viewer, it, ignored)) }
+  Parent { id, commit: entry.commit, changed, measured }
+}
+
+// Those of these files that a commit has results for.
+fn measured_in(state: State, viewer: Viewer, id: CommitId, files: [FilePath]) -> List<FilePath> {
+  claim every path: FilePath {
+    result.has(path) == (files.has(path) and state.has_results(viewer.project_id(), id, path))
+  }
+
+  if files.is_empty() { return [] }
+  commit = viewer.find_entry(state, id)?.commit else return []
+  files.filter(path => {
+    commit.layout.owner(path) is some(at)
+      and state.files.has((viewer.project_id(), commit.parts[at].source(id), at, path))
+  })
 }
 
 data Receipt is Json { ignored_files: Int, missing_jobs: List<Text> }

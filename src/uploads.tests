@@ -2,8 +2,8 @@ import tasks
 import server/scenarios
 import ./diff { FileChange }
 import ./main
-import ./paths { FilePath }
 import ./ranges { Range }
+import ./reports { FileReport }
 import ./scenes {
   file, merge_of_main, Merged, new_forked_team, new_shop, new_strict_team, new_team, Posted, Team,
   with_server,
@@ -516,5 +516,74 @@ test "components that were set without endings have none, and are carried as bef
     expect team.maintainer.put("{team.url}/components", shown.body).status() == 200
     expect jobs_for(team, "empty", []) == "[]"
     expect jobs_for(team, "typo", [edited("api/README.md")]) == `["unit"]`
+  })
+}
+
+// Its job unit also runs the examples in api/guide.md, which has results in c2.
+fn new_team_with_examples() -> Team {
+  team = new_documented_team()
+  team.push("c2", Posted { parent: "c1", rerun: ["api"] }, with_guide("++-"))
+  team
+}
+
+fn with_guide(marks: Str) -> List<FileReport> {
+  [file("api/a.c", "+++"), file("api/guide.md", marks)]
+}
+
+test "a file that has results touches its component, whatever its ending" with scenarios {
+  with_server(() => {
+    team = new_team_with_examples()
+    expect jobs_for(team, "typo", [edited("api/README.md")], parent: "c2") == "[]"
+    for at, change in [
+      edited("api/guide.md"),
+      FileChange { path: "api/guide.md", status: :deleted },
+      renamed("api/guide.md", "api/tour.md"),
+      renamed("api/README.md", "api/guide.md"),
+    ] {
+      expect jobs_for(team, "measured-{at}", [change], parent: "c2") == `["unit"]`
+      expect jobs_for(team, "carried-{at}", [change], parent: "typo") == `["unit"]`
+    }
+  })
+}
+
+test "a measured document's lines aren't lost by moving" with scenarios {
+  with_server(() => {
+    team = new_team_with_examples()
+    changes = [inserted_at_top("api/guide.md", 2)]
+    team.push("c3", Posted { parent: "c2", changes }, with_guide("..++-"))
+    team.push("c4", Posted { parent: "c3", changes: [edited("api/a.c")] }, with_guide("..++-"))
+    expect team.read("c4/changes").int_at("lost_lines") == 0
+  })
+}
+
+test "a measured document's new lines don't pass on its old results" with scenarios {
+  with_server(() => {
+    team = new_team_with_examples()
+    changes = [inserted_at_top("api/guide.md", 2)]
+    team.push("c3", Posted { parent: "c2", changes }, with_guide("--++-"))
+    expect team.read("c3/verdict").text_at("status") == "failed"
+  })
+}
+
+test "a merge loses nothing of a document that only one parent has results for" with scenarios {
+  with_server(() => {
+    team = new_team_with_examples()
+    added = [FileChange { path: "api/guide.md", status: :added }]
+    changes = [inserted_at_top("api/guide.md", 2)]
+    merged = Merged { parent: "c1", changes: added }
+    team.push("x", Posted { parent: "c2", changes, merged }, with_guide("..++-"))
+    expect team.read("x/changes").int_at("lost_lines") == 0
+
+    merge = team.post("y", Posted { parent: "c1", changes: added, merged: Merged { parent: "c2" } })
+    expect merge.text_at("components.0.carried_from") == "c2"
+    expect team.read("y/changes?base=c2").int_at("lost_lines") == 0
+  })
+}
+
+test "a measured document doesn't touch a component that only watches it" with scenarios {
+  with_server(() => {
+    team = new_documented_team(documented_layout.replace(`["test"]`, `["web"]`))
+    team.push("c2", Posted { parent: "c1", rerun: ["web"] }, [file("web/demo.md", "+")])
+    expect jobs_for(team, "c3", [edited("web/demo.md")], parent: "c2") == `["ui"]`
   })
 }
