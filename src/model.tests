@@ -13,6 +13,7 @@ table Place | path: Str {
   c         | "web/c.js"
   d         | "web/lib/d.js"
   e         | "api2/e.c"
+  notes     | "api/notes.md"
 }
 
 type Job = unit | ui | e2e
@@ -37,9 +38,15 @@ data SourceLine { id: Int, tests: Tests, branches: [Tests; 2]?, is_listed: Bool 
 data Source { id: Int, place: Place, lines: List<SourceLine>, is_loaded: Bool = true }
 
 // The model's component.
-data Piece is Json { name: Text, folder: Text, jobs: List<Job>, watches: List<Text> = [] }
+data Piece is Json {
+  name: Text,
+  folder: Text,
+  jobs: List<Job>,
+  watches: List<Text> = [],
+  unaffected_by: List<Text> = [],
+}
 
-type Setup = flat | reversed | nested | watching | catch_all | web_only
+type Setup = flat | reversed | nested | watching | catch_all | web_only | with_endings
 
 fn Setup.pieces(self) -> List<Piece> {
   api = Piece { name: "api", folder: "api", jobs: [:unit, :e2e] }
@@ -56,6 +63,11 @@ fn Setup.pieces(self) -> List<Piece> {
     ]
     :catch_all => [Piece { name: "rest", folder: "", jobs: [:ui] }, db]
     :web_only => [web]
+    // Some of these endings match files that the jobs report.
+    :with_endings => [
+      Piece { ..api, watches: ["web"], unaffected_by: [".md", "/b.c", "d.js"] },
+      Piece { ..web, watches: ["api/notes.md"], unaffected_by: ["c.js", ".MD"] },
+    ]
   }
 }
 
@@ -194,6 +206,7 @@ type Branch = main | topic
 data Version {
   id: Text,
   parents: List<Text>,
+  diffs: Map<Text, List<FileChange>>,  // from each parent
   ref: Branch?,
   repository: Repository,
   setup: Setup,
@@ -206,7 +219,19 @@ fn Version.results_in(self, piece: Piece) -> List<Job> {
   piece.jobs.filter(job => @reported.has(job) or not @measured.has(piece))
 }
 
-fn Piece.is_touched_by(self, path: Str, setup: Setup) -> Bool {
+fn Version.has_results_for(self, path: Str) -> Bool {
+  @setup.owner(path) is some(owner)
+    and not @results_in(owner).is_empty()
+    and @repository.files.any(it => it.place.path == path and it.is_loaded)
+}
+
+fn Piece.lists_ending_of(self, path: Str) -> Bool { @unaffected_by.any(it => path.ends_with(it)) }
+
+fn Piece.is_touched_by(self, path: Str, setup: Setup, parents: [Version]) -> Bool {
+  if @lists_ending_of(path) {
+    return setup.owner(path) == self and parents.any(it => it.has_results_for(path))
+  }
+
   setup.owner(path) == self or @watches.any(it => holds(it, path))
 }
 
@@ -224,15 +249,17 @@ fn post(
   expect shop.maintainer.put("{shop.url}/components", layout).status() == 200
 
   var measured = setup.pieces(), posted = Posted { ref: ref?.name }
+  var diffs = Map<Text, List<FileChange>>()
   if rerun { posted.rerun = [measured[0].name] }
   for at, earlier in parents {
     changes = diff_between(earlier.repository, repository, setup)
+    diffs[earlier.id] = changes
     paths = changes.flat_map(it => [it.path, it.from else it.path])
     measured.retain(piece => {
       earlier.setup != setup
         or earlier.results_in(piece) != piece.jobs
         or posted.rerun.has(piece.name)
-        or paths.any(it => piece.is_touched_by(it, setup))
+        or paths.any(it => piece.is_touched_by(it, setup, parents))
     })
 
     if at == 0 {
@@ -243,10 +270,28 @@ fn post(
   }
 
   plan = shop.post(id, posted)
-  version = Version { id, parents: parents.map(it => it.id), ref, repository, setup, measured }
+  var version = Version {
+    id,
+    parents: parents.map(it => it.id),
+    diffs,
+    ref,
+    repository,
+    setup,
+    measured,
+  }
+
   expect texts_at(plan, "expected_jobs") == names(version.jobs())
   for at, piece in setup.pieces() {
     expect plan.json_at("components.{at}").contains("carried_from") == not measured.has(piece)
+  }
+
+  // A new file that didn't touch its component has no job to load it.
+  for edit source in version.repository.files {
+    path = source.place.path
+    owner = setup.owner(path) else continue
+    if not measured.has(owner) and not owner.is_touched_by(path, setup, parents) {
+      source.is_loaded = false
+    }
   }
 
   version
@@ -402,7 +447,7 @@ fn unmeasured_files(base: Version, head: Version, since: [Version]) -> List<Text
   var changed = List<Text>()
   for at, now in since {
     was = if at == 0 { base } else { since[at - 1] }
-    paths = diff_between(was.repository, now.repository, now.setup).map(it => "{it.path}")
+    paths = (now.diffs.get(was.id) else panic("it's a parent")).map(it => "{it.path}")
     changed.append(paths.filter(path => path.contains("tests-")))  // No job reports these.
   }
 
@@ -551,6 +596,7 @@ fn first_repository() -> Repository {
     }
   }
 
+  repository.apply(:load_or_unload(:notes))
   repository
 }
 
@@ -649,7 +695,7 @@ fn check_pull(shop: Team, saved: Pull?, history: [Version], goals: Goals) {
 }
 
 // The second parent, and for each place, whether it's taken from there.
-data Merge { parent: u8, takes: [Bool; 5] }
+data Merge { parent: u8, takes: [Bool; 6] }
 
 // Most commits keep their components, or little would be carried forward.
 type Reshaping = keep | keep_too | rerun_one | change_to(Setup)
