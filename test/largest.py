@@ -101,6 +101,24 @@ def many_unmeasured(token):
     assert project.read("a/verdict")["checks"]["unmeasured_files"] == {"actual": sorted(paths), "passed": False}
 
 
+def many_documents(token):
+    """A merge of twice 100,000 files, each watched by 400 components that list its ending last of 20.
+
+    That's about as many endings as fit in the 64 KiB of a list of components."""
+    project = Project(token, [
+        {"name": f"{i}", "folder": f"{i}", "jobs": [f"{i // 399}"], "watches": [""], "unaffected_by": list("efghijklmnopqrstuvwd")}
+        for i in range(400)
+    ])
+    project.commit("a")
+    project.report("a", "0", [file("0/a.c", [1])])
+    project.report("a", "1", [file("399/guide.md", [1])])
+    changes = [{"path": f"{i // 250}/{i}.md"} for i in range(100_000)]
+    assert project.commit("b", "a", changes)["expected_jobs"] == []
+    assert project.commit("merge", "a", changes, merged={"parent": "b", "changes": changes})["expected_jobs"] == []
+    assert len(project.read("merge/changes")["unmeasured_files"]) == 100_000
+    assert project.commit("guide", "merge", changes[1:] + [{"path": "399/guide.md"}])["expected_jobs"] == ["1"]
+
+
 def long_files(token):
     """Ten files of 500,000 lines, each of which a commit moves by 30,000 insertions."""
     paths = [f"{i}.c" for i in range(10)]
@@ -197,6 +215,7 @@ try:
     long_history(token)
     long_branches(token, components=2)
     many_unmeasured(token)
+    many_documents(token)
     if "--longest-files" in sys.argv:
         long_files(token)
         many_branches(token)
