@@ -98,13 +98,30 @@ pub data NamedCommit { id: CommitId, commit: Commit }
 // same, or it would carry line numbers that no longer fit, or drop the other parent's results.
 pub data Parent { id: CommitId, commit: Commit, changed: List<FilePath>, measured: List<FilePath> }
 
+pub spec fn Parent.touches(self, layout: Layout, at: Size) -> Bool {
+  (any path in @changed { layout.is_touched(at, path) })
+    or any path in @measured { layout.owner(path) == at }
+}
+
+// For each component, whether the diff from this parent touches it.
+fn Parent.touched_in(self, layout: Layout) -> List<Bool> {
+  claim result.size == layout.components.size
+  claim every at, is_touched in result { is_touched == @touches(layout, at) }
+
+  var touched = layout.touched_by(@changed)
+  for path in @measured {
+    if layout.owner(path) is some(at) { touched[at] = true }
+  }
+
+  touched
+}
+
 spec fn can_carry(parent: Parent?, layout: Layout, at: Size) -> Bool {
   parent is some(earlier)
     and earlier.commit.layout == layout
     and at < layout.components.size
     and earlier.commit.has_finished(at)
-    and (every path in earlier.changed { not layout.is_touched(at, path) })
-    and every path in earlier.measured { layout.owner(path) != at }
+    and not earlier.touches(layout, at)
 }
 
 // The part has this parent's rows and counts.
@@ -129,11 +146,7 @@ fn parts_to_carry(layout: Layout, parent: Parent?) -> List<Part?> {
 
   var parts: List<Part?> = List.filled(layout.components.size, none)
   if parent is some(earlier) and earlier.commit.layout == layout {
-    var touched = layout.touched_by(earlier.changed)
-    for path in earlier.measured {
-      if layout.owner(path) is some(at) { touched[at] = true }
-    }
-
+    touched = earlier.touched_in(layout)
     for at, part in earlier.commit.parts {
       if not touched[at] and earlier.commit.has_finished(at) {
         parts[at] = Part { ..part, carried_from: part.source(earlier.id) }

@@ -49,7 +49,7 @@ spec fn carries(
     and state.saved_commit(project, id) is some(parent)
     and inherits(commit, at, id, parent)
     and is_untouched(commit.layout, at, changes)
-    and has_no_stale_file(state, project, id, parent, at, changes)
+    and has_no_stale_file(state, project, id, commit.layout, at, changes)
 }
 
 // The part is a copy of the parent's, whose results are final.
@@ -77,18 +77,20 @@ spec fn is_apart(layout: Layout, at: Size, path: Str) -> Bool {
 
 // The harm in carrying is that line numbers outlive the file that they describe. So whatever
 // endings a component lists, the diff names none of its files that have results.
-spec fn has_no_stale_file(
+pub spec fn has_no_stale_file(
   state: State,
   project: Str,
   id: Str,
-  parent: Commit,
+  layout: Layout,
   at: Size,
   changes: [FileChange],
 ) -> Bool {
-  every path: Text {
-    if parent.layout.owner(path) == at and state.has_results(project, id, path) {
-      every change in changes { change.path != path and change.from != path }
-    }
+  opaque
+  every change in changes {
+    (if layout.owner(change.path) == at { not state.has_results(project, id, change.path) })
+      and if change.from is some(from) and layout.owner(from) == at {
+        not state.has_results(project, id, from)
+      }
   }
 }
 

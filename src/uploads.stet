@@ -122,6 +122,7 @@ fn add_commit(
       fingerprint: upload.fingerprint,
     }
 
+    spec before = state
     charge(edit state, project, upload, quota)
     state.commits.insert((project, commit), Private(project, entry))
     state.diffs.insert((project, commit), Private(project, Changes { files: new.changes }))
@@ -130,6 +131,19 @@ fn add_commit(
         files: merged.changes,
       }))
     }
+
+    // These guide the proof of the store's rule on how a commit starts.
+    prove growth.is_fair_start(before, project, entry.commit, new.changes, new.merged?.changes)
+    prove identical(state.saved_commit(project, commit), entry.commit)
+    prove identical(state.saved_diff(project, commit, :first), new.changes)
+    prove growth.is_fair_start(
+      before,
+      project,
+      entry.commit,
+      new.changes,
+      state.saved_diff(project, commit, :merged),
+    )
+    prove growth.starts_commits_fairly(before, state)
 
     http.json_of(201, history.view_of(commit, entry))
   })
@@ -172,6 +186,29 @@ fn find_parent(
   changes: Diff,
   other: CommitId?,
 ) -> Parent {
+  claim if succeeds {
+    every path in result.changed {
+      if result.commit.layout.owner(path) is some(at)
+          and result.commit.layout.components[at].is_unaffected_by(path) {
+        result.measured.has(path)
+          == (state.has_results(viewer.project_id(), id, path)
+            or (other is some(it) and state.has_results(viewer.project_id(), it, path)))
+      }
+    }
+  }
+
+  claim if succeeds {
+    every path in result.measured { result.changed.has(path) }
+  }
+
+  claim if succeeds {
+    every at: Size {
+      if not result.touches(result.commit.layout, at) {
+        growth.has_no_stale_file(state, viewer.project_id(), id, result.commit.layout, at, changes)
+      }
+    }
+  }
+
   entry = viewer.find_entry(state, id)
     else fail error.conflict("the parent has to be posted first", code: "unknown_parent")
   changed = diff.changed_paths(changes)
