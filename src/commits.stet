@@ -99,6 +99,7 @@ pub data NamedCommit { id: CommitId, commit: Commit }
 pub data Parent { id: CommitId, commit: Commit, changed: List<FilePath>, measured: List<FilePath> }
 
 pub spec fn Parent.touches(self, layout: Layout, at: Size) -> Bool {
+  opaque
   (any path in @changed { layout.is_touched(at, path) })
     or any path in @measured { layout.owner(path) == at }
 }

@@ -48,8 +48,8 @@ spec fn carries(
   from is some(id)
     and state.saved_commit(project, id) is some(parent)
     and inherits(commit, at, id, parent)
-    and is_untouched(commit.layout, at, changes)
-    and has_no_stale_file(state, project, id, commit.layout, at, changes)
+    and is_untouched(parent.layout, at, changes)
+    and has_no_stale_file(state, project, id, parent.layout, at, changes)
 }
 
 // The part is a copy of the parent's, whose results are final.
@@ -63,7 +63,8 @@ spec fn inherits(commit: Commit, at: Size, parent_id: Str, parent: Commit) -> Bo
     and part.tally == was.tally
 }
 
-spec fn is_untouched(layout: Layout, at: Size, changes: [FileChange]) -> Bool {
+pub spec fn is_untouched(layout: Layout, at: Size, changes: [FileChange]) -> Bool {
+  opaque
   every change in changes {
     is_apart(layout, at, change.path)
       and if change.from is some(from) { is_apart(layout, at, from) }

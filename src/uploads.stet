@@ -122,31 +122,27 @@ fn add_commit(
       fingerprint: upload.fingerprint,
     }
 
-    spec before = state
+    save_commit(edit state, project, commit, entry, new)
     charge(edit state, project, upload, quota)
-    state.commits.insert((project, commit), Private(project, entry))
-    state.diffs.insert((project, commit), Private(project, Changes { files: new.changes }))
-    if new.merged is some(merged) {
-      state.merged_diffs.insert((project, commit), Private(project, Changes {
-        files: merged.changes,
-      }))
-    }
-
-    // These guide the proof of the store's rule on how a commit starts.
-    prove growth.is_fair_start(before, project, entry.commit, new.changes, new.merged?.changes)
-    prove identical(state.saved_commit(project, commit), entry.commit)
-    prove identical(state.saved_diff(project, commit, :first), new.changes)
-    prove growth.is_fair_start(
-      before,
-      project,
-      entry.commit,
-      new.changes,
-      state.saved_diff(project, commit, :merged),
-    )
-    prove growth.starts_commits_fairly(before, state)
-
     http.json_of(201, history.view_of(commit, entry))
   })
+}
+
+fn save_commit(edit state: State, project: Str, id: CommitId, entry: Entry, new: NewCommit) {
+  proved require growth.is_fair_start(
+    state,
+    project,
+    entry.commit,
+    new.changes,
+    new.merged?.changes,
+  )
+  claim if succeeds { growth.starts_commits_fairly(old state, state) }
+
+  state.commits.insert((project, id), Private(project, entry))
+  state.diffs.insert((project, id), Private(project, Changes { files: new.changes }))
+  if new.merged is some(merged) {
+    state.merged_diffs.insert((project, id), Private(project, Changes { files: merged.changes }))
+  }
 }
 
 fn plan_commit(state: State, viewer: Viewer, new: NewCommit) -> Commit {
@@ -186,6 +182,7 @@ fn find_parent(
   changes: Diff,
   other: CommitId?,
 ) -> Parent {
+  // An ending is overruled for just the files that a parent has results for.
   claim if succeeds {
     every path in result.changed {
       if result.commit.layout.owner(path) is some(at)
@@ -202,9 +199,17 @@ fn find_parent(
   }
 
   claim if succeeds {
-    every at: Size {
+    every at in 0..result.commit.parts.size {
       if not result.touches(result.commit.layout, at) {
-        growth.has_no_stale_file(state, viewer.project_id(), id, result.commit.layout, at, changes)
+        growth.is_untouched(result.commit.layout, at, changes)
+          and growth.has_no_stale_file(
+            state,
+            viewer.project_id(),
+            id,
+            result.commit.layout,
+            at,
+            changes,
+          )
       }
     }
   }

@@ -125,6 +125,10 @@ test "a project stops at its quota, and others go on" with scenarios {
     expect shop.report("c1", "e2e", large).text_at("error") == "over_quota"
     expect shop.report("c1", "unit", large).status() == 200
     expect shop.read("c1").json_at("missing_jobs") == `["e2e","ui"]`
+
+    changes = large.map(it => edited(it.path))
+    expect shop.post("c2", Posted { changes }).text_at("error") == "over_quota"
+    expect shop.read("c2").status() == 404
   })
 }
 
