@@ -25,7 +25,7 @@
 - Maintainers list each component's jobs, and the service tells the runner which of them a commit needs. A runner can ask for more, but never for fewer.
 - An untouched component isn't measured again when its callers change, unless it watches their folders. So a loss that's caused from outside shows only when it's next measured.
 - A file belongs to the component with the deepest folder that holds it. A file outside every component isn't counted, and changing it touches only the components that watch it.
-- A new file with one of its component's `unaffected_by` endings isn't measured until the component next is, even if a job would report it.
+- A new file with one of its component's `unaffected_by` endings isn't measured until the component next is, even if a job would report it. Whether a parent has results for such a file goes by the reports that had come when the commit was posted.
 - A job's name goes in a URL. So it's refused if it has a control character, if it's just U+FFFD, or if a part between `/`, `\` or `;` is `.` or `..`, as in `./gradlew test`.
 - A job counts only toward measured components that list it. The reply says how many of its files were ignored.
 - A commit keeps the components that it was posted under. After any change to them, the next commit measures everything.

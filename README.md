@@ -22,7 +22,8 @@ ann() { curl -s -H "Authorization: Bearer $TOKEN" "$@"; echo; }
 P=$S/projects/$(ann $S/projects --json '{"name": "shop"}' | field id)
 
 ann -X PUT $P/components --json '{"components": [
-  {"name": "api", "folder": "api", "jobs": ["unit", "e2e"], "watches": ["test/api"]},
+  {"name": "api", "folder": "api", "jobs": ["unit", "e2e"], "watches": ["test/api"],
+    "unaffected_by": [".md", ".png"]},
   {"name": "web", "folder": "web", "jobs": ["ui"]}]}'
 ann -X PUT $P/targets --json '{"folders": [{"path": "api", "lines": 60}],
   "changed_lines": 80, "max_lost_lines": 0,
@@ -55,6 +56,13 @@ ann $P/commits/c2/changes  # Line 2 is new and untested. Line 5, which was line 
 ann $P/commits/c2/verdict  # failed
 ann "$P/commits/c2/folder?path=api"
 ann "$P/commits?ref=main"
+```
+
+A typo in api's README needs no job, since api is `unaffected_by` files that end in `.md`.
+
+```sh
+ci $P/commits/d1 --json '{"parent": "c2", "changes": [{"path": "api/README.md"}]}'
+ann $P/commits/d1/verdict  # passed, with api carried from c2
 ```
 
 Many tools leave out a file that no test loads, so it has no lines to miss a target with. `must_measure` catches it, and lets the notes beside it through.
@@ -106,7 +114,7 @@ ann $P/pulls/7/changes  # Line 3 of web/app.js is still untested, and main's lin
 | `GET /members` | people | Lists its people |
 | `POST /members`, `DELETE /members/ID` | maintainers | Gives `name` the `role` of maintainer or developer, or removes someone |
 | `POST /keys`, `GET /keys`, `DELETE /keys/ID` | maintainers | Manages runners' keys. Ten minutes after logging in, making one takes your `password` |
-| `GET`, `PUT /components` | all read, maintainers set | Each has a `name`, a `folder` ("" is the top), its `jobs`, and other places that it `watches` |
+| `GET`, `PUT /components` | all read, maintainers set | Each has a `name`, a `folder` ("" is the top), its `jobs`, other places that it `watches`, and the file endings that it's `unaffected_by` |
 | `GET`, `PUT /targets` | all read, maintainers set | Percentages for `folders` (`path`, `lines`, `branches`) and `changed_lines`, `max_lost_lines`, and which changed files a job `must_measure` (`path`, and an `ending` of 1 to 64 bytes) |
 | `PUT /commits/C` | runners | Posts a commit's `changes`, with an optional `parent`, `merged`, `ref`, and components to `rerun` though untouched |
 | `PUT /commits/C/jobs/JOB` | runners | Posts a job's report. Write a slash in its name as %2F |
@@ -118,6 +126,13 @@ ann $P/pulls/7/changes  # Line 3 of web/app.js is still untested, and main's lin
 | `PUT /pulls/N` | runners | Sets a pull request's `head`, and the ref that it goes `into`. N is spelled like a commit's id |
 | `GET /pulls/N` | all | Its `id`, `head`, `into` and `base` |
 | `GET /pulls/N/changes`, `GET /pulls/N/verdict` | all | The head's changes or verdict against that base, with `head` added |
+
+A component's `unaffected_by` has up to 20 endings of 1 to 64 bytes, which match exactly, so `.md` doesn't match `NOTES.MD`. It's empty if it's left out. Adding, editing or deleting a file with one of them doesn't touch that component, whether the file is in its folder or in a place that it watches, and in either of a merge's diffs.
+- Each of a renamed file's two names is judged by itself, and each component goes by its own list.
+- The component is then carried on the usual conditions, and `rerun` still has it measured.
+- The file still counts as changed for `unmeasured_files` and `must_measure`.
+- Changing a list is a change to the components, so the next commit measures all of them.
+- There's one exception. A file that either parent has results for touches the component that owns it, whatever its ending, since those results would no longer fit it. So list only endings that your jobs don't report on.
 
 A merge's post has `merged`, with its second `parent` and the `changes` from that, and the commit then shows `merged_parent`. A component that can't be carried from the first parent is carried from the second, on the same conditions. Ancestors are reached through either. A comparison follows the diffs along the shortest way to its base, and takes the first parent where equally short ways part.
 
@@ -145,7 +160,7 @@ The proofs take the word of Stet's store and sign-in, and are about calls that r
 Proved of every route, including any that's added later:
 - Only a project's runner writes its results and pull requests, and only its maintainer changes its settings or people. A handler can read a project's settings, diffs, coverage and pull requests' heads and bases only if its caller belongs to it.
 - A project's keys are made, listed or revoked only after the caller has been let in as its maintainer.
-- A new commit has the project's components and no reports. It carries a component only from a parent whose results for it are final, and whose diff doesn't touch it, and then has that parent's counts. Its other components start empty.
+- A new commit has the project's components and no reports. It carries a component only from a parent whose results for it are final, and whose diff doesn't touch it, and then has that parent's counts. Its other components start empty. Whatever endings a component lists, it's never carried from a parent past a change to one of its files that has results there.
 - A saved commit changes only by taking in reports from the jobs that it expects, or by gaining a ref that's new to it, up to 20. Gaining a ref leaves its reports and counts as they were. It keeps its refs, its place in history, its parents, its diffs, its components and every report. A component's counts change only when one of its own jobs reports, so a finished or a carried one's never do.
 - No saved file is removed, loses a line or a branch, or has a covered one become uncovered.
 - A pull request is never removed, and its base changes only along with its head or its target.
@@ -153,6 +168,7 @@ Proved of every route, including any that's added later:
 Proved of the functions that the routes call, for every input:
 - A report's lines and branches are merged into each file whose component is measured and lists that job, and into no other. One is covered just when some job covered it, and it's counted once. The order of the jobs, or a repeat, makes no difference.
 - A file belongs to the deepest component that holds it. A component is carried forward exactly when the commit doesn't ask to rerun it, and a parent has the same components, final results for it, and a diff that doesn't touch it. If both parents do, it's carried from the first.
+- A changed file touches a component exactly when the component owns or watches it and lists none of its endings, or owns it and either parent has results for it. No other component's list has a say.
 - A folder's counts are the sums of the files in it, given the list of files. A commit's are the sums of its components', and a percentage is rounded down.
 - A comparison uses the saved commit, the ancestor that was asked for, and the diffs along a shortest way between them, in order. A way is found exactly when there's one of up to 1,000 steps. Files are followed through those diffs' renames, additions and deletions.
 - A pull request's comparison has every diff on a way from its saved base to its saved head.
@@ -177,7 +193,7 @@ Only tested:
 - That any job that a maintainer can list can report.
 - Fetching the files for a folder's view. The prover doesn't know which rows have a prefix.
 - That no two files are followed to the same name, which would count a lost line twice, and that following a file back retraces the way forward.
-- The whole service, against a model repository (src/model.tests). That has generated edits, lines and files that reports leave out, branches, targets, nested and watching components, changes of components, forks, merges, a pull request and late jobs.
+- The whole service, against a model repository (src/model.tests). That has generated edits, lines and files that reports leave out, branches, targets, nested and watching components, endings that they're unaffected by, changes of components, forks, merges, a pull request and late jobs.
 - That an accepted report, ref or pull request survives crashes and a bad disk, and that uploads and reads may race.
 - That no route leaks one team's data to another, and that an outsider's replies are the same whether or not a project exists. No proof keeps a project's commit ids, pull requests' ids, refs, file names or people from a stranger, or says that a route makes the access check before any other. How long a reply takes isn't compared.
 - The largest commits and the longest pull requests, on the built server (test/largest.py, and slow/longest-files.sh by hand).
