@@ -168,7 +168,7 @@ Proved of every route, including any that's added later:
 Proved of the functions that the routes call, for every input:
 - A report's lines and branches are merged into each file whose component is measured and lists that job, and into no other. One is covered just when some job covered it, and it's counted once. The order of the jobs, or a repeat, makes no difference.
 - A file belongs to the deepest component that holds it. A component is carried forward exactly when the commit doesn't ask to rerun it, and a parent has the same components, final results for it, and a diff that doesn't touch it. If both parents do, it's carried from the first.
-- A changed file touches a component exactly when the component owns or watches it and lists none of its endings, or owns it and either parent has results for it. No other component's list has a say.
+- A changed file touches a component exactly when the component owns or watches it and lists none of its endings, or owns it and either parent has results for it. No other component's list has a say. That a merge also looks at its other parent's results is only tested.
 - A folder's counts are the sums of the files in it, given the list of files. A commit's are the sums of its components', and a percentage is rounded down.
 - A comparison uses the saved commit, the ancestor that was asked for, and the diffs along a shortest way between them, in order. A way is found exactly when there's one of up to 1,000 steps. Files are followed through those diffs' renames, additions and deletions.
 - A pull request's comparison has every diff on a way from its saved base to its saved head.

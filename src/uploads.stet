@@ -182,6 +182,8 @@ fn find_parent(
   changes: Diff,
   other: CommitId?,
 ) -> Parent {
+  claim if succeeds { result.changed == diff.changed_paths(changes) }
+
   // An ending is overruled for just the files that a parent has results for.
   claim if succeeds {
     every path in result.changed {
