@@ -155,44 +155,46 @@ Paths use `/`, on Windows too. A report with a backslash in any path is refused 
 A refusal is JSON with an `error` code and a `message`. When many large reports arrive at once, some may get 503, so have runners retry, which is always safe. `GET /healthz` says that the server is up.
 
 ## What's proved, and what's tested
-The proofs take the word of Stet's store and sign-in, and are about calls that return, so they don't rule out a panic.
+The proofs take the word of Stet's store and sign-in, and of the diffs and reports that runners post. Most are about requests that succeed, so they don't rule out a panic, or a good request being refused.
 
 Proved of every route, including any that's added later:
 - Only a project's runner writes its results and pull requests, and only its maintainer changes its settings or people. A handler can read a project's settings, diffs, coverage and pull requests' heads and bases only if its caller belongs to it.
 - A project's keys are made, listed or revoked only after the caller has been let in as its maintainer.
-- A new commit has the project's components and no reports. It carries a component only from a parent whose results for it are final, and whose diff doesn't touch it, and then has that parent's counts. Its other components start empty. Whatever endings a component lists, it's never carried from a parent past a change to one of its files that has results there.
+- A new commit has the project's components and no reports. It carries a component only from a parent whose results for it are final, and only if the diff from that parent doesn't touch it. A carried component has that parent's counts, and the others start empty.
+- Whatever endings a component lists, it's never carried from a parent that has results for one of its changed files.
 - A saved commit changes only by taking in reports from the jobs that it expects, or by gaining a ref that's new to it, up to 20. Gaining a ref leaves its reports and counts as they were. It keeps its refs, its place in history, its parents, its diffs, its components and every report. A component's counts change only when one of its own jobs reports, so a finished or a carried one's never do.
 - No saved file is removed, loses a line or a branch, or has a covered one become uncovered.
 - A pull request is never removed, and its base changes only along with its head or its target.
 
 Proved of the functions that the routes call, for every input:
-- A report's lines and branches are merged into each file whose component is measured and lists that job, and into no other. One is covered just when some job covered it, and it's counted once. The order of the jobs, or a repeat, makes no difference.
+- A report counts toward just those files whose component lists that job and isn't carried. A line or a branch is covered exactly when one of those jobs covered it, and it's counted once. The order of the jobs, or a repeat, makes no difference.
 - A file belongs to the deepest component that holds it. A component is carried forward exactly when the commit doesn't ask to rerun it, and a parent has the same components, final results for it, and a diff that doesn't touch it. If both parents do, it's carried from the first.
-- A changed file touches a component exactly when the component owns or watches it and lists none of its endings, or owns it and either parent has results for it. No other component's list has a say. That a merge also looks at its other parent's results is only tested.
+- A changed file touches each component that owns or watches it, unless it has an ending in that component's own `unaffected_by`. If it has, it touches its owner only when a parent already has results for it as the commit is posted. It touches no other component. That each of a merge's diffs is checked against both parents' results is only tested.
 - A folder's counts are the sums of the files in it, given the list of files. A commit's are the sums of its components', and a percentage is rounded down.
 - A comparison uses the saved commit, the ancestor that was asked for, and the diffs along a shortest way between them, in order. A way is found exactly when there's one of up to 1,000 steps. Files are followed through those diffs' renames, additions and deletions.
 - A pull request's comparison has every diff on a way from its saved base to its saved head.
 - A pull request's new base is an ancestor of its head, at most 1,000 steps back. Sending the same head and target keeps its base, and without `force` its head never becomes one that was posted earlier.
 - Through any number of commits, a kept line ends up where the deletions and insertions push it. Kept lines stay in order, and retracing the same edits gives the same line.
-- The counts of changed lines are those of the reported lines that don't lead back to the base.
-- The lost lines are exactly those that were covered, were kept and are now untested, in files that are still in a component. A line is untested if it's reported as uncovered, if it's left out of a file that wasn't edited, or if its file isn't reported at all. This leaves out a component that has the same saved results at both ends, unless the way has a merge and its diffs name one of the component's files. None of a file's is listed twice.
-- So if no commit inserted or deleted a line in a file, each line that was covered is either still covered or lost, whatever the jobs list.
+- The figures for changed lines count exactly the reported lines that were added or edited since the base.
+- The lost lines are exactly those that were covered at the base, haven't been deleted or edited since, and are now untested. A line is untested if it's reported as uncovered, if it's left out of a file that wasn't edited, or if its file isn't reported at all. So in an unedited file, each line that was covered is either still covered or lost. There are two exceptions:
+  - A file loses nothing if it's now outside every component, or if it was deleted, even if a later commit added it back.
+  - A component isn't searched for losses if both commits have its results from the same run, unless the way between them has a merge and changes one of its files. That this hides no loss is only tested.
 - The unmeasured files are exactly the changed ones that are in a component, and have no saved results there.
 - Inserting any number of blocks, in any number of commits, loses nothing if the old lines are tested as before.
-- A verdict is pending exactly while the commit or its base lacks an expected report. After that it passes exactly when the project's saved targets are met by all of the commit's saved files, and by that comparison's changed lines, lost lines and unmeasured files. So it never passes with an unmeasured file that matches `must_measure`.
+- A verdict is pending exactly while the commit or its base lacks an expected report. After that it passes exactly when the project's current targets are met, for folders, changed lines, lost lines and unmeasured files. So it never passes with an unmeasured file that matches `must_measure`.
 - The access check gives a stranger the same refusal whatever is saved, even if there's no such project.
 
 Checked on every write, and not proved: a file changes only along with a report that its component was waiting for, so finished files never change, and adding a ref changes none. A component's counts move by just as much as its files'. A project keeps a maintainer, and stays within its limits on people and keys.
 
 Only tested:
-- That each route passes its request to those functions and sends their answer, including the figures shown beside a verdict, the list of untested lines, and the order and contents of the list in the `unmeasured_files` check.
+- That each route passes its request to those functions and sends their answer, including a commit's `rerun`, the figures shown beside a verdict, the list of untested lines, and the order and contents of the list in the `unmeasured_files` check.
 - That a new base is on the target and is the latest such ancestor, and which refusal a pull request gets. The search is compared with a slow one on generated graphs of commits.
 - Which of two equally short ways a comparison takes, on the same graphs, and that it notices a merge on the way.
 - That a post which differs only in its ref is recognized, that each history lists the right commits, and that a verdict reads the same after a new ref.
 - That a file counts once, whichever separators a job writes in its path.
 - That any job that a maintainer can list can report.
 - Fetching the files for a folder's view. The prover doesn't know which rows have a prefix.
-- That no two files are followed to the same name, which would count a lost line twice, and that following a file back retraces the way forward.
+- That renames never make a lost line count twice, and that following a file back retraces the way forward. It's proved that comparing one file lists no line twice.
 - The whole service, against a model repository (src/model.tests). That has generated edits, lines and files that reports leave out, branches, targets, nested and watching components, endings that they're unaffected by, changes of components, forks, merges, a pull request and late jobs.
 - That an accepted report, ref or pull request survives crashes and a bad disk, and that uploads and reads may race.
 - That no route leaks one team's data to another, and that an outsider's replies are the same whether or not a project exists. No proof keeps a project's commit ids, pull requests' ids, refs, file names or people from a stranger, or says that a route makes the access check before any other. How long a reply takes isn't compared.
