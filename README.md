@@ -169,7 +169,7 @@ Proved of every route, including any that's added later:
 Proved of the functions that the routes call, for every input:
 - A report counts toward just those files whose component lists that job and isn't carried. A line or a branch is covered exactly when one of those jobs covered it, and it's counted once. The order of the jobs, or a repeat, makes no difference.
 - A file belongs to the deepest component that holds it. A component is carried forward exactly when the commit doesn't ask to rerun it, and a parent has the same components, final results for it, and a diff that doesn't touch it. If both parents do, it's carried from the first.
-- A changed file touches each component that owns or watches it, unless it has an ending in that component's own `unaffected_by`. If it has, it touches its owner only when a parent already has results for it as the commit is posted. It touches no other component. That each of a merge's diffs is checked against both parents' results is only tested.
+- A changed file touches just the components that own or watch it, apart from any that lists its ending in `unaffected_by`. But it always touches its owner if a parent already has results for it when the commit is posted. That each of a merge's diffs is checked against both parents' results is only tested.
 - A folder's counts are the sums of the files in it, given the list of files. A commit's are the sums of its components', and a percentage is rounded down.
 - A comparison uses the saved commit, the ancestor that was asked for, and the diffs along a shortest way between them, in order. A way is found exactly when there's one of up to 1,000 steps. Files are followed through those diffs' renames, additions and deletions.
 - A pull request's comparison has every diff on a way from its saved base to its saved head.
