@@ -4,8 +4,8 @@ import ./diff { FileChange }
 import ./ranges { Range }
 import ./reports { BranchReport, FileReport }
 import ./scenes {
-  changed_lines, file, merge_of_main, Merged, new_forked_team, new_shop, new_strict_team, Posted,
-  with_server,
+  changed_lines, file, merge_of_main, Merged, new_forked_team, new_handbook_team, new_shop,
+  new_strict_team, Posted, readme_edit, Team, with_server,
 }
 
 const insert_two_at_top = `"changes":[{"path":"api/a.c","inserted":[{"start":1,"count":2}]}]`
@@ -340,5 +340,43 @@ test "a component that's carried by another way loses what it would if it were m
     changes = team.read("carried/changes?base=m1")
     expect changes.int_at("lost_lines") == 2
     expect changes.body == team.read("measured/changes?base=m1").body
+  })
+}
+
+// In pull request 1, p1 adds an untested line, and p2 mends a typo.
+fn new_team_with_failing_pull() -> Team {
+  team = new_handbook_team()
+  changes = [FileChange { path: "api/a.c", inserted: [Range { start: 5, count: 1 }] }]
+  team.push("p1", Posted { parent: "c1", changes }, [file("api/a.c", "+++--")])
+  team.push("p2", Posted { parent: "p1", changes: [readme_edit] })
+  expect team.set_pull("1", "p2").status() == 201
+  team
+}
+
+test "an empty or misspelled base is refused, and so is any for a pull request" with scenarios {
+  with_server(() => {
+    team = new_team_with_failing_pull()
+    expect team.read("p2/verdict").text_at("status") == "passed"
+    expect team.read("p2/verdict?base=c1").text_at("status") == "failed"
+    expect team.read_pull("1/verdict").text_at("status") == "failed"
+    for view in ["verdict", "changes"] {
+      for query in ["base=", "base", "bsae=c1", "base=c1&x=1"] {
+        expect team.read("p2/{view}?{query}").status() == 400
+      }
+
+      for query in ["base=c1", "base="] {
+        expect team.read_pull("1/{view}?{query}").status() == 400
+      }
+    }
+  })
+}
+
+test "routes that compare nothing ignore a parameter that they don't know" with scenarios {
+  with_server(() => {
+    team = new_team_with_failing_pull()
+    for path in ["commits", "commits/p2", "commits/p2/folder", "pulls/1"] {
+      expect team.maintainer.get("{team.url}/{path}?base=&x=1").body
+        == team.maintainer.get("{team.url}/{path}").body
+    }
   })
 }

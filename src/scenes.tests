@@ -155,6 +155,32 @@ pub const merge_of_main: Posted = Posted {
   merged: Merged { parent: "m2", changes: [api_insertion, readme_edit] },
 }
 
+pub const handbook_layout = `
+  {"components": [
+    {"name": "api", "folder": "api", "jobs": ["unit"], "unaffected_by": [".md"]},
+    {"name": "web", "folder": "web", "jobs": ["ui"]}
+  ]}
+  `
+
+// A project that allows no untested change and no lost line, and has no commits.
+pub fn new_empty_handbook_team() -> Team {
+  team = new_team("ann")
+  expect team.maintainer.put("{team.url}/components", handbook_layout).status() == 200
+  expect team.set_targets(`{"changed_lines":100,"max_lost_lines":0}`).status() == 200
+  team
+}
+
+// The same, with c1 on main. Its job ui also runs the examples in the handbook, web/h.md.
+pub fn new_handbook_team() -> Team {
+  team = new_empty_handbook_team()
+  team.push("c1", Posted { ref: "main" }, [
+    file("api/a.c", "+++-"),
+    file("web/w.js", "+"),
+    file("web/h.md", "++"),
+  ])
+  team
+}
+
 // How many of the changed lines are covered, and how many there are.
 pub fn changed_lines(changes: Reply) -> (Int, Int) {
   (changes.int_at("changed.lines.covered"), changes.int_at("changed.lines.total"))
