@@ -18,6 +18,7 @@
 12. A pull request's base changes only when a runner gives a new head or target. Merging a failed pull request never makes it pass.
 13. A change to a file that has none of a component's `unaffected_by` endings touches it, if the file is its own or is in a place that it watches.
 14. One component's `unaffected_by` never decides whether another is touched.
+15. A comparison is made against the base that its reader asked for, or is refused.
 
 ## Other rules
 - The service is for people who trust each other, and needn't withstand a hostile account. All projects share one writer, so one's large uploads delay the others', and the quota counts what's uploaded and not what's stored.

@@ -127,6 +127,8 @@ ann $P/pulls/7/changes  # Line 3 of web/app.js is still untested, and main's lin
 | `GET /pulls/N` | all | Its `id`, `head`, `into` and `base` |
 | `GET /pulls/N/changes`, `GET /pulls/N/verdict` | all | The head's changes or verdict against that base, with `head` added |
 
+Leave `base` out to compare a commit with its parent. A commit's changes and verdict get 400 for an empty `base`, or for any other query parameter. A pull request's get 400 for any parameter.
+
 A component's `unaffected_by` has up to 20 endings of 1 to 64 bytes, which match exactly, so `.md` doesn't match `NOTES.MD`. It's empty if it's left out. Adding, editing or deleting a file with one of them doesn't touch that component, whether the file is in its folder or in a place that it watches, and in either of a merge's diffs.
 - Each of a renamed file's two names is judged by itself, and each component goes by its own list.
 - The component is then carried on the usual conditions, and `rerun` still has it measured.
@@ -188,6 +190,7 @@ Checked on every write, and not proved: a file changes only along with a report 
 
 Only tested:
 - That each route passes its request to those functions and sends their answer, including a commit's `rerun`, the figures shown beside a verdict, the list of untested lines, and the order and contents of the list in the `unmeasured_files` check.
+- That a query which misspells `base`, or leaves it empty, is refused.
 - That a new base is on the target and is the latest such ancestor, and which refusal a pull request gets. The search is compared with a slow one on generated graphs of commits.
 - Which of two equally short ways a comparison takes, on the same graphs, and that it notices a merge on the way.
 - That a post which differs only in its ref is recognized, that each history lists the right commits, and that a verdict reads the same after a new ref.

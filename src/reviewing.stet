@@ -2,6 +2,7 @@
 // Only a pull request's replies have `head`.
 import error
 import json { Json }
+import url
 import server/http { Request, Response, SignedIn }
 import server/verbs { Verbs }
 import ./access { Viewer }
@@ -22,7 +23,22 @@ pub fn add_routes(edit router: http.Router<Text>) {
   })
 }
 
-data Against is http.Query { base: CommitId? = none }
+// An empty `base` is refused, since an unset variable in CI gives one.
+data Against { base: CommitId? = none }
+Against is http.Query { null_is_none = false }
+
+// The library skips a parameter that it doesn't know, so a misspelled `base` would be as if none
+// were asked for.
+fn check_query(request: Request, takes_base: Bool) {
+  (_, query) = request.target().cut('?')
+  for parameter in url.parse_query(query else return) {
+    if not takes_base {
+      fail error.bad_request("a pull request has its own base, and takes no query parameter")
+    }
+
+    if parameter.name != "base" { fail error.bad_request("the only query parameter is base") }
+  }
+}
 
 data FileChangesView is Json {
   path: Text,
@@ -47,6 +63,7 @@ fn show_changes(
   commit: CommitId,
   against: Against,
 ) -> Response {
+  check_query(request, takes_base: true)
   database.read(request, state => {
     viewer = access.admit(state, caller, project, :view)
     http.json_of(200, changes_in(state, viewer, spans.load(state, viewer, commit, against.base)))
@@ -59,6 +76,7 @@ fn show_pull_changes(
   project: Str,
   pull: PullId,
 ) -> Response {
+  check_query(request, takes_base: false)
   database.read(request, state => {
     viewer = access.admit(state, caller, project, :view)
     span = span_of_pull(state, viewer, pull)
@@ -121,6 +139,7 @@ fn show_verdict(
   commit: CommitId,
   against: Against,
 ) -> Verdict {
+  check_query(request, takes_base: true)
   database.read(request, state => {
     viewer = access.admit(state, caller, project, :view)
     judge(state, viewer, spans.load(state, viewer, commit, against.base))
@@ -133,6 +152,7 @@ fn show_pull_verdict(
   project: Str,
   pull: PullId,
 ) -> Verdict {
+  check_query(request, takes_base: false)
   database.read(request, state => {
     viewer = access.admit(state, caller, project, :view)
     span = span_of_pull(state, viewer, pull)
