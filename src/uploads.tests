@@ -1,13 +1,16 @@
 import tasks
 import server/scenarios
 import ./diff { FileChange }
+import ./graphs { Graph, id_of }
 import ./main
 import ./ranges { Range }
 import ./reports { FileReport }
 import ./scenes {
-  file, merge_of_main, Merged, new_forked_team, new_shop, new_strict_team, new_team, Posted, Team,
-  with_server,
+  file, handbook_layout, merge_of_main, Merged, new_forked_team, new_handbook_team, new_shop,
+  new_strict_team, new_team, Posted, Team, with_server,
 }
+import ./spans
+import ./state { Project }
 
 test "a runner posts a commit, and learns which jobs it needs" with scenarios {
   with_server(() => {
@@ -396,6 +399,8 @@ fn new_documented_team(layout: Str = documented_layout) -> Team {
 
 fn edited(path: FilePath) -> FileChange { FileChange { path } }
 
+fn added(path: FilePath) -> FileChange { FileChange { path, status: :added } }
+
 fn renamed(from: FilePath, path: FilePath) -> FileChange {
   FileChange { path, status: :renamed, from }
 }
@@ -572,13 +577,13 @@ test "a measured document's new lines don't pass on its old results" with scenar
 test "a merge loses nothing of a document that only one parent has results for" with scenarios {
   with_server(() => {
     team = new_team_with_examples()
-    added = [FileChange { path: "api/guide.md", status: :added }]
+    guide = [added("api/guide.md")]
     changes = [inserted_at_top("api/guide.md", 2)]
-    merged = Merged { parent: "c1", changes: added }
+    merged = Merged { parent: "c1", changes: guide }
     team.push("x", Posted { parent: "c2", changes, merged }, with_guide("..++-"))
     expect team.read("x/changes").int_at("lost_lines") == 0
 
-    merge = team.post("y", Posted { parent: "c1", changes: added, merged: Merged { parent: "c2" } })
+    merge = team.post("y", Posted { parent: "c1", changes: guide, merged: Merged { parent: "c2" } })
     expect merge.text_at("components.0.carried_from") == "c2"
     expect team.read("y/changes?base=c2").int_at("lost_lines") == 0
   })
@@ -590,4 +595,42 @@ test "a measured document doesn't touch a component that only watches it" with s
     team.push("c2", Posted { parent: "c1", rerun: ["web"] }, [file("web/demo.md", "+")])
     expect jobs_for(team, "c3", [edited("web/demo.md")], parent: "c2") == `["ui"]`
   })
+}
+
+const quoted_name = `"api/caf\303\251.c"`
+
+test "a name that git has quoted is refused, wherever a commit has it" with scenarios {
+  with_server(() => {
+    team = new_handbook_team()
+    changes = [inserted_at_top(quoted_name, 1)]
+    team.push("m2", Posted { parent: "c1" })
+    for posted in [
+      Posted { parent: "c1", changes },
+      Posted { parent: "c1", changes: [renamed(quoted_name, "api/cafe.c")] },
+      Posted { parent: "c1", merged: Merged { parent: "m2", changes } },
+    ] {
+      refusal = team.post("c2", posted)
+      expect refusal.status() == 400 and refusal.text_at("message").contains("unquoted")
+      expect team.read("c2").status() == 404
+    }
+
+    plain = team.post("c2", Posted { parent: "c1", changes: [inserted_at_top("api/café.c", 1)] })
+    expect plain.status() == 201 and plain.json_at("expected_jobs") == `["unit"]`
+
+    odd = [added(`docs\x.txt`), added(`docs/"x"`), added(`"x".txt`)]
+    expect team.post("c3", Posted { parent: "c1", changes: odd }).status() == 201
+  })
+}
+
+test "a commit that an earlier release saved with a quoted name is compared, and is a parent" {
+  var state = State {}
+  viewer = Graph { parents: [[], [0]] }.save(edit state, "p")
+  changes = json.decode<Diff>("[\{\"path\":{json.quote(quoted_name)}}]")
+  state.diffs.put(("p", id_of(1)), Private("p", Changes { files: changes }))
+  span = spans.load(state, viewer, id_of(1), none)
+  expect span.diffs == [changes] and span.compare(state, viewer).lost_lines() == 0
+
+  layout = json.decode<components.Layout>(handbook_layout)
+  state.projects.put("p", Private("p", Project { name: "shop", founder: "ann", layout }))
+  expect plan_commit(state, viewer, NewCommit { parent: id_of(1), changes: [] }).parent == id_of(1)
 }
