@@ -634,3 +634,53 @@ test "a commit that an earlier release saved with a quoted name is compared, and
   state.projects.put("p", Private("p", Project { name: "shop", founder: "ann", layout }))
   expect plan_commit(state, viewer, NewCommit { parent: id_of(1), changes: [] }).parent == id_of(1)
 }
+
+// A character of a file's name, and how git prints it by default.
+table Letter | plain: Str | printed: Str {
+  ascii      | "a"        | "a"
+  space      | " "        | " "
+  apostrophe | "'"        | "'"
+  accented   | "é"        | `\303\251`
+  quote      | `"`        | `\"`
+  backslash  | "\\"       | "\\\\"
+  tab        | "\t"       | `\t`
+  line_end   | "\n"       | `\n`
+}
+
+// Where a commit can name a file.
+type Mention = edit_of | addition | deletion | old_name | new_name
+
+fn Mention.change(self, path: FilePath) -> FileChange {
+  match self {
+    :edit_of => inserted_at_top(path, 1)
+    :addition => added(path)
+    :deletion => FileChange { path, status: :deleted }
+    :old_name => renamed(path, "attic/a.c")
+    :new_name => renamed("attic/a.c", path)
+  }
+}
+
+test "a change to code is measured or refused, however git prints its name" (
+  changes: [([Letter; 2], Mention, commits.Side); 20],
+) with scenarios {
+  with_server(() => {
+    team = new_handbook_team()
+    team.push("m2", Posted { parent: "c1" })
+    for at, (letters, mention, side) in changes {
+      plain = "api/{letters.map(it => it.plain).join("")}"
+      escaped = "api/{letters.map(it => it.printed).join("")}"
+      printed = if escaped == plain { copy plain } else { "\"{escaped}\"" }
+      for spelling, name in [plain, printed] {
+        (named, other) = ([mention.change(name)], [edited("api/a.c")])
+        reply = team.post("x{at}-{spelling}", Posted {
+          parent: "c1",
+          changes: if side is :first { named } else { other },
+          merged: Merged { parent: "m2", changes: if side is :merged { named } else { other } },
+        })
+
+        expect reply.status() == if name == plain { 201 } else { 400 }
+        if name == plain { expect reply.json_at("expected_jobs") == `["unit"]` }
+      }
+    }
+  })
+}
