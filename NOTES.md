@@ -36,6 +36,7 @@
 - Posting the same commit or report again succeeds and changes nothing. A different one gets 409, as does a report from a job that isn't expected.
 - A post that differs from the saved commit only in `ref` gets 200, and adds that ref if it's new. It isn't charged to the quota. A commit that was first posted with no ref never has a `ref`, though it gains `refs`.
 - A report with a backslash in any path gets 400, even if it repeats one that an earlier release accepted. Results that were saved under such a path stay readable, and their covered lines show as lost when their component is next measured.
+- A commit with a quoted name gets 400, even if it repeats one that an earlier release accepted. So that one can't gain a ref, though it can still be read, judged and be a parent.
 - A line that a report lists as both covered and uncovered is covered.
 - An edited line is a changed line, and is never lost. So is a line that was cut and pasted, since a diff shows it as deleted and inserted.
 - If a file is still in a component but no job reports it any more, all of its covered lines are lost. So is a covered line that's missing from a reported file, unless a commit since the base inserted or deleted a line in that file. Then it's taken to be no longer code. A rename alone isn't an edit.

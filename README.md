@@ -150,6 +150,8 @@ After a fast-forward merge, post the same commit with its new `ref`. It gets 200
 
 A change has a `path` and a `status`, which is `modified` (the default), `added`, `deleted`, or `renamed` with a `from`. Its `deleted` ranges count lines in the old file and its `inserted` ranges in the new one, from 1, as the hunks of `git diff -U0` do. List them in order, and leave out empty ones.
 
+Send each name plainly. By default git prints `api/café.c` as `"api/caf\303\251.c"`, and a commit gets 400 if a `path` or `from` in either diff begins and ends with a double quote. `git diff -z --name-status` prints every name plainly. The headers of `git diff -U0` don't heed `-z`, and `git -c core.quotePath=false` still quotes a name there if it has a double quote, a backslash or a control character. Any other misspelled path, such as `b/api/a.c` or `api\a.c`, is taken for a different file, so the real one's change may go unmeasured.
+
 Have runners list a file's `uncovered` lines as well as its `covered` ones, since a line that isn't listed counts toward no percentage. A covered line that the reports now leave out is lost, if no commit since the base inserted or deleted a line in its file. So changing a tool or a build flag can show losses once. In an edited file, a missing line is taken to have stopped being code, so a loss there goes unnoticed unless the line is listed as uncovered.
 
 Paths use `/`, on Windows too. A report with a backslash in any path is refused whole with 400, and its job is still expected. So a file with a backslash in its name can't be measured, though a diff may name it.
@@ -195,6 +197,7 @@ Only tested:
 - Which of two equally short ways a comparison takes, on the same graphs, and that it notices a merge on the way.
 - That a post which differs only in its ref is recognized, that each history lists the right commits, and that a verdict reads the same after a new ref.
 - That a file counts once, whichever separators a job writes in its path.
+- That a diff is refused if it has a name that git has quoted.
 - That any job that a maintainer can list can report.
 - Fetching the files for a folder's view. The prover doesn't know which rows have a prefix.
 - That renames never make a lost line count twice, and that following a file back retraces the way forward. It's proved that comparing one file lists no line twice.

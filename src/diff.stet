@@ -27,6 +27,12 @@ pub type Diff = List<FileChange>
   where paths.are_distinct(it.filter_map(change => change.old_path()))
       and paths.are_distinct(it.filter_map(change => change.new_path())), "names a file twice"
 
+// Git prints an unusual name in quotes, and that would be taken for a file outside every component.
+// This isn't a rule of `Diff`, since older commits that have one still have to be read.
+pub fn has_quoted_name(changes: [FileChange]) -> Bool {
+  changed_paths(changes).any(path => path.starts_with(`"`) and path.ends_with(`"`))
+}
+
 // A rename touches both the place that the file left and the place that it went.
 pub fn changed_paths(changes: [FileChange]) -> List<FilePath> {
   claim every change in changes {

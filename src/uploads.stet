@@ -74,7 +74,10 @@ data NewCommit is Json {
   where changes.size <= max_files_in_diff, "changes more than 100,000 files",
     rerun.size <= components.max_components, "reruns more components than a project can have",
     merged is none or (parent is not none and parent != merged?.parent),
-    "has `merged` without a different `parent`"
+    "has `merged` without a different `parent`",
+    not diff.has_quoted_name(changes)
+      and not (merged is some(it) and diff.has_quoted_name(it.changes)),
+    "has a file's name in quotes, so send the name unquoted, as git diff -z prints it"
 
 // Whether this post is the entry's first one again, apart from its ref. A fingerprint covers the
 // ref.
