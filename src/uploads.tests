@@ -7,7 +7,7 @@ import ./ranges { Range }
 import ./reports { FileReport }
 import ./scenes {
   file, handbook_layout, merge_of_main, Merged, new_forked_team, new_handbook_team, new_shop,
-  new_strict_team, new_team, Posted, Team, with_server,
+  new_strict_team, new_team, Posted, readme_edit, Team, with_server,
 }
 import ./spans
 import ./state { Project }
@@ -682,5 +682,73 @@ test "a change to code is measured or refused, however git prints its name" (
         if name == plain { expect reply.json_at("expected_jobs") == `["unit"]` }
       }
     }
+  })
+}
+
+// A commit that merges m2 into p1, or p1 into m2. Since they forked, m2 has made `on_main`, and p1
+// has mended a typo.
+fn merge_with_typo(on_main: [FileChange], is_swapped: Bool) -> Posted {
+  if is_swapped {
+    Posted {
+      parent: "m2",
+      changes: [readme_edit],
+      merged: Merged { parent: "p1", changes: on_main },
+    }
+  } else {
+    Posted {
+      parent: "p1",
+      changes: on_main,
+      merged: Merged { parent: "m2", changes: [readme_edit] },
+    }
+  }
+}
+
+// Sets pull request 1, whose base has to be m2, and returns its verdict and how many lines it lost.
+fn judge_against_m2(team: Team, head: Str) -> (Text, Int) {
+  expect team.set_pull("1", head).text_at("base") == "m2"
+  (team.read_pull("1/verdict").text_at("status"), team.read_pull("1/changes").int_at("lost_lines"))
+}
+
+// Main gains a test that nothing watches.
+const unwatched_test: Posted = Posted {
+  parent: "c1",
+  ref: "main",
+  changes: [FileChange { path: "e2e/t.py" }],
+  rerun: ["api"],
+}
+
+test "a typo fix that merges main carries main's rerun, whichever parent is first" with scenarios {
+  with_server(() => {
+    team = new_handbook_team()
+    team.push("m2", unwatched_test, [file("api/a.c", "++++")])
+    team.push("p1", Posted { parent: "c1", changes: [readme_edit] })
+
+    merge = team.post("x", merge_with_typo(unwatched_test.changes, is_swapped: each(false, true)))
+    expect merge.json_at("expected_jobs") == "[]"
+    expect merge.text_at("components.0.carried_from") == "m2"
+    expect merge.json_at("components.0.coverage.lines")
+      == `{"covered":4,"total":4,"percent":100.00}`
+    expect merge.text_at("components.1.carried_from") == "c1"
+    expect judge_against_m2(team, "x") == ("passed", 0)
+  })
+}
+
+test "the later results go by first posts, and may miss a change that nothing watches"
+    with scenarios {
+  with_server(() => {
+    team = new_handbook_team()
+    expect team.post("m2", unwatched_test).status() == 201
+    typo = Posted { parent: "c1", changes: [readme_edit], rerun: ["api"] }
+    team.push("p1", typo, [file("api/a.c", "+++-")])
+    expect team.report("m2", "unit", [file("api/a.c", "++++")]).status() == 201
+    expect team.post("m2", Posted { ..unwatched_test, ref: "release" }).status() == 200
+
+    merge = merge_with_typo(unwatched_test.changes, is_swapped: each(false, true))
+    expect team.post("x", merge).text_at("components.0.carried_from") == "p1"
+    expect judge_against_m2(team, "x") == ("failed", 1)
+    expect team.read_pull("1/changes").json_at("files.0.lost") == `[{"line":4,"was":4}]`
+
+    team.push("again", Posted { ..merge, rerun: ["api"] }, [file("api/a.c", "++++")])
+    expect judge_against_m2(team, "again") == ("passed", 0)
   })
 }
