@@ -211,6 +211,7 @@ data Version {
   repository: Repository,
   setup: Setup,
   measured: List<Piece>,
+  runs: List<Int>,  // for each component, the number of the commit whose results it has
   reported: List<Job> = [],
 }
 
@@ -235,10 +236,11 @@ fn Piece.is_touched_by(self, path: Str, setup: Setup, parents: [Version]) -> Boo
   setup.owner(path) == self or @watches.any(it => holds(it, path))
 }
 
-// Posts a commit, and checks that the service asks for just the jobs that it needs.
+// Posts a commit, and checks that the service asks for just the jobs that it needs, and carries the
+// latest results that fit. Commits are numbered as they're posted.
 fn post(
   shop: Team,
-  id: Str,
+  number: Int,
   parents: [Version],
   ref: Branch?,
   repository: Repository,
@@ -248,19 +250,21 @@ fn post(
   layout = json.object().put("components", setup.pieces()).finish()
   expect shop.maintainer.put("{shop.url}/components", layout).status() == 200
 
-  var measured = setup.pieces(), posted = Posted { ref: ref?.name }
-  var diffs = Map<Text, List<FileChange>>()
-  if rerun { posted.rerun = [measured[0].name] }
+  pieces = setup.pieces()
+  var posted = Posted { ref: ref?.name }, diffs = Map<Text, List<FileChange>>()
+  var offered = pieces.map(_ => List<Int>())
+  if rerun { posted.rerun = [pieces[0].name] }
   for at, earlier in parents {
     changes = diff_between(earlier.repository, repository, setup)
     diffs[earlier.id] = changes
     paths = changes.flat_map(it => [it.path, it.from else it.path])
-    measured.retain(piece => {
-      earlier.setup != setup
-        or earlier.results_in(piece) != piece.jobs
-        or posted.rerun.has(piece.name)
-        or paths.any(it => piece.is_touched_by(it, setup, parents))
-    })
+    for i, piece in pieces {
+      if earlier.setup == setup
+          and earlier.results_in(piece) == piece.jobs
+          and not paths.any(it => piece.is_touched_by(it, setup, parents)) {
+        offered[i].push(earlier.runs[i])
+      }
+    }
 
     if at == 0 {
       posted = Posted { ..posted, parent: earlier.id, changes }
@@ -269,6 +273,17 @@ fn post(
     }
   }
 
+  var measured = List<Piece>(), runs = List<Int>()
+  for at, piece in pieces {
+    if offered[at].max() is some(latest) and not posted.rerun.has(piece.name) {
+      runs.push(latest)
+    } else {
+      runs.push(number)
+      measured.push(piece)
+    }
+  }
+
+  id = "c{number}"
   plan = shop.post(id, posted)
   var version = Version {
     id,
@@ -278,11 +293,15 @@ fn post(
     repository,
     setup,
     measured,
+    runs,
   }
 
   expect texts_at(plan, "expected_jobs") == names(version.jobs())
-  for at, piece in setup.pieces() {
+  for at, piece in pieces {
     expect plan.json_at("components.{at}").contains("carried_from") == not measured.has(piece)
+    if not measured.has(piece) {
+      expect plan.text_at("components.{at}.carried_from") == "c{runs[at]}"
+    }
   }
 
   // A new file that didn't touch its component has no job to load it.
@@ -732,8 +751,7 @@ fn Push.send(self, shop: Team, history: [Version]) -> Version {
 
   for step in @edits { repository.apply(step) }
   setup = if @reshaping is :change_to(other) { other } else { parent.setup }
-  var head =
-    post(shop, "c{history.size}", parents, @ref, repository, setup, @reshaping is :rerun_one)
+  var head = post(shop, history.size, parents, @ref, repository, setup, @reshaping is :rerun_one)
   on_time = match @timing {
     :in_order => head.jobs()
     :in_reverse => head.jobs().reversed()
@@ -749,9 +767,7 @@ test "the service agrees with a model repository" (first: Setup, pushes: [Push; 
   set_time_limit(120s)
   with_server(() => {
     shop = new_team("ann")
-    var history: List<Version> = [
-      post(shop, "c0", [], :main, first_repository(), first, rerun: false),
-    ]
+    var history: List<Version> = [post(shop, 0, [], :main, first_repository(), first, rerun: false)]
     var pull: Pull? = none
     history[0].catch_up(shop)
     for at, push in pushes {
@@ -768,5 +784,28 @@ test "the service agrees with a model repository" (first: Setup, pushes: [Push; 
     // The last reports come after their commits' children have finished.
     for at in reverse 0..history.size { history[at].catch_up(shop) }
     for at, push in pushes { check_commit(shop, history[at + 1], history, push.goals) }
+  })
+}
+
+// A merge of two earlier commits that changes nothing.
+data QuietMerge { parent: u8, merged: u8, reruns: Bool, late: Job? }
+
+// Among pushes with edits, it's rare for both parents to offer a component.
+test "the service and the model choose the same results, where nothing changes" (
+  setup: Setup,
+  merges: [QuietMerge; 30],
+) with scenarios {
+  with_server(() => {
+    shop = new_team("ann")
+    repository = first_repository()
+    var history: List<Version> = [post(shop, 0, [], :main, repository, setup, rerun: false)]
+    history[0].catch_up(shop)
+    for merge in merges {
+      var parents: List<Version> = [history[Int(merge.parent) % history.size]]
+      parents.push_unique(history[Int(merge.merged) % history.size])
+      var head = post(shop, history.size, parents, none, repository, setup, merge.reruns)
+      for job in head.jobs().filter(job => job != merge.late) { head.run(shop, job) }
+      history.push(head)
+    }
   })
 }
