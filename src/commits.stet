@@ -158,8 +158,27 @@ fn parts_to_carry(layout: Layout, parent: Parent?) -> List<Part?> {
   parts
 }
 
+// For each commit that measured a component in which a merge's parents differ, a text that's higher
+// if its first post came later.
+pub type Sequences = Map<Text, Text>
+
+fn is_later(part: Part, other: Part, sequences: Sequences) -> Bool {
+  part.carried_from is some(source)
+    and other.carried_from is some(other_source)
+    and sequences.get(source) is some(posted)
+    and sequences.get(other_source) is some(other_posted)
+    and posted > other_posted
+}
+
 // Plans a new commit, which asks to measure the `rerun` components even if they could be carried.
-pub fn plan(layout: Layout, parent: Parent?, merged: Parent?, rerun: [Name]) -> Commit {
+// Where both parents could give a component, it carries the later results.
+pub fn plan(
+  layout: Layout,
+  parent: Parent?,
+  merged: Parent?,
+  rerun: [Name],
+  sequences: Sequences = Map(),
+) -> Commit {
   claim result.layout == layout and result.reported.is_empty()
   claim result.parent == parent?.id and result.merged_parent == merged?.id
   claim every at, component in layout.components {
@@ -168,14 +187,26 @@ pub fn plan(layout: Layout, parent: Parent?, merged: Parent?, rerun: [Name]) -> 
         and (can_carry(parent, layout, at) or can_carry(merged, layout, at)))
   }
 
-  // A part is carried from the first parent if it can be, and a measured one starts with nothing.
+  // A part is carried from a parent that can give it, and a measured one starts with nothing.
   claim every at, part in result.parts {
     if part.carried_from is none {
       part.files == 0 and part.tally.lines.total == 0 and part.tally.branches.total == 0
-    } else if can_carry(parent, layout, at) {
-      is_carried(part, parent, at)
     } else {
-      is_carried(part, merged, at)
+      (can_carry(parent, layout, at) and is_carried(part, parent, at))
+        or (can_carry(merged, layout, at) and is_carried(part, merged, at))
+    }
+  }
+
+  // Neither parent could have given later results.
+  claim every at, part in result.parts {
+    every side in [parent, merged] {
+      if part.carried_from is some(source)
+          and side is some(it)
+          and can_carry(side, layout, at)
+          and sequences.get(source) is some(carried)
+          and sequences.get(it.commit.parts[at].source(it.id)) is some(offered) {
+        offered <= carried
+      }
     }
   }
 
@@ -183,6 +214,8 @@ pub fn plan(layout: Layout, parent: Parent?, merged: Parent?, rerun: [Name]) -> 
   parts = List.filled_by(layout.components.size, at => {
     if rerun.has(layout.components[at].name) {
       Part {}
+    } else if (first[at], second[at]) is (some(ours), some(theirs)) {
+      if is_later(theirs, ours, sequences) { theirs } else { ours }
     } else {
       first[at] else second[at] else Part {}
     }
@@ -214,6 +247,7 @@ pub proof fn changed_code_is_measured_again(
   merged: Parent?,
   merged_changes: Diff,
   rerun: List<Name>,
+  sequences: Sequences,
   at: Size,
 ) {
   require if parent is some(first) {
@@ -226,8 +260,8 @@ pub proof fn changed_code_is_measured_again(
   }
 
   require at < layout.components.size
-  claim not plan(layout, parent, merged, rerun).has_finished(at)
+  claim not plan(layout, parent, merged, rerun, sequences).has_finished(at)
 
-  planned = plan(layout, parent, merged, rerun)
+  planned = plan(layout, parent, merged, rerun, sequences)
   prove not planned.reported.has(layout.components[at].jobs[0])
 }

@@ -47,11 +47,17 @@ test "nothing is carried across a change of layout" {
   expect plan(layout, finished_root(), none, []).parts.all(part => part.carried_from is none)
 }
 
-test "a component is carried from the merged parent only if the first can't give it" {
+// Whose results a merge carries, if "a" was posted after "b".
+fn carried(parent: Parent, merged: Parent, rerun: [Name] = []) -> List<CommitId?> {
+  sequences: Sequences = Map.of_pairs([("a", "2"), ("b", "1")])
+  plan(two, parent, merged, rerun, sequences).parts.map(part => part.carried_from)
+}
+
+test "a component is carried from the earlier results only if the later ones don't fit" {
   first = finished_root().changing(["api/a.c"])
   second = Parent { ..finished_root(), id: "b" }
-  expect plan(two, first, second, []).parts.map(part => part.carried_from) == ["b", "a"]
-  expect plan(two, first, second, ["api"]).parts.map(part => part.carried_from) == [none, "a"]
+  expect carried(first, second) == ["b", "a"] and carried(second, first) == ["b", "a"]
+  expect carried(first, second, ["api"]) == [none, "a"]
 
   var unfit = copy second
   match each(0..3) {
@@ -60,5 +66,5 @@ test "a component is carried from the merged parent only if the first can't give
     else => unfit.commit.layout = Layout { components: two.components.reversed() }
   }
 
-  expect plan(two, first, unfit, []).parts.map(part => part.carried_from) == [none, "a"]
+  expect carried(first, unfit) == [none, "a"]
 }

@@ -8,7 +8,7 @@ import server/http { Request, Response, SignedIn }
 import server/private_rows { Private }
 import server/verbs { Verbs }
 import ./access { Viewer }
-import ./commits { Commit, CommitId, Parent, Part }
+import ./commits { Commit, CommitId, Parent, Part, Sequences }
 import ./components { Name }
 import ./coverage { Coverage }
 import ./diff { Diff }
@@ -175,7 +175,22 @@ fn plan_commit(state: State, viewer: Viewer, new: NewCommit) -> Commit {
     merged = find_parent(state, viewer, it.parent, it.changes, other: new.parent)
   }
 
-  commits.plan(layout, parent, merged, new.rerun)
+  commits.plan(layout, parent, merged, new.rerun, find_sequences(state, viewer, parent, merged))
+}
+
+fn find_sequences(state: State, viewer: Viewer, parent: Parent?, merged: Parent?) -> Sequences {
+  var sequences: Sequences = Map()
+  (some(first), some(second)) = (parent, merged) else return sequences
+  for at, part in first.commit.parts {
+    other = second.commit.parts.get(at) else break
+    sources = [part.source(first.id), other.source(second.id)]
+    if sources[0] == sources[1] { continue }
+    for id in sources {
+      if not sequences.has(id) { sequences[id] = viewer.entry(state, id).sequence }
+    }
+  }
+
+  sequences
 }
 
 fn find_parent(
