@@ -752,3 +752,58 @@ test "the later results go by first posts, and may miss a change that nothing wa
     expect judge_against_m2(team, "again") == ("passed", 0)
   })
 }
+
+// Main gains a document whose examples api's job runs.
+const new_guide: Posted = Posted {
+  parent: "c1",
+  ref: "main",
+  changes: [FileChange { path: "api/g.md", status: :added }],
+  rerun: ["api"],
+}
+
+test "a merge measures what a parent is waiting for, though the other could give it"
+    with scenarios {
+  with_server(() => {
+    team = new_handbook_team()
+    expect team.post("m2", new_guide).status() == 201
+    team.push("p1", Posted { parent: "c1", changes: [readme_edit] })
+    merge = merge_with_typo(new_guide.changes, is_swapped: each(false, true))
+    expect team.post("x", merge).json_at("expected_jobs") == `["unit"]`
+    for id in ["m2", "x"] {
+      expect team.report(id, "unit", [file("api/a.c", "+++-"), file("api/g.md", "++")]).status()
+        == 201
+    }
+
+    expect judge_against_m2(team, "x") == ("passed", 0)
+    later = team.post("y", merge)
+    expect later.json_at("expected_jobs") == "[]"
+    expect later.text_at("components.0.carried_from") == "m2"
+  })
+}
+
+test "a merge that undoes an edit still measures it, if that parent never reported" with scenarios {
+  with_server(() => {
+    team = new_handbook_team()
+    changes = [edited("api/a.c")]
+    expect jobs_for(team, "s1", changes) == `["unit"]`
+    expect jobs_for(team, "t1", []) == "[]"
+    merge = team.post("x", Posted { parent: "s1", changes, merged: Merged { parent: "t1" } })
+    expect merge.json_at("expected_jobs") == `["unit"]`
+  })
+}
+
+test "a waiting parent with other components only matters to a document that it may yet report"
+    with scenarios {
+  with_server(() => {
+    team = new_handbook_team()
+    other_layout = handbook_layout.replace(`".md"`, `".md", ".png"`)
+    expect team.maintainer.put("{team.url}/components", other_layout).status() == 200
+    (changes, jobs) = each((new_guide.changes, `["unit"]`), (unwatched_test.changes, "[]"))
+    expect team.post("m2", Posted { parent: "c1", changes }).status() == 201
+
+    expect team.maintainer.put("{team.url}/components", handbook_layout).status() == 200
+    team.push("p1", Posted { parent: "c1", changes: [readme_edit] })
+    merge = merge_with_typo(changes, is_swapped: each(false, true))
+    expect team.post("x", merge).json_at("expected_jobs") == jobs
+  })
+}
