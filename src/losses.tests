@@ -1,0 +1,82 @@
+// Histories in which no test ever changes, so no line may count as lost. Unlike the model
+// repository, these know nothing of when a component is carried.
+import server/scenarios
+import ./diff { FileChange }
+import ./reports { FileReport }
+import ./scenes {
+  file, handbook_layout, Merged, new_empty_handbook_team, Posted, Team, with_server,
+}
+
+// Where a story's one file may be. Wherever that is, the jobs cover both of its lines.
+table Spot     | path: Str {
+  api_document | "api/a.md"
+  api_code     | "api/a.c"
+  web_document | "web/a.md"
+  outside      | "docs/a.md"
+}
+
+// A late commit's jobs report after the merge has been posted.
+data Step { has_file: Bool, reruns: Bool, is_late: Bool, has_other_components: Bool }
+
+// A fork, its two children, and their merge.
+data Story { spot: Spot, steps: [Step; 4] }
+
+const parents_of: List<List<Size>> = [[], [0], [0], [1, 2]]
+
+fn Story.spot_in(self, at: Size) -> Spot? {
+  if @steps[at].has_file { @spot } else { none }
+}
+
+fn Story.changes(self, from: Size, to: Size) -> List<FileChange> {
+  match (@spot_in(from), @spot_in(to)) {
+    (none, some(now)) => [FileChange { path: now.path, status: :added }]
+    (some(was), none) => [FileChange { path: was.path, status: :deleted }]
+    else => []
+  }
+}
+
+fn Story.post(self, team: Team, name: Str, at: Size) {
+  (step, parents) = (@steps[at], parents_of[at])
+  endings = if step.has_other_components { `".md", ".png"` } else { `".md"` }
+  expect team.maintainer.put("{team.url}/components", handbook_layout.replace(`".md"`, endings))
+      .status()
+    == 200
+
+  var posted = Posted { rerun: if step.reruns { ["api"] } else { [] } }
+  if parents.get(0) is some(first) {
+    posted = Posted { ..posted, parent: "{name}-{first}", changes: @changes(first, at) }
+  }
+
+  if parents.get(1) is some(second) {
+    posted.merged = Merged { parent: "{name}-{second}", changes: @changes(second, at) }
+  }
+
+  expect team.post("{name}-{at}", posted).status() == 201
+}
+
+fn Story.run_jobs(self, team: Team, name: Str, at: Size) {
+  files: List<FileReport> = if @spot_in(at) is some(spot) { [file(spot.path, "++")] } else { [] }
+  shown = team.read("{name}-{at}")
+  for job in 0..shown.int_at("missing_jobs.size") {
+    expect team.report("{name}-{at}", shown.text_at("missing_jobs.{job}"), files).status() == 201
+  }
+}
+
+test "a line that keeps its tests is never lost" (stories: [Story; 40]) with scenarios {
+  set_time_limit(120s)
+  with_server(() => {
+    team = new_empty_handbook_team()
+    for number, story in stories {
+      name = "s{number}"
+      for at, step in story.steps {
+        story.post(team, name, at)
+        if not step.is_late { story.run_jobs(team, name, at) }
+      }
+
+      for at in 0..4 { story.run_jobs(team, name, at) }
+      for (base, head) in [(0, 1), (0, 2), (0, 3), (1, 3), (2, 3)] {
+        expect team.read("{name}-{head}/changes?base={name}-{base}").int_at("lost_lines") == 0
+      }
+    }
+  })
+}
