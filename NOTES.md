@@ -19,6 +19,7 @@
 13. A change to a file that has none of a component's `unaffected_by` endings touches it, if the file is its own or is in a place that it watches.
 14. One component's `unaffected_by` never decides whether another is touched.
 15. A comparison is made against the base that its reader asked for, or is refused.
+16. A parent's late report never makes a line that kept its tests count as lost.
 
 ## Other rules
 - The service is for people who trust each other, and needn't withstand a hostile account. All projects share one writer, so one's large uploads delay the others', and the quota counts what's uploaded and not what's stored.
@@ -26,11 +27,11 @@
 - Maintainers list each component's jobs, and the service tells the runner which of them a commit needs. A runner can ask for more, but never for fewer.
 - An untouched component isn't measured again when its callers change, unless it watches their folders. So a loss that's caused from outside shows only when it's next measured.
 - A file belongs to the component with the deepest folder that holds it. A file outside every component isn't counted, and changing it touches only the components that watch it.
-- A new file with one of its component's `unaffected_by` endings isn't measured until the component next is, even if a job would report it. Whether a parent has results for such a file goes by the reports that had come when the commit was posted.
+- A new file with one of its component's `unaffected_by` endings isn't measured until the component next is, even if a job would report it.
 - A job's name goes in a URL. So it's refused if it has a control character, if it's just U+FFFD, or if a part between `/`, `\` or `;` is `.` or `..`, as in `./gradlew test`.
 - A job counts only toward measured components that list it. The reply says how many of its files were ignored.
 - A commit keeps the components that it was posted under. After any change to them, the next commit measures everything.
-- A component that a parent is still waiting for isn't carried from it.
+- A component that a parent is still waiting for isn't carried from it. If that parent has other components, a merge can still carry from the other one. But a file that the waiting parent may yet report counts as one that it has results for.
 - Both parents have to be posted before their child.
 - A comparison goes by the diffs on its way to the base, even in a component that was carried by another way. So carrying it gives the same answer as measuring it again with the same results.
 - Posting the same commit or report again succeeds and changes nothing. A different one gets 409, as does a report from a job that isn't expected.

@@ -138,7 +138,7 @@ A component's `unaffected_by` has up to 20 endings of 1 to 64 bytes, which match
 
 A merge's post has `merged`, with its second `parent` and the `changes` from that, and the commit then shows `merged_parent`. Ancestors are reached through either. A comparison follows the diffs along the shortest way to its base, and takes the first parent where equally short ways part.
 
-A merge can carry a component from either parent, on the same conditions. If both could give it, it carries the later results, going by the first posts of the commits that measured them. Those may still miss a change that nothing watches, such as a test that the other side gained, whose lines then show as lost. The remedy is to post the merge with `rerun`.
+A merge can carry a component from either parent, on the same conditions. If both could give it, it carries the later results, going by the first posts of the commits that measured them. Those may still miss a change that nothing watches, such as a test that the other side gained, whose lines then show as lost. The remedy is to post the merge with `rerun`. If a parent with the same components is still waiting for a component, the merge measures it, even where the other parent could give it.
 
 A commit is *on* a ref if it has that ref, or is an ancestor of one that does. When a pull request gets a new head or target, its base becomes the fork point: of the head's ancestors that are on the target, the one whose first post came last. Sending the saved head and target again keeps the saved base, even after a merge. Otherwise the first of these that applies gets 409, and changes nothing:
 - `unknown_head`: the head hasn't been posted.
@@ -174,8 +174,8 @@ Proved of every route, including any that's added later:
 
 Proved of the functions that the routes call, for every input:
 - A report counts toward just those files whose component lists that job and isn't carried. A line or a branch is covered exactly when one of those jobs covered it, and it's counted once. The order of the jobs, or a repeat, makes no difference.
-- A file belongs to the deepest component that holds it. A component is carried forward exactly when the commit doesn't ask to rerun it, and a parent has the same components, final results for it, and a diff that doesn't touch it. If both parents do, it has the later results. Looking up when those were posted is only tested.
-- A changed file touches just the components that own or watch it, apart from any that lists its ending in `unaffected_by`. But it always touches its owner if a parent already has results for it when the commit is posted. That each of a merge's diffs is checked against both parents' results is only tested.
+- A file belongs to the deepest component that holds it. A component is carried forward exactly when the commit doesn't ask to rerun it, no parent with the same components is still waiting for it, and a parent has the same components, final results for it, and a diff that doesn't touch it. If both parents do, it has the later results. Looking up when those were posted is only tested.
+- A changed file touches just the components that own or watch it, apart from any that lists its ending in `unaffected_by`. But it always touches its owner if a parent has results for it when the commit is posted, or is still waiting for a job that may report it. That each of a merge's diffs is checked against both parents' results is only tested.
 - A folder's counts are the sums of the files in it, given the list of files. A commit's are the sums of its components', and a percentage is rounded down.
 - A comparison uses the saved commit, the ancestor that was asked for, and the diffs along a shortest way between them, in order. A way is found exactly when there's one of up to 1,000 steps. Files are followed through those diffs' renames, additions and deletions.
 - A pull request's comparison has every diff on a way from its saved base to its saved head.

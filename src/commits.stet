@@ -41,6 +41,14 @@ pub fn Commit.has_finished(self, at: Size) -> Bool {
   @parts[at].carried_from is not none or @layout.components[at].jobs.all(job => @reported.has(job))
 }
 
+// For each component, whether it's still waiting for a job.
+pub fn Commit.waiting_parts(self) -> List<Bool> {
+  claim result.size == @parts.size
+  claim every at, is_waiting in result { is_waiting == not @has_finished(at) }
+
+  List.filled_by(@parts.size, at => not @has_finished(at))
+}
+
 // The jobs of every component that isn't carried forward.
 pub fn Commit.expected_jobs(self) -> List<Name> {
   claim every job: Name {
@@ -94,8 +102,9 @@ pub fn Commit.tally(self) -> Tally {
 pub data NamedCommit { id: CommitId, commit: Commit }
 
 // A new commit's parent, and the files that the diff from it names. `measured` is those that either
-// parent has results for, though their owner is unaffected by their ending. They touch it all the
-// same, or it would carry line numbers that no longer fit, or drop the other parent's results.
+// parent has results for or may yet get them, though their owner is unaffected by their ending.
+// They touch it all the same, or it would carry line numbers that no longer fit, or drop the other
+// parent's results.
 pub data Parent { id: CommitId, commit: Commit, changed: List<FilePath>, measured: List<FilePath> }
 
 pub spec fn Parent.touches(self, layout: Layout, at: Size) -> Bool {
@@ -158,6 +167,26 @@ fn parts_to_carry(layout: Layout, parent: Parent?) -> List<Part?> {
   parts
 }
 
+// A child has to measure this component, even if its other parent could give it. This parent's late
+// report may cover lines that the other's results don't, and those would count as lost.
+spec fn needs_measuring(parent: Parent?, layout: Layout, at: Size) -> Bool {
+  parent is some(earlier)
+    and earlier.commit.layout == layout
+    and at < layout.components.size
+    and not earlier.commit.has_finished(at)
+}
+
+fn parts_to_measure(layout: Layout, parent: Parent?) -> List<Bool> {
+  claim result.size == layout.components.size
+  claim every at, is_needed in result { is_needed == needs_measuring(parent, layout, at) }
+
+  if parent is some(earlier) and earlier.commit.layout == layout {
+    earlier.commit.waiting_parts()
+  } else {
+    List.filled(layout.components.size, false)
+  }
+}
+
 // For each commit that measured a component in which a merge's parents differ, a text that's higher
 // if its first post came later.
 pub type Sequences = Map<Text, Text>
@@ -184,6 +213,8 @@ pub fn plan(
   claim every at, component in layout.components {
     (result.parts[at].carried_from is not none)
       == (not rerun.has(component.name)
+        and not needs_measuring(parent, layout, at)
+        and not needs_measuring(merged, layout, at)
         and (can_carry(parent, layout, at) or can_carry(merged, layout, at)))
   }
 
@@ -211,8 +242,9 @@ pub fn plan(
   }
 
   (first, second) = (parts_to_carry(layout, parent), parts_to_carry(layout, merged))
+  (for_first, for_second) = (parts_to_measure(layout, parent), parts_to_measure(layout, merged))
   parts = List.filled_by(layout.components.size, at => {
-    if rerun.has(layout.components[at].name) {
+    if rerun.has(layout.components[at].name) or for_first[at] or for_second[at] {
       Part {}
     } else if (first[at], second[at]) is (some(ours), some(theirs)) {
       if is_later(theirs, ours, sequences) { theirs } else { ours }

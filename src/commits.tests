@@ -34,6 +34,12 @@ test "a runner can ask for an untouched component to be measured" {
   expect plan(two, finished_root(), none, ["web"]).expected_jobs() == ["web-unit", "e2e"]
 }
 
+test "a merge measures what either parent is waiting for" {
+  waiting = after_reports("b", plan(two, none, none, []), ["api-unit", "e2e"])
+  expect carried(finished_root(), waiting) == ["a", none]
+  expect carried(waiting, finished_root()) == ["a", none]
+}
+
 test "partial results aren't carried" {
   parent = after_reports("a", plan(two, none, none, []), ["api-unit", "e2e"])
   expect plan(two, parent, none, []).parts.map(part => part.carried_from) == ["a", none]

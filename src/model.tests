@@ -226,11 +226,17 @@ fn Version.has_results_for(self, path: Str) -> Bool {
     and @repository.files.any(it => it.place.path == path and it.is_loaded)
 }
 
+fn Version.is_waiting_for(self, piece: Piece) -> Bool { @results_in(piece) != piece.jobs }
+
+fn Version.may_have_results_for(self, path: Str) -> Bool {
+  @has_results_for(path) or (@setup.owner(path) is some(owner) and @is_waiting_for(owner))
+}
+
 fn Piece.lists_ending_of(self, path: Str) -> Bool { @unaffected_by.any(it => path.ends_with(it)) }
 
 fn Piece.is_touched_by(self, path: Str, setup: Setup, parents: [Version]) -> Bool {
   if @lists_ending_of(path) {
-    return setup.owner(path) == self and parents.any(it => it.has_results_for(path))
+    return setup.owner(path) == self and parents.any(it => it.may_have_results_for(path))
   }
 
   setup.owner(path) == self or @watches.any(it => holds(it, path))
@@ -252,16 +258,16 @@ fn post(
 
   pieces = setup.pieces()
   var posted = Posted { ref: ref?.name }, diffs = Map<Text, List<FileChange>>()
-  var offered = pieces.map(_ => List<Int>())
   if rerun { posted.rerun = [pieces[0].name] }
+  var offered = pieces.map(_ => List<Int>()), needed = pieces.map(it => posted.rerun.has(it.name))
   for at, earlier in parents {
     changes = diff_between(earlier.repository, repository, setup)
     diffs[earlier.id] = changes
     paths = changes.flat_map(it => [it.path, it.from else it.path])
     for i, piece in pieces {
-      if earlier.setup == setup
-          and earlier.results_in(piece) == piece.jobs
-          and not paths.any(it => piece.is_touched_by(it, setup, parents)) {
+      if earlier.setup != setup { continue }
+      if earlier.is_waiting_for(piece) { needed[i] = true }
+      if not paths.any(it => piece.is_touched_by(it, setup, parents)) {
         offered[i].push(earlier.runs[i])
       }
     }
@@ -275,7 +281,7 @@ fn post(
 
   var measured = List<Piece>(), runs = List<Int>()
   for at, piece in pieces {
-    if offered[at].max() is some(latest) and not posted.rerun.has(piece.name) {
+    if offered[at].max() is some(latest) and not needed[at] {
       runs.push(latest)
     } else {
       runs.push(number)

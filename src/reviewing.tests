@@ -305,7 +305,7 @@ test "a comparison takes the shortest way, and the first parent in a tie" with s
   with_server(() => {
     team = new_forked_team()
     changes = [FileChange { path: "api/a.c", deleted: [top_line], inserted: [top_line] }]
-    expect team.post("s1", Posted { parent: "m1", changes }).status() == 201
+    team.push("s1", Posted { parent: "m1", changes }, [file("api/a.c", "+++")])
     expect team.post("s2", Posted { parent: "s1" }).status() == 201
     team.push("t1", Posted { parent: "m1" })
     team.push("z", Posted { parent: "s1", changes, merged: Merged { parent: "t1" } })
@@ -323,7 +323,10 @@ test "a component that's carried by another way loses what it would if it were m
   with_server(() => {
     team = new_forked_team()
     moved = FileChange { path: "web/a.c", status: :renamed, from: "api/a.c" }
-    expect team.post("s1", Posted { parent: "m1", changes: [moved] }).status() == 201
+    team.push("s1", Posted { parent: "m1", changes: [moved] }, [
+      file("web/a.c", "+--"),
+      file("web/w.js", "+"),
+    ])
     team.push("t1", Posted { parent: "m1" })
 
     merge = Posted {

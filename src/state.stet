@@ -165,6 +165,14 @@ pub spec fn State.has_results(self, project: Str, id: Str, path: Text) -> Bool {
     and @files.row((project, part.source(id), at, path)) is not none
 }
 
+// It has one, or is still waiting for a job of the file's component.
+pub spec fn State.may_have_results(self, project: Str, id: Str, path: Text) -> Bool {
+  @has_results(project, id, path)
+    or (@saved_commit(project, id) is some(commit)
+      and commit.layout.owner(path) is some(at)
+      and not commit.has_finished(at))
+}
+
 // `files` has the counts of each of this commit's saved files, measured or carried, and no others.
 pub spec fn State.are_files_of(
   self,

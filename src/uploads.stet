@@ -202,14 +202,14 @@ fn find_parent(
 ) -> Parent {
   claim if succeeds { result.changed == diff.changed_paths(changes) }
 
-  // An ending is overruled for just the files that a parent has results for.
+  // An ending is overruled for just the files that a parent has results for, or may yet.
   claim if succeeds {
     every path in result.changed {
       if result.commit.layout.owner(path) is some(at)
           and result.commit.layout.components[at].is_unaffected_by(path) {
         result.measured.has(path)
-          == (state.has_results(viewer.project_id(), id, path)
-            or (other is some(it) and state.has_results(viewer.project_id(), it, path)))
+          == (state.may_have_results(viewer.project_id(), id, path)
+            or (other is some(it) and state.may_have_results(viewer.project_id(), it, path)))
       }
     }
   }
@@ -243,17 +243,19 @@ fn find_parent(
   Parent { id, commit: entry.commit, changed, measured }
 }
 
-// Those of these files that a commit has results for.
+// Those of these files that a commit has results for, or may yet.
 fn measured_in(state: State, viewer: Viewer, id: CommitId, files: [FilePath]) -> List<FilePath> {
   claim every path: FilePath {
-    result.has(path) == (files.has(path) and state.has_results(viewer.project_id(), id, path))
+    result.has(path) == (files.has(path) and state.may_have_results(viewer.project_id(), id, path))
   }
 
   if files.is_empty() { return [] }
   commit = viewer.find_entry(state, id)?.commit else return []
+  is_waiting = commit.waiting_parts()
   files.filter(path => {
     commit.layout.owner(path) is some(at)
-      and state.files.has((viewer.project_id(), commit.parts[at].source(id), at, path))
+      and (is_waiting[at]
+        or state.files.has((viewer.project_id(), commit.parts[at].source(id), at, path)))
   })
 }
 
