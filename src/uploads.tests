@@ -6,8 +6,8 @@ import ./main
 import ./ranges { Range }
 import ./reports { FileReport }
 import ./scenes {
-  file, handbook_layout, merge_of_main, Merged, new_forked_team, new_handbook_team, new_shop,
-  new_strict_team, new_team, Posted, readme_edit, Team, with_server,
+  file, handbook_layout, merge_of_main, Merged, new_empty_handbook_team, new_forked_team,
+  new_handbook_team, new_shop, new_strict_team, new_team, Posted, readme_edit, Team, with_server,
 }
 import ./spans
 import ./state { Project }
@@ -805,5 +805,83 @@ test "a waiting parent with other components only matters to a document that it 
     team.push("p1", Posted { parent: "c1", changes: [readme_edit] })
     merge = merge_with_typo(changes, is_swapped: each(false, true))
     expect team.post("x", merge).json_at("expected_jobs") == jobs
+  })
+}
+
+const moved_handbook: FileChange = FileChange {
+  path: "api/h.md",
+  status: :renamed,
+  from: "web/h.md",
+}
+
+test "a document that's renamed into a component is measured there" with scenarios {
+  with_server(() => {
+    team = new_handbook_team()
+    expect jobs_for(team, "c2", [moved_handbook]) == `["unit","ui"]`
+    is_reported = each(true, false)
+    var files: List<FileReport> = [file("api/a.c", "+++-")]
+    if is_reported { files.push(file("api/h.md", "++")) }
+    expect team.report("c2", "unit", files).status() == 201
+    expect team.report("c2", "ui", [file("web/w.js", "+")]).status() == 201
+    expect team.read("c2/verdict").text_at("status")
+      == if is_reported { "passed" } else { "failed" }
+    expect team.read("c2/changes").int_at("lost_lines") == if is_reported { 0 } else { 2 }
+  })
+}
+
+test "a rename into a component is measured whether or not the file has results" with scenarios {
+  with_server(() => {
+    team = new_empty_handbook_team()
+    expect team.post("c1", Posted { ref: "main" }).status() == 201
+    expect team.report("c1", "unit", [file("api/a.c", "+++-")]).status() == 201
+    expect jobs_for(team, "early", [moved_handbook]) == `["unit","ui"]`
+
+    expect team.report("c1", "ui", [file("web/w.js", "+"), file("web/h.md", "++")]).status() == 201
+    expect jobs_for(team, "from-outside", [renamed("docs/n.md", "api/n.md")]) == `["unit"]`
+    expect jobs_for(team, "within", [renamed("api/n.md", "api/k.md")]) == "[]"
+    expect jobs_for(team, "added", [added("api/n.md")]) == "[]"
+  })
+}
+
+// Main gains a tested document, which its merge into a typo fix renames.
+test "a document that only a merge's second diff renames loses nothing" with scenarios {
+  with_server(() => {
+    team = new_handbook_team()
+    (was, now, rerun) = each(("web/g.md", "api/g.md", false), ("api/g.md", "api/k.md", true))
+    kept: List<FileReport> = [
+      file("api/a.c", "+++-"),
+      file("web/w.js", "+"),
+      file("web/h.md", "++"),
+    ]
+    on_main = Posted {
+      parent: "c1",
+      ref: "main",
+      changes: [added(was)],
+      rerun: if rerun { ["api"] } else { [] },
+    }
+
+    team.push("m2", on_main, kept + [file(was, "+")])
+    team.push("p1", Posted { parent: "c1", changes: [readme_edit] })
+
+    merged = Merged { parent: "m2", changes: [readme_edit, renamed(was, now)] }
+    merge = team.post("x", Posted { parent: "p1", changes: [added(now)], merged })
+    expect merge.json_at("expected_jobs") == `["unit"]`
+    expect team.report("x", "unit", [file("api/a.c", "+++-"), file(now, "+")]).status() == 201
+    expect judge_against_m2(team, "x") == ("passed", 0)
+  })
+}
+
+test "a merge carries a renamed document from the parent that measured it by its new name"
+    with scenarios {
+  with_server(() => {
+    team = new_team_with_examples()
+    changes = [renamed("api/guide.md", "api/tour.md")]
+    team.push("p1", Posted { parent: "c2", changes }, [
+      file("api/a.c", "+++"),
+      file("api/tour.md", "++-"),
+    ])
+    merge = team.post("x", Posted { parent: "c2", changes, merged: Merged { parent: "p1" } })
+    expect merge.text_at("components.0.carried_from") == "p1"
+    expect team.read("x/changes").int_at("lost_lines") == 0
   })
 }
