@@ -10,25 +10,25 @@ import ./scenes {
 // Where a story's one file may be. Wherever that is, the jobs cover both of its lines.
 table Spot     | path: Str {
   api_document | "api/a.md"
+  api_other    | "api/b.md"
   api_code     | "api/a.c"
   web_document | "web/a.md"
   outside      | "docs/a.md"
 }
 
 // A late commit's jobs report after the merge has been posted.
-data Step { has_file: Bool, reruns: Bool, is_late: Bool, has_other_components: Bool }
+data Step { spot: Spot?, reruns: Bool, is_late: Bool, has_other_components: Bool }
 
 // A fork, its two children, and their merge.
-data Story { spot: Spot, steps: [Step; 4] }
+data Story { steps: [Step; 4] }
 
 const parents_of: List<List<Size>> = [[], [0], [0], [1, 2]]
 
-fn Story.spot_in(self, at: Size) -> Spot? {
-  if @steps[at].has_file { @spot } else { none }
-}
-
 fn Story.changes(self, from: Size, to: Size) -> List<FileChange> {
-  match (@spot_in(from), @spot_in(to)) {
+  match (@steps[from].spot, @steps[to].spot) {
+    (some(was), some(now)) if was != now => [
+      FileChange { path: now.path, status: :renamed, from: was.path },
+    ]
     (none, some(now)) => [FileChange { path: now.path, status: :added }]
     (some(was), none) => [FileChange { path: was.path, status: :deleted }]
     else => []
@@ -55,7 +55,7 @@ fn Story.post(self, team: Team, name: Str, at: Size) {
 }
 
 fn Story.run_jobs(self, team: Team, name: Str, at: Size) {
-  files: List<FileReport> = if @spot_in(at) is some(spot) { [file(spot.path, "++")] } else { [] }
+  files: List<FileReport> = if @steps[at].spot is some(spot) { [file(spot.path, "++")] } else { [] }
   shown = team.read("{name}-{at}")
   for job in 0..shown.int_at("missing_jobs.size") {
     expect team.report("{name}-{at}", shown.text_at("missing_jobs.{job}"), files).status() == 201
