@@ -1,7 +1,7 @@
 # Notes
 
 ## Open questions
-- **Should `unaffected_by` cover a file that a job has reported?** The ticket says that no file with a listed ending touches the component. But carrying such a file's old line numbers would count moved lines as lost, and pass changed lines that nobody measured, against rules 3, 4 and 8. So a change to a file that either parent has results for still touches the component that owns it. A renamed file's new name is judged by itself, as the ticket says. So a measured file that moves to another component, under a name which that one is unaffected by, loses its covered lines unless the commit asks to `rerun` it.
+None.
 
 ## Rules that must always hold
 1. A line or a branch that several jobs exercise counts once, in whatever order they report.
@@ -19,7 +19,7 @@
 13. A change to a file that has none of a component's `unaffected_by` endings touches it, if the file is its own or is in a place that it watches.
 14. One component's `unaffected_by` never decides whether another is touched.
 15. A comparison is made against the base that its reader asked for, or is refused.
-16. A parent's late report never makes a line that kept its tests count as lost.
+16. A renamed file, or a parent's late report, never makes a line that kept its tests count as lost.
 
 ## Other rules
 - The service is for people who trust each other, and needn't withstand a hostile account. All projects share one writer, so one's large uploads delay the others', and the quota counts what's uploaded and not what's stored.
@@ -27,6 +27,7 @@
 - Maintainers list each component's jobs, and the service tells the runner which of them a commit needs. A runner can ask for more, but never for fewer.
 - An untouched component isn't measured again when its callers change, unless it watches their folders. So a loss that's caused from outside shows only when it's next measured.
 - A file belongs to the component with the deepest folder that holds it. A file outside every component isn't counted, and changing it touches only the components that watch it.
+- A merge measures a component if one diff renames a file within it to a name that it's unaffected by, that parent has results for the old name, and the other has none for the new one. Carrying would lose that file's lines.
 - A new file with one of its component's `unaffected_by` endings isn't measured until the component next is, even if a job would report it.
 - A job's name goes in a URL. So it's refused if it has a control character, if it's just U+FFFD, or if a part between `/`, `\` or `;` is `.` or `..`, as in `./gradlew test`.
 - A job counts only toward measured components that list it. The reply says how many of its files were ignored.

@@ -130,11 +130,11 @@ ann $P/pulls/7/changes  # Line 3 of web/app.js is still untested, and main's lin
 Leave `base` out to compare a commit with its parent. A commit's changes and verdict get 400 for an empty `base`, or for any other query parameter. A pull request's get 400 for any parameter.
 
 A component's `unaffected_by` has up to 20 endings of 1 to 64 bytes, which match exactly, so `.md` doesn't match `NOTES.MD`. It's empty if it's left out. Adding, editing or deleting a file with one of them doesn't touch that component, whether the file is in its folder or in a place that it watches, and in either of a merge's diffs.
-- Each of a renamed file's two names is judged by itself, and each component goes by its own list.
+- Each of a renamed file's two names is judged by itself, and each component goes by its own list. But a commit measures a component if either diff renames a file into it, from a path that it doesn't own, to a name that it's unaffected by. That holds whether or not the file has results.
 - The component is then carried on the usual conditions, and `rerun` still has it measured.
 - The file still counts as changed for `unmeasured_files` and `must_measure`.
 - Changing a list is a change to the components, so the next commit measures all of them.
-- There's one exception. A file that either parent has results for touches the component that owns it, whatever its ending, since those results would no longer fit it. So list only endings that your jobs don't report on.
+- A file that either parent has results for touches the component that owns it, whatever its ending, since those results would no longer fit it. That holds even if it was reported with no lines. So list only endings that your jobs don't report on.
 
 A merge's post has `merged`, with its second `parent` and the `changes` from that, and the commit then shows `merged_parent`. Ancestors are reached through either. A comparison follows the diffs along the shortest way to its base, and takes the first parent where equally short ways part.
 

@@ -105,7 +105,14 @@ pub data NamedCommit { id: CommitId, commit: Commit }
 // parent has results for or may yet get them, though their owner is unaffected by their ending.
 // They touch it all the same, or it would carry line numbers that no longer fit, or drop the other
 // parent's results.
-pub data Parent { id: CommitId, commit: Commit, changed: List<FilePath>, measured: List<FilePath> }
+// `moved_in` is the new names of renamed files whose lines no carried results could account for.
+pub data Parent {
+  id: CommitId,
+  commit: Commit,
+  changed: List<FilePath>,
+  measured: List<FilePath>,
+  moved_in: List<FilePath>,
+}
 
 pub spec fn Parent.touches(self, layout: Layout, at: Size) -> Bool {
   opaque
@@ -167,24 +174,27 @@ fn parts_to_carry(layout: Layout, parent: Parent?) -> List<Part?> {
   parts
 }
 
-// A child has to measure this component, even if its other parent could give it. This parent's late
-// report may cover lines that the other's results don't, and those would count as lost.
+// A child has to measure this component, even if its other parent could give it. Those results may
+// lack lines that this parent's late report covers, or that moved in, and they'd count as lost.
 spec fn needs_measuring(parent: Parent?, layout: Layout, at: Size) -> Bool {
   parent is some(earlier)
-    and earlier.commit.layout == layout
     and at < layout.components.size
-    and not earlier.commit.has_finished(at)
+    and ((earlier.commit.layout == layout and not earlier.commit.has_finished(at))
+      or any path in earlier.moved_in { layout.owner(path) == at })
 }
 
 fn parts_to_measure(layout: Layout, parent: Parent?) -> List<Bool> {
   claim result.size == layout.components.size
   claim every at, is_needed in result { is_needed == needs_measuring(parent, layout, at) }
 
-  if parent is some(earlier) and earlier.commit.layout == layout {
-    earlier.commit.waiting_parts()
-  } else {
-    List.filled(layout.components.size, false)
+  var needed = List.filled(layout.components.size, false)
+  earlier = parent else return needed
+  if earlier.commit.layout == layout { needed = earlier.commit.waiting_parts() }
+  for path in earlier.moved_in {
+    if layout.owner(path) is some(at) { needed[at] = true }
   }
+
+  needed
 }
 
 // For each commit that measured a component in which a merge's parents differ, a text that's higher

@@ -8,7 +8,7 @@ const two: Layout = Layout {
 fn after_reports(id: CommitId, take commit: Commit, jobs: [Name]) -> Parent {
   var done = commit
   for job in jobs { done.reported[job] = "" }
-  Parent { id, commit: done, changed: [], measured: [] }
+  Parent { id, commit: done, changed: [], measured: [], moved_in: [] }
 }
 
 fn Parent.changing(self, changed: [FilePath]) -> Parent { Parent { ..self, changed } }

@@ -242,6 +242,23 @@ fn Piece.is_touched_by(self, path: Str, setup: Setup, parents: [Version]) -> Boo
   setup.owner(path) == self or @watches.any(it => holds(it, path))
 }
 
+// Whether the diff from `parent` renames a file to a name that this component owns and is
+// unaffected by, either from outside it, or leaving behind results that no other parent has by that
+// name.
+fn Piece.takes_in(
+  self,
+  change: FileChange,
+  setup: Setup,
+  parent: Version,
+  parents: [Version],
+) -> Bool {
+  from = change.from else return false
+  if setup.owner(change.path) != self or not @lists_ending_of(change.path) { return false }
+  setup.owner(from) != self
+    or (parent.may_have_results_for(from)
+      and not parents.any(it => it.id != parent.id and it.may_have_results_for(change.path)))
+}
+
 // Posts a commit, and checks that the service asks for just the jobs that it needs, and carries the
 // latest results that fit. Commits are numbered as they're posted.
 fn post(
@@ -265,6 +282,7 @@ fn post(
     diffs[earlier.id] = changes
     paths = changes.flat_map(it => [it.path, it.from else it.path])
     for i, piece in pieces {
+      if changes.any(it => piece.takes_in(it, setup, earlier, parents)) { needed[i] = true }
       if earlier.setup != setup { continue }
       if earlier.is_waiting_for(piece) { needed[i] = true }
       if not paths.any(it => piece.is_touched_by(it, setup, parents)) {

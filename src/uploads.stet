@@ -9,7 +9,7 @@ import server/private_rows { Private }
 import server/verbs { Verbs }
 import ./access { Viewer }
 import ./commits { Commit, CommitId, Parent, Part, Sequences }
-import ./components { Name }
+import ./components { Layout, Name }
 import ./coverage { Coverage }
 import ./diff { Diff }
 import ./growth
@@ -168,11 +168,11 @@ fn plan_commit(state: State, viewer: Viewer, new: NewCommit) -> Commit {
 
   var parent: Parent? = none, merged: Parent? = none
   if new.parent is some(id) {
-    parent = find_parent(state, viewer, id, new.changes, other: new.merged?.parent)
+    parent = find_parent(state, viewer, layout, id, new.changes, other: new.merged?.parent)
   }
 
   if new.merged is some(it) {
-    merged = find_parent(state, viewer, it.parent, it.changes, other: new.parent)
+    merged = find_parent(state, viewer, layout, it.parent, it.changes, other: new.parent)
   }
 
   commits.plan(layout, parent, merged, new.rerun, find_sequences(state, viewer, parent, merged))
@@ -196,6 +196,7 @@ fn find_sequences(state: State, viewer: Viewer, parent: Parent?, merged: Parent?
 fn find_parent(
   state: State,
   viewer: Viewer,
+  layout: Layout,
   id: CommitId,
   changes: Diff,
   other: CommitId?,
@@ -240,7 +241,35 @@ fn find_parent(
   ignored = entry.commit.layout.ignored_by_owners(changed)
   var measured = measured_in(state, viewer, id, ignored)
   if other is some(it) { measured.append(measured_in(state, viewer, it, ignored)) }
-  Parent { id, commit: entry.commit, changed, measured }
+  moved_in = find_moved_in(state, viewer, layout, id, changes, other)
+  Parent { id, commit: entry.commit, changed, measured, moved_in }
+}
+
+// The names that this diff from the parent `id` renames files to, and that their owner is
+// unaffected by. Each file came from outside that component, or has results in this parent, while
+// the `other` has none by its new name.
+fn find_moved_in(
+  state: State,
+  viewer: Viewer,
+  layout: Layout,
+  id: CommitId,
+  changes: Diff,
+  other: CommitId?,
+) -> List<FilePath> {
+  renames = changes.filter(it => it.from is not none and layout.is_ignored_by_owner(it.path))
+  by_old_name = Set.of(measured_in(state, viewer, id, renames.filter_map(it => it.from)))
+  var by_new_name = Set<FilePath>()
+  if other is some(other_id) {
+    by_new_name.extend(measured_in(state, viewer, other_id, renames.map(it => it.path)))
+  }
+
+  renames
+    .filter(it => {
+      it.from is some(from)
+        and (layout.owner(from) != layout.owner(it.path)
+          or (by_old_name.has(from) and not by_new_name.has(it.path)))
+    })
+    .map(it => it.path)
 }
 
 // Those of these files that a commit has results for, or may yet.

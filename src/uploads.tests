@@ -459,14 +459,15 @@ test "one component's endings don't spare another" with scenarios {
   })
 }
 
-test "each of a renamed file's names is judged by itself" with scenarios {
+test "each of a renamed file's names is judged by itself, unless it moves in" with scenarios {
   with_server(() => {
     team = new_documented_team()
     expect jobs_for(team, "neither", [renamed("api/notes.md", "api/guide.md")]) == "[]"
     expect jobs_for(team, "old", [renamed("api/notes.txt", "api/notes.md")]) == `["unit"]`
     expect jobs_for(team, "new", [renamed("api/notes.md", "api/notes.txt")]) == `["unit"]`
-    expect jobs_for(team, "across", [renamed("web/w.js", "api/w.md")]) == `["ui"]`
+    expect jobs_for(team, "across", [renamed("web/w.js", "api/w.md")]) == `["unit","ui"]`
     _ = team.report("across", "ui", [])
+    _ = team.report("across", "unit", [file("api/a.c", "+++")])
     expect team.read("across/changes").int_at("lost_lines") == 1
   })
 }
@@ -552,6 +553,14 @@ test "a file that has results touches its component, whatever its ending" with s
       expect jobs_for(team, "measured-{at}", [change], parent: "c2") == `["unit"]`
       expect jobs_for(team, "carried-{at}", [change], parent: "typo") == `["unit"]`
     }
+  })
+}
+
+test "a file that was reported with no lines touches its component too" with scenarios {
+  with_server(() => {
+    team = new_documented_team()
+    team.push("c2", Posted { parent: "c1", rerun: ["api"] }, with_guide(""))
+    expect jobs_for(team, "c3", [edited("api/guide.md")], parent: "c2") == `["unit"]`
   })
 }
 
