@@ -117,7 +117,7 @@ test "whatever fails, an accepted report is kept and a retry counts once" with s
 }
 
 test "a project stops at its quota, and others go on" with scenarios {
-  scenarios.run(main.main, settings: ["PROJECT_QUOTA_MB=1"], () => {
+  with_small_quota(() => {
     (shop, other) = (new_shop("ann"), new_shop("bo"))
     large = List.filled_by(600, i => file("api/{"a".repeat(1_000)}{i}", "+"))
     for team in [shop, other] {
@@ -892,5 +892,37 @@ test "a merge carries a renamed document from the parent that measured it by its
     merge = team.post("x", Posted { parent: "c2", changes, merged: Merged { parent: "p1" } })
     expect merge.text_at("components.0.carried_from") == "p1"
     expect team.read("x/changes").int_at("lost_lines") == 0
+  })
+}
+
+fn with_small_quota(scene: fn()) {
+  scenarios.run(main.main, settings: ["PROJECT_QUOTA_MB=1"], scene)
+}
+
+fn is_over_quota(reply: scenarios.Reply) -> Bool {
+  reply.status() == 409 and reply.text_at("error") == "over_quota"
+}
+
+const no_files = `{"files":[]}`
+
+test "a project may upload exactly its quota" with scenarios {
+  with_small_quota(() => {
+    team = new_empty_handbook_team()
+    pages = List.filled_by(13_500, i => "\{\"path\":\"docs/page{i}.md\"}")
+    body = "\{\"changes\":[{pages.join(",")}]}"
+    expect body.size == 380_403
+    expect team.commit("a", body).status() == 201
+    expect team.commit("a", body).status() == 200
+    expect team.commit("b", body).status() == 201
+    expect is_over_quota(team.commit("c", body))
+
+    expect is_over_quota(team.commit("a/jobs/unit", no_files.pad_end(239_195)))
+    expect team.commit("a/jobs/unit", no_files.pad_end(239_194)).status() == 201
+    expect team.commit("a/jobs/unit", no_files.pad_end(239_194)).status() == 200
+    expect is_over_quota(team.commit("a/jobs/ui", no_files))
+
+    scenarios.kill()
+    scenarios.start(["PROJECT_QUOTA_MB=1"])
+    expect is_over_quota(team.commit("a/jobs/ui", no_files))
   })
 }
