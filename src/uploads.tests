@@ -926,3 +926,51 @@ test "a project may upload exactly its quota" with scenarios {
     expect is_over_quota(team.commit("a/jobs/ui", no_files))
   })
 }
+
+// Ways to write a list's item, whose sizes differ from what the server would write.
+table Spelling | change: Str                      | report: Str {
+  short        | `{"path":"api/a.c"}`             | `{"path":"api/a.c","covered":[1],"uncovered":[]}`
+  full         | `{"path":"api/a.c","from":null}` | `{"path":"api/a.c","covered":[],"uncovered":[],"branches":[]}`
+  escaped      | `{"path":"api\/\u00e9"}`         | `{"path":"api\/\u00e9","covered":[],"uncovered":[1]}`
+  accented     | `{"path":"api/é"}`               | `{"path":"api/é","covered":[],"uncovered":[1]}`
+}
+
+type Slot = a | b | c
+type Errand = commit | with_ref | report | unexpected_report
+
+// With few commits, many of these are repeats, new refs or refusals.
+data Sent { slot: Slot, errand: Errand, spelling: Spelling, spaces: u8 }
+
+fn Sent.path_and_body(self) -> (Text, Text) {
+  (id, change, files) = (@slot.name, @spelling.change, "\{\"files\":[{@spelling.report}]}")
+  (path, body) = match @errand {
+    :commit => ("{id}", "\{\"changes\":[{change}]}")
+    :with_ref => ("{id}", "\{\"ref\":\"main\",\"changes\":[{change}]}")
+    :report => ("{id}/jobs/unit", files)
+    :unexpected_report => ("{id}/jobs/lint", files)
+  }
+
+  (path, body + " ".repeat(@spaces))
+}
+
+test "what's left of the quota is just what the accepted uploads didn't use" (uploads: [Sent; 20])
+    with scenarios {
+  with_small_quota(() => {
+    team = new_empty_handbook_team()
+    var left = 1_000_000
+    for upload in uploads {
+      (path, body) = upload.path_and_body()
+      reply = team.commit(path, body)
+      expect not is_over_quota(reply)
+      if reply.status() == 201 { left -= body.size }
+    }
+
+    // Either of these fits, but not both.
+    last = `{"changes":[]}`
+    expect is_over_quota(team.commit("last", last.pad_end(left + 1)))
+    replies =
+      simulate(only: [], () => tasks.map_index(2, i => team.commit("last{i}", last.pad_end(left))))
+    expect replies.count(it => it.status() == 201) == 1
+      and replies.count(it => is_over_quota(it)) == 1
+  })
+}
