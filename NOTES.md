@@ -20,9 +20,11 @@ None.
 14. One component's `unaffected_by` never decides whether another is touched.
 15. A comparison is made against the base that its reader asked for, or is refused.
 16. A renamed file, or a parent's late report, never makes a line that kept its tests count as lost.
+17. A project is never refused for its quota while its accepted uploads and the new one fit in it.
 
 ## Other rules
 - The service is for people who trust each other, and needn't withstand a hostile account. All projects share one writer, so one's large uploads delay the others', and the quota counts what's uploaded and not what's stored.
+- What an earlier release charged to a quota stays charged, though it may differ from the bytes that were sent.
 - Anyone who can reach the service may sign up and create projects. A maintainer adds people without asking them, and a developer can't leave unaided. Nothing deletes an account, a project, a commit or a pull request.
 - Maintainers list each component's jobs, and the service tells the runner which of them a commit needs. A runner can ask for more, but never for fewer.
 - An untouched component isn't measured again when its callers change, unless it watches their folders. So a loss that's caused from outside shows only when it's next measured.
@@ -36,7 +38,7 @@ None.
 - Both parents have to be posted before their child.
 - A comparison goes by the diffs on its way to the base, even in a component that was carried by another way. So carrying it gives the same answer as measuring it again with the same results.
 - Posting the same commit or report again succeeds and changes nothing. A different one gets 409, as does a report from a job that isn't expected.
-- A post that differs from the saved commit only in `ref` gets 200, and adds that ref if it's new. It isn't charged to the quota. A commit that was first posted with no ref never has a `ref`, though it gains `refs`.
+- A post that differs from the saved commit only in `ref` gets 200, and adds that ref if it's new. A commit that was first posted with no ref never has a `ref`, though it gains `refs`.
 - A report with a backslash in any path gets 400, even if it repeats one that an earlier release accepted. Results that were saved under such a path stay readable, and their covered lines show as lost when their component is next measured.
 - A commit with a quoted name gets 400, even if it repeats one that an earlier release accepted. So that one can't gain a ref, though it can still be read, judged and be a parent.
 - A line that a report lists as both covered and uncovered is covered.

@@ -6,7 +6,7 @@ An HTTP service that merges line and branch coverage from parallel test jobs, an
     stet build
     tmp/main
 
-It listens on `HOST`:`PORT` (127.0.0.1:8080), and keeps its data in the folder `DATA` (data). `PROJECT_QUOTA_MB` (100000) is how much one project may upload in all.
+It listens on `HOST`:`PORT` (127.0.0.1:8080), and keeps its data in the folder `DATA` (data). `PROJECT_QUOTA_MB` (100000) is how much one project may upload in all, in millions of bytes. A new commit or report costs exactly the bytes of its body as sent, and gets 409 `over_quota` if that would take the project past its quota. Repeats, refusals and new refs cost nothing.
 
 Run it where only people who trust each other can reach it. Anyone who can reach it may sign up, and it isn't built to withstand a hostile account.
 
@@ -200,6 +200,7 @@ Only tested:
 - That a post which differs only in its ref is recognized, that each history lists the right commits, and that a verdict reads the same after a new ref.
 - That a file counts once, whichever separators a job writes in its path.
 - That a diff is refused if it has a name that git has quoted.
+- That the quota is charged just the bytes that were sent.
 - That any job that a maintainer can list can report.
 - Fetching the files for a folder's view. The prover doesn't know which rows have a prefix.
 - That renames never make a lost line count twice, and that following a file back retraces the way forward. It's proved that comparing one file lists no line twice.

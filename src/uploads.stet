@@ -38,19 +38,14 @@ pub fn add_routes(edit router: http.Router<Text>) {
   })
 }
 
-// The fingerprint tells a retry from a different upload, however its JSON was spaced.
-data Upload { fingerprint: Text, size: Size }
-
-fn describe<T: Json>(body: T) -> Upload {
-  text = json.encode(body)
-  Upload { fingerprint: codec.hex(sha256.sha256(text)), size: text.size }
-}
+// This tells a retry from a different upload, however its JSON was spaced.
+fn fingerprint_of<T: Json>(upload: T) -> Text { codec.hex(sha256.sha256(json.encode(upload))) }
 
 // How many bytes one project may upload in all.
 pub data Quota { bytes: Int }
 
-fn charge(edit state: State, project: Str, upload: Upload, quota: Quota) {
-  total = (state.uploaded.get(project) else 0) + upload.size
+fn charge(edit state: State, project: Str, body: http.Body, quota: Quota) {
+  total = (state.uploaded.get(project) else 0) + body.bytes.size
   if total > quota.bytes {
     fail error.conflict("this project has used up its quota", code: "over_quota")
   }
@@ -81,9 +76,9 @@ data NewCommit is Json {
 
 // Whether this post is the entry's first one again, apart from its ref. A fingerprint covers the
 // ref.
-fn NewCommit.repeats(self, upload: Upload, entry: Entry) -> Bool {
-  if @ref == entry.ref { return upload.fingerprint == entry.fingerprint }
-  describe(NewCommit { ..self, ref: entry.ref }).fingerprint == entry.fingerprint
+fn NewCommit.repeats(self, fingerprint: Str, entry: Entry) -> Bool {
+  if @ref == entry.ref { return fingerprint == entry.fingerprint }
+  fingerprint_of(NewCommit { ..self, ref: entry.ref }) == entry.fingerprint
 }
 
 // Each of a pipeline's jobs may post the commit, so a repeat succeeds and changes nothing. After a
@@ -93,14 +88,15 @@ fn add_commit(
   request: Request,
   project: Str,
   commit: CommitId,
+  body: http.Body,
   new: NewCommit,
 ) -> Response {
   quota = settings.Given<Quota>.get()
-  upload = request.compute(() => describe(new))
+  fingerprint = request.compute(() => fingerprint_of(new))
   database.write(request, caller, (state, tx) => {
     viewer = access.admit_writer(state, tx, project, :post_results)
     if viewer.find_entry(state, commit) is some(saved) {
-      if not new.repeats(upload, saved) {
+      if not new.repeats(fingerprint, saved) {
         fail error.conflict("that commit was posted with other details", code: "commit_differs")
       }
 
@@ -122,11 +118,11 @@ fn add_commit(
       ref: new.ref,
       sequence: tx.new_id(),
       posted_at: tx.now,
-      fingerprint: upload.fingerprint,
+      fingerprint,
     }
 
     save_commit(edit state, project, commit, entry, new)
-    charge(edit state, project, upload, quota)
+    charge(edit state, project, body, quota)
     http.json_of(201, history.view_of(commit, entry))
   })
 }
@@ -304,16 +300,17 @@ fn add_report(
   project: Str,
   commit: CommitId,
   job: http.WithSlashes,
+  body: http.Body,
   report: Report,
 ) -> Response {
   name = error.found(Name.of(job.text))
   quota = settings.Given<Quota>.get()
-  upload = request.compute(() => describe(report))
+  fingerprint = request.compute(() => fingerprint_of(report))
   database.write(request, caller, (state, tx) => {
     viewer = access.admit_writer(state, tx, project, :post_results)
     var entry = viewer.entry(state, commit)
     if entry.commit.reported.get(name) is some(earlier) {
-      if earlier != upload.fingerprint {
+      if earlier != fingerprint {
         fail error.conflict("that job has already sent another report", code: "report_differs")
       }
 
@@ -325,9 +322,9 @@ fn add_report(
     }
 
     spec was = entry
-    charge(edit state, project, upload, quota)
+    charge(edit state, project, body, quota)
     merge_report(edit state, viewer, commit, edit entry.commit, name, report)
-    entry.commit.reported[name] = upload.fingerprint
+    entry.commit.reported[name] = fingerprint
 
     // These guide the proof of the store's rule that a commit only changes by taking in reports.
     prove growth.keeps_details(was, entry)

@@ -248,7 +248,7 @@ test "a commit's fingerprint is what earlier releases saved" {
   posted = json.decode<NewCommit>(
     `{"parent":"c1","ref":"pr/1","changes":[{"path":"a.c","inserted":[{"start":1,"count":2}]}]}`
   )
-  expect describe(posted).fingerprint
+  expect fingerprint_of(posted)
     == "2b366606abd0225a804ebe9d63d0e285e8b1c4875d200c742922f6fe61441fe9"
 }
 
