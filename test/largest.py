@@ -119,6 +119,32 @@ def many_documents(token):
     assert project.commit("guide", "merge", changes[1:] + [{"path": "399/guide.md"}])["expected_jobs"] == ["1"]
 
 
+def many_renames(token):
+    """A merge of twice 66,000 renamed documents in 500 components, which is about as many as fit in 8 MiB."""
+    project = Project(token, [{"name": f"{i}", "folder": f"{i}", "jobs": [f"{i // 499}"], "unaffected_by": ["d"]} for i in range(500)])
+    project.commit("a")
+    project.report("a", "0", [file("0/a.c", [1])])
+    project.report("a", "1", [])
+    project.commit("b", "a")
+    changes = [{"path": f"{i % 500}/{i}d", "status": "renamed", "from": f"{i % 500}/{i}od"} for i in range(66_000)]
+    assert project.commit("within", "a", changes, merged={"parent": "b", "changes": changes})["expected_jobs"] == []
+    moved_in = changes + [{"path": "499/d", "status": "renamed", "from": "d"}]
+    assert project.commit("into", "a", changes, merged={"parent": "b", "changes": moved_in})["expected_jobs"] == ["1"]
+
+
+def many_runs(token):
+    """A merge whose parents have each of 500 components from different commits, 1,000 in all."""
+    project = Project(token, [{"name": f"{i}", "folder": f"{i}", "jobs": ["unit"]} for i in range(500)])
+    project.commit("root")
+    project.report("root", "unit", [])
+    for i in range(500):
+        for side in "ab" if i % 2 else "ba":
+            project.commit(f"{side}{i}", f"{side}{i - 1}" if i else "root", [{"path": f"{i}/a.c"}])
+            project.report(f"{side}{i}", "unit", [])
+    merge = project.commit("merge", "a499", merged={"parent": "b499", "changes": []})
+    assert [part["carried_from"] for part in merge["components"]] == [f"{'ab'[i % 2]}{i}" for i in range(500)]
+
+
 def long_files(token):
     """Ten files of 500,000 lines, each of which a commit moves by 30,000 insertions."""
     paths = [f"{i}.c" for i in range(10)]
@@ -216,6 +242,8 @@ try:
     long_branches(token, components=2)
     many_unmeasured(token)
     many_documents(token)
+    many_renames(token)
+    many_runs(token)
     if "--longest-files" in sys.argv:
         long_files(token)
         many_branches(token)
