@@ -167,6 +167,7 @@ Proved of every route, including any that's added later:
 - Only a project's runner writes its results and pull requests, and only its maintainer changes its settings or people. A handler can read a project's settings, diffs, coverage and pull requests' heads and bases only if its caller belongs to it.
 - A project's keys are made, listed or revoked only after the caller has been let in as its maintainer.
 - A new commit has the project's components and no reports. It carries a component only from a parent whose results for it are final, and only if the diff from that parent doesn't touch it. A carried component has that parent's counts, and the others start empty.
+- A component is never carried while a parent with the same components is waiting for it, or if either diff renames a file into it from outside, to a name that it's unaffected by.
 - Whatever endings a component lists, it's never carried from a parent that has results for one of its changed files.
 - A saved commit changes only by taking in reports from the jobs that it expects, or by gaining a ref that's new to it, up to 20. Gaining a ref leaves its reports and counts as they were. It keeps its refs, its place in history, its parents, its diffs, its components and every report. A component's counts change only when one of its own jobs reports, so a finished or a carried one's never do.
 - No saved file is removed, loses a line or a branch, or has a covered one become uncovered.
@@ -174,7 +175,7 @@ Proved of every route, including any that's added later:
 
 Proved of the functions that the routes call, for every input:
 - A report counts toward just those files whose component lists that job and isn't carried. A line or a branch is covered exactly when one of those jobs covered it, and it's counted once. The order of the jobs, or a repeat, makes no difference.
-- A file belongs to the deepest component that holds it. A component is carried forward exactly when the commit doesn't ask to rerun it, no parent with the same components is still waiting for it, and a parent has the same components, final results for it, and a diff that doesn't touch it. If both parents do, it has the later results. Looking up when those were posted is only tested.
+- A file belongs to the deepest component that holds it. A component is carried forward exactly when the commit doesn't ask to rerun it, no parent with the same components is still waiting for it, no renamed file has it measured, and a parent has the same components, final results for it, and a diff that doesn't touch it. If both parents do, it has the later results. Looking up when those were posted is only tested.
 - A changed file touches just the components that own or watch it, apart from any that lists its ending in `unaffected_by`. But it always touches its owner if a parent has results for it when the commit is posted, or is still waiting for a job that may report it. That each of a merge's diffs is checked against both parents' results is only tested.
 - A folder's counts are the sums of the files in it, given the list of files. A commit's are the sums of its components', and a percentage is rounded down.
 - A comparison uses the saved commit, the ancestor that was asked for, and the diffs along a shortest way between them, in order. A way is found exactly when there's one of up to 1,000 steps. Files are followed through those diffs' renames, additions and deletions.
@@ -204,6 +205,7 @@ Only tested:
 - That any job that a maintainer can list can report.
 - Fetching the files for a folder's view. The prover doesn't know which rows have a prefix.
 - That renames never make a lost line count twice, and that following a file back retraces the way forward. It's proved that comparing one file lists no line twice.
+- That no line is lost while its tests stay the same, in generated forks and merges with renames, late reports and changes of components (src/losses.tests).
 - The whole service, against a model repository (src/model.tests). That has generated edits, lines and files that reports leave out, branches, targets, nested and watching components, endings that they're unaffected by, changes of components, forks, merges, a pull request and late jobs.
 - That an accepted report, ref or pull request survives crashes and a bad disk, and that uploads and reads may race.
 - That no route leaks one team's data to another, and that an outsider's replies are the same whether or not a project exists. No proof keeps a project's commit ids, pull requests' ids, refs, file names or people from a stranger, or says that a route makes the access check before any other. How long a reply takes isn't compared.

@@ -176,16 +176,15 @@ fn parts_to_carry(layout: Layout, parent: Parent?) -> List<Part?> {
 
 // A child has to measure this component, even if its other parent could give it. Those results may
 // lack lines that this parent's late report covers, or that moved in, and they'd count as lost.
-spec fn needs_measuring(parent: Parent?, layout: Layout, at: Size) -> Bool {
-  parent is some(earlier)
-    and at < layout.components.size
-    and ((earlier.commit.layout == layout and not earlier.commit.has_finished(at))
-      or any path in earlier.moved_in { layout.owner(path) == at })
+pub spec fn Parent.needs_measuring(self, layout: Layout, at: Size) -> Bool {
+  opaque
+  (@commit.layout == layout and at < layout.components.size and not @commit.has_finished(at))
+    or any path in @moved_in { layout.owner(path) == at }
 }
 
 fn parts_to_measure(layout: Layout, parent: Parent?) -> List<Bool> {
   claim result.size == layout.components.size
-  claim every at, is_needed in result { is_needed == needs_measuring(parent, layout, at) }
+  claim every at, is_needed in result { is_needed == (parent?.needs_measuring(layout, at) == true) }
 
   var needed = List.filled(layout.components.size, false)
   earlier = parent else return needed
@@ -223,8 +222,8 @@ pub fn plan(
   claim every at, component in layout.components {
     (result.parts[at].carried_from is not none)
       == (not rerun.has(component.name)
-        and not needs_measuring(parent, layout, at)
-        and not needs_measuring(merged, layout, at)
+        and parent?.needs_measuring(layout, at) != true
+        and merged?.needs_measuring(layout, at) != true
         and (can_carry(parent, layout, at) or can_carry(merged, layout, at)))
   }
 

@@ -87,10 +87,6 @@ pub fn Layout.touched_by(self, changed: [FilePath]) -> List<Bool> {
   touched
 }
 
-pub fn Layout.is_ignored_by_owner(self, path: Str) -> Bool {
-  @owner(path) is some(at) and @components[at].is_unaffected_by(path)
-}
-
 // Those of these files whose owner is unaffected by them.
 pub fn Layout.ignored_by_owners(self, files: [FilePath]) -> List<FilePath> {
   claim every path: FilePath {
@@ -99,7 +95,7 @@ pub fn Layout.ignored_by_owners(self, files: [FilePath]) -> List<FilePath> {
   }
 
   if @components.all(it => it.unaffected_by.is_empty()) { return [] }
-  files.filter(path => @is_ignored_by_owner(path))
+  files.filter(path => @owner(path) is some(at) and @components[at].is_unaffected_by(path))
 }
 
 pub fn Component.is_watching(self, path: Str) -> Bool {

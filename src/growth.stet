@@ -30,9 +30,16 @@ pub spec fn is_fair_start(
       if part.carried_from is none {
         part.files == 0 and part.tally.lines.total == 0 and part.tally.branches.total == 0
       } else {
-        carries(state, project, commit, at, commit.parent, changes)
-          or (merged_changes is some(other)
-            and carries(state, project, commit, at, commit.merged_parent, other))
+        (carries(state, project, commit, at, commit.parent, changes)
+            or (merged_changes is some(other)
+              and carries(state, project, commit, at, commit.merged_parent, other)))
+          and (if commit.parent is some(id) {
+            leaves_nothing_behind(state, project, commit.layout, at, id, changes)
+          })
+          and if commit.merged_parent is some(id) {
+            merged_changes is some(other)
+              and leaves_nothing_behind(state, project, commit.layout, at, id, other)
+          }
       }
     }
 }
@@ -93,6 +100,29 @@ pub spec fn has_no_stale_file(
         not state.has_results(project, id, from)
       }
   }
+}
+
+// The other harm in carrying is that lines which a parent covers, or soon will, count as lost. So
+// neither parent is waiting for the component, and neither diff renames a file into it unmeasured.
+pub spec fn leaves_nothing_behind(
+  state: State,
+  project: Str,
+  layout: Layout,
+  at: Size,
+  parent_id: Str,
+  changes: [FileChange],
+) -> Bool {
+  opaque
+  state.saved_commit(project, parent_id) is some(parent)
+    and layout.components.get(at) is some(component)
+    and (if parent.layout == layout { parent.has_finished(at) })
+    and every change in changes {
+      if change.from is some(from)
+          and layout.owner(change.path) == at
+          and component.is_unaffected_by(change.path) {
+        layout.owner(from) == at
+      }
+    }
 }
 
 pub fn only_takes_reports(was: Entry, now: Entry) -> Bool {

@@ -198,6 +198,13 @@ fn find_parent(
   other: CommitId?,
 ) -> Parent {
   claim if succeeds { result.changed == diff.changed_paths(changes) }
+  claim if succeeds {
+    every at in 0..layout.components.size {
+      if not result.needs_measuring(layout, at) {
+        growth.leaves_nothing_behind(state, viewer.project_id(), layout, at, id, changes)
+      }
+    }
+  }
 
   // An ending is overruled for just the files that a parent has results for, or may yet.
   claim if succeeds {
@@ -252,20 +259,40 @@ fn find_moved_in(
   changes: Diff,
   other: CommitId?,
 ) -> List<FilePath> {
-  renames = changes.filter(it => it.from is not none and layout.is_ignored_by_owner(it.path))
-  by_old_name = Set.of(measured_in(state, viewer, id, renames.filter_map(it => it.from)))
-  var by_new_name = Set<FilePath>()
-  if other is some(other_id) {
-    by_new_name.extend(measured_in(state, viewer, other_id, renames.map(it => it.path)))
+  claim every path: FilePath {
+    result.has(path) == any change in changes {
+      change.path == path
+        and change.from is some(from)
+        and layout.owner(path) is some(at)
+        and layout.components[at].is_unaffected_by(path)
+        and (layout.owner(from) != at
+          or (state.may_have_results(viewer.project_id(), id, from)
+            and not (other is some(it) and state.may_have_results(viewer.project_id(), it, path))))
+    }
   }
 
-  renames
-    .filter(it => {
-      it.from is some(from)
-        and (layout.owner(from) != layout.owner(it.path)
-          or (by_old_name.has(from) and not by_new_name.has(it.path)))
-    })
-    .map(it => it.path)
+  renames = changes.filter(it => it.from is not none)
+  new_names = layout.ignored_by_owners(renames.map(it => it.path))
+  if new_names.is_empty() { return [] }
+
+  ignored = Set.of(new_names)
+  by_old_name = Set.of(measured_in(state, viewer, id, renames.filter_map(it => it.from)))
+  var by_new_name = Set<FilePath>()
+  if other is some(it) {
+    by_new_name.extend(measured_in(state, viewer, it, new_names))
+  }
+
+  var moved_in = List<FilePath>()
+  for change in changes {
+    (from, path) = (change.from else continue, change.path)
+    if ignored.has(path)
+        and (layout.owner(from) != layout.owner(path)
+          or (by_old_name.has(from) and not by_new_name.has(path))) {
+      moved_in.push(path)
+    }
+  }
+
+  moved_in
 }
 
 // Those of these files that a commit has results for, or may yet.
