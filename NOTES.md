@@ -1,7 +1,7 @@
 # Notes
 
 ## Open questions
-None.
+- **Should a merge measure a component whose only fitting results lack a document that the other parent has measured?** Say that `api/n.md` is added with no job, main then reruns `api` and covers it, and a pull request edits it and merges main. Only the pull request's older results fit, so it's carried from those and loses the document's lines, unless it asks to `rerun`. The rules only have it measured if the file was renamed, or main is still waiting.
 
 ## Rules that must always hold
 1. A line or a branch that several jobs exercise counts once, in whatever order they report.
