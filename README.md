@@ -1,6 +1,6 @@
 # Test Coverage History
 
-An HTTP service that merges line and branch coverage from parallel test jobs, and tracks it across commits. It tells newly untested code, and lines that lost their tests, from lines that merely moved. NOTES.md has its rules, its limits and the open questions.
+An HTTP service that merges line and branch coverage from parallel test jobs, and tracks it across commits. It tells newly untested code, and lines that lost their tests, from lines that merely moved. NOTES.md has the rules that must always hold, and the finer ones.
 
 ## Running it
     stet build
@@ -139,6 +139,8 @@ A component's `unaffected_by` has up to 20 endings of 1 to 64 bytes, which match
 A merge's post has `merged`, with its second `parent` and the `changes` from that, and the commit then shows `merged_parent`. Ancestors are reached through either. A comparison follows the diffs along the shortest way to its base, and takes the first parent where equally short ways part.
 
 A merge can carry a component from either parent, on the same conditions. If both could give it, it carries the later results, going by the first posts of the commits that measured them. Carried results, even the later ones, may still miss a change that nothing watches, such as a test that the other side gained, whose lines then show as lost. The remedy is to post the merge with `rerun`. If a parent with the same components is still waiting for a component, the merge measures it, even where the other parent could give it.
+
+Carried results may also lack a file that a job reports on though its ending is listed. Say that a document is added with no job, main then reruns its component and covers it, and a pull request edits it and merges main. Only the older results fit that merge, so the document's lines show as lost. The remedy is `rerun` here too.
 
 A commit is *on* a ref if it has that ref, or is an ancestor of one that does. When a pull request gets a new head or target, its base becomes the fork point: of the head's ancestors that are on the target, the one whose first post came last. Sending the saved head and target again keeps the saved base, even after a merge. Otherwise the first of these that applies gets 409, and changes nothing:
 - `unknown_head`: the head hasn't been posted.
