@@ -1,7 +1,6 @@
 import tasks
 import server/scenarios { kill, Reply, start }
-import ./diff { FileChange }
-import ./scenes { file, new_shop, new_strict_team, Team, with_server }
+import ./scenes { edited, file, is_refused, new_shop, new_strict_team, Team, with_server }
 
 fn ids(page: Reply) -> List<Text> {
   List.filled_by(page.int_at("commits.size"), at => page.text_at("commits.{at}.id"))
@@ -30,7 +29,7 @@ test "history is newest first, in pages, for the project or for one ref" with sc
 
 // A child of c1 that changes one file.
 fn on_ref(ref: Str?, path: Str = "test/t.c") -> Text {
-  var body = json.object().put("parent", "c1").put("changes", [FileChange { path }])
+  var body = json.object().put("parent", "c1").put("changes", [edited(path)])
   if ref is some(name) { body = body.put("ref", name) }
   body.finish()
 }
@@ -85,12 +84,12 @@ test "a commit takes up to 20 refs, and none from a post that differs in another
     team = new_strict_team("ann")
     expect team.commit("c2", on_ref("pr/1")).status() == 201
     other = team.commit("c2", on_ref("release", "src/a.c"))
-    expect other.status() == 409 and other.text_at("error") == "commit_differs"
+    expect is_refused(other, "commit_differs")
     expect history_of(team, "release").is_empty()
 
     for i in 0..19 { expect team.commit("c2", on_ref("v{i}")).status() == 200 }
     full = team.commit("c2", on_ref("release"))
-    expect full.status() == 409 and full.text_at("error") == "too_many_refs"
+    expect is_refused(full, "too_many_refs")
     expect team.commit("c2", on_ref("release", "src/a.c")).text_at("error") == "commit_differs"
     for body in [on_ref("pr/1"), on_ref("v18"), on_ref(none)] {
       expect team.commit("c2", body).status() == 200
@@ -108,7 +107,7 @@ type Details = usual | other_diff | no_parent | rerun
 
 fn Details.with_ref(self, ref: Where?) -> Text {
   path: Str = if self is :other_diff { "src/a.c" } else { "test/t.c" }
-  var body = json.object().put("changes", [FileChange { path }])
+  var body = json.object().put("changes", [edited(path)])
   if self is not :no_parent { body = body.put("parent", "c1") }
   if self is :rerun { body = body.put("rerun", ["all"]) }
   if ref is some(it) { body = body.put("ref", it.name) }
@@ -141,7 +140,7 @@ test "a commit is in the history of each ref that it was posted on, with the sam
         if post.ref is some(ref) { saved.refs.push_unique(ref) }
         expect reply.json_at("refs") == json.encode(saved.refs.map(it => copy it.name))
       } else {
-        expect reply.status() == 409 and reply.text_at("error") == "commit_differs"
+        expect is_refused(reply, "commit_differs")
       }
 
       expect is_new or results_of(team, id) == before

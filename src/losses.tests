@@ -4,7 +4,8 @@ import server/scenarios
 import ./diff { FileChange }
 import ./reports { FileReport }
 import ./scenes {
-  file, handbook_layout, Merged, new_empty_handbook_team, Posted, Team, with_server,
+  added, deleted, file, handbook_layout, Merged, new_empty_handbook_team, Posted, renamed, Team,
+  with_server,
 }
 
 // Where a story's one file may be. Wherever that is, the jobs cover both of its lines.
@@ -26,11 +27,9 @@ const parents_of: List<List<Size>> = [[], [0], [0], [1, 2]]
 
 fn Story.changes(self, from: Size, to: Size) -> List<FileChange> {
   match (@steps[from].spot, @steps[to].spot) {
-    (some(was), some(now)) if was != now => [
-      FileChange { path: now.path, status: :renamed, from: was.path },
-    ]
-    (none, some(now)) => [FileChange { path: now.path, status: :added }]
-    (some(was), none) => [FileChange { path: was.path, status: :deleted }]
+    (some(was), some(now)) if was != now => [renamed(was.path, now.path)]
+    (none, some(now)) => [added(now.path)]
+    (some(was), none) => [deleted(was.path)]
     else => []
   }
 }

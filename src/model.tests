@@ -5,7 +5,7 @@ import server/scenarios { Reply }
 import ./diff { FileChange }
 import ./ranges { Range }
 import ./reports { BranchReport, FileReport }
-import ./scenes { Merged, new_team, Posted, Team, with_server }
+import ./scenes { is_refused, Merged, new_team, Posted, Team, with_server }
 
 table Place | path: Str {
   a         | "api/a.c"
@@ -718,7 +718,7 @@ fn Proposal.send(self, shop: Team, edit saved: Pull?, history: [Version]) {
   head = if @head is some(n) { Int(n) % history.size } else { history.size - 1 }
   reply = shop.set_pull("1", history[head].id, @into.name, @force)
   match @answer(head, saved, history) {
-    :refused(code) => expect reply.status() == 409 and reply.text_at("error") == code
+    :refused(code) => expect is_refused(reply, code)
     :accepted(pull) => {
       expect reply.status() == if saved is none { 201 } else { 200 }
       saved = pull

@@ -1,13 +1,8 @@
 import tasks
 import server/scenarios { kill, Reply, start }
-import ./diff { FileChange }
 import ./scenes {
-  api_insertion, changed_lines, file, merge_of_main, Merged, new_forked_team, Posted, readme_edit,
-  sign_up, Team, web_insertion, with_server,
-}
-
-fn is_refused(reply: Reply, code: Str) -> Bool {
-  reply.status() == 409 and reply.text_at("error") == code
+  api_insertion, changed_lines, edited, file, is_refused, merge_of_main, Merged, new_forked_team,
+  Posted, readme_edit, sign_up, Team, web_insertion, with_server,
 }
 
 fn status_and_base(reply: Reply) -> (Int, Text) { (reply.status(), reply.text_at("base")) }
@@ -222,7 +217,7 @@ test "a pull request waits for its head's jobs, and not for those of earlier pus
     with scenarios {
   with_server(() => {
     team = new_forked_team()
-    changes = [FileChange { path: "api/test.c" }]
+    changes = [edited("api/test.c")]
     _ = team.post("p3", Posted { parent: "p2", changes })
     _ = team.post("p4", Posted { parent: "p3", changes })
     _ = team.set_pull("7", "p4")

@@ -4,8 +4,8 @@ import ./diff { FileChange }
 import ./ranges { Range }
 import ./reports { BranchReport, FileReport }
 import ./scenes {
-  changed_lines, file, merge_of_main, Merged, new_forked_team, new_handbook_team, new_shop,
-  new_strict_team, Posted, readme_edit, Team, with_server,
+  added, changed_lines, file, inserted, merge_of_main, Merged, new_forked_team, new_handbook_team,
+  new_shop, new_strict_team, Posted, readme_edit, renamed, Team, with_server,
 }
 
 const insert_two_at_top = `"changes":[{"path":"api/a.c","inserted":[{"start":1,"count":2}]}]`
@@ -322,7 +322,7 @@ test "a component that's carried by another way loses what it would if it were m
     with scenarios {
   with_server(() => {
     team = new_forked_team()
-    moved = FileChange { path: "web/a.c", status: :renamed, from: "api/a.c" }
+    moved = renamed("api/a.c", "web/a.c")
     team.push("s1", Posted { parent: "m1", changes: [moved] }, [
       file("web/a.c", "+--"),
       file("web/w.js", "+"),
@@ -331,8 +331,8 @@ test "a component that's carried by another way loses what it would if it were m
 
     merge = Posted {
       parent: "s1",
-      changes: [FileChange { path: "api/a.c", status: :added }],
-      merged: Merged { parent: "t1", changes: [FileChange { path: "web/a.c", status: :added }] },
+      changes: [added("api/a.c")],
+      merged: Merged { parent: "t1", changes: [added("web/a.c")] },
     }
 
     files = [file("api/a.c", "+++"), file("web/a.c", "+--"), file("web/w.js", "+")]
@@ -349,7 +349,7 @@ test "a component that's carried by another way loses what it would if it were m
 // In pull request 1, p1 adds an untested line, and p2 mends a typo.
 fn new_team_with_failing_pull() -> Team {
   team = new_handbook_team()
-  changes = [FileChange { path: "api/a.c", inserted: [Range { start: 5, count: 1 }] }]
+  changes = [inserted("api/a.c", 1, start: 5)]
   team.push("p1", Posted { parent: "c1", changes }, [file("api/a.c", "+++--")])
   team.push("p2", Posted { parent: "p1", changes: [readme_edit] })
   expect team.set_pull("1", "p2").status() == 201

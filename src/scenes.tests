@@ -3,8 +3,8 @@ import json { Json }
 import server/scenarios { Reply, TestClient, anonymous, as_user }
 import ./diff { FileChange }
 import ./main
-import ./paths { ReportedPath }
-import ./ranges { Range }
+import ./paths { FilePath, ReportedPath }
+import ./ranges { Line, Range }
 import ./reports { FileReport, Report }
 
 pub fn with_server(scene: fn()) { scenarios.run(main.main, scene) }
@@ -90,6 +90,21 @@ pub fn Team.measure(self, id: Str, body: Str, files: [FileReport]) {
   }
 }
 
+pub fn edited(path: FilePath) -> FileChange { FileChange { path } }
+
+pub fn added(path: FilePath) -> FileChange { FileChange { path, status: :added } }
+
+pub fn deleted(path: FilePath) -> FileChange { FileChange { path, status: :deleted } }
+
+pub fn renamed(from: FilePath, path: FilePath) -> FileChange {
+  FileChange { path, status: :renamed, from }
+}
+
+// Inserts lines at the top of a file, unless `start` is given.
+pub fn inserted(path: FilePath, count: Line, start: Line = 1) -> FileChange {
+  FileChange { path, inserted: [Range { start, count }] }
+}
+
 // What a runner says about a commit.
 pub data Posted is Json {
   parent: Text? = none,
@@ -108,17 +123,9 @@ pub fn Team.push(self, id: Str, posted: Posted, files: [FileReport] = []) {
   @measure(id, json.encode(posted), files)
 }
 
-pub const api_insertion: FileChange = FileChange {
-  path: "api/a.c",
-  inserted: [Range { start: 1, count: 2 }],
-}
-
-pub const web_insertion: FileChange = FileChange {
-  path: "web/w.js",
-  inserted: [Range { start: 1, count: 1 }],
-}
-
-pub const readme_edit: FileChange = FileChange { path: "README.md" }
+pub const api_insertion: FileChange = inserted("api/a.c", 2)
+pub const web_insertion: FileChange = inserted("web/w.js", 1)
+pub const readme_edit: FileChange = edited("README.md")
 
 // A project that allows no untested change and no lost line, with these commits:
 //
@@ -179,6 +186,10 @@ pub fn new_handbook_team() -> Team {
     file("web/h.md", "++"),
   ])
   team
+}
+
+pub fn is_refused(reply: Reply, code: Str) -> Bool {
+  reply.status() == 409 and reply.text_at("error") == code
 }
 
 // How many of the changed lines are covered, and how many there are.

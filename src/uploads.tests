@@ -3,11 +3,11 @@ import server/scenarios
 import ./diff { FileChange }
 import ./graphs { Graph, id_of }
 import ./main
-import ./ranges { Range }
 import ./reports { FileReport }
 import ./scenes {
-  file, handbook_layout, merge_of_main, Merged, new_empty_handbook_team, new_forked_team,
-  new_handbook_team, new_shop, new_strict_team, new_team, Posted, readme_edit, Team, with_server,
+  added, deleted, edited, file, handbook_layout, inserted, is_refused, merge_of_main, Merged,
+  new_empty_handbook_team, new_forked_team, new_handbook_team, new_shop, new_strict_team, new_team,
+  Posted, readme_edit, renamed, Team, with_server,
 }
 import ./spans
 import ./state { Project }
@@ -360,7 +360,7 @@ test "a merge needs two different parents that were posted, and a valid diff" wi
     }
 
     unknown = team.commit("x", body.replace("MERGED", `{"parent":"x","changes":[]}`))
-    expect unknown.status() == 409 and unknown.text_at("error") == "unknown_parent"
+    expect is_refused(unknown, "unknown_parent")
     expect team.read("x").status() == 404
   })
 }
@@ -374,7 +374,7 @@ test "a merge can be posted again with a new ref, but not with another `merged`"
 
     for merged in [none, some(Merged { parent: "m2" })] {
       other = team.post("x", Posted { ..merge_of_main, merged })
-      expect other.status() == 409 and other.text_at("error") == "commit_differs"
+      expect is_refused(other, "commit_differs")
     }
   })
 }
@@ -397,18 +397,6 @@ fn new_documented_team(layout: Str = documented_layout) -> Team {
   team
 }
 
-fn edited(path: FilePath) -> FileChange { FileChange { path } }
-
-fn added(path: FilePath) -> FileChange { FileChange { path, status: :added } }
-
-fn renamed(from: FilePath, path: FilePath) -> FileChange {
-  FileChange { path, status: :renamed, from }
-}
-
-fn inserted_at_top(path: FilePath, count: u8) -> FileChange {
-  FileChange { path, inserted: [Range { start: 1, count }] }
-}
-
 // Posts a commit, and returns the jobs that it expects.
 fn jobs_for(team: Team, id: Str, changes: [FileChange], parent: Str = "c1") -> Text {
   team.post(id, Posted { parent, changes }).json_at("expected_jobs")
@@ -418,9 +406,9 @@ test "documents and pictures need no job, but still count as changed" with scena
   with_server(() => {
     team = new_documented_team()
     expect jobs_for(team, "c2", [
-      inserted_at_top("api/README.md", 2),
-      FileChange { path: "test/logo.png", status: :added },
-      FileChange { path: "api/old.md", status: :deleted },
+      inserted("api/README.md", 2),
+      added("test/logo.png"),
+      deleted("api/old.md"),
     ]) == "[]"
 
     shown = team.read("c2")
@@ -483,7 +471,7 @@ test "a typo fix doesn't carry a component that its parent is waiting for" with 
 test "a typo fix that merges main carries main's results" with scenarios {
   with_server(() => {
     team = new_documented_team()
-    (code, readme) = (inserted_at_top("api/a.c", 1), edited("api/README.md"))
+    (code, readme) = (inserted("api/a.c", 1), edited("api/README.md"))
     team.push("m2", Posted { parent: "c1", ref: "main", changes: [code] }, [
       file("api/a.c", "++++"),
     ])
@@ -546,7 +534,7 @@ test "a file that has results touches its component, whatever its ending" with s
     expect jobs_for(team, "typo", [edited("api/README.md")], parent: "c2") == "[]"
     for at, change in [
       edited("api/guide.md"),
-      FileChange { path: "api/guide.md", status: :deleted },
+      deleted("api/guide.md"),
       renamed("api/guide.md", "api/tour.md"),
       renamed("api/README.md", "api/guide.md"),
     ] {
@@ -567,7 +555,7 @@ test "a file that was reported with no lines touches its component too" with sce
 test "a measured document's lines aren't lost by moving" with scenarios {
   with_server(() => {
     team = new_team_with_examples()
-    changes = [inserted_at_top("api/guide.md", 2)]
+    changes = [inserted("api/guide.md", 2)]
     team.push("c3", Posted { parent: "c2", changes }, with_guide("..++-"))
     team.push("c4", Posted { parent: "c3", changes: [edited("api/a.c")] }, with_guide("..++-"))
     expect team.read("c4/changes").int_at("lost_lines") == 0
@@ -577,7 +565,7 @@ test "a measured document's lines aren't lost by moving" with scenarios {
 test "a measured document's new lines don't pass on its old results" with scenarios {
   with_server(() => {
     team = new_team_with_examples()
-    changes = [inserted_at_top("api/guide.md", 2)]
+    changes = [inserted("api/guide.md", 2)]
     team.push("c3", Posted { parent: "c2", changes }, with_guide("--++-"))
     expect team.read("c3/verdict").text_at("status") == "failed"
   })
@@ -587,7 +575,7 @@ test "a merge loses nothing of a document that only one parent has results for" 
   with_server(() => {
     team = new_team_with_examples()
     guide = [added("api/guide.md")]
-    changes = [inserted_at_top("api/guide.md", 2)]
+    changes = [inserted("api/guide.md", 2)]
     merged = Merged { parent: "c1", changes: guide }
     team.push("x", Posted { parent: "c2", changes, merged }, with_guide("..++-"))
     expect team.read("x/changes").int_at("lost_lines") == 0
@@ -611,7 +599,7 @@ const quoted_name = `"api/caf\303\251.c"`
 test "a name that git has quoted is refused, wherever a commit has it" with scenarios {
   with_server(() => {
     team = new_handbook_team()
-    changes = [inserted_at_top(quoted_name, 1)]
+    changes = [inserted(quoted_name, 1)]
     team.push("m2", Posted { parent: "c1" })
     for posted in [
       Posted { parent: "c1", changes },
@@ -623,7 +611,7 @@ test "a name that git has quoted is refused, wherever a commit has it" with scen
       expect team.read("c2").status() == 404
     }
 
-    plain = team.post("c2", Posted { parent: "c1", changes: [inserted_at_top("api/café.c", 1)] })
+    plain = team.post("c2", Posted { parent: "c1", changes: [inserted("api/café.c", 1)] })
     expect plain.status() == 201 and plain.json_at("expected_jobs") == `["unit"]`
 
     odd = [added(`docs\x.txt`), added(`docs/"x"`), added(`"x".txt`)]
@@ -661,9 +649,9 @@ type Mention = edit_of | addition | deletion | old_name | new_name
 
 fn Mention.change(self, path: FilePath) -> FileChange {
   match self {
-    :edit_of => inserted_at_top(path, 1)
+    :edit_of => inserted(path, 1)
     :addition => added(path)
-    :deletion => FileChange { path, status: :deleted }
+    :deletion => deleted(path)
     :old_name => renamed(path, "attic/a.c")
     :new_name => renamed("attic/a.c", path)
   }
@@ -722,7 +710,7 @@ fn judge_against_m2(team: Team, head: Str) -> (Text, Int) {
 const unwatched_test: Posted = Posted {
   parent: "c1",
   ref: "main",
-  changes: [FileChange { path: "e2e/t.py" }],
+  changes: [edited("e2e/t.py")],
   rerun: ["api"],
 }
 
@@ -766,7 +754,7 @@ test "the later results go by first posts, and may miss a change that nothing wa
 const new_guide: Posted = Posted {
   parent: "c1",
   ref: "main",
-  changes: [FileChange { path: "api/g.md", status: :added }],
+  changes: [added("api/g.md")],
   rerun: ["api"],
 }
 
@@ -817,11 +805,7 @@ test "a waiting parent with other components only matters to a document that it 
   })
 }
 
-const moved_handbook: FileChange = FileChange {
-  path: "api/h.md",
-  status: :renamed,
-  from: "web/h.md",
-}
+const moved_handbook: FileChange = renamed("web/h.md", "api/h.md")
 
 test "a document that's renamed into a component is measured there" with scenarios {
   with_server(() => {
@@ -899,10 +883,6 @@ fn with_small_quota(scene: fn()) {
   scenarios.run(main.main, settings: ["PROJECT_QUOTA_MB=1"], scene)
 }
 
-fn is_over_quota(reply: scenarios.Reply) -> Bool {
-  reply.status() == 409 and reply.text_at("error") == "over_quota"
-}
-
 const no_files = `{"files":[]}`
 
 test "a project may upload exactly its quota" with scenarios {
@@ -914,16 +894,16 @@ test "a project may upload exactly its quota" with scenarios {
     expect team.commit("a", body).status() == 201
     expect team.commit("a", body).status() == 200
     expect team.commit("b", body).status() == 201
-    expect is_over_quota(team.commit("c", body))
+    expect is_refused(team.commit("c", body), "over_quota")
 
-    expect is_over_quota(team.commit("a/jobs/unit", no_files.pad_end(239_195)))
+    expect is_refused(team.commit("a/jobs/unit", no_files.pad_end(239_195)), "over_quota")
     expect team.commit("a/jobs/unit", no_files.pad_end(239_194)).status() == 201
     expect team.commit("a/jobs/unit", no_files.pad_end(239_194)).status() == 200
-    expect is_over_quota(team.commit("a/jobs/ui", no_files))
+    expect is_refused(team.commit("a/jobs/ui", no_files), "over_quota")
 
     scenarios.kill()
     scenarios.start(["PROJECT_QUOTA_MB=1"])
-    expect is_over_quota(team.commit("a/jobs/ui", no_files))
+    expect is_refused(team.commit("a/jobs/ui", no_files), "over_quota")
   })
 }
 
@@ -961,16 +941,16 @@ test "what's left of the quota is just what the accepted uploads didn't use" (up
     for upload in uploads {
       (path, body) = upload.path_and_body()
       reply = team.commit(path, body)
-      expect not is_over_quota(reply)
+      expect not is_refused(reply, "over_quota")
       if reply.status() == 201 { left -= body.size }
     }
 
     // Either of these fits, but not both.
     last = `{"changes":[]}`
-    expect is_over_quota(team.commit("last", last.pad_end(left + 1)))
+    expect is_refused(team.commit("last", last.pad_end(left + 1)), "over_quota")
     replies =
       simulate(only: [], () => tasks.map_index(2, i => team.commit("last{i}", last.pad_end(left))))
     expect replies.count(it => it.status() == 201) == 1
-      and replies.count(it => is_over_quota(it)) == 1
+      and replies.count(it => is_refused(it, "over_quota")) == 1
   })
 }
