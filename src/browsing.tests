@@ -1,5 +1,6 @@
 import server/scenarios
-import ./scenes { file, new_shop, with_server }
+import ./scenes { file, with_server }
+import ./teams { new_shop }
 
 test "a folder adds up measured and carried files alike" with scenarios {
   with_server(() => {

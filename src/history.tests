@@ -1,6 +1,7 @@
 import tasks
 import server/scenarios { kill, Reply, start }
-import ./scenes { edited, file, is_refused, new_shop, new_strict_team, Team, with_server }
+import ./scenes { edited, file, is_refused, Team, with_server }
+import ./teams { new_one_job_team, new_shop }
 
 fn ids(page: Reply) -> List<Text> {
   List.filled_by(page.int_at("commits.size"), at => page.text_at("commits.{at}.id"))
@@ -49,7 +50,7 @@ fn history_of(team: Team, ref: Str?, limit: Int = 50) -> List<Text> {
 test "a fast-forward merge puts a commit in main's history, and changes nothing else"
     with scenarios {
   with_server(() => {
-    team = new_strict_team("ann")
+    team = new_one_job_team()
     team.measure("c2", on_ref("pr/1"), [file("src/a.c", "+++-")])
     expect team.commit("c3", on_ref("pr/2")).status() == 201
     (before, verdict) = (team.read("c2"), team.read("c2/verdict"))
@@ -81,7 +82,7 @@ test "a fast-forward merge puts a commit in main's history, and changes nothing 
 test "a commit takes up to 20 refs, and none from a post that differs in another way"
     with scenarios {
   with_server(() => {
-    team = new_strict_team("ann")
+    team = new_one_job_team()
     expect team.commit("c2", on_ref("pr/1")).status() == 201
     other = team.commit("c2", on_ref("release", "src/a.c"))
     expect is_refused(other, "commit_differs")
@@ -127,7 +128,7 @@ test "a commit is in the history of each ref that it was posted on, with the sam
   posts: [Post; 10],
 ) with scenarios {
   with_server(() => {
-    team = new_strict_team("ann")
+    team = new_one_job_team()
     var known = Map<Candidate, Known>()
     for post in posts {
       (id, details) = (post.commit.name, post.details.with_ref(none))
@@ -163,7 +164,7 @@ test "a commit is in the history of each ref that it was posted on, with the sam
 test "a commit that was first posted with no ref gains refs, and still has no `ref`"
     with scenarios {
   with_server(() => {
-    team = new_strict_team("ann")
+    team = new_one_job_team()
     expect team.commit("c2", on_ref(none)).json_at("refs") == "[]"
     merged = team.commit("c2", on_ref("main"))
     expect merged.json_at("refs") == `["main"]` and not merged.body.contains(`"ref":`)
@@ -174,7 +175,7 @@ test "a commit that was first posted with no ref gains refs, and still has no `r
 // They're posted at the same time, while the server crashes, loses power or fills its disk.
 test "whatever fails, new refs and a report don't undo each other" with scenarios {
   with_server(() => {
-    team = new_strict_team("ann")
+    team = new_one_job_team()
     expect team.commit("c2", on_ref("pr/1")).status() == 201
     (refs, files) = (["main", "main", "release"], [file("src/a.c", "+++-")])
     replies = simulate(() => tasks.map_index(4, i => {
@@ -195,7 +196,7 @@ test "whatever fails, new refs and a report don't undo each other" with scenario
 
 test "of two refs that race for the last place, one gets it" with scenarios {
   with_server(() => {
-    team = new_strict_team("ann")
+    team = new_one_job_team()
     for i in 0..19 { _ = team.commit("c2", on_ref("v{i}")) }
     refs = ["a", "b"]
     statuses =

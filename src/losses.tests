@@ -1,12 +1,11 @@
 // Histories in which no test ever changes, so no line may count as lost. Unlike the model
 // repository, these know nothing of when a component is carried.
 import server/scenarios
+import ./components { Component }
 import ./diff { FileChange }
 import ./reports { FileReport }
-import ./scenes {
-  added, deleted, file, handbook_layout, Merged, new_empty_handbook_team, Posted, renamed, Team,
-  with_server,
-}
+import ./scenes { added, deleted, file, Merged, Posted, renamed, Team, with_server }
+import ./teams { api_without_docs, new_strict_team, web }
 
 // Where a story's one file may be. Wherever that is, the jobs cover both of its lines.
 table Spot     | path: Str {
@@ -36,10 +35,9 @@ fn Story.changes(self, from: Size, to: Size) -> List<FileChange> {
 
 fn Story.post(self, team: Team, name: Str, at: Size) {
   (step, parents) = (@steps[at], parents_of[at])
-  endings = if step.has_other_components { `".md", ".png"` } else { `".md"` }
-  expect team.maintainer.put("{team.url}/components", handbook_layout.replace(`".md"`, endings))
-      .status()
-    == 200
+  var components: List<Component> = [api_without_docs, web]
+  if step.has_other_components { components[0].unaffected_by = [".md", ".png"] }
+  team.set_components(components)
 
   var posted = Posted { rerun: if step.reruns { ["api"] } else { [] } }
   if parents.get(0) is some(first) {
@@ -64,7 +62,7 @@ fn Story.run_jobs(self, team: Team, name: Str, at: Size) {
 test "a line that keeps its tests is never lost" (stories: [Story; 40]) with scenarios {
   set_time_limit(120s)
   with_server(() => {
-    team = new_empty_handbook_team()
+    team = new_strict_team([api_without_docs, web])
     for number, story in stories {
       name = "s{number}"
       for at, step in story.steps {

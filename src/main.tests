@@ -5,9 +5,8 @@ import server/request_search
 import server/scenarios
 import server/two_worlds
 import ./reports
-import ./scenes {
-  file, Merged, new_shop, Posted, readme_edit, runner_with, sign_up, Team, with_server,
-}
+import ./scenes { file, Merged, Posted, runner_with, sign_up, Team, with_server }
+import ./teams { new_shop, readme_edit }
 
 // Two finished commits, one that's still waiting for its jobs, and a merge with its pull request.
 fn post_history(team: Team, name: Str) {
@@ -38,7 +37,7 @@ fn set_up_customer(name: Str) -> Customer {
     {"folders": [{"path": "NAME", "lines": 50, "branches": 50}], "changed_lines": 80,
       "max_lost_lines": 0, "must_measure": [{"path": "api", "ending": ".c"}]}
     `
-  _ = team.maintainer.put("{team.url}/targets", targets.replace("NAME", name))
+  team.set_targets(targets.replace("NAME", name))
   post_history(team, name)
   (developer, spare) = (sign_up("{name}-dev"), sign_up("{name}-spare"))
   _ = team.set_member("{name}-dev", "developer")

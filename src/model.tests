@@ -271,7 +271,7 @@ fn post(
   rerun: Bool,
 ) -> Version {
   layout = json.object().put("components", setup.pieces()).finish()
-  expect shop.maintainer.put("{shop.url}/components", layout).status() == 200
+  expect shop.configure("components", layout).status() == 200
 
   pieces = setup.pieces()
   var posted = Posted { ref: ref?.name }, diffs = Map<Text, List<FileChange>>()
@@ -645,7 +645,7 @@ fn first_repository() -> Repository {
 
 // Reads a commit, and compares it with each commit of the project, ancestor or not.
 fn check_commit(shop: Team, head: Version, history: [Version], goals: Goals) {
-  expect shop.maintainer.put("{shop.url}/targets", goals.json()).status() == 200
+  shop.set_targets(goals.json())
   check_coverage(shop, head)
   for base in history {
     query = if head.parents.first() == base.id { "" } else { "?base={base.id}" }

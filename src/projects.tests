@@ -49,8 +49,8 @@ test "a maintainer lists the components" with scenarios {
     team = new_team("ann")
     url = "{team.url}/components"
     layout = `{"components":[{"name":"api","folder":"api","jobs":["unit"],"watches":[]}]}`
-    expect team.maintainer.put(url, layout).status() == 200
-    expect team.maintainer.put(url, layout.replace(`"unit"`, "")).status() == 400
+    expect team.configure("components", layout).status() == 200
+    expect team.configure("components", layout.replace(`"unit"`, "")).status() == 400
     expect team.runner.get(url).body == layout.replace("[]", `[],"unaffected_by":[]`)
   })
 }
@@ -65,18 +65,18 @@ test "a component is unaffected by up to 20 endings, each of 1 to 64 bytes" with
         {"name": "web", "folder": "web", "jobs": ["ui"]}
       ]}
       `
-    saved = team.maintainer.put(url, layout.replace("ENDINGS", `[".md",".png"]`))
+    saved = team.configure("components", layout.replace("ENDINGS", `[".md",".png"]`))
     expect saved.json_at("components.0.unaffected_by") == `[".md",".png"]`
     expect saved.json_at("components.1.unaffected_by") == "[]"
 
     longest = List.filled_by(21, i => "{"ü".repeat(31)}{i.zero_pad(2)}")
     for bad in [`[""]`, "[\"{longest[0]}c\"]", json.encode(longest), `".md"`, "[1]", "null"] {
-      expect team.maintainer.put(url, layout.replace("ENDINGS", bad)).status() == 400
+      expect team.configure("components", layout.replace("ENDINGS", bad)).status() == 400
       expect team.runner.get(url).body == saved.body
     }
 
     twenty = json.encode(copy longest[..20])
-    expect team.maintainer.put(url, layout.replace("ENDINGS", twenty)).status() == 200
+    expect team.configure("components", layout.replace("ENDINGS", twenty)).status() == 200
     expect team.runner.get(url).json_at("components.0.unaffected_by") == twenty
   })
 }
@@ -97,13 +97,13 @@ test "a job whose name couldn't be in its report's URL is refused" with scenario
 test "a maintainer sets the targets" with scenarios {
   with_server(() => {
     team = new_team("ann")
-    url = "{team.url}/targets"
-    expect team.maintainer.put(url, `{"changed_lines":87.5}`).status() == 200
+    expect team.configure("targets", `{"changed_lines":87.5}`).status() == 200
     for bad in [`{"changed_lines":100.01}`, `{"max_lost_lines":-1}`, `{"changed":90}`] {
-      expect team.maintainer.put(url, bad).status() == 400
+      expect team.configure("targets", bad).status() == 400
     }
 
-    expect team.runner.get(url).body == `{"folders":[],"changed_lines":87.50,"must_measure":[]}`
+    expect team.runner.get("{team.url}/targets").body
+      == `{"folders":[],"changed_lines":87.50,"must_measure":[]}`
   })
 }
 
@@ -117,7 +117,7 @@ test "must_measure has up to 500 entries, each with a folder and an ending of 1 
       (List.filled_by(501, _ => copy longest).join(","), 400),
       (longest.replace("ü\"", "üc\""), 400),
     ] {
-      expect team.set_targets("\{\"must_measure\":[{entries}]}").status() == status
+      expect team.configure("targets", "\{\"must_measure\":[{entries}]}").status() == status
     }
 
     for bad in [
@@ -128,7 +128,7 @@ test "must_measure has up to 500 entries, each with a folder and an ending of 1 
       `[".c"]`,
       `null`,
     ] {
-      expect team.set_targets("\{\"must_measure\":{bad}}").status() == 400
+      expect team.configure("targets", "\{\"must_measure\":{bad}}").status() == 400
     }
 
     expect team.runner.get("{team.url}/targets").int_at("must_measure.size") == 500

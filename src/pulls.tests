@@ -1,9 +1,9 @@
 import tasks
 import server/scenarios { kill, Reply, start }
 import ./scenes {
-  api_insertion, changed_lines, edited, file, is_refused, merge_of_main, Merged, new_forked_team,
-  Posted, readme_edit, sign_up, Team, web_insertion, with_server,
+  changed_lines, edited, file, is_refused, Merged, Posted, sign_up, Team, with_server,
 }
+import ./teams { api_insertion, merge_of_main, new_forked_team, readme_edit, web_insertion }
 
 fn status_and_base(reply: Reply) -> (Int, Text) { (reply.status(), reply.text_at("base")) }
 
@@ -199,7 +199,7 @@ test "a typo fix doesn't make a failing pull request pass, but new targets do" w
     }
 
     expect team.read("p2/verdict").text_at("status") == "passed"
-    _ = team.set_targets(`{"changed_lines":50,"max_lost_lines":1}`)
+    team.set_targets(`{"changed_lines":50,"max_lost_lines":1}`)
     expect team.read_pull("7/verdict").text_at("status") == "passed"
   })
 }

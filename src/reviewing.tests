@@ -3,9 +3,9 @@ import server/scenarios
 import ./diff { FileChange }
 import ./ranges { Range }
 import ./reports { BranchReport, FileReport }
-import ./scenes {
-  added, changed_lines, file, inserted, merge_of_main, Merged, new_forked_team, new_handbook_team,
-  new_shop, new_strict_team, Posted, readme_edit, renamed, Team, with_server,
+import ./scenes { added, changed_lines, file, inserted, Merged, Posted, renamed, Team, with_server }
+import ./teams {
+  merge_of_main, new_forked_team, new_handbook_team, new_one_job_team, new_shop, readme_edit,
 }
 
 const insert_two_at_top = `"changes":[{"path":"api/a.c","inserted":[{"start":1,"count":2}]}]`
@@ -96,7 +96,7 @@ test "there's no verdict until every job has reported, however good or bad it lo
     with scenarios {
   with_server(() => {
     shop = new_shop("ann")
-    _ = shop.maintainer.put("{shop.url}/targets", `{"folders":[{"path":"api","lines":100}]}`)
+    shop.set_targets(`{"folders":[{"path":"api","lines":100}]}`)
     _ = shop.commit("c1", `{"changes":[]}`)
     for (job, marks) in [("unit", "+-"), ("e2e", "-+"), ("ui", "")] {
       verdict = shop.read("c1/verdict")
@@ -113,7 +113,7 @@ test "a verdict waits for the parent, and then says which targets were missed" w
   with_server(() => {
     shop = new_shop("ann")
     targets = `{"folders":[{"path":"","lines":50}],"changed_lines":50,"max_lost_lines":0}`
-    _ = shop.maintainer.put("{shop.url}/targets", targets)
+    shop.set_targets(targets)
     _ = shop.commit("c1", `{"changes":[]}`)
     shop.measure("c2", child_of("c1", insert_two_at_top), [file("api/a.c", "+-+-")])
     expect shop.read("c2/verdict").json_at("waiting_for.0") == `{"commit":"c1","job":"unit"}`
@@ -125,7 +125,7 @@ test "a verdict waits for the parent, and then says which targets were missed" w
     expect verdict.json_at("checks.changed_lines.passed") == "true"
     expect verdict.json_at("checks.lost_lines") == `{"target":0,"actual":1,"passed":false}`
 
-    _ = shop.maintainer.put("{shop.url}/targets", `{"max_lost_lines":1}`)
+    shop.set_targets(`{"max_lost_lines":1}`)
     expect shop.read("c2/verdict").text_at("status") == "passed"
   })
 }
@@ -155,10 +155,7 @@ test "a verdict turns on a branch target, in measured and carried files alike" w
       ("", "50.01", "failed"),
     ] {
       targets = `{"folders":[{"path":"PATH","lines":100,"branches":TARGET}]}`
-      _ = shop.maintainer.put(
-        "{shop.url}/targets",
-        targets.replace("PATH", path).replace("TARGET", target),
-      )
+      shop.set_targets(targets.replace("PATH", path).replace("TARGET", target))
       expect shop.read("c2/verdict").text_at("status") == status
     }
 
@@ -171,10 +168,7 @@ test "a verdict turns on a branch target, in measured and carried files alike" w
 test "a verdict that's read while the jobs report is pending or final" with scenarios {
   with_server(() => {
     shop = new_shop("ann")
-    _ = shop.maintainer.put(
-      "{shop.url}/targets",
-      `{"folders":[{"path":"api","lines":100}],"max_lost_lines":0}`,
-    )
+    shop.set_targets(`{"folders":[{"path":"api","lines":100}],"max_lost_lines":0}`)
     shop.measure("c1", `{"changes":[]}`, [file("api/a.c", "++")])
     _ = shop.commit("c2", child_of("c1", insert_two_at_top))
     (jobs, marks) = (["unit", "e2e"], ["+++-", "---+"])
@@ -208,13 +202,13 @@ const edit_a_test = `"changes":[{"path":"test/t.c","deleted":[{"start":1,"count"
 test "a new file that no test loads fails the verdict, once a maintainer says that it's code"
     with scenarios {
   with_server(() => {
-    team = new_strict_team("ann")
+    team = new_one_job_team()
     team.measure("c2", child_of("c1", add_four_files), [file("src/a.c", "+++-")])
     (before, changes) = (team.read("c2/verdict"), team.read("c2/changes"))
     expect before.text_at("status") == "passed" and not before.contains("unmeasured_files")
     expect changes.int_at("unmeasured_files.size") == 4
 
-    expect team.set_targets(measure_c_files).status() == 200
+    team.set_targets(measure_c_files)
     verdict = team.read("c2/verdict")
     expect verdict.text_at("status") == "failed"
     expect verdict.json_at("checks.unmeasured_files")
@@ -228,8 +222,8 @@ test "a new file that no test loads fails the verdict, once a maintainer says th
 test "an unmeasured file counts against any base that's older than it, until it's reported"
     with scenarios {
   with_server(() => {
-    team = new_strict_team("ann")
-    expect team.set_targets(measure_c_files).status() == 200
+    team = new_one_job_team()
+    team.set_targets(measure_c_files)
     same = file("src/a.c", "+++-")
     team.measure("c2", child_of("c1", add_four_files), [same])
     team.measure("c3", child_of("c2", `"changes":[{"path":"src/NOTES.md"}]`), [same])
@@ -245,7 +239,7 @@ test "an unmeasured file counts against any base that's older than it, until it'
 
 test "a covered line that's left out of an unedited file's report is lost" with scenarios {
   with_server(() => {
-    team = new_strict_team("ann")
+    team = new_one_job_team()
     team.measure("c2", child_of("c1", edit_a_test), [file("src/a.c", "+")])
     expect team.read("c2/changes").int_at("lost_lines") == 2
     expect team.read("c2/changes").json_at("files.0.lost")
@@ -261,7 +255,7 @@ test "a covered line that's left out of an unedited file's report is lost" with 
 
 test "a rename alone isn't an edit" with scenarios {
   with_server(() => {
-    team = new_strict_team("ann")
+    team = new_one_job_team()
     renamed =
       `"changes":[{"path":"test/t.c"},{"path":"src/b.c","status":"renamed","from":"src/a.c"}]`
     team.measure("c2", child_of("c1", renamed), [file("src/b.c", "+")])
@@ -274,7 +268,7 @@ test "a rename alone isn't an edit" with scenarios {
 test "a line that's left out isn't lost if any commit since the base edited its file"
     with scenarios {
   with_server(() => {
-    team = new_strict_team("ann")
+    team = new_one_job_team()
     inserted = `"changes":[{"path":"src/a.c","inserted":[{"start":1,"count":1}]}]`
     team.measure("c2", child_of("c1", inserted), [file("src/a.c", ".++")])
     expect team.read("c2/changes").int_at("lost_lines") == 0

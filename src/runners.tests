@@ -1,5 +1,6 @@
 import server/scenarios { wait }
-import ./scenes { new_shop, new_team, runner_with, sign_up, with_server }
+import ./scenes { new_team, runner_with, sign_up, with_server }
+import ./teams { new_shop }
 
 test "a runner's key reads its own project until it's revoked" with scenarios {
   with_server(() => {

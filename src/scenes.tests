@@ -1,6 +1,7 @@
 // Steps that the tests of routes share. They run the real server on a simulated network and disk.
 import json { Json }
 import server/scenarios { Reply, TestClient, anonymous, as_user }
+import ./components { Component }
 import ./diff { FileChange }
 import ./main
 import ./paths { FilePath, ReportedPath }
@@ -31,35 +32,24 @@ pub fn Team.set_member(self, name: Str, role: Str) -> Reply {
   @maintainer.post("{@url}/members", json.object().put("name", name).put("role", role).finish())
 }
 
-// Makes the whole repository one component, with this job.
+// Sends literal JSON for "components" or "targets".
+pub fn Team.configure(self, setting: Str, body: Str) -> Reply {
+  @maintainer.put("{@url}/{setting}", body)
+}
+
+pub fn Team.set_components(self, components: [Component]) {
+  expect @configure("components", json.object().put("components", components).finish()).status()
+    == 200
+}
+
+pub fn Team.set_targets(self, targets: Str) {
+  expect @configure("targets", targets).status() == 200
+}
+
+// Tries to make the whole repository one component, with this job.
 pub fn Team.set_only_job(self, job: Str) -> Reply {
   layout = `{"components":[{"name":"all","folder":"","jobs":[JOB]}]}`
-  @maintainer.put("{@url}/components", layout.replace("JOB", json.quote(job)))
-}
-
-pub fn Team.set_targets(self, targets: Str) -> Reply { @maintainer.put("{@url}/targets", targets) }
-
-// A project with one component and one job, which allows no untested change and no lost line. Its
-// commit c1, on main, has three of the four lines of src/a.c covered.
-pub fn new_strict_team(name: Str) -> Team {
-  team = new_team(name)
-  expect team.set_only_job("unit").status() == 200
-  expect team.set_targets(`{"changed_lines":100,"max_lost_lines":0}`).status() == 200
-  team.measure("c1", `{"ref":"main","changes":[]}`, [file("src/a.c", "+++-")])
-  team
-}
-
-// A project with two components, which share the job e2e.
-pub fn new_shop(name: Str) -> Team {
-  team = new_team(name)
-  layout = `
-    {"components": [
-      {"name": "api", "folder": "api", "jobs": ["unit", "e2e"]},
-      {"name": "web", "folder": "web", "jobs": ["ui", "e2e"]}
-    ]}
-    `
-  expect team.maintainer.put("{team.url}/components", layout).status() == 200
-  team
+  @configure("components", layout.replace("JOB", json.quote(job)))
 }
 
 pub fn Team.commit(self, id: Str, body: Str) -> Reply { @runner.put("{@url}/commits/{id}", body) }
@@ -121,71 +111,6 @@ pub fn Team.post(self, id: Str, posted: Posted) -> Reply { @commit(id, json.enco
 // Posts a new commit, and the same report from each job that it expects.
 pub fn Team.push(self, id: Str, posted: Posted, files: [FileReport] = []) {
   @measure(id, json.encode(posted), files)
-}
-
-pub const api_insertion: FileChange = inserted("api/a.c", 2)
-pub const web_insertion: FileChange = inserted("web/w.js", 1)
-pub const readme_edit: FileChange = edited("README.md")
-
-// A project that allows no untested change and no lost line, with these commits:
-//
-//     m1 -- m2         main, where m2 adds an untested line to web
-//       \-- p1 -- p2   pr/7, where p1 adds one to api and loses another, and p2 mends a typo
-pub fn new_forked_team(m2_reports: Bool = true) -> Team {
-  team = new_team("ann")
-  layout = `
-    {"components": [
-      {"name": "api", "folder": "api", "jobs": ["unit"]},
-      {"name": "web", "folder": "web", "jobs": ["ui"]}
-    ]}
-    `
-  expect team.maintainer.put("{team.url}/components", layout).status() == 200
-  expect team.set_targets(`{"changed_lines":100,"max_lost_lines":0}`).status() == 200
-  team.push("m1", Posted { ref: "main" }, [file("api/a.c", "+++"), file("web/w.js", "+")])
-  team.push("p1", Posted { parent: "m1", ref: "pr/7", changes: [api_insertion] }, [
-    file("api/a.c", "+-++-"),
-  ])
-  team.push("p2", Posted { parent: "p1", ref: "pr/7", changes: [readme_edit] })
-  expect team.post("m2", Posted { parent: "m1", ref: "main", changes: [web_insertion] }).status()
-    == 201
-  if m2_reports {
-    expect team.report("m2", "ui", [file("web/w.js", "-+")]).status() == 201
-  }
-
-  team
-}
-
-// In that project, the commit that merges main into pr/7.
-pub const merge_of_main: Posted = Posted {
-  parent: "p2",
-  changes: [web_insertion],
-  merged: Merged { parent: "m2", changes: [api_insertion, readme_edit] },
-}
-
-pub const handbook_layout = `
-  {"components": [
-    {"name": "api", "folder": "api", "jobs": ["unit"], "unaffected_by": [".md"]},
-    {"name": "web", "folder": "web", "jobs": ["ui"]}
-  ]}
-  `
-
-// A project that allows no untested change and no lost line, and has no commits.
-pub fn new_empty_handbook_team() -> Team {
-  team = new_team("ann")
-  expect team.maintainer.put("{team.url}/components", handbook_layout).status() == 200
-  expect team.set_targets(`{"changed_lines":100,"max_lost_lines":0}`).status() == 200
-  team
-}
-
-// The same, with c1 on main. Its job ui also runs the examples in the handbook, web/h.md.
-pub fn new_handbook_team() -> Team {
-  team = new_empty_handbook_team()
-  team.push("c1", Posted { ref: "main" }, [
-    file("api/a.c", "+++-"),
-    file("web/w.js", "+"),
-    file("web/h.md", "++"),
-  ])
-  team
 }
 
 pub fn is_refused(reply: Reply, code: Str) -> Bool {

@@ -1,13 +1,17 @@
 import tasks
 import server/scenarios
+import ./components { Component }
 import ./diff { FileChange }
 import ./graphs { Graph, id_of }
 import ./main
 import ./reports { FileReport }
 import ./scenes {
-  added, deleted, edited, file, handbook_layout, inserted, is_refused, merge_of_main, Merged,
-  new_empty_handbook_team, new_forked_team, new_handbook_team, new_shop, new_strict_team, new_team,
-  Posted, readme_edit, renamed, Team, with_server,
+  added, deleted, edited, file, inserted, is_refused, Merged, new_team, Posted, renamed, Team,
+  with_server,
+}
+import ./teams {
+  api, api_without_docs, merge_of_main, new_forked_team, new_handbook_team, new_one_job_team,
+  new_shop, new_strict_team, new_watching_team, readme_edit, watching_api, watching_web, web,
 }
 import ./spans
 import ./state { Project }
@@ -143,8 +147,7 @@ test "lists that would make planning slow are refused" with scenarios {
 
     watches = json.encode(List.filled_by(1_001, i => "{i}"))
     layout = `{"components":[{"name":"a","folder":"","jobs":["j"],"watches":WATCHES}]}`
-    expect shop.maintainer.put("{shop.url}/components", layout.replace("WATCHES", watches)).status()
-      == 400
+    expect shop.configure("components", layout.replace("WATCHES", watches)).status() == 400
   })
 }
 
@@ -263,7 +266,7 @@ fn report_as_spelled(team: Team, commit: Str, job: Str, spellings: [Str]) -> sce
 test "a report with a backslash in a path is refused whole, though a diff may have one"
     with scenarios {
   with_server(() => {
-    team = new_strict_team("ann")
+    team = new_one_job_team()
     posted = `
       {"parent": "c1", "ref": "pr/1",
         "changes": [{"path": "test/t.c"}, {"path": "docs\\x.txt", "status": "added"}]}
@@ -300,8 +303,7 @@ test "a file counts once, however a job spells its path" (
 ) with scenarios {
   with_server(() => {
     team = new_team("ann")
-    layout = `{"components":[{"name":"all","folder":"","jobs":["linux","other"]}]}`
-    expect team.maintainer.put("{team.url}/components", layout).status() == 200
+    team.set_components([Component { name: "all", folder: "", jobs: ["linux", "other"] }])
     _ = team.commit("c1", `{"changes":[]}`)
     expect report_as_spelled(team, "c1", "linux", ["src/db/a.c"]).status() == 201
 
@@ -379,24 +381,6 @@ test "a merge can be posted again with a new ref, but not with another `merged`"
   })
 }
 
-const documented_layout = `
-  {"components": [
-    {"name": "api", "folder": "api", "jobs": ["unit"], "watches": ["test"],
-      "unaffected_by": [".md", ".png"]},
-    {"name": "web", "folder": "web", "jobs": ["ui"], "watches": ["api/docs"]}
-  ]}
-  `
-
-// A project that allows no untested change and no lost line. Its commit c1, on main, is all
-// covered.
-fn new_documented_team(layout: Str = documented_layout) -> Team {
-  team = new_team("ann")
-  expect team.maintainer.put("{team.url}/components", layout).status() == 200
-  expect team.set_targets(`{"changed_lines":100,"max_lost_lines":0}`).status() == 200
-  team.push("c1", Posted { ref: "main" }, [file("api/a.c", "+++"), file("web/w.js", "+")])
-  team
-}
-
 // Posts a commit, and returns the jobs that it expects.
 fn jobs_for(team: Team, id: Str, changes: [FileChange], parent: Str = "c1") -> Text {
   team.post(id, Posted { parent, changes }).json_at("expected_jobs")
@@ -404,7 +388,7 @@ fn jobs_for(team: Team, id: Str, changes: [FileChange], parent: Str = "c1") -> T
 
 test "documents and pictures need no job, but still count as changed" with scenarios {
   with_server(() => {
-    team = new_documented_team()
+    team = new_watching_team()
     expect jobs_for(team, "c2", [
       inserted("api/README.md", 2),
       added("test/logo.png"),
@@ -418,7 +402,7 @@ test "documents and pictures need no job, but still count as changed" with scena
     expect team.read("c2/verdict").text_at("status") == "passed"
     expect team.read("c2/changes").json_at("unmeasured_files") == `["api/README.md"]`
 
-    expect team.set_targets(`{"must_measure":[{"path":"api","ending":".md"}]}`).status() == 200
+    team.set_targets(`{"must_measure":[{"path":"api","ending":".md"}]}`)
     verdict = team.read("c2/verdict")
     expect verdict.text_at("status") == "failed"
     expect verdict.json_at("checks.unmeasured_files.actual") == `["api/README.md"]`
@@ -427,7 +411,7 @@ test "documents and pictures need no job, but still count as changed" with scena
 
 test "any other file touches a component, and `rerun` still has it measured" with scenarios {
   with_server(() => {
-    team = new_documented_team()
+    team = new_watching_team()
     readme = edited("api/README.md")
     expect jobs_for(team, "both", [readme, edited("api/a.c")]) == `["unit"]`
     expect jobs_for(team, "capital", [edited("api/NOTES.MD")]) == `["unit"]`
@@ -441,7 +425,7 @@ test "any other file touches a component, and `rerun` still has it measured" wit
 
 test "one component's endings don't spare another" with scenarios {
   with_server(() => {
-    team = new_documented_team()
+    team = new_watching_team()
     expect jobs_for(team, "own", [edited("web/README.md")]) == `["ui"]`
     expect jobs_for(team, "watched", [edited("api/docs/guide.md")]) == `["ui"]`
   })
@@ -449,7 +433,7 @@ test "one component's endings don't spare another" with scenarios {
 
 test "each of a renamed file's names is judged by itself, unless it moves in" with scenarios {
   with_server(() => {
-    team = new_documented_team()
+    team = new_watching_team()
     expect jobs_for(team, "neither", [renamed("api/notes.md", "api/guide.md")]) == "[]"
     expect jobs_for(team, "old", [renamed("api/notes.txt", "api/notes.md")]) == `["unit"]`
     expect jobs_for(team, "new", [renamed("api/notes.md", "api/notes.txt")]) == `["unit"]`
@@ -462,7 +446,7 @@ test "each of a renamed file's names is judged by itself, unless it moves in" wi
 
 test "a typo fix doesn't carry a component that its parent is waiting for" with scenarios {
   with_server(() => {
-    team = new_documented_team()
+    team = new_watching_team()
     expect jobs_for(team, "p1", [edited("api/a.c")]) == `["unit"]`
     expect jobs_for(team, "p2", [edited("api/README.md")], parent: "p1") == `["unit"]`
   })
@@ -470,7 +454,7 @@ test "a typo fix doesn't carry a component that its parent is waiting for" with 
 
 test "a typo fix that merges main carries main's results" with scenarios {
   with_server(() => {
-    team = new_documented_team()
+    team = new_watching_team()
     (code, readme) = (inserted("api/a.c", 1), edited("api/README.md"))
     team.push("m2", Posted { parent: "c1", ref: "main", changes: [code] }, [
       file("api/a.c", "++++"),
@@ -490,9 +474,11 @@ test "a typo fix that merges main carries main's results" with scenarios {
 
 test "after a change to one component's endings, everything is measured" with scenarios {
   with_server(() => {
-    team = new_documented_team()
-    layout = documented_layout.replace(".png", ".svg")
-    expect team.maintainer.put("{team.url}/components", layout).status() == 200
+    team = new_watching_team()
+    team.set_components([
+      Component { ..watching_api, unaffected_by: [".md", ".svg"] },
+      watching_web,
+    ])
     expect jobs_for(team, "c2", []) == `["unit","ui"]`
   })
 }
@@ -500,18 +486,21 @@ test "after a change to one component's endings, everything is measured" with sc
 test "components that were set without endings have none, and are carried as before"
     with scenarios {
   with_server(() => {
-    team = new_documented_team(`
+    team = new_team("ann")
+    layout = `
       {"components": [
         {"name": "api", "folder": "api", "jobs": ["unit"], "watches": ["test"]},
         {"name": "web", "folder": "web", "jobs": ["ui"], "watches": ["api/docs"]}
       ]}
-      `)
+      `
+    expect team.configure("components", layout).status() == 200
+    team.push("c1", Posted { ref: "main" }, [file("api/a.c", "+++"), file("web/w.js", "+")])
     shown = team.runner.get("{team.url}/components")
     for at in 0..2 {
       expect shown.json_at("components.{at}.unaffected_by") == "[]"
     }
 
-    expect team.maintainer.put("{team.url}/components", shown.body).status() == 200
+    expect team.configure("components", shown.body).status() == 200
     expect jobs_for(team, "empty", []) == "[]"
     expect jobs_for(team, "typo", [edited("api/README.md")]) == `["unit"]`
   })
@@ -519,7 +508,7 @@ test "components that were set without endings have none, and are carried as bef
 
 // Its job unit also runs the examples in api/guide.md, which has results in c2.
 fn new_team_with_examples() -> Team {
-  team = new_documented_team()
+  team = new_watching_team()
   team.push("c2", Posted { parent: "c1", rerun: ["api"] }, with_guide("++-"))
   team
 }
@@ -546,7 +535,7 @@ test "a file that has results touches its component, whatever its ending" with s
 
 test "a file that was reported with no lines touches its component too" with scenarios {
   with_server(() => {
-    team = new_documented_team()
+    team = new_watching_team()
     team.push("c2", Posted { parent: "c1", rerun: ["api"] }, with_guide(""))
     expect jobs_for(team, "c3", [edited("api/guide.md")], parent: "c2") == `["unit"]`
   })
@@ -588,7 +577,7 @@ test "a merge loses nothing of a document that only one parent has results for" 
 
 test "a measured document doesn't touch a component that only watches it" with scenarios {
   with_server(() => {
-    team = new_documented_team(documented_layout.replace(`["test"]`, `["web"]`))
+    team = new_watching_team([Component { ..watching_api, watches: ["web"] }, watching_web])
     team.push("c2", Posted { parent: "c1", rerun: ["web"] }, [file("web/demo.md", "+")])
     expect jobs_for(team, "c3", [edited("web/demo.md")], parent: "c2") == `["ui"]`
   })
@@ -627,7 +616,7 @@ test "a commit that an earlier release saved with a quoted name is compared, and
   span = spans.load(state, viewer, id_of(1), none)
   expect span.diffs == [changes] and span.compare(state, viewer).lost_lines() == 0
 
-  layout = json.decode<components.Layout>(handbook_layout)
+  layout = Layout { components: [api_without_docs, web] }
   state.projects.put("p", Private("p", Project { name: "shop", founder: "ann", layout }))
   expect plan_commit(state, viewer, NewCommit { parent: id_of(1), changes: [] }).parent == id_of(1)
 }
@@ -793,12 +782,11 @@ test "a waiting parent with other components only matters to a document that it 
     with scenarios {
   with_server(() => {
     team = new_handbook_team()
-    other_layout = handbook_layout.replace(`".md"`, `".md", ".png"`)
-    expect team.maintainer.put("{team.url}/components", other_layout).status() == 200
+    team.set_components([Component { ..api, unaffected_by: [".md", ".png"] }, web])
     (changes, jobs) = each((new_guide.changes, `["unit"]`), (unwatched_test.changes, "[]"))
     expect team.post("m2", Posted { parent: "c1", changes }).status() == 201
 
-    expect team.maintainer.put("{team.url}/components", handbook_layout).status() == 200
+    team.set_components([api_without_docs, web])
     team.push("p1", Posted { parent: "c1", changes: [readme_edit] })
     merge = merge_with_typo(changes, is_swapped: each(false, true))
     expect team.post("x", merge).json_at("expected_jobs") == jobs
@@ -824,7 +812,7 @@ test "a document that's renamed into a component is measured there" with scenari
 
 test "a rename into a component is measured whether or not the file has results" with scenarios {
   with_server(() => {
-    team = new_empty_handbook_team()
+    team = new_strict_team([api_without_docs, web])
     expect team.post("c1", Posted { ref: "main" }).status() == 201
     expect team.report("c1", "unit", [file("api/a.c", "+++-")]).status() == 201
     expect jobs_for(team, "early", [moved_handbook]) == `["unit","ui"]`
@@ -887,7 +875,7 @@ const no_files = `{"files":[]}`
 
 test "a project may upload exactly its quota" with scenarios {
   with_small_quota(() => {
-    team = new_empty_handbook_team()
+    team = new_strict_team([api_without_docs, web])
     pages = List.filled_by(13_500, i => "\{\"path\":\"docs/page{i}.md\"}")
     body = "\{\"changes\":[{pages.join(",")}]}"
     expect body.size == 380_403
@@ -936,7 +924,7 @@ fn Sent.path_and_body(self) -> (Text, Text) {
 test "what's left of the quota is just what the accepted uploads didn't use" (uploads: [Sent; 20])
     with scenarios {
   with_small_quota(() => {
-    team = new_empty_handbook_team()
+    team = new_strict_team([api_without_docs, web])
     var left = 1_000_000
     for upload in uploads {
       (path, body) = upload.path_and_body()
