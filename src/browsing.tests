@@ -1,12 +1,12 @@
 import server/scenarios
-import ./scenes { file, with_server }
+import ./scenes { deleted, file, Posted, with_server }
 import ./teams { new_shop }
 
 test "a folder adds up measured and carried files alike" with scenarios {
   with_server(() => {
     shop = new_shop("ann")
-    shop.measure("c1", `{"changes":[]}`, [file("api/gone.c", "+"), file("web/w.js", "+--")])
-    shop.measure("c2", `{"parent":"c1","changes":[{"path":"api/gone.c","status":"deleted"}]}`, [
+    shop.push("c1", Posted {}, [file("api/gone.c", "+"), file("web/w.js", "+--")])
+    shop.push("c2", Posted { parent: "c1", changes: [deleted("api/gone.c")] }, [
       file("api/db/q.c", "+---"),
       file("api/db.c", "+"),
       file("api/db/r.c", "-"),
@@ -29,7 +29,7 @@ test "a folder adds up measured and carried files alike" with scenarios {
 test "a file shows its merged lines and branches, and says what's still to come" with scenarios {
   with_server(() => {
     shop = new_shop("ann")
-    _ = shop.commit("c1", `{"changes":[]}`)
+    _ = shop.post("c1", Posted {})
     for (job, marks, index) in [("unit", "..+-", 1), ("e2e", "+.--", 0)] {
       var report = file("api/a.c", marks)
       report.branches.push(BranchReport { line: 3, index: u32(index), taken: job == "unit" })

@@ -1,6 +1,6 @@
 import tasks
 import server/scenarios { kill, Reply, start }
-import ./scenes { edited, file, is_refused, Team, with_server }
+import ./scenes { edited, file, is_refused, Posted, Team, with_server }
 import ./teams { new_one_job_team, new_shop }
 
 fn ids(page: Reply) -> List<Text> {
@@ -10,9 +10,9 @@ fn ids(page: Reply) -> List<Text> {
 test "history is newest first, in pages, for the project or for one ref" with scenarios {
   with_server(() => {
     shop = new_shop("ann")
-    shop.measure("m", `{"ref":"main","changes":[]}`, [file("api/a.c", "+-")])
-    shop.measure("z", `{"ref":"main2","parent":"m","changes":[]}`, [])
-    shop.measure("a", `{"ref":"main","parent":"m","changes":[{"path":"api/t.c"}]}`, [
+    shop.push("m", Posted { ref: "main" }, [file("api/a.c", "+-")])
+    shop.push("z", Posted { parent: "m", ref: "main2" })
+    shop.push("a", Posted { parent: "m", ref: "main", changes: [edited("api/t.c")] }, [
       file("api/a.c", "++"),
     ])
 
@@ -29,10 +29,8 @@ test "history is newest first, in pages, for the project or for one ref" with sc
 }
 
 // A child of c1 that changes one file.
-fn on_ref(ref: Str?, path: Str = "test/t.c") -> Text {
-  var body = json.object().put("parent", "c1").put("changes", [edited(path)])
-  if ref is some(name) { body = body.put("ref", name) }
-  body.finish()
+fn on_ref(ref: Str?, path: Str = "test/t.c") -> Posted {
+  Posted { parent: "c1", ref, changes: [edited(path)] }
 }
 
 // Reads a ref's history, or else the whole one, to its end.
@@ -51,16 +49,16 @@ test "a fast-forward merge puts a commit in main's history, and changes nothing 
     with scenarios {
   with_server(() => {
     team = new_one_job_team()
-    team.measure("c2", on_ref("pr/1"), [file("src/a.c", "+++-")])
-    expect team.commit("c3", on_ref("pr/2")).status() == 201
+    team.push("c2", on_ref("pr/1"), [file("src/a.c", "+++-")])
+    expect team.post("c3", on_ref("pr/2")).status() == 201
     (before, verdict) = (team.read("c2"), team.read("c2/verdict"))
 
-    merged = team.commit("c2", on_ref("main"))
+    merged = team.post("c2", on_ref("main"))
     expect merged.status() == 200 and merged.json_at("missing_jobs") == "[]"
     expect merged.text_at("ref") == "pr/1" and merged.json_at("refs") == `["pr/1","main"]`
     expect merged.body == before.body.replace(`["pr/1"]`, `["pr/1","main"]`)
-    for body in [on_ref("main"), on_ref("pr/1"), on_ref(none)] {
-      again = team.commit("c2", body)
+    for posted in [on_ref("main"), on_ref("pr/1"), on_ref(none)] {
+      again = team.post("c2", posted)
       expect again.status() == 200 and again.body == merged.body
     }
 
@@ -83,17 +81,17 @@ test "a commit takes up to 20 refs, and none from a post that differs in another
     with scenarios {
   with_server(() => {
     team = new_one_job_team()
-    expect team.commit("c2", on_ref("pr/1")).status() == 201
-    other = team.commit("c2", on_ref("release", "src/a.c"))
+    expect team.post("c2", on_ref("pr/1")).status() == 201
+    other = team.post("c2", on_ref("release", "src/a.c"))
     expect is_refused(other, "commit_differs")
     expect history_of(team, "release").is_empty()
 
-    for i in 0..19 { expect team.commit("c2", on_ref("v{i}")).status() == 200 }
-    full = team.commit("c2", on_ref("release"))
+    for i in 0..19 { expect team.post("c2", on_ref("v{i}")).status() == 200 }
+    full = team.post("c2", on_ref("release"))
     expect is_refused(full, "too_many_refs")
-    expect team.commit("c2", on_ref("release", "src/a.c")).text_at("error") == "commit_differs"
-    for body in [on_ref("pr/1"), on_ref("v18"), on_ref(none)] {
-      expect team.commit("c2", body).status() == 200
+    expect team.post("c2", on_ref("release", "src/a.c")).text_at("error") == "commit_differs"
+    for posted in [on_ref("pr/1"), on_ref("v18"), on_ref(none)] {
+      expect team.post("c2", posted).status() == 200
     }
 
     expect team.read("c2").int_at("refs.size") == 20 and history_of(team, "release").is_empty()
@@ -106,19 +104,19 @@ type Where = main | pr | release
 // All but the ref of what a runner says about a commit.
 type Details = usual | other_diff | no_parent | rerun
 
-fn Details.with_ref(self, ref: Where?) -> Text {
-  path: Str = if self is :other_diff { "src/a.c" } else { "test/t.c" }
-  var body = json.object().put("changes", [edited(path)])
-  if self is not :no_parent { body = body.put("parent", "c1") }
-  if self is :rerun { body = body.put("rerun", ["all"]) }
-  if ref is some(it) { body = body.put("ref", it.name) }
-  body.finish()
+fn Details.with_ref(self, ref: Where?) -> Posted {
+  match self {
+    :usual => on_ref(ref?.name)
+    :other_diff => on_ref(ref?.name, "src/a.c")
+    :no_parent => Posted { ..on_ref(ref?.name), parent: none }
+    :rerun => Posted { ..on_ref(ref?.name), rerun: ["all"] }
+  }
 }
 
 data Post { commit: Candidate, ref: Where?, details: Details, then_reports: Bool }
 
 // What the accepted posts have said about a commit.
-data Known { details: Text, refs: List<Where> = [] }
+data Known { details: Details, refs: List<Where> = [] }
 
 fn results_of(team: Team, id: Str) -> List<Text> {
   ["verdict", "changes", "folder"].map(view => copy team.read("{id}/{view}").body)
@@ -131,9 +129,9 @@ test "a commit is in the history of each ref that it was posted on, with the sam
     team = new_one_job_team()
     var known = Map<Candidate, Known>()
     for post in posts {
-      (id, details) = (post.commit.name, post.details.with_ref(none))
+      (id, details) = (post.commit.name, post.details)
       before = results_of(team, id)
-      reply = team.commit(id, post.details.with_ref(post.ref))
+      reply = team.post(id, post.details.with_ref(post.ref))
       is_new = not known.has(post.commit)
       edit saved = known.get_or_insert(post.commit, Known { details })
       if saved.details == details {
@@ -165,8 +163,8 @@ test "a commit that was first posted with no ref gains refs, and still has no `r
     with scenarios {
   with_server(() => {
     team = new_one_job_team()
-    expect team.commit("c2", on_ref(none)).json_at("refs") == "[]"
-    merged = team.commit("c2", on_ref("main"))
+    expect team.post("c2", on_ref(none)).json_at("refs") == "[]"
+    merged = team.post("c2", on_ref("main"))
     expect merged.json_at("refs") == `["main"]` and not merged.body.contains(`"ref":`)
     expect team.maintainer.get("{team.url}/commits").json_at("commits.0.refs") == `["main"]`
   })
@@ -176,10 +174,10 @@ test "a commit that was first posted with no ref gains refs, and still has no `r
 test "whatever fails, new refs and a report don't undo each other" with scenarios {
   with_server(() => {
     team = new_one_job_team()
-    expect team.commit("c2", on_ref("pr/1")).status() == 201
+    expect team.post("c2", on_ref("pr/1")).status() == 201
     (refs, files) = (["main", "main", "release"], [file("src/a.c", "+++-")])
     replies = simulate(() => tasks.map_index(4, i => {
-      if i == 3 { team.report("c2", "unit", files) } else { team.commit("c2", on_ref(refs[i])) }
+      if i == 3 { team.report("c2", "unit", files) } else { team.post("c2", on_ref(refs[i])) }
     }))
 
     for i, ref in refs {
@@ -188,7 +186,7 @@ test "whatever fails, new refs and a report don't undo each other" with scenario
 
     retry = team.report("c2", "unit", files).status()
     expect retry == 200 or (retry == 201 and replies[3].end is not :status(201))
-    for ref in refs { expect team.commit("c2", on_ref(ref)).status() == 200 }
+    for ref in refs { expect team.post("c2", on_ref(ref)).status() == 200 }
     expect team.read("c2").int_at("refs.size") == 3 and history_of(team, "main") == ["c2", "c1"]
     expect team.read("c2/verdict").text_at("status") == "passed"
   })
@@ -197,10 +195,10 @@ test "whatever fails, new refs and a report don't undo each other" with scenario
 test "of two refs that race for the last place, one gets it" with scenarios {
   with_server(() => {
     team = new_one_job_team()
-    for i in 0..19 { _ = team.commit("c2", on_ref("v{i}")) }
+    for i in 0..19 { _ = team.post("c2", on_ref("v{i}")) }
     refs = ["a", "b"]
     statuses =
-      simulate(only: [], () => tasks.map_index(2, i => team.commit("c2", on_ref(refs[i])).status()))
+      simulate(only: [], () => tasks.map_index(2, i => team.post("c2", on_ref(refs[i])).status()))
     expect statuses.sorted() == [200, 409]
     for i, ref in refs {
       expect history_of(team, ref).has("c2") == (statuses[i] == 200)

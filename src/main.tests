@@ -4,25 +4,29 @@ import server/access_test { Customer }
 import server/request_search
 import server/scenarios
 import server/two_worlds
+import ./diff { FileChange }
+import ./ranges { Range }
 import ./reports
-import ./scenes { file, Merged, Posted, runner_with, sign_up, Team, with_server }
+import ./scenes { file, inserted, Merged, Posted, renamed, runner_with, sign_up, Team, with_server }
 import ./teams { new_shop, readme_edit }
 
 // Two finished commits, one that's still waiting for its jobs, and a merge with its pull request.
 fn post_history(team: Team, name: Str) {
   (first, path) = ("{name}-first", "api/{name}.c")
-  team.measure(first, `{"changes":[]}`, [file(path, "++-"), file("web/w.js", "+-")])
+  team.push(first, Posted {}, [file(path, "++-"), file("web/w.js", "+-")])
 
-  second = `
-    {"parent": "PARENT", "ref": "main", "rerun": ["api"], "changes": [
-      {"path": "web/v.js", "status": "renamed", "from": "web/w.js"},
-      {"path": "api/b.c", "deleted": [{"start": 1, "count": 1}], "inserted": [{"start": 1, "count": 2}]}
-    ]}
-    `.replace("PARENT", first)
+  edit_of_b = FileChange { ..inserted("api/b.c", 2), deleted: [Range { start: 1, count: 1 }] }
+  second = Posted {
+    parent: first,
+    ref: "main",
+    changes: [renamed("web/w.js", "web/v.js"), edit_of_b],
+    rerun: ["api"],
+  }
+
   var branching = file(path, "+--")
   branching.branches.push(reports.BranchReport { line: 1, index: 0, taken: true })
-  team.measure("{name}-second", second, [branching, file("web/v.js", "+-")])
-  _ = team.commit("{name}-third", second)
+  team.push("{name}-second", second, [branching, file("web/v.js", "+-")])
+  _ = team.post("{name}-third", second)
   merged = Merged { parent: "{name}-second", changes: [readme_edit] }
   team.push("{name}-merge", Posted { parent: first, merged })
   expect team.set_pull("{name}-pull", "{name}-merge", force: true).status() == 201

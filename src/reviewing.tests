@@ -3,20 +3,19 @@ import server/scenarios
 import ./diff { FileChange }
 import ./ranges { Range }
 import ./reports { BranchReport, FileReport }
-import ./scenes { added, changed_lines, file, inserted, Merged, Posted, renamed, Team, with_server }
-import ./teams {
-  merge_of_main, new_forked_team, new_handbook_team, new_one_job_team, new_shop, readme_edit,
+import ./scenes {
+  added, changed_lines, deleted, edited, file, inserted, Merged, Posted, renamed, Team, with_server,
 }
-
-const insert_two_at_top = `"changes":[{"path":"api/a.c","inserted":[{"start":1,"count":2}]}]`
-
-fn child_of(parent: Str, changes: Str) -> Text { "\{\"parent\":\"{parent}\",{changes}}" }
+import ./teams {
+  api_insertion, merge_of_main, new_forked_team, new_handbook_team, new_one_job_team, new_shop,
+  readme_edit,
+}
 
 test "new untested lines and lost lines are told from lines that moved" with scenarios {
   with_server(() => {
     shop = new_shop("ann")
-    shop.measure("c1", `{"changes":[]}`, [file("api/a.c", "++-"), file("api/b.c", "++")])
-    shop.measure("c2", child_of("c1", insert_two_at_top), [
+    shop.push("c1", Posted {}, [file("api/a.c", "++-"), file("api/b.c", "++")])
+    shop.push("c2", Posted { parent: "c1", changes: [api_insertion] }, [
       file("api/a.c", "+-++-"),
       file("api/b.c", "+-"),
     ])
@@ -33,9 +32,9 @@ test "new untested lines and lost lines are told from lines that moved" with sce
 test "a file keeps its history when it moves to another component" with scenarios {
   with_server(() => {
     shop = new_shop("ann")
-    shop.measure("c1", `{"changes":[]}`, [file("api/a.c", "++-")])
-    moved = `"changes":[{"path":"web/a.c","status":"renamed","from":"api/a.c"}]`
-    shop.measure("c2", child_of("c1", moved), [file("web/a.c", "+--")])
+    shop.push("c1", Posted {}, [file("api/a.c", "++-")])
+    moved = renamed("api/a.c", "web/a.c")
+    shop.push("c2", Posted { parent: "c1", changes: [moved] }, [file("web/a.c", "+--")])
 
     changes = shop.read("c2/changes")
     expect changes.int_at("changed.lines.total") == 0 and changes.int_at("lost_lines") == 1
@@ -46,19 +45,9 @@ test "a file keeps its history when it moves to another component" with scenario
 test "a file that no job reports is lost or unmeasured, unless it has left" with scenarios {
   with_server(() => {
     shop = new_shop("ann")
-    shop.measure(
-      "c1",
-      `{"changes":[]}`,
-      ["api/kept.c", "api/gone.c", "api/out.c"].map(path => file(path, "+")),
-    )
-    diff = `
-      "changes": [
-        {"path": "api/gone.c", "status": "deleted"},
-        {"path": "attic/out.c", "status": "renamed", "from": "api/out.c"},
-        {"path": "api/new.c", "status": "added"}
-      ]
-      `
-    shop.measure("c2", child_of("c1", diff), [])
+    shop.push("c1", Posted {}, ["api/kept.c", "api/gone.c", "api/out.c"].map(it => file(it, "+")))
+    diff = [deleted("api/gone.c"), renamed("api/out.c", "attic/out.c"), added("api/new.c")]
+    shop.push("c2", Posted { parent: "c1", changes: diff })
 
     changes = shop.read("c2/changes")
     expect changes.int_at("lost_lines") == 1 and changes.text_at("files.0.path") == "api/kept.c"
@@ -69,9 +58,9 @@ test "a file that no job reports is lost or unmeasured, unless it has left" with
 test "a commit whose parent never finished can be compared with an older one" with scenarios {
   with_server(() => {
     shop = new_shop("ann")
-    shop.measure("c1", `{"changes":[]}`, [file("api/a.c", "++")])
-    _ = shop.commit("c2", child_of("c1", insert_two_at_top))
-    shop.measure("c3", child_of("c2", insert_two_at_top), [file("api/a.c", "+++-+-")])
+    shop.push("c1", Posted {}, [file("api/a.c", "++")])
+    _ = shop.post("c2", Posted { parent: "c1", changes: [api_insertion] })
+    shop.push("c3", Posted { parent: "c2", changes: [api_insertion] }, [file("api/a.c", "+++-+-")])
     expect shop.read("c2/changes").text_at("error") == "pending"
     expect shop.read("c3/changes").text_at("error") == "pending"
 
@@ -85,8 +74,8 @@ test "a commit whose parent never finished can be compared with an older one" wi
 test "a first commit has changed lines, but nothing to lose" with scenarios {
   with_server(() => {
     shop = new_shop("ann")
-    added = `{"changes":[{"path":"api/a.c","status":"added"}]}`
-    shop.measure("c1", added, [file("api/a.c", "+-"), file("api/old.c", "--")])
+    first = Posted { changes: [added("api/a.c")] }
+    shop.push("c1", first, [file("api/a.c", "+-"), file("api/old.c", "--")])
     changes = shop.read("c1/changes")
     expect changes.int_at("changed.lines.total") == 2 and changes.int_at("lost_lines") == 0
   })
@@ -97,7 +86,7 @@ test "there's no verdict until every job has reported, however good or bad it lo
   with_server(() => {
     shop = new_shop("ann")
     shop.set_targets(`{"folders":[{"path":"api","lines":100}]}`)
-    _ = shop.commit("c1", `{"changes":[]}`)
+    _ = shop.post("c1", Posted {})
     for (job, marks) in [("unit", "+-"), ("e2e", "-+"), ("ui", "")] {
       verdict = shop.read("c1/verdict")
       expect verdict.text_at("status") == "pending" and not verdict.contains("checks")
@@ -114,11 +103,11 @@ test "a verdict waits for the parent, and then says which targets were missed" w
     shop = new_shop("ann")
     targets = `{"folders":[{"path":"","lines":50}],"changed_lines":50,"max_lost_lines":0}`
     shop.set_targets(targets)
-    _ = shop.commit("c1", `{"changes":[]}`)
-    shop.measure("c2", child_of("c1", insert_two_at_top), [file("api/a.c", "+-+-")])
+    _ = shop.post("c1", Posted {})
+    shop.push("c2", Posted { parent: "c1", changes: [api_insertion] }, [file("api/a.c", "+-+-")])
     expect shop.read("c2/verdict").json_at("waiting_for.0") == `{"commit":"c1","job":"unit"}`
 
-    shop.measure("c1", `{"changes":[]}`, [file("api/a.c", "++")])
+    shop.push("c1", Posted {}, [file("api/a.c", "++")])
     verdict = shop.read("c2/verdict")
     expect verdict.text_at("status") == "failed"
     expect verdict.json_at("checks.lines.0.passed") == "true"
@@ -144,8 +133,8 @@ test "a verdict turns on a branch target, in measured and carried files alike" w
       }
     }
 
-    shop.measure("c1", `{"changes":[]}`, files)
-    shop.measure("c2", child_of("c1", `"changes":[{"path":"api/a.c"}]`), files)
+    shop.push("c1", Posted {}, files)
+    shop.push("c2", Posted { parent: "c1", changes: [edited("api/a.c")] }, files)
     for (path, target, status) in [
       ("api", "75", "passed"),
       ("api", "75.01", "failed"),
@@ -169,8 +158,8 @@ test "a verdict that's read while the jobs report is pending or final" with scen
   with_server(() => {
     shop = new_shop("ann")
     shop.set_targets(`{"folders":[{"path":"api","lines":100}],"max_lost_lines":0}`)
-    shop.measure("c1", `{"changes":[]}`, [file("api/a.c", "++")])
-    _ = shop.commit("c2", child_of("c1", insert_two_at_top))
+    shop.push("c1", Posted {}, [file("api/a.c", "++")])
+    _ = shop.post("c2", Posted { parent: "c1", changes: [api_insertion] })
     (jobs, marks) = (["unit", "e2e"], ["+++-", "---+"])
     replies = simulate(only: [], () => tasks.map_index(5, i => {
       if i >= 2 { return shop.read("c2/verdict") }
@@ -183,27 +172,25 @@ test "a verdict that's read while the jobs report is pending or final" with scen
   })
 }
 
-const add_four_files = `
-  "ref": "pr/1", "changes": [
-    {"path": "src/refund.c", "status": "added"},
-    {"path": "src/NOTES.md", "status": "added"},
-    {"path": "src/B.C", "status": "added"},
-    {"path": "srcx/b.c", "status": "added"}
-  ]
-  `
+const four_new_files: Posted = Posted {
+  parent: "c1",
+  ref: "pr/1",
+  changes: [added("src/refund.c"), added("src/NOTES.md"), added("src/B.C"), added("srcx/b.c")],
+}
 
 const measure_c_files = `
   {"changed_lines": 100, "max_lost_lines": 0,
     "must_measure": [{"path": "src", "ending": ".c"}, {"path": "", "ending": "refund.c"}]}
   `
 
-const edit_a_test = `"changes":[{"path":"test/t.c","deleted":[{"start":1,"count":1}]}]`
+const top_line: Range = Range { start: 1, count: 1 }
+const test_edit: FileChange = FileChange { path: "test/t.c", deleted: [top_line] }
 
 test "a new file that no test loads fails the verdict, once a maintainer says that it's code"
     with scenarios {
   with_server(() => {
     team = new_one_job_team()
-    team.measure("c2", child_of("c1", add_four_files), [file("src/a.c", "+++-")])
+    team.push("c2", four_new_files, [file("src/a.c", "+++-")])
     (before, changes) = (team.read("c2/verdict"), team.read("c2/changes"))
     expect before.text_at("status") == "passed" and not before.contains("unmeasured_files")
     expect changes.int_at("unmeasured_files.size") == 4
@@ -225,14 +212,17 @@ test "an unmeasured file counts against any base that's older than it, until it'
     team = new_one_job_team()
     team.set_targets(measure_c_files)
     same = file("src/a.c", "+++-")
-    team.measure("c2", child_of("c1", add_four_files), [same])
-    team.measure("c3", child_of("c2", `"changes":[{"path":"src/NOTES.md"}]`), [same])
+    team.push("c2", four_new_files, [same])
+    team.push("c3", Posted { parent: "c2", changes: [edited("src/NOTES.md")] }, [same])
     verdict = team.read("c3/verdict")
     expect verdict.text_at("status") == "passed"
     expect verdict.json_at("checks.unmeasured_files") == `{"actual":[],"passed":true}`
     expect team.read("c3/verdict?base=c1").text_at("status") == "failed"
 
-    team.measure("c4", child_of("c3", edit_a_test), [same, file("src/refund.c", "++")])
+    team.push("c4", Posted { parent: "c3", changes: [test_edit] }, [
+      same,
+      file("src/refund.c", "++"),
+    ])
     expect team.read("c4/verdict?base=c1").text_at("status") == "passed"
   })
 }
@@ -240,13 +230,13 @@ test "an unmeasured file counts against any base that's older than it, until it'
 test "a covered line that's left out of an unedited file's report is lost" with scenarios {
   with_server(() => {
     team = new_one_job_team()
-    team.measure("c2", child_of("c1", edit_a_test), [file("src/a.c", "+")])
+    team.push("c2", Posted { parent: "c1", changes: [test_edit] }, [file("src/a.c", "+")])
     expect team.read("c2/changes").int_at("lost_lines") == 2
     expect team.read("c2/changes").json_at("files.0.lost")
       == `[{"line":2,"was":2},{"line":3,"was":3}]`
     expect team.read("c2/verdict").text_at("status") == "failed"
 
-    team.measure("empty", child_of("c1", edit_a_test), [file("src/a.c", "")])
+    team.push("empty", Posted { parent: "c1", changes: [test_edit] }, [file("src/a.c", "")])
     expect team.read("empty/changes").json_at("files.0.lost")
       == `[{"line":1,"was":1},{"line":2,"was":2},{"line":3,"was":3}]`
     expect team.read("empty/verdict").text_at("status") == "failed"
@@ -256,9 +246,8 @@ test "a covered line that's left out of an unedited file's report is lost" with 
 test "a rename alone isn't an edit" with scenarios {
   with_server(() => {
     team = new_one_job_team()
-    renamed =
-      `"changes":[{"path":"test/t.c"},{"path":"src/b.c","status":"renamed","from":"src/a.c"}]`
-    team.measure("c2", child_of("c1", renamed), [file("src/b.c", "+")])
+    diff = [edited("test/t.c"), renamed("src/a.c", "src/b.c")]
+    team.push("c2", Posted { parent: "c1", changes: diff }, [file("src/b.c", "+")])
     changes = team.read("c2/changes")
     expect changes.int_at("lost_lines") == 2 and changes.text_at("files.0.path") == "src/b.c"
     expect changes.json_at("files.0.lost") == `[{"line":2,"was":2},{"line":3,"was":3}]`
@@ -269,11 +258,11 @@ test "a line that's left out isn't lost if any commit since the base edited its 
     with scenarios {
   with_server(() => {
     team = new_one_job_team()
-    inserted = `"changes":[{"path":"src/a.c","inserted":[{"start":1,"count":1}]}]`
-    team.measure("c2", child_of("c1", inserted), [file("src/a.c", ".++")])
+    insertion = inserted("src/a.c", 1)
+    team.push("c2", Posted { parent: "c1", changes: [insertion] }, [file("src/a.c", ".++")])
     expect team.read("c2/changes").int_at("lost_lines") == 0
 
-    team.measure("c3", child_of("c2", edit_a_test), [file("src/a.c", ".+")])
+    team.push("c3", Posted { parent: "c2", changes: [test_edit] }, [file("src/a.c", ".+")])
     expect team.read("c3/changes").int_at("lost_lines") == 1
     expect team.read("c3/changes").json_at("files.0.lost") == `[{"line":3,"was":3}]`
     expect team.read("c3/changes?base=c1").int_at("lost_lines") == 0
@@ -292,8 +281,6 @@ test "a merge is compared with its first parent, or with an ancestor through eit
     expect team.read("x/changes?base=nope").text_at("error") == "not_an_ancestor"
   })
 }
-
-const top_line: Range = Range { start: 1, count: 1 }
 
 test "a comparison takes the shortest way, and the first parent in a tie" with scenarios {
   with_server(() => {

@@ -1,5 +1,5 @@
 import server/scenarios { wait }
-import ./scenes { new_team, runner_with, sign_up, with_server }
+import ./scenes { new_team, Posted, runner_with, sign_up, Team, with_server }
 import ./teams { new_shop }
 
 test "a runner's key reads its own project until it's revoked" with scenarios {
@@ -46,7 +46,7 @@ test "a key outlasts the maintainer who made it" with scenarios {
     id = shop.set_member("bo", "maintainer").text_at("id")
     runner = runner_with("nightly", bo.post("{shop.url}/keys", `{"label":"nightly"}`))
     expect shop.maintainer.delete("{shop.url}/members/{id}").status() == 204
-    expect runner.put("{shop.url}/commits/c1", `{"changes":[]}`).status() == 201
+    expect Team { ..shop, runner }.post("c1", Posted {}).status() == 201
     expect bo.get("{shop.url}/commits/c1").status() == 404
   })
 }

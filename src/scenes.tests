@@ -52,7 +52,11 @@ pub fn Team.set_only_job(self, job: Str) -> Reply {
   @configure("components", layout.replace("JOB", json.quote(job)))
 }
 
-pub fn Team.commit(self, id: Str, body: Str) -> Reply { @runner.put("{@url}/commits/{id}", body) }
+// Sends literal JSON to a commit, or to something below it such as "c1/jobs/unit". It's for tests
+// of how a request is spelled, and the others use `post` and `report`.
+pub fn Team.upload(self, path: Str, body: Str) -> Reply {
+  @runner.put("{@url}/commits/{path}", body)
+}
 
 // Reads a commit, or something below it such as "c1/verdict".
 pub fn Team.read(self, path: Str) -> Reply { @maintainer.get("{@url}/commits/{path}") }
@@ -69,15 +73,7 @@ pub fn file(path: ReportedPath, marks: Str) -> FileReport {
 }
 
 pub fn Team.report(self, commit: Str, job: Str, files: [FileReport]) -> Reply {
-  @runner.put("{@url}/commits/{commit}/jobs/{job}", json.encode(Report { files }))
-}
-
-// Posts a commit, and the same report from each job that it expects.
-pub fn Team.measure(self, id: Str, body: Str, files: [FileReport]) {
-  plan = @commit(id, body)
-  for at in 0..plan.int_at("expected_jobs.size") {
-    expect @report(id, plan.text_at("expected_jobs.{at}"), files).status() == 201
-  }
+  @upload("{commit}/jobs/{job}", json.encode(Report { files }))
 }
 
 pub fn edited(path: FilePath) -> FileChange { FileChange { path } }
@@ -106,11 +102,14 @@ pub data Posted is Json {
 
 pub data Merged { parent: Text, changes: List<FileChange> = [] }
 
-pub fn Team.post(self, id: Str, posted: Posted) -> Reply { @commit(id, json.encode(posted)) }
+pub fn Team.post(self, id: Str, posted: Posted) -> Reply { @upload(id, json.encode(posted)) }
 
-// Posts a new commit, and the same report from each job that it expects.
+// Posts a commit, and the same report from each job that it expects.
 pub fn Team.push(self, id: Str, posted: Posted, files: [FileReport] = []) {
-  @measure(id, json.encode(posted), files)
+  plan = @post(id, posted)
+  for at in 0..plan.int_at("expected_jobs.size") {
+    expect @report(id, plan.text_at("expected_jobs.{at}"), files).status() == 201
+  }
 }
 
 pub fn is_refused(reply: Reply, code: Str) -> Bool {

@@ -4,6 +4,7 @@ import ./components { Component }
 import ./diff { FileChange }
 import ./graphs { Graph, id_of }
 import ./main
+import ./ranges { Range }
 import ./reports { FileReport }
 import ./scenes {
   added, deleted, edited, file, inserted, is_refused, Merged, new_team, Posted, renamed, Team,
@@ -19,7 +20,7 @@ import ./state { Project }
 test "a runner posts a commit, and learns which jobs it needs" with scenarios {
   with_server(() => {
     shop = new_shop("ann")
-    reply = shop.commit("c1", `{"changes":[]}`)
+    reply = shop.upload("c1", `{"changes":[]}`)
     expect reply.status() == 201
     expect reply.json_at("expected_jobs") == `["unit","e2e","ui"]`
     expect shop.read("c1").body == reply.body
@@ -27,24 +28,53 @@ test "a runner posts a commit, and learns which jobs it needs" with scenarios {
   })
 }
 
+// `Posted` is written by the server's own types, so only this shows how the fields are spelled.
+test "a commit that's written by hand, with every field, is the same as its `Posted`"
+    with scenarios {
+  with_server(() => {
+    team = new_forked_team()
+    by_hand = `
+      {"parent": "p2", "ref": "pr/7", "rerun": ["api"],
+        "changes": [
+          {"path": "a", "status": "added"},
+          {"path": "b", "status": "deleted"},
+          {"path": "d", "status": "renamed", "from": "c"}],
+        "merged": {"parent": "m2", "changes": [
+          {"path": "e", "deleted": [{"start": 3, "count": 4}], "inserted": [{"start": 1, "count": 2}]}]}}
+      `
+    expect team.upload("x", by_hand).status() == 201
+
+    edit_of_e = FileChange { ..inserted("e", 2), deleted: [Range { start: 3, count: 4 }] }
+    same = Posted {
+      parent: "p2",
+      ref: "pr/7",
+      rerun: ["api"],
+      changes: [added("a"), deleted("b"), renamed("c", "d")],
+      merged: Merged { parent: "m2", changes: [edit_of_e] },
+    }
+
+    expect team.post("x", same).status() == 200
+  })
+}
+
 test "a commit can be posted again, but not rewritten" with scenarios {
   with_server(() => {
     shop = new_shop("ann")
-    expect shop.commit("c1", `{"changes":[{"path":"api/a.c"}]}`).status() == 201
-    expect shop.commit("c1", `{"changes": [{"status": "modified", "path": "api/a.c"}]}`).status()
+    expect shop.upload("c1", `{"changes":[{"path":"api/a.c"}]}`).status() == 201
+    expect shop.upload("c1", `{"changes": [{"status": "modified", "path": "api/a.c"}]}`).status()
       == 200
-    expect shop.commit("c1", `{"changes":[]}`).text_at("error") == "commit_differs"
+    expect shop.post("c1", Posted {}).text_at("error") == "commit_differs"
   })
 }
 
 test "a commit that can't be planned is refused" with scenarios {
   with_server(() => {
-    expect new_team("bo").commit("c1", `{"changes":[]}`).text_at("error") == "no_components"
+    expect new_team("bo").post("c1", Posted {}).text_at("error") == "no_components"
 
     shop = new_shop("ann")
-    expect shop.commit("c1", `{"parent":"c1","changes":[]}`).text_at("error") == "unknown_parent"
-    expect shop.commit("c1", `{"changes":[],"rerun":["x"]}`).text_at("error") == "unknown_component"
-    expect shop.commit("c1", `{}`).status() == 400
+    expect shop.post("c1", Posted { parent: "c1" }).text_at("error") == "unknown_parent"
+    expect shop.post("c1", Posted { rerun: ["x"] }).text_at("error") == "unknown_component"
+    expect shop.upload("c1", `{}`).status() == 400
     expect shop.maintainer.put("{shop.url}/commits/c1", `{"changes":[]}`).status() == 403
     expect shop.read("c1").status() == 404
   })
@@ -53,7 +83,7 @@ test "a commit that can't be planned is refused" with scenarios {
 test "jobs are merged as they report" with scenarios {
   with_server(() => {
     shop = new_shop("ann")
-    _ = shop.commit("c1", `{"changes":[]}`)
+    _ = shop.post("c1", Posted {})
     expect shop.report("c1", "unit", [file("api/a.c", "++--")]).json_at("missing_jobs")
       == `["e2e","ui"]`
     _ = shop.report("c1", "e2e", [
@@ -71,7 +101,7 @@ test "a job reports once, and only if it's expected" with scenarios {
   with_server(() => {
     shop = new_shop("ann")
     expect shop.report("c1", "unit", []).status() == 404
-    _ = shop.commit("c1", `{"changes":[]}`)
+    _ = shop.post("c1", Posted {})
     expect shop.report("c1", "lint", []).text_at("error") == "job_not_expected"
     expect shop.report("c1", "unit", [file("api/a.c", "+-")]).status() == 201
     expect shop.report("c1", "unit", [file("api/a.c", "+-")]).status() == 200
@@ -83,8 +113,8 @@ test "a job reports once, and only if it's expected" with scenarios {
 test "a job counts only toward measured components that list it" with scenarios {
   with_server(() => {
     shop = new_shop("ann")
-    shop.measure("c1", `{"changes":[]}`, [file("api/a.c", "+"), file("web/w.js", "+--")])
-    _ = shop.commit("c2", `{"parent":"c1","changes":[{"path":"api/a.c"}]}`)
+    shop.push("c1", Posted {}, [file("api/a.c", "+"), file("web/w.js", "+--")])
+    _ = shop.post("c2", Posted { parent: "c1", changes: [edited("api/a.c")] })
     expect shop.report("c2", "ui", []).text_at("error") == "job_not_expected"
 
     files = [file("api/a.c", "+"), file("web/w.js", "+++"), file("vendor/v.c", "+")]
@@ -101,7 +131,7 @@ test "a job counts only toward measured components that list it" with scenarios 
 test "whatever fails, an accepted report is kept and a retry counts once" with scenarios {
   with_server(() => {
     shop = new_shop("ann")
-    _ = shop.commit("c1", `{"changes":[]}`)
+    _ = shop.post("c1", Posted {})
     jobs = [
       ("unit", file("api/a.c", "++--")),
       ("e2e", file("api/a.c", "+-+-")),
@@ -125,7 +155,7 @@ test "a project stops at its quota, and others go on" with scenarios {
     (shop, other) = (new_shop("ann"), new_shop("bo"))
     large = List.filled_by(600, i => file("api/{"a".repeat(1_000)}{i}", "+"))
     for team in [shop, other] {
-      _ = team.commit("c1", `{"changes":[]}`)
+      _ = team.post("c1", Posted {})
       expect team.report("c1", "unit", large).status() == 201
     }
 
@@ -142,8 +172,7 @@ test "a project stops at its quota, and others go on" with scenarios {
 test "lists that would make planning slow are refused" with scenarios {
   with_server(() => {
     shop = new_shop("ann")
-    rerun = json.encode(List.filled_by(501, _ => "api"))
-    expect shop.commit("c1", "\{\"changes\":[],\"rerun\":{rerun}}").status() == 400
+    expect shop.post("c1", Posted { rerun: List.filled_by(501, _ => "api") }).status() == 400
 
     watches = json.encode(List.filled_by(1_001, i => "{i}"))
     layout = `{"components":[{"name":"a","folder":"","jobs":["j"],"watches":WATCHES}]}`
@@ -154,7 +183,7 @@ test "lists that would make planning slow are refused" with scenarios {
 test "when a job sends two different reports at once, just one of them counts" with scenarios {
   with_server(() => {
     shop = new_shop("ann")
-    _ = shop.commit("c1", `{"changes":[]}`)
+    _ = shop.post("c1", Posted {})
     marks = ["+--", "-++"]
     statuses = simulate(only: [], () => tasks.map_index(2, i => {
       shop.report("c1", "unit", [file("api/a.c", marks[i])]).status()
@@ -171,7 +200,7 @@ test "a job that posts the commit again doesn't undo another's report" with scen
     shop = new_shop("ann")
     jobs = ["unit", "e2e", "ui"]
     statuses = simulate(only: [], () => tasks.map_index(3, i => {
-      status = shop.commit("c1", `{"changes":[]}`).status()
+      status = shop.post("c1", Posted {}).status()
       expect shop.report("c1", jobs[i], [file(["api/a.c", "api/b.c", "web/w.js"][i], "+")]).status()
         == 201
       status
@@ -187,10 +216,10 @@ test "a child that's posted as its parent's jobs report never carries partial re
     with scenarios {
   with_server(() => {
     shop = new_shop("ann")
-    _ = shop.commit("c1", `{"changes":[]}`)
+    _ = shop.post("c1", Posted {})
     (jobs, marks) = (["unit", "e2e"], ["+-", "-+"])
     replies = simulate(only: [], () => tasks.map_index(3, i => {
-      if i == 2 { return shop.commit("c2", `{"parent":"c1","changes":[]}`) }
+      if i == 2 { return shop.post("c2", Posted { parent: "c1" }) }
       shop.report("c1", jobs[i], [file("api/a.c", marks[i])])
     }))
 
@@ -208,7 +237,7 @@ test "the longest names are saved, and a job's may have a slash" with scenarios 
     (id, ref, path, job) =
       ("c".repeat(64), "r".repeat(256), "ü".repeat(512), "os/{"j".repeat(197)}")
     expect team.set_only_job(job).status() == 200
-    expect team.commit(id, `{"ref":"REF","changes":[]}`.replace("REF", ref)).status() == 201
+    expect team.post(id, Posted { ref }).status() == 201
     expect team.report(id, job.percent_encode(), [file(path, "+-")]).status() == 201
     expect team.read("{id}/file?path={path.percent_encode()}").json_at("covered") == "[1]"
     expect team.read("{id}/verdict").text_at("status") == "passed"
@@ -239,7 +268,7 @@ test "any job that a maintainer can list can report" (spelled: [[Mark?; 4]; 10],
     jobs = spelled.map(marks => marks.filter_map(mark => mark?.text).join("")) + [other]
     for at, job in jobs {
       if team.set_only_job(job).status() == 400 { continue }
-      expect team.commit("c{at}", `{"changes":[]}`).text_at("expected_jobs.0") == job
+      expect team.post("c{at}", Posted {}).text_at("expected_jobs.0") == job
       expect team.report("c{at}", job.percent_encode(), []).status() == 201
       expect team.read("c{at}/verdict").text_at("status") == "passed"
     }
@@ -260,7 +289,7 @@ fn report_as_spelled(team: Team, commit: Str, job: Str, spellings: [Str]) -> sce
   files = spellings.map(
     path => `{"path":PATH,"covered":[1,2,3],"uncovered":[4]}`.replace("PATH", json.quote(path))
   )
-  team.runner.put("{team.url}/commits/{commit}/jobs/{job}", "\{\"files\":[{files.join(",")}]}")
+  team.upload("{commit}/jobs/{job}", "\{\"files\":[{files.join(",")}]}")
 }
 
 test "a report with a backslash in a path is refused whole, though a diff may have one"
@@ -271,7 +300,7 @@ test "a report with a backslash in a path is refused whole, though a diff may ha
       {"parent": "c1", "ref": "pr/1",
         "changes": [{"path": "test/t.c"}, {"path": "docs\\x.txt", "status": "added"}]}
       `
-    expect team.commit("c2", posted).status() == 201
+    expect team.upload("c2", posted).status() == 201
     for path in [`src\a.c`, `.\src\a.c`, `C:\src\a.c`, `./src\a.c`] {
       refusal = report_as_spelled(team, "c2", "unit", ["src/b.c", path])
       expect refusal.status() == 400 and refusal.text_at("message").contains("use /")
@@ -304,7 +333,7 @@ test "a file counts once, however a job spells its path" (
   with_server(() => {
     team = new_team("ann")
     team.set_components([Component { name: "all", folder: "", jobs: ["linux", "other"] }])
-    _ = team.commit("c1", `{"changes":[]}`)
+    _ = team.post("c1", Posted {})
     expect report_as_spelled(team, "c1", "linux", ["src/db/a.c"]).status() == 201
 
     start = if lead is some(it) { ".{it.text}" } else { "" }
@@ -358,10 +387,10 @@ test "a merge needs two different parents that were posted, and a valid diff" wi
           {"path": "a", "inserted": [{"start": 1, "count": 2}, {"start": 2, "count": 1}]}]}
         `,
     ] {
-      expect team.commit("x", body.replace("MERGED", merged)).status() == 400
+      expect team.upload("x", body.replace("MERGED", merged)).status() == 400
     }
 
-    unknown = team.commit("x", body.replace("MERGED", `{"parent":"x","changes":[]}`))
+    unknown = team.upload("x", body.replace("MERGED", `{"parent":"x","changes":[]}`))
     expect is_refused(unknown, "unknown_parent")
     expect team.read("x").status() == 404
   })
@@ -879,19 +908,19 @@ test "a project may upload exactly its quota" with scenarios {
     pages = List.filled_by(13_500, i => "\{\"path\":\"docs/page{i}.md\"}")
     body = "\{\"changes\":[{pages.join(",")}]}"
     expect body.size == 380_403
-    expect team.commit("a", body).status() == 201
-    expect team.commit("a", body).status() == 200
-    expect team.commit("b", body).status() == 201
-    expect is_refused(team.commit("c", body), "over_quota")
+    expect team.upload("a", body).status() == 201
+    expect team.upload("a", body).status() == 200
+    expect team.upload("b", body).status() == 201
+    expect is_refused(team.upload("c", body), "over_quota")
 
-    expect is_refused(team.commit("a/jobs/unit", no_files.pad_end(239_195)), "over_quota")
-    expect team.commit("a/jobs/unit", no_files.pad_end(239_194)).status() == 201
-    expect team.commit("a/jobs/unit", no_files.pad_end(239_194)).status() == 200
-    expect is_refused(team.commit("a/jobs/ui", no_files), "over_quota")
+    expect is_refused(team.upload("a/jobs/unit", no_files.pad_end(239_195)), "over_quota")
+    expect team.upload("a/jobs/unit", no_files.pad_end(239_194)).status() == 201
+    expect team.upload("a/jobs/unit", no_files.pad_end(239_194)).status() == 200
+    expect is_refused(team.upload("a/jobs/ui", no_files), "over_quota")
 
     scenarios.kill()
     scenarios.start(["PROJECT_QUOTA_MB=1"])
-    expect is_refused(team.commit("a/jobs/ui", no_files), "over_quota")
+    expect is_refused(team.upload("a/jobs/ui", no_files), "over_quota")
   })
 }
 
@@ -928,16 +957,16 @@ test "what's left of the quota is just what the accepted uploads didn't use" (up
     var left = 1_000_000
     for upload in uploads {
       (path, body) = upload.path_and_body()
-      reply = team.commit(path, body)
+      reply = team.upload(path, body)
       expect not is_refused(reply, "over_quota")
       if reply.status() == 201 { left -= body.size }
     }
 
     // Either of these fits, but not both.
     last = `{"changes":[]}`
-    expect is_refused(team.commit("last", last.pad_end(left + 1)), "over_quota")
+    expect is_refused(team.upload("last", last.pad_end(left + 1)), "over_quota")
     replies =
-      simulate(only: [], () => tasks.map_index(2, i => team.commit("last{i}", last.pad_end(left))))
+      simulate(only: [], () => tasks.map_index(2, i => team.upload("last{i}", last.pad_end(left))))
     expect replies.count(it => it.status() == 201) == 1
       and replies.count(it => is_refused(it, "over_quota")) == 1
   })
