@@ -112,6 +112,11 @@ pub fn Team.push(self, id: Str, posted: Posted, files: [FileReport] = []) {
   }
 }
 
+// Posts a commit, and returns the jobs that it expects.
+pub fn Team.jobs_for(self, id: Str, changes: [FileChange], parent: Str = "c1") -> Text {
+  @post(id, Posted { parent, changes }).json_at("expected_jobs")
+}
+
 pub fn is_refused(reply: Reply, code: Str) -> Bool {
   reply.status() == 409 and reply.text_at("error") == code
 }
@@ -129,3 +134,9 @@ pub fn Team.set_pull(self, id: Str, head: Str, into: Str = "main", force: Bool =
 
 // Reads a pull request, or something below it.
 pub fn Team.read_pull(self, path: Str) -> Reply { @maintainer.get("{@url}/pulls/{path}") }
+
+// Sets pull request 1, which has to get this base. Returns its verdict and how many lines it lost.
+pub fn Team.judge(self, head: Str, base: Str) -> (Text, Int) {
+  expect @set_pull("1", head).text_at("base") == base
+  (@read_pull("1/verdict").text_at("status"), @read_pull("1/changes").int_at("lost_lines"))
+}

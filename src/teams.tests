@@ -1,6 +1,7 @@
 // Projects that the tests of routes start from.
 import ./components { Component }
 import ./diff { FileChange }
+import ./reports { FileReport }
 import ./scenes { edited, file, inserted, Merged, new_team, Posted, Team }
 
 pub const api: Component = Component { name: "api", folder: "api", jobs: ["unit"] }
@@ -87,4 +88,15 @@ pub fn new_watching_team(components: [Component] = [watching_api, watching_web])
   team = new_strict_team(components)
   team.push("c1", Posted { ref: "main" }, [file("api/a.c", "+++"), file("web/w.js", "+")])
   team
+}
+
+// The same, but the job unit also runs the examples in api/guide.md, which has results in c2.
+pub fn new_team_with_examples() -> Team {
+  team = new_watching_team()
+  team.push("c2", Posted { parent: "c1", rerun: ["api"] }, with_guide("++-"))
+  team
+}
+
+pub fn with_guide(marks: Str) -> List<FileReport> {
+  [file("api/a.c", "+++"), file("api/guide.md", marks)]
 }

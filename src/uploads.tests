@@ -5,14 +5,13 @@ import ./diff { FileChange }
 import ./graphs { Graph, id_of }
 import ./main
 import ./ranges { Range }
-import ./reports { FileReport }
 import ./scenes {
   added, deleted, edited, file, inserted, is_refused, Merged, new_team, Posted, renamed, Team,
   with_server,
 }
 import ./teams {
-  api, api_without_docs, merge_of_main, new_forked_team, new_handbook_team, new_one_job_team,
-  new_shop, new_strict_team, new_watching_team, readme_edit, watching_api, watching_web, web,
+  api_without_docs, merge_of_main, new_forked_team, new_handbook_team, new_one_job_team, new_shop,
+  new_strict_team, web,
 }
 import ./spans
 import ./state { Project }
@@ -344,58 +343,6 @@ test "a file counts once, however a job spells its path" (
   })
 }
 
-test "a merge names its second parent wherever it's shown" with scenarios {
-  with_server(() => {
-    team = new_forked_team()
-    posted = team.post("x", merge_of_main)
-    expect posted.status() == 201 and team.read("x").body == posted.body
-    expect posted.text_at("parent") == "p2" and posted.text_at("merged_parent") == "m2"
-    expect team.maintainer.get("{team.url}/commits").text_at("commits.0.merged_parent") == "m2"
-    expect not team.read("p2").contains("merged_parent")
-  })
-}
-
-test "merging main needn't run main's jobs again" with scenarios {
-  with_server(() => {
-    team = new_forked_team(m2_reports: false)
-    expect team.post("early", merge_of_main).json_at("expected_jobs") == `["ui"]`
-    expect team.report("m2", "ui", [file("web/w.js", "-+")]).status() == 201
-
-    merge = team.post("x", merge_of_main)
-    expect merge.json_at("expected_jobs") == "[]"
-    expect merge.text_at("components.0.carried_from") == "p1"
-    expect merge.text_at("components.1.carried_from") == "m2"
-    expect team.read("x/file?path=web/w.js").json_at("covered") == "[2]"
-
-    again = team.post("again", Posted { ..merge_of_main, rerun: ["web"] })
-    expect again.json_at("expected_jobs") == `["ui"]`
-  })
-}
-
-test "a merge needs two different parents that were posted, and a valid diff" with scenarios {
-  with_server(() => {
-    team = new_forked_team()
-    expect team.post("x", Posted { ..merge_of_main, parent: none }).status() == 400
-    expect team.post("x", Posted { ..merge_of_main, parent: "m2" }).status() == 400
-
-    body = `{"parent":"p2","changes":[],"merged":MERGED}`
-    for merged in [
-      `{"parent":"m2"}`,
-      `{"parent":"m2","changes":[{"path":"a"},{"path":"a"}]}`,
-      `
-        {"parent": "m2", "changes": [
-          {"path": "a", "inserted": [{"start": 1, "count": 2}, {"start": 2, "count": 1}]}]}
-        `,
-    ] {
-      expect team.upload("x", body.replace("MERGED", merged)).status() == 400
-    }
-
-    unknown = team.upload("x", body.replace("MERGED", `{"parent":"x","changes":[]}`))
-    expect is_refused(unknown, "unknown_parent")
-    expect team.read("x").status() == 404
-  })
-}
-
 test "a merge can be posted again with a new ref, but not with another `merged`" with scenarios {
   with_server(() => {
     team = new_forked_team()
@@ -407,208 +354,6 @@ test "a merge can be posted again with a new ref, but not with another `merged`"
       other = team.post("x", Posted { ..merge_of_main, merged })
       expect is_refused(other, "commit_differs")
     }
-  })
-}
-
-// Posts a commit, and returns the jobs that it expects.
-fn jobs_for(team: Team, id: Str, changes: [FileChange], parent: Str = "c1") -> Text {
-  team.post(id, Posted { parent, changes }).json_at("expected_jobs")
-}
-
-test "documents and pictures need no job, but still count as changed" with scenarios {
-  with_server(() => {
-    team = new_watching_team()
-    expect jobs_for(team, "c2", [
-      inserted("api/README.md", 2),
-      added("test/logo.png"),
-      deleted("api/old.md"),
-    ]) == "[]"
-
-    shown = team.read("c2")
-    expect shown.text_at("components.0.carried_from") == "c1"
-    expect shown.int_at("components.0.coverage.lines.covered") == 3
-    expect shown.int_at("components.0.coverage.lines.total") == 3
-    expect team.read("c2/verdict").text_at("status") == "passed"
-    expect team.read("c2/changes").json_at("unmeasured_files") == `["api/README.md"]`
-
-    team.set_targets(`{"must_measure":[{"path":"api","ending":".md"}]}`)
-    verdict = team.read("c2/verdict")
-    expect verdict.text_at("status") == "failed"
-    expect verdict.json_at("checks.unmeasured_files.actual") == `["api/README.md"]`
-  })
-}
-
-test "any other file touches a component, and `rerun` still has it measured" with scenarios {
-  with_server(() => {
-    team = new_watching_team()
-    readme = edited("api/README.md")
-    expect jobs_for(team, "both", [readme, edited("api/a.c")]) == `["unit"]`
-    expect jobs_for(team, "capital", [edited("api/NOTES.MD")]) == `["unit"]`
-    expect jobs_for(team, "inside", [edited("api/a.md.c")]) == `["unit"]`
-    expect jobs_for(team, "watched", [edited("test/t.c")]) == `["unit"]`
-
-    rerun = team.post("rerun", Posted { parent: "c1", changes: [readme], rerun: ["api"] })
-    expect rerun.json_at("expected_jobs") == `["unit"]`
-  })
-}
-
-test "one component's endings don't spare another" with scenarios {
-  with_server(() => {
-    team = new_watching_team()
-    expect jobs_for(team, "own", [edited("web/README.md")]) == `["ui"]`
-    expect jobs_for(team, "watched", [edited("api/docs/guide.md")]) == `["ui"]`
-  })
-}
-
-test "each of a renamed file's names is judged by itself, unless it moves in" with scenarios {
-  with_server(() => {
-    team = new_watching_team()
-    expect jobs_for(team, "neither", [renamed("api/notes.md", "api/guide.md")]) == "[]"
-    expect jobs_for(team, "old", [renamed("api/notes.txt", "api/notes.md")]) == `["unit"]`
-    expect jobs_for(team, "new", [renamed("api/notes.md", "api/notes.txt")]) == `["unit"]`
-    expect jobs_for(team, "across", [renamed("web/w.js", "api/w.md")]) == `["unit","ui"]`
-    _ = team.report("across", "ui", [])
-    _ = team.report("across", "unit", [file("api/a.c", "+++")])
-    expect team.read("across/changes").int_at("lost_lines") == 1
-  })
-}
-
-test "a typo fix doesn't carry a component that its parent is waiting for" with scenarios {
-  with_server(() => {
-    team = new_watching_team()
-    expect jobs_for(team, "p1", [edited("api/a.c")]) == `["unit"]`
-    expect jobs_for(team, "p2", [edited("api/README.md")], parent: "p1") == `["unit"]`
-  })
-}
-
-test "a typo fix that merges main carries main's results" with scenarios {
-  with_server(() => {
-    team = new_watching_team()
-    (code, readme) = (inserted("api/a.c", 1), edited("api/README.md"))
-    team.push("m2", Posted { parent: "c1", ref: "main", changes: [code] }, [
-      file("api/a.c", "++++"),
-    ])
-    expect jobs_for(team, "d1", [readme]) == "[]"
-
-    merged = Merged { parent: "m2", changes: [readme] }
-    merge = team.post("x", Posted { parent: "d1", changes: [code], merged })
-    expect merge.json_at("expected_jobs") == "[]"
-    expect merge.text_at("components.0.carried_from") == "m2"
-    expect merge.int_at("components.0.coverage.lines.covered") == 4
-    expect merge.int_at("components.0.coverage.lines.total") == 4
-    expect team.set_pull("7", "x").text_at("base") == "m2"
-    expect team.read_pull("7/verdict").text_at("status") == "passed"
-  })
-}
-
-test "after a change to one component's endings, everything is measured" with scenarios {
-  with_server(() => {
-    team = new_watching_team()
-    team.set_components([
-      Component { ..watching_api, unaffected_by: [".md", ".svg"] },
-      watching_web,
-    ])
-    expect jobs_for(team, "c2", []) == `["unit","ui"]`
-  })
-}
-
-test "components that were set without endings have none, and are carried as before"
-    with scenarios {
-  with_server(() => {
-    team = new_team("ann")
-    layout = `
-      {"components": [
-        {"name": "api", "folder": "api", "jobs": ["unit"], "watches": ["test"]},
-        {"name": "web", "folder": "web", "jobs": ["ui"], "watches": ["api/docs"]}
-      ]}
-      `
-    expect team.configure("components", layout).status() == 200
-    team.push("c1", Posted { ref: "main" }, [file("api/a.c", "+++"), file("web/w.js", "+")])
-    shown = team.runner.get("{team.url}/components")
-    for at in 0..2 {
-      expect shown.json_at("components.{at}.unaffected_by") == "[]"
-    }
-
-    expect team.configure("components", shown.body).status() == 200
-    expect jobs_for(team, "empty", []) == "[]"
-    expect jobs_for(team, "typo", [edited("api/README.md")]) == `["unit"]`
-  })
-}
-
-// Its job unit also runs the examples in api/guide.md, which has results in c2.
-fn new_team_with_examples() -> Team {
-  team = new_watching_team()
-  team.push("c2", Posted { parent: "c1", rerun: ["api"] }, with_guide("++-"))
-  team
-}
-
-fn with_guide(marks: Str) -> List<FileReport> {
-  [file("api/a.c", "+++"), file("api/guide.md", marks)]
-}
-
-test "a file that has results touches its component, whatever its ending" with scenarios {
-  with_server(() => {
-    team = new_team_with_examples()
-    expect jobs_for(team, "typo", [edited("api/README.md")], parent: "c2") == "[]"
-    for at, change in [
-      edited("api/guide.md"),
-      deleted("api/guide.md"),
-      renamed("api/guide.md", "api/tour.md"),
-      renamed("api/README.md", "api/guide.md"),
-    ] {
-      expect jobs_for(team, "measured-{at}", [change], parent: "c2") == `["unit"]`
-      expect jobs_for(team, "carried-{at}", [change], parent: "typo") == `["unit"]`
-    }
-  })
-}
-
-test "a file that was reported with no lines touches its component too" with scenarios {
-  with_server(() => {
-    team = new_watching_team()
-    team.push("c2", Posted { parent: "c1", rerun: ["api"] }, with_guide(""))
-    expect jobs_for(team, "c3", [edited("api/guide.md")], parent: "c2") == `["unit"]`
-  })
-}
-
-test "a measured document's lines aren't lost by moving" with scenarios {
-  with_server(() => {
-    team = new_team_with_examples()
-    changes = [inserted("api/guide.md", 2)]
-    team.push("c3", Posted { parent: "c2", changes }, with_guide("..++-"))
-    team.push("c4", Posted { parent: "c3", changes: [edited("api/a.c")] }, with_guide("..++-"))
-    expect team.read("c4/changes").int_at("lost_lines") == 0
-  })
-}
-
-test "a measured document's new lines don't pass on its old results" with scenarios {
-  with_server(() => {
-    team = new_team_with_examples()
-    changes = [inserted("api/guide.md", 2)]
-    team.push("c3", Posted { parent: "c2", changes }, with_guide("--++-"))
-    expect team.read("c3/verdict").text_at("status") == "failed"
-  })
-}
-
-test "a merge loses nothing of a document that only one parent has results for" with scenarios {
-  with_server(() => {
-    team = new_team_with_examples()
-    guide = [added("api/guide.md")]
-    changes = [inserted("api/guide.md", 2)]
-    merged = Merged { parent: "c1", changes: guide }
-    team.push("x", Posted { parent: "c2", changes, merged }, with_guide("..++-"))
-    expect team.read("x/changes").int_at("lost_lines") == 0
-
-    merge = team.post("y", Posted { parent: "c1", changes: guide, merged: Merged { parent: "c2" } })
-    expect merge.text_at("components.0.carried_from") == "c2"
-    expect team.read("y/changes?base=c2").int_at("lost_lines") == 0
-  })
-}
-
-test "a measured document doesn't touch a component that only watches it" with scenarios {
-  with_server(() => {
-    team = new_watching_team([Component { ..watching_api, watches: ["web"] }, watching_web])
-    team.push("c2", Posted { parent: "c1", rerun: ["web"] }, [file("web/demo.md", "+")])
-    expect jobs_for(team, "c3", [edited("web/demo.md")], parent: "c2") == `["ui"]`
   })
 }
 
@@ -697,202 +442,6 @@ test "a change to code is measured or refused, however git prints its name" (
         if name == plain { expect reply.json_at("expected_jobs") == `["unit"]` }
       }
     }
-  })
-}
-
-// A commit that merges m2 into p1, or p1 into m2. Since they forked, m2 has made `on_main`, and p1
-// has mended a typo.
-fn merge_with_typo(on_main: [FileChange], is_swapped: Bool) -> Posted {
-  if is_swapped {
-    Posted {
-      parent: "m2",
-      changes: [readme_edit],
-      merged: Merged { parent: "p1", changes: on_main },
-    }
-  } else {
-    Posted {
-      parent: "p1",
-      changes: on_main,
-      merged: Merged { parent: "m2", changes: [readme_edit] },
-    }
-  }
-}
-
-// Sets pull request 1, whose base has to be m2, and returns its verdict and how many lines it lost.
-fn judge_against_m2(team: Team, head: Str) -> (Text, Int) {
-  expect team.set_pull("1", head).text_at("base") == "m2"
-  (team.read_pull("1/verdict").text_at("status"), team.read_pull("1/changes").int_at("lost_lines"))
-}
-
-// Main gains a test that nothing watches.
-const unwatched_test: Posted = Posted {
-  parent: "c1",
-  ref: "main",
-  changes: [edited("e2e/t.py")],
-  rerun: ["api"],
-}
-
-test "a typo fix that merges main carries main's rerun, whichever parent is first" with scenarios {
-  with_server(() => {
-    team = new_handbook_team()
-    team.push("m2", unwatched_test, [file("api/a.c", "++++")])
-    team.push("p1", Posted { parent: "c1", changes: [readme_edit] })
-
-    merge = team.post("x", merge_with_typo(unwatched_test.changes, is_swapped: each(false, true)))
-    expect merge.json_at("expected_jobs") == "[]"
-    expect merge.text_at("components.0.carried_from") == "m2"
-    expect merge.json_at("components.0.coverage.lines")
-      == `{"covered":4,"total":4,"percent":100.00}`
-    expect merge.text_at("components.1.carried_from") == "c1"
-    expect judge_against_m2(team, "x") == ("passed", 0)
-  })
-}
-
-test "the later results go by first posts, and may miss a change that nothing watches"
-    with scenarios {
-  with_server(() => {
-    team = new_handbook_team()
-    expect team.post("m2", unwatched_test).status() == 201
-    typo = Posted { parent: "c1", changes: [readme_edit], rerun: ["api"] }
-    team.push("p1", typo, [file("api/a.c", "+++-")])
-    expect team.report("m2", "unit", [file("api/a.c", "++++")]).status() == 201
-    expect team.post("m2", Posted { ..unwatched_test, ref: "release" }).status() == 200
-
-    merge = merge_with_typo(unwatched_test.changes, is_swapped: each(false, true))
-    expect team.post("x", merge).text_at("components.0.carried_from") == "p1"
-    expect judge_against_m2(team, "x") == ("failed", 1)
-    expect team.read_pull("1/changes").json_at("files.0.lost") == `[{"line":4,"was":4}]`
-
-    team.push("again", Posted { ..merge, rerun: ["api"] }, [file("api/a.c", "++++")])
-    expect judge_against_m2(team, "again") == ("passed", 0)
-  })
-}
-
-// Main gains a document whose examples api's job runs.
-const new_guide: Posted = Posted {
-  parent: "c1",
-  ref: "main",
-  changes: [added("api/g.md")],
-  rerun: ["api"],
-}
-
-test "a merge measures what a parent is waiting for, though the other could give it"
-    with scenarios {
-  with_server(() => {
-    team = new_handbook_team()
-    expect team.post("m2", new_guide).status() == 201
-    team.push("p1", Posted { parent: "c1", changes: [readme_edit] })
-    merge = merge_with_typo(new_guide.changes, is_swapped: each(false, true))
-    expect team.post("x", merge).json_at("expected_jobs") == `["unit"]`
-    for id in ["m2", "x"] {
-      expect team.report(id, "unit", [file("api/a.c", "+++-"), file("api/g.md", "++")]).status()
-        == 201
-    }
-
-    expect judge_against_m2(team, "x") == ("passed", 0)
-    later = team.post("y", merge)
-    expect later.json_at("expected_jobs") == "[]"
-    expect later.text_at("components.0.carried_from") == "m2"
-  })
-}
-
-test "a merge that undoes an edit still measures it, if that parent never reported" with scenarios {
-  with_server(() => {
-    team = new_handbook_team()
-    changes = [edited("api/a.c")]
-    expect jobs_for(team, "s1", changes) == `["unit"]`
-    expect jobs_for(team, "t1", []) == "[]"
-    merge = team.post("x", Posted { parent: "s1", changes, merged: Merged { parent: "t1" } })
-    expect merge.json_at("expected_jobs") == `["unit"]`
-  })
-}
-
-test "a waiting parent with other components only matters to a document that it may yet report"
-    with scenarios {
-  with_server(() => {
-    team = new_handbook_team()
-    team.set_components([Component { ..api, unaffected_by: [".md", ".png"] }, web])
-    (changes, jobs) = each((new_guide.changes, `["unit"]`), (unwatched_test.changes, "[]"))
-    expect team.post("m2", Posted { parent: "c1", changes }).status() == 201
-
-    team.set_components([api_without_docs, web])
-    team.push("p1", Posted { parent: "c1", changes: [readme_edit] })
-    merge = merge_with_typo(changes, is_swapped: each(false, true))
-    expect team.post("x", merge).json_at("expected_jobs") == jobs
-  })
-}
-
-const moved_handbook: FileChange = renamed("web/h.md", "api/h.md")
-
-test "a document that's renamed into a component is measured there" with scenarios {
-  with_server(() => {
-    team = new_handbook_team()
-    expect jobs_for(team, "c2", [moved_handbook]) == `["unit","ui"]`
-    is_reported = each(true, false)
-    var files: List<FileReport> = [file("api/a.c", "+++-")]
-    if is_reported { files.push(file("api/h.md", "++")) }
-    expect team.report("c2", "unit", files).status() == 201
-    expect team.report("c2", "ui", [file("web/w.js", "+")]).status() == 201
-    expect team.read("c2/verdict").text_at("status")
-      == if is_reported { "passed" } else { "failed" }
-    expect team.read("c2/changes").int_at("lost_lines") == if is_reported { 0 } else { 2 }
-  })
-}
-
-test "a rename into a component is measured whether or not the file has results" with scenarios {
-  with_server(() => {
-    team = new_strict_team([api_without_docs, web])
-    expect team.post("c1", Posted { ref: "main" }).status() == 201
-    expect team.report("c1", "unit", [file("api/a.c", "+++-")]).status() == 201
-    expect jobs_for(team, "early", [moved_handbook]) == `["unit","ui"]`
-
-    expect team.report("c1", "ui", [file("web/w.js", "+"), file("web/h.md", "++")]).status() == 201
-    expect jobs_for(team, "from-outside", [renamed("docs/n.md", "api/n.md")]) == `["unit"]`
-    expect jobs_for(team, "within", [renamed("api/n.md", "api/k.md")]) == "[]"
-    expect jobs_for(team, "added", [added("api/n.md")]) == "[]"
-  })
-}
-
-// Main gains a tested document, which its merge into a typo fix renames.
-test "a document that only a merge's second diff renames loses nothing" with scenarios {
-  with_server(() => {
-    team = new_handbook_team()
-    (was, now, rerun) = each(("web/g.md", "api/g.md", false), ("api/g.md", "api/k.md", true))
-    kept: List<FileReport> = [
-      file("api/a.c", "+++-"),
-      file("web/w.js", "+"),
-      file("web/h.md", "++"),
-    ]
-    on_main = Posted {
-      parent: "c1",
-      ref: "main",
-      changes: [added(was)],
-      rerun: if rerun { ["api"] } else { [] },
-    }
-
-    team.push("m2", on_main, kept + [file(was, "+")])
-    team.push("p1", Posted { parent: "c1", changes: [readme_edit] })
-
-    merged = Merged { parent: "m2", changes: [readme_edit, renamed(was, now)] }
-    merge = team.post("x", Posted { parent: "p1", changes: [added(now)], merged })
-    expect merge.json_at("expected_jobs") == `["unit"]`
-    expect team.report("x", "unit", [file("api/a.c", "+++-"), file(now, "+")]).status() == 201
-    expect judge_against_m2(team, "x") == ("passed", 0)
-  })
-}
-
-test "a merge carries a renamed document from the parent that measured it by its new name"
-    with scenarios {
-  with_server(() => {
-    team = new_team_with_examples()
-    changes = [renamed("api/guide.md", "api/tour.md")]
-    team.push("p1", Posted { parent: "c2", changes }, [
-      file("api/a.c", "+++"),
-      file("api/tour.md", "++-"),
-    ])
-    merge = team.post("x", Posted { parent: "c2", changes, merged: Merged { parent: "p1" } })
-    expect merge.text_at("components.0.carried_from") == "p1"
-    expect team.read("x/changes").int_at("lost_lines") == 0
   })
 }
 
