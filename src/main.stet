@@ -16,12 +16,13 @@ import ./access
 import ./accounts
 import ./browsing
 import ./history
-import ./uploads
 import ./projects
 import ./pulls
+import ./quotas
 import ./reviewing
 import ./runners
 import ./state { database }
+import ./uploads
 
 // A project's rows can only be read by way of the caller's seat in it, or by the store's rules.
 claim never uses private_rows.read_as except [access.admit, access.admit_writer, state.State.rules]
@@ -56,7 +57,7 @@ fn main() {
   host = settings.host("HOST") else "127.0.0.1"
   port = settings.port("PORT") else 8080
   quota_mb = settings.int("PROJECT_QUOTA_MB", min: 1, max: 1 << 40) else 100_000
-  quota = uploads.Quota { bytes: quota_mb * 1_000_000 }
+  quota = quotas.Quota { bytes: quota_mb * 1_000_000 }
 
   http_config = http.Config { max_body: 65_536, logged_params: ["project", "commit", "pull"] }
 

@@ -15,6 +15,7 @@ import ./diff { Diff }
 import ./growth
 import ./history
 import ./paths { FilePath }
+import ./quotas { Quota }
 import ./reports { Report }
 import ./runners
 import ./state { Changes, database, Entry, FileKey, max_refs, Ref, State }
@@ -40,18 +41,6 @@ pub fn add_routes(edit router: http.Router<Text>) {
 
 // This tells a retry from a different upload, however its JSON was spaced.
 fn fingerprint_of<T: Json>(upload: T) -> Text { codec.hex(sha256.sha256(json.encode(upload))) }
-
-// How many bytes one project may upload in all.
-pub data Quota { bytes: Int }
-
-fn charge(edit state: State, project: Str, body: http.Body, quota: Quota) {
-  total = (state.uploaded.get(project) else 0) + body.bytes.size
-  if total > quota.bytes {
-    fail error.conflict("this project has used up its quota", code: "over_quota")
-  }
-
-  state.uploaded.put(project, total)
-}
 
 const max_files_in_diff = 100_000
 
@@ -122,7 +111,7 @@ fn add_commit(
     }
 
     save_commit(edit state, project, commit, entry, new)
-    charge(edit state, project, body, quota)
+    quotas.charge(edit state, project, body, quota)
     http.json_of(201, history.view_of(commit, entry))
   })
 }
@@ -349,7 +338,7 @@ fn add_report(
     }
 
     spec was = entry
-    charge(edit state, project, body, quota)
+    quotas.charge(edit state, project, body, quota)
     merge_report(edit state, viewer, commit, edit entry.commit, name, report)
     entry.commit.reported[name] = fingerprint
 
