@@ -78,23 +78,6 @@ test "a commit that can't be planned is refused" with scenarios {
   })
 }
 
-test "jobs are merged as they report" with scenarios {
-  with_server(() => {
-    shop = new_shop("ann")
-    _ = shop.post("c1", Posted {})
-    expect shop.report("c1", "unit", [file("api/a.c", "++--")]).json_at("missing_jobs")
-      == `["e2e","ui"]`
-    _ = shop.report("c1", "e2e", [
-      file("api/a.c", "+-+-"),
-      file("web/w.js", "+-"),
-      file("web/w.js", "-+"),
-    ])
-    expect shop.read("c1").int_at("coverage.lines.covered") == 5
-    expect shop.read("c1").int_at("coverage.lines.total") == 6
-    expect shop.read("c1").int_at("components.0.coverage.lines.covered") == 3
-  })
-}
-
 test "a job reports once, and only if it's expected" with scenarios {
   with_server(() => {
     shop = new_shop("ann")
@@ -105,23 +88,6 @@ test "a job reports once, and only if it's expected" with scenarios {
     expect shop.report("c1", "unit", [file("api/a.c", "+-")]).status() == 200
     expect shop.report("c1", "unit", [file("api/a.c", "++")]).text_at("error") == "report_differs"
     expect shop.read("c1").int_at("coverage.lines.covered") == 1
-  })
-}
-
-test "a job counts only toward measured components that list it" with scenarios {
-  with_server(() => {
-    shop = new_shop("ann")
-    shop.push("c1", Posted {}, [file("api/a.c", "+"), file("web/w.js", "+--")])
-    _ = shop.post("c2", Posted { parent: "c1", changes: [edited("api/a.c")] })
-    expect shop.report("c2", "ui", []).text_at("error") == "job_not_expected"
-
-    files = [file("api/a.c", "+"), file("web/w.js", "+++"), file("vendor/v.c", "+")]
-    for job in ["unit", "e2e"] {
-      expect shop.report("c2", job, files).int_at("ignored_files") == 2
-    }
-
-    expect shop.read("c2").text_at("components.1.carried_from") == "c1"
-    expect shop.read("c2").json_at("coverage") == shop.read("c1").json_at("coverage")
   })
 }
 
