@@ -1,9 +1,7 @@
 // The routes that runners post to.
-import codec
 import error
 import json { Json }
 import settings
-import sha256
 import server/http { Request, Response, SignedIn }
 import server/private_rows { Private }
 import server/verbs { Verbs }
@@ -12,9 +10,11 @@ import ./commits { Commit, CommitId, Parent, Part, Sequences }
 import ./components { Layout, Name }
 import ./coverage { Coverage }
 import ./diff { Diff }
+import ./fingerprints
 import ./growth
 import ./history
 import ./paths { FilePath }
+import ./posts { NewCommit }
 import ./quotas { Quota }
 import ./reports { Report }
 import ./results
@@ -35,37 +35,6 @@ pub fn add_routes(edit router: http.Router<Text>) {
   })
 }
 
-// This tells a retry from a different upload, however its JSON was spaced.
-fn fingerprint_of<T: Json>(upload: T) -> Text { codec.hex(sha256.sha256(json.encode(upload))) }
-
-const max_files_in_diff = 100_000
-
-// A merge's second parent, and the diff from that.
-data Merged is Json { parent: CommitId, changes: Diff }
-  where changes.size <= max_files_in_diff, "changes more than 100,000 files"
-
-data NewCommit is Json {
-  parent: CommitId? = none,
-  ref: Ref? = none,
-  changes: Diff,
-  rerun: List<Name> = [],
-  merged: Merged? = none,
-}
-  where changes.size <= max_files_in_diff, "changes more than 100,000 files",
-    rerun.size <= components.max_components, "reruns more components than a project can have",
-    merged is none or (parent is not none and parent != merged?.parent),
-    "has `merged` without a different `parent`",
-    not diff.has_quoted_name(changes)
-      and not (merged is some(it) and diff.has_quoted_name(it.changes)),
-    "has a file's name in quotes, so send the name unquoted, as git diff -z prints it"
-
-// Whether this post is the entry's first one again, apart from its ref. A fingerprint covers the
-// ref.
-fn NewCommit.repeats(self, fingerprint: Str, entry: Entry) -> Bool {
-  if @ref == entry.ref { return fingerprint == entry.fingerprint }
-  fingerprint_of(NewCommit { ..self, ref: entry.ref }) == entry.fingerprint
-}
-
 // Each of a pipeline's jobs may post the commit, so a repeat succeeds and changes nothing. After a
 // fast-forward merge it's posted for another ref, which is added to it.
 fn add_commit(
@@ -77,11 +46,11 @@ fn add_commit(
   new: NewCommit,
 ) -> Response {
   quota = settings.Given<Quota>.get()
-  fingerprint = request.compute(() => fingerprint_of(new))
+  fingerprint = request.compute(() => fingerprints.of(new))
   database.write(request, caller, (state, tx) => {
     viewer = access.admit_writer(state, tx, project, :post_results)
     if viewer.find_entry(state, commit) is some(saved) {
-      if not new.repeats(fingerprint, saved) {
+      if not fingerprints.is_repeat(new, fingerprint, saved) {
         fail error.conflict("that commit was posted with other details", code: "commit_differs")
       }
 
@@ -317,7 +286,7 @@ fn add_report(
 ) -> Response {
   name = error.found(Name.of(job.text))
   quota = settings.Given<Quota>.get()
-  fingerprint = request.compute(() => fingerprint_of(report))
+  fingerprint = request.compute(() => fingerprints.of(report))
   database.write(request, caller, (state, tx) => {
     viewer = access.admit_writer(state, tx, project, :post_results)
     var entry = viewer.entry(state, commit)

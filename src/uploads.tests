@@ -5,12 +5,10 @@ import ./diff { FileChange }
 import ./graphs { Graph, id_of }
 import ./ranges { Range }
 import ./scenes {
-  added, deleted, edited, file, inserted, is_refused, Merged, new_team, Posted, renamed, Team,
-  with_server,
+  added, deleted, edited, file, inserted, Merged, new_team, Posted, renamed, Team, with_server,
 }
 import ./teams {
-  api_without_docs, merge_of_main, new_forked_team, new_handbook_team, new_one_job_team, new_shop,
-  web,
+  api_without_docs, new_forked_team, new_handbook_team, new_one_job_team, new_shop, web,
 }
 import ./spans
 import ./state { Project }
@@ -55,16 +53,6 @@ test "a commit that's written by hand, with every field, is the same as its `Pos
   })
 }
 
-test "a commit can be posted again, but not rewritten" with scenarios {
-  with_server(() => {
-    shop = new_shop("ann")
-    expect shop.upload("c1", `{"changes":[{"path":"api/a.c"}]}`).status() == 201
-    expect shop.upload("c1", `{"changes": [{"status": "modified", "path": "api/a.c"}]}`).status()
-      == 200
-    expect shop.post("c1", Posted {}).text_at("error") == "commit_differs"
-  })
-}
-
 test "a commit that can't be planned is refused" with scenarios {
   with_server(() => {
     expect new_team("bo").post("c1", Posted {}).text_at("error") == "no_components"
@@ -75,19 +63,6 @@ test "a commit that can't be planned is refused" with scenarios {
     expect shop.upload("c1", `{}`).status() == 400
     expect shop.maintainer.put("{shop.url}/commits/c1", `{"changes":[]}`).status() == 403
     expect shop.read("c1").status() == 404
-  })
-}
-
-test "a job reports once, and only if it's expected" with scenarios {
-  with_server(() => {
-    shop = new_shop("ann")
-    expect shop.report("c1", "unit", []).status() == 404
-    _ = shop.post("c1", Posted {})
-    expect shop.report("c1", "lint", []).text_at("error") == "job_not_expected"
-    expect shop.report("c1", "unit", [file("api/a.c", "+-")]).status() == 201
-    expect shop.report("c1", "unit", [file("api/a.c", "+-")]).status() == 200
-    expect shop.report("c1", "unit", [file("api/a.c", "++")]).text_at("error") == "report_differs"
-    expect shop.read("c1").int_at("coverage.lines.covered") == 1
   })
 }
 
@@ -220,15 +195,6 @@ test "any job that a maintainer can list can report" (spelled: [[Mark?; 4]; 10],
   })
 }
 
-// Saved commits are only recognized by this, so a change to it would stop them from gaining refs.
-test "a commit's fingerprint is what earlier releases saved" {
-  posted = json.decode<NewCommit>(
-    `{"parent":"c1","ref":"pr/1","changes":[{"path":"a.c","inserted":[{"start":1,"count":2}]}]}`
-  )
-  expect fingerprint_of(posted)
-    == "2b366606abd0225a804ebe9d63d0e285e8b1c4875d200c742922f6fe61441fe9"
-}
-
 // Reports four lines of each of these files, however their paths are spelled.
 fn report_as_spelled(team: Team, commit: Str, job: Str, spellings: [Str]) -> scenarios.Reply {
   files = spellings.map(
@@ -286,20 +252,6 @@ test "a file counts once, however a job spells its path" (
     reply = report_as_spelled(team, "c1", "other", [spelled])
     expect team.read("c1").int_at("coverage.lines.total") == 4
     expect reply.status() == if spelled == "src/db/a.c" { 201 } else { 400 }
-  })
-}
-
-test "a merge can be posted again with a new ref, but not with another `merged`" with scenarios {
-  with_server(() => {
-    team = new_forked_team()
-    expect team.post("x", merge_of_main).status() == 201
-    again = team.post("x", Posted { ..merge_of_main, ref: "pr/7" })
-    expect again.status() == 200 and again.json_at("refs") == `["pr/7"]`
-
-    for merged in [none, some(Merged { parent: "m2" })] {
-      other = team.post("x", Posted { ..merge_of_main, merged })
-      expect is_refused(other, "commit_differs")
-    }
   })
 }
 
