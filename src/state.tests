@@ -36,7 +36,7 @@ fn found(edit state: State, id: Str, founder: Str) {
 fn post(edit state: State, id: Str, finished: Bool = false) {
   layout = Layout { components: [Component { name: "all", folder: "", jobs: ["unit"] }] }
   var entry = Entry {
-    commit: commits.plan(layout, none, none, []),
+    commit: Commit { parent: none, layout, parts: [Part {}] },
     ref: none,
     sequence: id,
     posted_at: Moment.epoch(),

@@ -1,3 +1,5 @@
+import ./components { Component }
+
 const two: Layout = Layout {
   components: [
     Component { name: "api", folder: "api", jobs: ["api-unit", "e2e"] },
