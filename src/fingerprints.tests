@@ -1,6 +1,6 @@
 import server/scenarios
 import ./scenes { file, is_refused, Merged, Posted, with_server }
-import ./teams { merge_of_main, new_forked_team, new_shop }
+import ./teams { merge_of_main, new_forked_team, new_shop, new_two_job_team }
 
 test "a commit can be posted again, but not rewritten" with scenarios {
   with_server(() => {
@@ -36,6 +36,25 @@ test "a job reports once, and only if it's expected" with scenarios {
     expect shop.report("c1", "unit", [file("api/a.c", "+-")]).status() == 200
     expect shop.report("c1", "unit", [file("api/a.c", "++")]).text_at("error") == "report_differs"
     expect shop.read("c1").int_at("coverage.lines.covered") == 1
+  })
+}
+
+test "a report is the same however it's spelled, but not with its lines in another order"
+    with scenarios {
+  with_server(() => {
+    team = new_two_job_team()
+    respelled = `
+      {"files": [
+        {"branches": [], "uncovered": [4], "covered": [1, 2, 3], "path": "api/a.c"},
+        {"branches": [], "uncovered": [], "covered": [1], "path": "web/w.js"}
+      ]}
+      `
+    for body in [respelled, respelled.replace(`"branches": [], `, "")] {
+      expect team.upload("c1/jobs/unit", body).status() == 200
+    }
+
+    reordered = respelled.replace("1, 2, 3", "3, 2, 1")
+    expect is_refused(team.upload("c1/jobs/unit", reordered), "report_differs")
   })
 }
 

@@ -6,7 +6,7 @@ import ./diff { FileChange }
 import ./scenes { added, edited, file, inserted, is_refused, Merged, Posted, with_server }
 import ./teams {
   api, api_without_docs, merge_of_main, new_forked_team, new_handbook_team, new_team_with_examples,
-  new_watching_team, readme_edit, web, with_guide,
+  new_two_job_team, new_watching_team, readme_edit, web, with_guide,
 }
 
 test "a merge names its second parent wherever it's shown" with scenarios {
@@ -209,5 +209,31 @@ test "a merge loses nothing of a document that only one parent has results for" 
     merge = team.post("y", Posted { parent: "c1", changes: guide, merged: Merged { parent: "c2" } })
     expect merge.text_at("components.0.carried_from") == "c2"
     expect team.read("y/changes?base=c2").int_at("lost_lines") == 0
+  })
+}
+
+// README.md gives this as a limit of listing an ending that a job reports on.
+test "a merge that edits a document which only main has measured loses its lines, unless it reruns"
+    with scenarios {
+  with_server(() => {
+    team = new_two_job_team()
+    on_main = Posted { parent: "c1", ref: "main", changes: [added("api/n.md")] }
+    expect team.post("c2", on_main).json_at("expected_jobs") == "[]"
+    files = [file("api/a.c", "+++-"), file("api/n.md", "++")]
+    team.push("m3", Posted { parent: "c2", ref: "main", rerun: ["api"] }, files)
+    changes = [inserted("api/n.md", 1, start: 3)]
+    expect team.jobs_for("p1", changes, parent: "c2") == "[]"
+
+    merge = Posted { parent: "p1", merged: Merged { parent: "m3", changes } }
+    carried = team.post("x", merge)
+    expect carried.json_at("expected_jobs") == "[]"
+    expect carried.text_at("components.0.carried_from") == "c1"
+    expect team.judge("x", base: "m3") == ("failed", 2)
+    shown = team.read_pull("1/changes")
+    expect shown.text_at("files.0.path") == "api/n.md"
+    expect shown.json_at("files.0.lost") == `[{"line":1,"was":1},{"line":2,"was":2}]`
+
+    team.push("y", Posted { ..merge, rerun: ["api"] }, files)
+    expect team.judge("y", base: "m3") == ("passed", 0)
   })
 }

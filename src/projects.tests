@@ -1,6 +1,7 @@
 import tasks
 import server/scenarios { anonymous }
 import ./scenes { new_team, sign_up, with_server }
+import ./teams { new_two_job_team }
 
 test "someone who is signed in can create a project" with scenarios {
   with_server(() => {
@@ -8,6 +9,31 @@ test "someone who is signed in can create a project" with scenarios {
     expect ann.post("/projects", `{"name":"shop"}`).text_at("name") == "shop"
     expect ann.post("/projects", `{"name":" "}`).status() == 400
     expect anonymous().post("/projects", `{"name":"shop"}`).status() == 401
+  })
+}
+
+test "projects come in pages" with scenarios {
+  with_server(() => {
+    ann = sign_up("ann")
+    for name in ["a", "b"] {
+      _ = ann.post("/projects", json.object().put("name", name).finish())
+    }
+
+    first = ann.get("/projects?limit=1")
+    second = ann.get("/projects?limit=1&from={first.text_at("next")}")
+    expect [first, second].all(page => page.int_at("projects.size") == 1)
+    expect [first, second].map(page => page.text_at("projects.0.name")).sorted() == ["a", "b"]
+    expect not second.body.contains(`"next"`)
+  })
+}
+
+test "a page of projects or of commits has a limit of 1 to 200" with scenarios {
+  with_server(() => {
+    team = new_two_job_team()
+    for (limit, status) in [(0, 400), (1, 200), (200, 200), (201, 400)] {
+      expect team.maintainer.get("/projects?limit={limit}").status() == status
+      expect team.maintainer.get("{team.url}/commits?limit={limit}").status() == status
+    }
   })
 }
 

@@ -1,9 +1,12 @@
 import tasks
 import server/scenarios { kill, Reply, start }
 import ./scenes {
-  changed_lines, edited, file, is_refused, Merged, Posted, sign_up, Team, with_server,
+  added, changed_lines, deleted, edited, file, is_refused, Merged, Posted, sign_up, Team,
+  with_server,
 }
-import ./teams { api_insertion, merge_of_main, new_forked_team, readme_edit, web_insertion }
+import ./teams {
+  api_insertion, merge_of_main, new_forked_team, new_two_job_team, readme_edit, web_insertion,
+}
 
 fn status_and_base(reply: Reply) -> (Int, Text) { (reply.status(), reply.text_at("base")) }
 
@@ -210,6 +213,20 @@ test "a pull request that merges main isn't blamed for main's untested line" wit
     team.push("x", merge_of_main)
     expect status_and_base(team.set_pull("7", "x")) == (201, "m2")
     check_fails_for_p1(team, "x", "m2")
+  })
+}
+
+test "a file that a pull request deletes and adds back is all changed, and loses nothing"
+    with scenarios {
+  with_server(() => {
+    team = new_two_job_team()
+    team.push("p1", Posted { parent: "c1", changes: [deleted("api/a.c")] })
+    team.push("p2", Posted { parent: "p1", changes: [added("api/a.c")] }, [file("api/a.c", "----")])
+    expect team.judge("p2", base: "c1") == ("failed", 0)
+    expect team.read_pull("1/changes").json_at("files.0.untested") == "[1,2,3,4]"
+
+    team.set_targets(`{"max_lost_lines":0}`)
+    expect team.read_pull("1/verdict").text_at("status") == "passed"
   })
 }
 

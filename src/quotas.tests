@@ -1,15 +1,10 @@
 import tasks
 import server/scenarios
-import ./main
-import ./scenes { edited, file, is_refused, Posted }
+import ./scenes { edited, file, is_refused, Posted, with_quota }
 import ./teams { api_without_docs, new_shop, new_strict_team, web }
 
-fn with_small_quota(scene: fn()) {
-  scenarios.run(main.main, settings: ["PROJECT_QUOTA_MB=1"], scene)
-}
-
 test "a project stops at its quota, and others go on" with scenarios {
-  with_small_quota(() => {
+  with_quota(1, () => {
     (shop, other) = (new_shop("ann"), new_shop("bo"))
     large = List.filled_by(600, i => file("api/{"a".repeat(1_000)}{i}", "+"))
     for team in [shop, other] {
@@ -30,7 +25,7 @@ test "a project stops at its quota, and others go on" with scenarios {
 const no_files = `{"files":[]}`
 
 test "a project may upload exactly its quota" with scenarios {
-  with_small_quota(() => {
+  with_quota(1, () => {
     team = new_strict_team([api_without_docs, web])
     pages = List.filled_by(13_500, i => "\{\"path\":\"docs/page{i}.md\"}")
     body = "\{\"changes\":[{pages.join(",")}]}"
@@ -79,7 +74,7 @@ fn Sent.path_and_body(self) -> (Text, Text) {
 
 test "what's left of the quota is just what the accepted uploads didn't use" (uploads: [Sent; 20])
     with scenarios {
-  with_small_quota(() => {
+  with_quota(1, () => {
     team = new_strict_team([api_without_docs, web])
     var left = 1_000_000
     for upload in uploads {

@@ -1,11 +1,12 @@
 // When a renamed file has a component measured.
 import server/scenarios
+import ./components { Component }
 import ./diff { FileChange }
 import ./reports { FileReport }
 import ./scenes { added, file, Merged, Posted, renamed, with_server }
 import ./teams {
-  api_without_docs, new_handbook_team, new_strict_team, new_team_with_examples, new_watching_team,
-  readme_edit, web,
+  api_without_docs, new_handbook_team, new_strict_team, new_team_with_examples, new_two_job_team,
+  new_watching_team, readme_edit, web,
 }
 
 test "each of a renamed file's names is judged by itself, unless it moves in" with scenarios {
@@ -49,6 +50,17 @@ test "a rename into a component is measured whether or not the file has results"
     expect team.jobs_for("from-outside", [renamed("docs/n.md", "api/n.md")]) == `["unit"]`
     expect team.jobs_for("within", [renamed("api/n.md", "api/k.md")]) == "[]"
     expect team.jobs_for("added", [added("api/n.md")]) == "[]"
+  })
+}
+
+test "a document that's renamed between nested components is measured only where it goes"
+    with scenarios {
+  with_server(() => {
+    db = Component { name: "db", folder: "api/db", jobs: ["sql"], unaffected_by: [".md"] }
+    team = new_two_job_team(more_components: [db])
+    expect team.jobs_for("up", [renamed("api/db/n.md", "api/n.md")]) == `["unit"]`
+    expect team.jobs_for("down", [renamed("api/n.md", "api/db/n.md")]) == `["sql"]`
+    expect team.jobs_for("out", [renamed("api/n.md", "docs/n.md")]) == "[]"
   })
 }
 

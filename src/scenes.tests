@@ -10,6 +10,10 @@ import ./reports { FileReport, Report }
 
 pub fn with_server(scene: fn()) { scenarios.run(main.main, scene) }
 
+pub fn with_quota(megabytes: Int, scene: fn()) {
+  scenarios.run(main.main, settings: ["PROJECT_QUOTA_MB={megabytes}"], scene)
+}
+
 pub fn sign_up(name: Str) -> TestClient {
   as_user(name).with_login(anonymous().post("/join", "name={name}&password={name}+password", :form))
 }

@@ -63,17 +63,19 @@ pub const merge_of_main: Posted = Posted {
 
 pub const api_without_docs: Component = Component { ..api, unaffected_by: [".md"] }
 
-// Only api is unaffected by documents. In c1, on main, web's job also runs the examples in its
-// handbook, web/h.md.
-pub fn new_handbook_team() -> Team {
-  team = new_strict_team([api_without_docs, web])
-  team.push("c1", Posted { ref: "main" }, [
-    file("api/a.c", "+++-"),
-    file("web/w.js", "+"),
-    file("web/h.md", "++"),
-  ])
+// Only api is unaffected by documents. c1, on main, covers all but the last line of api/a.c.
+pub fn new_two_job_team(more_components: [Component] = [], more_files: [FileReport] = []) -> Team {
+  team = new_strict_team([api_without_docs, web] + more_components)
+  team.push(
+    "c1",
+    Posted { ref: "main" },
+    [file("api/a.c", "+++-"), file("web/w.js", "+")] + more_files,
+  )
   team
 }
+
+// The same, but web's job also runs the examples in its handbook, web/h.md.
+pub fn new_handbook_team() -> Team { new_two_job_team(more_files: [file("web/h.md", "++")]) }
 
 pub const watching_api: Component = Component {
   ..api,

@@ -2,8 +2,11 @@ import tasks
 import server/scenarios
 import ./diff { FileChange }
 import ./ranges { Range }
-import ./scenes { added, deleted, file, inserted, Merged, new_team, Posted, renamed, with_server }
-import ./teams { new_forked_team, new_shop }
+import ./scenes {
+  added, deleted, file, inserted, is_refused, Merged, new_team, Posted, renamed, with_quota,
+  with_server,
+}
+import ./teams { new_forked_team, new_shop, new_two_job_team }
 
 // Posting commits and reports.
 
@@ -57,6 +60,22 @@ test "a commit that can't be planned is refused" with scenarios {
     expect shop.upload("c1", `{}`).status() == 400
     expect shop.maintainer.put("{shop.url}/commits/c1", `{"changes":[]}`).status() == 403
     expect shop.read("c1").status() == 404
+  })
+}
+
+test "the first refusal that applies to a commit is the answer" with scenarios {
+  with_quota(4, () => {
+    team = new_two_job_team()
+    unknown = Posted { parent: "nope", rerun: ["nope"] }
+    expect is_refused(team.post("c1", unknown), "commit_differs")
+    expect is_refused(new_team("bo").post("c2", unknown), "no_components")
+    expect is_refused(team.post("c2", unknown), "unknown_component")
+    for (parent, code) in [("nope", "unknown_parent"), ("c1", "over_quota")] {
+      padded = json.encode(Posted { parent }).pad_end(4_000_001)
+      expect is_refused(team.upload("c2", padded), code)
+    }
+
+    expect team.read("c2").status() == 404
   })
 }
 
