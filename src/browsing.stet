@@ -9,11 +9,11 @@ import ./coverage { Figures }
 import ./folders
 import ./paths { FilePath, Folder }
 import ./reports { BranchReport }
-import ./runners
+import ./route_options
 import ./state { database }
 
 pub fn add_routes(edit router: http.Router<Text>) {
-  router.with(runners.long_reads, group => {
+  router.with(route_options.long_reads, group => {
     group.read("GET /projects/:project/commits/:commit/folder", show_folder)
     group.read("GET /projects/:project/commits/:commit/file", show_file)
   })

@@ -58,7 +58,8 @@ pub fn Layout.owner(self, path: Str) -> Size? {
   deepest
 }
 
-// Whether a change to this file touches the component at this position.
+// Whether a change to this file touches the component at this position, going by its name alone. A
+// file that has results overrules this, and touches its owner whatever its ending (planning.stet).
 pub spec fn Layout.is_touched(self, at: Size, path: Str) -> Bool {
   @components.get(at) is some(component)
     and (@owner(path) == at or component.is_watching(path))

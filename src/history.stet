@@ -6,11 +6,11 @@ import ./access
 import ./commits { CommitId }
 import ./coverage { Figures }
 import ./projects { PageSize }
-import ./runners
+import ./route_options
 import ./state { database, Entry, Ref }
 
 pub fn add_routes(edit router: http.Router<Text>) {
-  router.with(runners.open_to_runners, group => {
+  router.with(route_options.open_to_runners, group => {
     group.read("GET /projects/:project/commits", list)
     group.read("GET /projects/:project/commits/:commit", show)
   })

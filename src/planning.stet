@@ -1,6 +1,7 @@
 // Which components a new commit measures, and which it carries forward.
 import error
 import ./access { Viewer }
+import ./carrying
 import ./commits { Commit, CommitId, Part }
 import ./components { Layout, Name }
 import ./diff { Diff, FileChange }
@@ -15,7 +16,7 @@ pub fn plan_commit(state: State, viewer: Viewer, new: NewCommit) -> Commit {
   }
 
   claim if succeeds {
-    growth.is_fair_start(state, viewer.project_id(), result, new.changes, new.merged?.changes)
+    carrying.is_fair_start(state, viewer.project_id(), result, new.changes, new.merged?.changes)
   }
 
   layout = viewer.project(state).layout
@@ -66,7 +67,7 @@ fn find_parent(
   claim if succeeds {
     every at in 0..layout.components.size {
       if not result.needs_measuring(layout, at) {
-        growth.leaves_nothing_behind(state, viewer.project_id(), layout, at, id, changes)
+        carrying.leaves_nothing_behind(state, viewer.project_id(), layout, at, id, changes)
       }
     }
   }
@@ -90,8 +91,8 @@ fn find_parent(
   claim if succeeds {
     every at in 0..result.commit.parts.size {
       if not result.touches(result.commit.layout, at) {
-        growth.is_untouched(result.commit.layout, at, changes)
-          and growth.has_no_stale_file(
+        carrying.is_untouched(result.commit.layout, at, changes)
+          and carrying.has_no_stale_file(
             state,
             viewer.project_id(),
             id,

@@ -6,14 +6,14 @@ import server/private_rows { Private }
 import server/verbs { Verbs }
 import ./access
 import ./components { Layout }
-import ./runners
+import ./route_options
 import ./state { database, Project, ProjectName, Role, State }
 import ./targets { Targets }
 
 pub fn add_routes(edit router: http.Router<Text>) {
   router.write("POST /projects", create)
   router.read("GET /projects", list)
-  router.with(runners.open_to_runners, group => {
+  router.with(route_options.open_to_runners, group => {
     group.read("GET /projects/:project", show)
     group.read("GET /projects/:project/components", show_layout)
     group.read("GET /projects/:project/targets", show_targets)

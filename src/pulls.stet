@@ -7,17 +7,17 @@ import server/verbs { Verbs }
 import ./access { Viewer }
 import ./commits { CommitId }
 import ./forks
-import ./runners
+import ./route_options
 import ./state { database, Pull, PullId, Ref, State }
 import ./ways
 
 // The fork point is found inside the change, and any number of commits may have come since.
-const long_searches: http.Options = http.Options { ..runners.open_to_runners, cpu: 10s }
+const long_searches: http.Options = http.Options { ..route_options.open_to_runners, cpu: 10s }
 
 pub fn add_routes(edit router: http.Router<Text>) {
   router.with(long_searches, group => group.write("PUT /projects/:project/pulls/:pull", set))
   router.with(
-    runners.open_to_runners,
+    route_options.open_to_runners,
     group => group.read("GET /projects/:project/pulls/:pull", show),
   )
 }

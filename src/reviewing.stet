@@ -9,13 +9,13 @@ import ./access { Viewer }
 import ./commits { CommitId }
 import ./comparison { LostLine }
 import ./coverage { Figures }
-import ./runners
+import ./route_options
 import ./spans { Awaited, Span }
 import ./state { database, PullId, State }
 import ./targets { Checks }
 
 pub fn add_routes(edit router: http.Router<Text>) {
-  router.with(runners.long_reads, group => {
+  router.with(route_options.long_reads, group => {
     group.read("GET /projects/:project/commits/:commit/changes", show_changes)
     group.read("GET /projects/:project/commits/:commit/verdict", show_verdict)
     group.read("GET /projects/:project/pulls/:pull/changes", show_pull_changes)

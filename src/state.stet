@@ -2,6 +2,7 @@
 import server/private_rows { Private }
 import server/saved_state { Tx }
 import server/store
+import ./carrying
 import ./commits { Commit, CommitId, NamedCommit, Part, Side }
 import ./components { Layout }
 import ./coverage { Coverage }
@@ -269,7 +270,7 @@ pub State is saved_state.Stored {
     // These are only proved, since checking each line or path again would slow the largest uploads.
     if not tx.skips_proof {
       proved require growth.keeps_files(before, after)
-      proved require growth.starts_commits_fairly(before, after)
+      proved require carrying.starts_commits_fairly(before, after)
     }
 
     gains = after.gains_since(before)

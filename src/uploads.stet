@@ -6,6 +6,7 @@ import server/http { Request, Response, SignedIn }
 import server/private_rows { Private }
 import server/verbs { Verbs }
 import ./access
+import ./carrying
 import ./commits { Commit, CommitId }
 import ./components { Name }
 import ./coverage
@@ -18,11 +19,11 @@ import ./posts { NewCommit }
 import ./quotas { Quota }
 import ./reports { Report }
 import ./results
-import ./runners
+import ./route_options
 import ./state { Changes, database, Entry, max_refs, State }
 
 const large_uploads: http.Options = http.Options {
-  ..runners.open_to_runners,
+  ..route_options.open_to_runners,
   max_body: 8 << 20,
   cpu: 10s,
   memory: 1 << 30,
@@ -82,14 +83,14 @@ fn add_commit(
 }
 
 fn save_commit(edit state: State, project: Str, id: CommitId, entry: Entry, new: NewCommit) {
-  proved require growth.is_fair_start(
+  proved require carrying.is_fair_start(
     state,
     project,
     entry.commit,
     new.changes,
     new.merged?.changes,
   )
-  claim if succeeds { growth.starts_commits_fairly(old state, state) }
+  claim if succeeds { carrying.starts_commits_fairly(old state, state) }
 
   state.commits.insert((project, id), Private(project, entry))
   state.diffs.insert((project, id), Private(project, Changes { files: new.changes }))
