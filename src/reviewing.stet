@@ -2,7 +2,6 @@
 // Only a pull request's replies have `head`.
 import error
 import json { Json }
-import url
 import server/http { Request, Response, SignedIn }
 import server/verbs { Verbs }
 import ./access { Viewer }
@@ -12,6 +11,7 @@ import ./coverage { Figures }
 import ./route_options
 import ./spans { Awaited, Span }
 import ./state { database, PullId, State }
+import ./subjects { Against, Subject }
 import ./targets { Checks }
 
 pub fn add_routes(edit router: http.Router<Text>) {
@@ -23,21 +23,42 @@ pub fn add_routes(edit router: http.Router<Text>) {
   })
 }
 
-// An empty `base` is refused, since an unset variable in CI gives one.
-data Against { base: CommitId? = none }
-Against is http.Query { null_is_none = false }
+fn show_changes(
+  caller: SignedIn<Text>,
+  request: Request,
+  project: Str,
+  commit: CommitId,
+  against: Against,
+) -> Response {
+  read_changes(caller, request, project, subjects.of_commit(request, commit, against))
+}
 
-// The library skips a parameter that it doesn't know, so a misspelled `base` would be as if none
-// were asked for.
-fn check_query(request: Request, takes_base: Bool) {
-  (_, query) = request.target().cut('?')
-  for parameter in url.parse_query(query else return) {
-    if not takes_base {
-      fail error.bad_request("a pull request has its own base, and takes no query parameter")
-    }
+fn show_verdict(
+  caller: SignedIn<Text>,
+  request: Request,
+  project: Str,
+  commit: CommitId,
+  against: Against,
+) -> Verdict {
+  read_verdict(caller, request, project, subjects.of_commit(request, commit, against))
+}
 
-    if parameter.name != "base" { fail error.bad_request("the only query parameter is base") }
-  }
+fn show_pull_changes(
+  caller: SignedIn<Text>,
+  request: Request,
+  project: Str,
+  pull: PullId,
+) -> Response {
+  read_changes(caller, request, project, subjects.of_pull(request, pull))
+}
+
+fn show_pull_verdict(
+  caller: SignedIn<Text>,
+  request: Request,
+  project: Str,
+  pull: PullId,
+) -> Verdict {
+  read_verdict(caller, request, project, subjects.of_pull(request, pull))
 }
 
 data FileChangesView is Json {
@@ -56,45 +77,19 @@ data ChangesView is Json {
   unmeasured_files: List<Text>,
 }
 
-fn show_changes(
+fn read_changes(
   caller: SignedIn<Text>,
   request: Request,
   project: Str,
-  commit: CommitId,
-  against: Against,
+  subject: Subject,
 ) -> Response {
-  check_query(request, takes_base: true)
   database.read(request, state => {
     viewer = access.admit(state, caller, project, :view)
-    http.json_of(200, changes_in(state, viewer, spans.load(state, viewer, commit, against.base)))
+    span = subject.span(state, viewer)
+    var changes = changes_in(state, viewer, span)
+    if subject.is_pull() { changes.head = span.head.id }
+    http.json_of(200, changes)
   })
-}
-
-fn show_pull_changes(
-  caller: SignedIn<Text>,
-  request: Request,
-  project: Str,
-  pull: PullId,
-) -> Response {
-  check_query(request, takes_base: false)
-  database.read(request, state => {
-    viewer = access.admit(state, caller, project, :view)
-    span = span_of_pull(state, viewer, pull)
-    http.json_of(200, ChangesView { ..changes_in(state, viewer, span), head: span.head.id })
-  })
-}
-
-fn span_of_pull(state: State, viewer: Viewer, id: PullId) -> Span {
-  // The harm is that an earlier push goes unjudged, so the diffs have to reach from end to end.
-  claim if succeeds {
-    state.saved_pull(viewer.project_id(), id) is some(saved)
-      and result.head.id == saved.head
-      and result.base?.id == saved.base
-      and spans.connects(state, viewer.project_id(), saved.base, saved.head, result.diffs)
-  }
-
-  pull = viewer.pull(state, id)
-  spans.load(state, viewer, pull.head, pull.base)
 }
 
 fn changes_in(state: State, viewer: Viewer, span: Span) -> ChangesView {
@@ -132,31 +127,18 @@ data Verdict is Json {
   checks: Checks? = none,
 }
 
-fn show_verdict(
+fn read_verdict(
   caller: SignedIn<Text>,
   request: Request,
   project: Str,
-  commit: CommitId,
-  against: Against,
+  subject: Subject,
 ) -> Verdict {
-  check_query(request, takes_base: true)
   database.read(request, state => {
     viewer = access.admit(state, caller, project, :view)
-    judge(state, viewer, spans.load(state, viewer, commit, against.base))
-  })
-}
-
-fn show_pull_verdict(
-  caller: SignedIn<Text>,
-  request: Request,
-  project: Str,
-  pull: PullId,
-) -> Verdict {
-  check_query(request, takes_base: false)
-  database.read(request, state => {
-    viewer = access.admit(state, caller, project, :view)
-    span = span_of_pull(state, viewer, pull)
-    Verdict { ..judge(state, viewer, span), head: span.head.id }
+    span = subject.span(state, viewer)
+    var verdict = judge(state, viewer, span)
+    if subject.is_pull() { verdict.head = span.head.id }
+    verdict
   })
 }
 
