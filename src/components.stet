@@ -88,6 +88,21 @@ pub fn Layout.touched_by(self, changed: [FilePath]) -> List<Bool> {
   touched
 }
 
+// For each component, whether it owns any of these files.
+pub fn Layout.owners_of(self, files: [FilePath]) -> List<Bool> {
+  claim result.size == @components.size
+  claim every at, is_owner in result {
+    is_owner == any path in files { @owner(path) == at }
+  }
+
+  var owners = List.filled(@components.size, false)
+  for path in files {
+    if @owner(path) is some(at) { owners[at] = true }
+  }
+
+  owners
+}
+
 // Those of these files whose owner is unaffected by them.
 pub fn Layout.ignored_by_owners(self, files: [FilePath]) -> List<FilePath> {
   claim every path: FilePath {

@@ -7,10 +7,15 @@ import ./scenes { edited, file, inserted, Merged, new_team, Posted, Team }
 pub const api: Component = Component { name: "api", folder: "api", jobs: ["unit"] }
 pub const web: Component = Component { name: "web", folder: "web", jobs: ["ui"] }
 
+pub const shop_components: List<Component> = [
+  Component { ..api, jobs: ["unit", "e2e"] },
+  Component { ..web, jobs: ["ui", "e2e"] },
+]
+
 // A project with no targets and no commits, whose two components share the job e2e.
 pub fn new_shop(name: Str) -> Team {
   team = new_team(name)
-  team.set_components([api, web].map(it => Component { ..it, jobs: it.jobs + ["e2e"] }))
+  team.set_components(shop_components)
   team
 }
 
