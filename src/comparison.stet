@@ -54,19 +54,6 @@ pub spec fn is_lost(lost: LostLine, base: Coverage, forward: Trail, now: Coverag
 // The lines that were covered, are still there, and are now untested.
 pub fn lost_lines(base: Coverage, forward: Trail, now: Coverage?) -> List<LostLine> {
   claim every lost: LostLine { result.has(lost) == is_lost(lost, base, forward, now) }
-  claim every lost in result {
-    base.lines.get(lost.was) == true
-      and forward.follow(lost.was) == lost.line
-      and is_untested(now, lost.line, forward.is_edited())
-  }
-
-  claim every was, was_hit in base.lines {
-    if was_hit
-        and forward.follow(was) is some(line)
-        and is_untested(now, line, forward.is_edited()) {
-      result.has(LostLine { line, was })
-    }
-  }
 
   // None is listed twice, by its old number or by its new one.
   claim every j in 0..result.size {
@@ -108,34 +95,7 @@ pub proof fn an_unedited_file_hides_no_loss(
   claim lost_lines(base, forward, now).has(LostLine { line, was: line })
     == (now?.lines.get(line) != true)
 
-  staying_put(forward.hops, line)
-}
-
-proof fn staying_put(hops: [Hop], line: Int) {
-  require every hop in hops { hop.from.ranges.is_empty() and hop.to.ranges.is_empty() }
-  claim trails.after_hops(hops, line) == line
-
-  if hops.size > 0 { staying_put(hops[..hops.size - 1], line) }
-}
-
-// The harm that the spec names. Insert any number of lines at any place, tested or not. If the old
-// lines are as well tested as before, just further down, then nothing is lost.
-pub proof fn inserting_code_loses_nothing(
-  base: Coverage,
-  forward: Trail,
-  now: Coverage,
-  new: ranges.Range,
-) {
-  require forward.hops.size == 1
-  require forward.hops[0].from.ranges.is_empty() and forward.hops[0].to.ranges == [new]
-  require every line, _ in base.lines { ranges.Line.of(line) is not none }
-  require every line, was_hit in base.lines {
-    if was_hit {
-      now.lines.get(if line < new.start { line } else { line + new.count }) == true
-    }
-  }
-
-  claim lost_lines(base, forward, now).is_empty()
+  only_inserting(forward.hops, line)
 }
 
 // Where a line is after commits that only insert code.
@@ -144,7 +104,9 @@ spec fn after_insertions(hops: [Hop], line: Int) -> Int {
   ranges.pushed_down(last.to.ranges, after_insertions(hops[..hops.size - 1], line))
 }
 
-// The same, for any number of blocks in each of any number of commits.
+// The harm that the spec names. Insert any number of blocks in each of any number of commits,
+// tested or not. If the old lines are as well tested as before, just further down, then nothing is
+// lost.
 pub proof fn inserting_code_again_and_again_loses_nothing(
   base: Coverage,
   forward: Trail,
@@ -162,9 +124,12 @@ pub proof fn inserting_code_again_and_again_loses_nothing(
   if lost_lines(base, forward, now).first() is some(lost) { only_inserting(forward.hops, lost.was) }
 }
 
+// This guides the two proofs above. With no deletions a line is only pushed down, and with no
+// insertions either it stays put.
 proof fn only_inserting(hops: [Hop], line: Int) {
   require every hop in hops { hop.from.ranges.is_empty() }
   claim trails.after_hops(hops, line) == after_insertions(hops, line)
+  claim if hops.all(hop => hop.to.ranges.is_empty()) { trails.after_hops(hops, line) == line }
 
   if hops.size > 0 { only_inserting(hops[..hops.size - 1], line) }
 }

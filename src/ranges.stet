@@ -98,6 +98,7 @@ pub fn follow(line: Int, from: Gaps, to: Gaps) -> Int? {
   moved
 }
 
+// This guides the proof of `follow`, and checks `pushed_down` against `holds` and `rank_of`.
 pub proof fn pushing_keeps_rank(ranges: [Range], rank: Int) {
   require every i in 1..ranges.size { ranges[i - 1].start + ranges[i - 1].count <= ranges[i].start }
   claim not holds(ranges, pushed_down(ranges, rank))

@@ -28,8 +28,6 @@ pub spec fn after_hops(hops: [Hop], line: Int) -> Int? {
 // Where a line ends up, or none if one of the commits doesn't keep it.
 pub fn Trail.follow(self, line: Int) -> Int? {
   claim result == after_hops(@hops, line)
-  claim if @hops.is_empty() { result == line }
-  claim if @hops.size == 1 { result == ranges.follow(line, @hops[0].from, @hops[0].to) }
 
   var at = line
   for done, hop in @hops {
