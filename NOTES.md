@@ -3,7 +3,7 @@
 ## Rules that must always hold
 1. A line or a branch that several jobs exercise counts once, in whatever order they report.
 2. A folder's figure comes from the summed counts of its files, and never from averaged percentages.
-3. A line that lost its tests counts as lost, so while an unedited file is in a component, each of its covered lines stays covered or is lost. A line is never lost merely because it moved, its file was renamed or a parent reported late. All of this goes by the results that a commit has, and README.md gives the limits of carried ones.
+3. A line that lost its tests counts as lost, so while an unedited file is in a component, each of its covered lines stays covered or is lost. A line is never lost merely because it moved, its file was renamed or a parent reported late. All of this goes by the results that a commit has, and README.md says under Limits where those fall short.
 4. No verdict is given until every expected job has reported. No commit passes with a target that it misses, or with a changed file that must be measured and wasn't.
 5. Results are carried only from a parent whose results for that component are final, and whose diff doesn't touch it. A change to a file that a component owns or watches always touches it, unless the file has one of that component's own `unaffected_by` endings.
 6. A saved commit changes only by taking in the reports that it expects, or by gaining refs. An accepted report is never lost, a finished component's results never change, and a new ref changes no result or verdict.
@@ -15,13 +15,12 @@
 ## Other rules
 
 ### People and projects
-- Anyone with an account may create projects. A maintainer adds people without asking them, and a developer can't leave unaided. Nothing deletes an account, a project, a commit or a pull request.
+- A maintainer adds people without asking them, and a developer can't leave unaided. Nothing deletes an account, a project, a commit or a pull request.
 - A runner's key works until it's revoked, even if the maintainer who made it logs out or leaves.
 - All projects share one writer, so one's large uploads delay the others'.
 
 ### Commits and reports
-- Both parents have to be posted before their child.
-- A commit keeps the components that it was posted under. A runner can ask for more jobs than those need, but never for fewer.
+- A commit keeps the components that it was posted under.
 - Posting the same commit or report again gets 200 and changes nothing. A different one gets 409, as does a report from a job that isn't expected. Spacing, the order of fields and defaults that are written out make no difference, but the order of a list does.
 - A new commit gets 409 for the first of these that applies: `no_components`, `unknown_component`, `unknown_parent` and `over_quota`.
 - A commit that was first posted with no ref never has a `ref`, though it gains `refs`.
@@ -31,7 +30,6 @@
 - A line that a report lists as both covered and uncovered is covered.
 
 ### What's measured
-- A file belongs to the component with the deepest folder that holds it. A file outside every component isn't counted, and changing it touches only the components that watch it.
 - An untouched component isn't measured again when its callers change, unless it watches their folders. So a loss that's caused from outside shows only when it's next measured.
 - A new file with one of its component's `unaffected_by` endings isn't measured until the component next is, even if a job would report it.
 - A waiting parent that has other components doesn't keep a merge from carrying from the other one. But a file that it may yet report counts as one that it has results for.
@@ -41,7 +39,7 @@
 - A comparison goes by the diffs on its way to the base, even in a component that was carried by another way. So carrying it gives the same answer as measuring it again with the same results.
 - An edited line is a changed line, and is never lost. So is a line that was cut and pasted, and every line of a file that was deleted and added back. A rename alone isn't an edit.
 - If a file is still in a component but no job reports it any more, all of its covered lines are lost.
-- A changed file that no job reports doesn't count toward changed lines, since it may not be code. It fails the verdict if it's within the `path` of an entry in `must_measure`, and ends with exactly that entry's `ending`. A renamed file counts as changed.
+- A changed file that no job reports doesn't count toward changed lines, since it may not be code. For `must_measure`, an ending has to match exactly, and a renamed file counts as changed.
 - A commit with no parent, or one that's its own `base`, has no lost lines. The second has no changed lines either.
 - A verdict waits for the base's jobs too. If the parent never finishes, a reader can name an older ancestor.
 - While jobs are missing, totals, folders and files show what has come so far, beside `missing_jobs`. Changes get 409.
