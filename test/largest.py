@@ -101,8 +101,8 @@ def many_unmeasured(token):
     assert project.read("a/verdict")["checks"]["unmeasured_files"] == {"actual": sorted(paths), "passed": False}
 
 
-def many_documents(token):
-    """A merge of twice 100,000 files, each watched by 400 components that list its ending last of 20.
+def many_documents(token, count):
+    """A merge of twice `count` files, up to 100,000, each watched by 400 components that list its ending last of 20.
 
     That's about as many endings as fit in the 64 KiB of a list of components."""
     project = Project(token, [
@@ -112,21 +112,21 @@ def many_documents(token):
     project.commit("a")
     project.report("a", "0", [file("0/a.c", [1])])
     project.report("a", "1", [file("399/guide.md", [1])])
-    changes = [{"path": f"{i // 250}/{i}.md"} for i in range(100_000)]
+    changes = [{"path": f"{i * 400 // count}/{i}.md"} for i in range(count)]
     assert project.commit("b", "a", changes)["expected_jobs"] == []
     assert project.commit("merge", "a", changes, merged={"parent": "b", "changes": changes})["expected_jobs"] == []
-    assert len(project.read("merge/changes")["unmeasured_files"]) == 100_000
+    assert len(project.read("merge/changes")["unmeasured_files"]) == count
     assert project.commit("guide", "merge", changes[1:] + [{"path": "399/guide.md"}])["expected_jobs"] == ["1"]
 
 
-def many_renames(token):
-    """A merge of twice 66,000 renamed documents in 500 components, which is about as many as fit in 8 MiB."""
+def many_renames(token, count):
+    """A merge of twice `count` renamed documents in 500 components. About 66,000 fit in 8 MiB."""
     project = Project(token, [{"name": f"{i}", "folder": f"{i}", "jobs": [f"{i // 499}"], "unaffected_by": ["d"]} for i in range(500)])
     project.commit("a")
     project.report("a", "0", [file("0/a.c", [1])])
     project.report("a", "1", [])
     project.commit("b", "a")
-    changes = [{"path": f"{i % 500}/{i}d", "status": "renamed", "from": f"{i % 500}/{i}od"} for i in range(66_000)]
+    changes = [{"path": f"{i % 500}/{i}d", "status": "renamed", "from": f"{i % 500}/{i}od"} for i in range(count)]
     assert project.commit("within", "a", changes, merged={"parent": "b", "changes": changes})["expected_jobs"] == []
     moved_in = changes + [{"path": "499/d", "status": "renamed", "from": "d"}]
     assert project.commit("into", "a", changes, merged={"parent": "b", "changes": moved_in})["expected_jobs"] == ["1"]
@@ -241,10 +241,12 @@ try:
     long_history(token)
     long_branches(token, components=2)
     many_unmeasured(token)
-    many_documents(token)
-    many_renames(token)
+    many_documents(token, 10_000)
+    many_renames(token, 6_600)
     many_runs(token)
     if "--longest-files" in sys.argv:
+        many_documents(token, 100_000)
+        many_renames(token, 66_000)
         long_files(token)
         many_branches(token)
         long_branches(token, components=500)
